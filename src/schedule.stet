@@ -1,0 +1,63 @@
+// A flow that changes in steps over time, such as a dam's plan or a forecast of its inflow.
+import ./units { Flow, Minute }
+
+pub data Step { from: Minute, flow: Flow }
+
+// `initial` is the flow before the first step.
+pub type Schedule { pub readonly initial: Flow, pub readonly steps: List<Step> = [] }
+  claim every i in 0..@steps.size {
+    every j in 0..i { @steps[j].from < @steps[i].from }
+  }
+
+pub fn Schedule.steady(flow: Flow) -> Schedule { Schedule { initial: flow } }
+
+pub fn Schedule.at(self, minute: Minute) -> Flow {
+  begun = @steps.partition_point(step => step.from <= minute)
+  if begun == 0 { @initial } else { @steps[begun - 1].flow }
+}
+
+// Returns the flow in each of the `count` minutes that begin at `from`.
+pub fn Schedule.flows(self, from: Minute, count: Size) -> List<Flow> {
+  List.filled_by(count, offset => @at(from + offset))
+}
+
+// Makes the flow `flow` at `from` and ever after.
+pub fn Schedule.set_from(edit self, from: Minute, flow: Flow) {
+  claim every minute: Minute {
+    @at(minute) == if minute < from { (old self).at(minute) } else { flow }
+  }
+
+  @steps.truncate(@steps.partition_point(step => step.from < from))
+  if @at(from) != flow { @steps.push(Step { from, flow }) }
+}
+
+// Takes on the flows of `other`, at `from` and ever after.
+pub fn Schedule.follow_from(edit self, from: Minute, other: Schedule) {
+  claim every minute: Minute {
+    @at(minute) == if minute < from { (old self).at(minute) } else { other.at(minute) }
+  }
+
+  @set_from(from, other.at(from))
+  for done, step in other.steps {
+    invariant every minute: Minute {
+      @at(minute)
+        == if minute < from {
+          (old self).at(minute)
+        } else if done > 0 and other.steps[done - 1].from > from {
+          other.at(min(minute, other.steps[done - 1].from))
+        } else {
+          other.at(from)
+        }
+    }
+
+    if step.from > from { @set_from(step.from, step.flow) }
+  }
+}
+
+// Returns this schedule with other flows for the minutes that begin at `from`, one for each.
+pub fn Schedule.with_flows(self, from: Minute, flows: [Flow]) -> Schedule {
+  var changed = copy self
+  for offset, flow in flows { changed.set_from(from + offset, flow) }
+  changed.follow_from(from + flows.size, self)
+  changed
+}
