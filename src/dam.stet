@@ -1,0 +1,33 @@
+// What happens at one dam in one minute.
+import ./units { Flow, Litres }
+
+// `lower` and `upper` are what the reservoir holds at its two limits, and `capacity` is the most
+// that the turbines can take.
+pub data Limits { lower: Litres, upper: Litres, min_flow: Flow, capacity: Flow }
+  where lower < upper and min_flow <= capacity
+
+// What a dam is known or meant to let out. If the spill isn't gauged, it's worked out.
+pub data Gates { turbine: Flow, spill: Flow? = none }
+
+// One minute at a dam. `stored` is what the reservoir holds at the end of it.
+pub data Passage { inflow: Litres, turbine: Litres, spill: Litres, stored: Litres }
+
+pub fn Passage.released(self) -> Litres { @turbine + @spill }
+
+// The dam lets out what `gates` says for as long as there's water, even under the lower limit. It
+// spills whatever would raise it past the upper limit. A reservoir that's already past that limit
+// rises no further, but isn't emptied down to it in a single minute, which no spillway could do.
+pub fn Limits.pass(self, stored: Litres, inflow: Litres, gates: Gates) -> Passage {
+  claim result.inflow == inflow and result.stored + result.turbine + result.spill == stored + inflow
+  claim result.turbine == min(gates.turbine, stored + inflow)
+
+  turbine = min(gates.turbine, stored + inflow)
+  left = stored + inflow - turbine
+  spill = if gates.spill is some(gauged) {
+    min(gauged, left)
+  } else {
+    max(left - max(@upper, stored), 0)
+  }
+
+  Passage { inflow, turbine, spill, stored: left - spill }
+}
