@@ -1,0 +1,25 @@
+// A river with round numbers, for the tests of other modules.
+import ./river { River }
+
+// A metre holds 0.36 hm³ at both dams, so 100 m³/s moves a level by a metre an hour. The start is
+// minute 0.
+pub const river_json = """
+  \{"name": "Test", "start": "1970-01-01T00:00:00Z", "dams": [
+    \{"name": "Top", "shape": [[0, 0], [100, 36]],
+      "lower_level": 10, "upper_level": 90, "start_level": 50,
+      "turbine_capacity": 200, "min_flow": 10, "travel_minutes": 60, "spread_minutes": 20},
+    \{"name": "Foot", "shape": [[0, 0], [20, 7.2]],
+      "lower_level": 2, "upper_level": 10, "start_level": 6,
+      "turbine_capacity": 150, "min_flow": 10}
+  ]}
+  """
+
+// A cubic metre a second, in litres a minute.
+pub const cumec = 60_000
+
+// The litres in a metre of either reservoir.
+pub const metre = 360_000_000
+
+pub fn two_dams() -> River {
+  river.parse(river_json) catch e { panic("{e.message}") }
+}
