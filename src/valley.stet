@@ -1,0 +1,92 @@
+// Where all of the river's water is at one minute.
+import ./dam { Gates, Limits, Passage }
+import ./reach { Reach }
+import ./river { Dam, River }
+import ./schedule { Schedule }
+import ./units { Flow, Litres, Minute }
+
+// A reservoir, and the river between it and the next.
+pub data Stretch { limits: Limits, stored: Litres, below: Reach }
+
+// What's given about a dam for one minute. `side_inflow` is what reaches it other than from the dam
+// above.
+pub data Conditions { side_inflow: Flow, gates: Gates }
+
+// Every minute before `minute` is over, and its water is released. `entered` is the water that was
+// there at the start or has flowed in since, `corrected` is what gauges have found beyond that (or
+// missed, if it's negative), and `passed` has left the river below the last dam.
+pub type Valley {
+  pub readonly minute: Minute,
+  pub readonly stretches: List<Stretch>,
+  pub readonly entered: Int,
+  pub readonly corrected: Int = 0,
+  pub readonly passed: Int = 0,
+}
+  // Every litre is stored, in transit or passed downstream.
+  claim @entered + @corrected
+    == @stretches.sum(each => each.stored + each.below.arrivals.sum()) + @passed
+
+// The river at its start, when it already carries what `plans` released before that.
+pub fn Valley.new(chain: River, plans: [Schedule]) -> Valley {
+  require plans.size == chain.dams.size
+
+  var stretches = List<Stretch>()
+  for index, each in chain.dams { stretches.push(Stretch.new(each, plans[index], chain.start)) }
+
+  entered = stretches.sum(each => each.stored + each.below.arrivals.sum())
+  Valley { minute: chain.start, stretches, entered }
+}
+
+fn Stretch.new(site: Dam, plan: Schedule, start: Minute) -> Stretch {
+  var below = Reach.new(site.course)
+  for minute in start - site.course.longest()..start { _ = below.carry(plan.at(minute)) }
+  Stretch { limits: site.limits, stored: site.opening, below }
+}
+
+pub fn Valley.stored(self) -> Int { @stretches.sum(each => each.stored) }
+
+pub fn Valley.in_transit(self) -> Int { @stretches.sum(each => each.below.in_transit()) }
+
+// Lets a minute pass, and returns what happened in it at each dam.
+pub fn Valley.step(edit self, conditions: [Conditions]) -> List<Passage> {
+  require conditions.size == @stretches.size
+
+  // The books can't be balanced by making up an inflow or a correction.
+  claim @entered == old @entered + conditions.sum(each => each.side_inflow)
+  claim @corrected == old @corrected
+
+  var passages = List<Passage>(), arriving: Litres = 0
+  for index, given in conditions {
+    invariant @entered == old @entered + conditions[..index].sum(each => each.side_inflow)
+    invariant @entered + @corrected
+      == @stretches.sum(each => each.stored + each.below.arrivals.sum()) + @passed + arriving
+
+    (passage, leaving) = @stretches[index].step(arriving + given.side_inflow, given.gates)
+    @entered += given.side_inflow
+    passages.push(passage)
+    arriving = leaving
+  }
+
+  @passed += arriving
+  @minute += 1
+  passages
+}
+
+// Also returns the water that reaches the far end of the stretch in this minute.
+fn Stretch.step(edit self, inflow: Litres, gates: Gates) -> (Passage, Litres) {
+  claim @stored + @below.arrivals.sum() + result.1
+    == old @stored + (old @below).arrivals.sum() + inflow
+
+  passage = @limits.pass(@stored, inflow, gates)
+  @stored = passage.stored
+  (passage, @below.carry(passage.released()))
+}
+
+// Believes a gauge about what a reservoir holds, and books the difference.
+pub fn Valley.correct(edit self, index: Size, stored: Litres) {
+  require index < @stretches.size
+  claim @entered == old @entered and @passed == old @passed
+
+  @corrected += stored - @stretches[index].stored
+  @stretches[index].stored = stored
+}
