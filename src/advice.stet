@@ -19,8 +19,53 @@ pub fn advise(limits: Limits, stored: Litres, inflows: [Litres], planned: [Flow]
   claim result.size == inflows.size
   claim every minute in result { limits.min_flow <= minute.flow <= limits.capacity }
 
+  // Each minute is what the dam would really do with the advised flow.
+  claim every at, minute in result {
+    minute.passage
+      == limits.pass(held_before(stored, result, at), inflows[at], Gates { turbine: minute.flow })
+  }
+
+  // Nothing more than the minimum flow is ever taken from under the lower limit.
+  claim every minute in result {
+    minute.flow == limits.min_flow or minute.passage.stored >= limits.lower
+  }
+
+  // It's in time: if any way of running the turbines stays within the limits, so does the advice.
+  claim every path: [Int] {
+    if is_safe_from_start(limits, stored, inflows, path) {
+      every minute in result { is_harmless(limits, minute.passage) }
+    }
+  }
+
+  // It's no earlier than it has to be: after one more minute of the plan, no way does.
+  claim every path: [Int] {
+    every at, minute in result {
+      if minute.flow != planned[at]
+          and limits.min_flow <= planned[at] <= limits.capacity
+          and is_safe(limits, inflows, at, path) {
+        path[at] != held_before(stored, result, at) + inflows[at] - planned[at]
+      }
+    }
+  }
+
+  all = bands(limits, inflows)
   var advised = List<Advised>(), held = stored
-  for at, band in bands(limits, inflows) {
+  for at, band in all {
+    invariant advised.size == at and held == held_before(stored, advised, at)
+    invariant every i, minute in advised {
+      minute.flow == steer(limits, all[i], held_before(stored, advised, i) + inflows[i], planned[i])
+        and minute.passage == limits.pass(held_before(stored, advised, i), inflows[i], Gates {
+          turbine: minute.flow,
+        })
+    }
+
+    invariant every path: [Int] {
+      if is_safe_from_start(limits, stored, inflows, path) {
+        (at == 0 or all[at - 1].floor <= held <= all[at - 1].ceiling)
+          and every minute in advised { is_harmless(limits, minute.passage) }
+      }
+    }
+
     flow = steer(limits, band, held + inflows[at], planned[at])
     passage = limits.pass(held, inflows[at], Gates { turbine: flow })
     advised.push(Advised { flow, passage })
@@ -28,6 +73,29 @@ pub fn advise(limits: Limits, stored: Litres, inflows: [Litres], planned: [Flow]
   }
 
   advised
+}
+
+spec fn held_before(stored: Int, advised: [Advised], at: Int) -> Int {
+  if 0 < at <= advised.size { advised[at - 1].passage.stored } else { stored }
+}
+
+spec fn is_harmless(limits: Limits, passage: Passage) -> Bool {
+  passage.spill == 0 and limits.lower <= passage.stored <= limits.upper
+}
+
+// `path` has what's stored at the end of each minute. It's safe if, from the end of minute `from`
+// on, it stays within the limits by way of the turbines alone.
+spec fn is_safe(limits: Limits, inflows: [Litres], from: Int, path: [Int]) -> Bool {
+  path.size == inflows.size and 0 <= from < path.size and every at in from..path.size {
+    limits.lower <= path[at] <= limits.upper
+      and (at == from
+        or limits.min_flow <= path[at - 1] + inflows[at] - path[at] <= limits.capacity)
+  }
+}
+
+spec fn is_safe_from_start(limits: Limits, stored: Int, inflows: [Litres], path: [Int]) -> Bool {
+  is_safe(limits, inflows, 0, path)
+    and limits.min_flow <= stored + inflows[0] - path[0] <= limits.capacity
 }
 
 // Returns the flow nearest to `planned` that leaves `water` in the band, or as near to it as the
@@ -39,12 +107,45 @@ fn steer(limits: Limits, band: Band, water: Litres, planned: Flow) -> Flow {
 
 // Returns the band for the end of each minute.
 fn bands(limits: Limits, inflows: [Litres]) -> List<Band> {
+  claim result.size == inflows.size
+  claim every band in result { limits.lower <= band.floor and band.ceiling <= limits.upper }
+  claim every at in 1..result.size { leads_to(limits, result[at - 1], result[at], inflows[at]) }
+
+  // No safe way of running the dam leaves the bands.
+  claim every path: [Int] {
+    every from in 0..result.size {
+      if is_safe(limits, inflows, from, path) {
+        every at in from..result.size { result[at].floor <= path[at] <= result[at].ceiling }
+      }
+    }
+  }
+
   var all = List.filled(inflows.size, Band { floor: limits.lower, ceiling: limits.upper })
-  for at in reverse 1..inflows.size { all[at - 1] = band_before(limits, all[at], inflows[at]) }
+  for at in reverse 1..inflows.size {
+    invariant all.size == inflows.size
+    invariant every band in all { limits.lower <= band.floor and band.ceiling <= limits.upper }
+    invariant every i in at..all.size { leads_to(limits, all[i - 1], all[i], inflows[i]) }
+    invariant every path: [Int] {
+      every from in 0..all.size {
+        if is_safe(limits, inflows, from, path) {
+          every i in max(from, at - 1)..all.size { all[i].floor <= path[i] <= all[i].ceiling }
+        }
+      }
+    }
+
+    all[at - 1] = band_before(limits, all[at], inflows[at])
+  }
+
   all
 }
 
 fn band_before(limits: Limits, next: Band, inflow: Litres) -> Band {
   floor = (next.floor + limits.min_flow - inflow).clamp(limits.lower, limits.upper)
   Band { floor, ceiling: (next.ceiling + limits.capacity - inflow).clamp(floor, limits.upper) }
+}
+
+// From anywhere in `band`, the turbines can reach `next`, unless the band had to be cut to fit.
+spec fn leads_to(limits: Limits, band: Band, next: Band, inflow: Int) -> Bool {
+  band.floor >= min(next.floor + limits.min_flow - inflow, limits.upper)
+    and band.ceiling <= max(next.ceiling + limits.capacity - inflow, band.floor)
 }
