@@ -61,3 +61,10 @@ pub fn Schedule.with_flows(self, from: Minute, flows: [Flow]) -> Schedule {
   changed.follow_from(from + flows.size, self)
   changed
 }
+
+// Returns this schedule until the first of `steps`, and then those, which are in order of time.
+pub fn Schedule.with_steps(self, steps: [Step]) -> Schedule {
+  var changed = copy self
+  for step in steps { changed.set_from(step.from, step.flow) }
+  changed
+}

@@ -1,0 +1,48 @@
+// Reads plan.csv and inflows.csv. A row gives a dam's flow from a time until that dam's next row.
+import csv
+import ./river { Problem, River }
+import ./schedule { Schedule, Step }
+import ./units { Cumecs }
+
+data Row is csv.Csv { time: Moment, dam: Text, flow: Cumecs }
+
+// Returns each dam's steps, in order of time. A flow that the dam can't keep to is refused.
+pub fn parse_plan(text: Str, chain: River) -> List<List<Step>> {
+  parse(text, chain, (site, step) => {
+    if step.flow > site.limits.capacity {
+      fail Problem { message: "that's more than the turbines of {site.name} can take" }
+    }
+
+    if step.flow < site.limits.min_flow {
+      fail Problem { message: "that's under the minimum flow of {site.name}" }
+    }
+  })
+}
+
+// Returns what reaches each reservoir other than from the dam above.
+pub fn parse_inflows(text: Str, chain: River) -> List<Schedule> {
+  parse(text, chain, (_, _) => {}).map(steps => Schedule.steady(0).with_steps(steps))
+}
+
+fn parse(text: Str, chain: River, check: fn(river.Dam, Step) fails Problem) -> List<List<Step>> {
+  var by_dam = List.filled(chain.dams.size, List<Step>())
+  var rows = csv.named_reader(text, ',') catch e { fail Problem { message: "{e}" } }
+  while rows.next() catch e { fail Problem { message: "{e}" } } {
+    row = rows.decode<Row>(csv.RecordOptions { trim_cells: true }) catch e {
+      fail Problem { message: "{e}" }
+    }
+
+    step = Step { from: units.minute_of(row.time), flow: units.flow_of(row.flow) }
+    {
+      index = chain.position_of(row.dam)
+      check(chain.dams[index], step)
+      by_dam[index].push(step)
+    } catch e {
+      fail Problem { message: "line {rows.line}: {e.message}" }
+    }
+  }
+
+  // The sort is stable, so of two rows for one minute, the later one counts.
+  for edit steps in by_dam { steps.sort_by_int(step => step.from) }
+  by_dam
+}

@@ -1,0 +1,30 @@
+import ./fixtures { cumec, two_dams }
+
+fn problem_in(rows: Str) -> Text {
+  _ = parse_plan("time,dam,flow\n{rows}", two_dams()) catch e { return e.message }
+  "none"
+}
+
+test "rows may come in any order and any time zone, and the later of a tie counts" {
+  text = """
+    time,dam,flow
+    1970-01-01T00:03:00Z, Top, 7
+    1970-01-01T01:01:30+01:00,Top,0.5
+    1970-01-01T00:03:00Z,Top,3
+    """
+  expect parse_inflows(text, two_dams()).map(inflow => inflow.flows(0, 4))
+    == [[0, cumec / 2, cumec / 2, 3 * cumec], [0, 0, 0, 0]]
+}
+
+test "a plan may reach a dam's limits, but not pass them" {
+  expect problem_in("1970-01-01T00:00:00Z,Top,{each(10, 200)}") == "none"
+  expect problem_in("1970-01-01T00:00:00Z,Top,200.001")
+    == "line 2: that's more than the turbines of Top can take"
+  expect problem_in("1970-01-01T00:00:00Z,Top,9.999")
+    == "line 2: that's under the minimum flow of Top"
+}
+
+test "a bad row is refused, with its line" {
+  expect problem_in("1970-01-01T00:00:00Z,Tip,20") == "line 2: there's no dam called Tip"
+  expect problem_in(each("noon,Top,20", "1970-01-01T00:00:00Z,Top,-1", "a,b")).contains("line 2")
+}
