@@ -1,0 +1,109 @@
+// The levels and flows that were really measured, from readings.csv.
+import csv
+import ./dam { Gates }
+import ./river { Problem, River }
+import ./units { Cumecs, Litres, Metres, Minute }
+
+// How many minutes a measured flow is believed for, if no other follows it.
+const flow_lasts = 60
+
+pub data Reading { minute: Minute, stored: Litres?, gates: Gates? }
+
+// One dam's readings, in order of time. Of two in one minute, the later counts.
+pub type Gauge { readings: List<Reading> = [] }
+
+pub fn Gauge.silent() -> Gauge { Gauge {} }
+
+// Returns the readings that were taken in `minute` or before it.
+pub fn Gauge.through(self, minute: Minute) -> [Reading] {
+  @readings[..@readings.partition_point(reading => reading.minute <= minute)]
+}
+
+// Returns what the reservoir was measured to hold at the start of `minute`.
+pub fn Gauge.stored_at(self, minute: Minute) -> Litres? {
+  for _, reading in reverse @through(minute) {
+    if reading.minute < minute { break }
+    if reading.stored is not none { return reading.stored }
+  }
+
+  none
+}
+
+// Returns what the dam was last measured to let out, unless that's too long before `minute`.
+pub fn Gauge.gates_at(self, minute: Minute) -> Gates? {
+  for _, reading in reverse @through(minute) {
+    if reading.minute + flow_lasts <= minute { break }
+    if reading.gates is not none { return reading.gates }
+  }
+
+  none
+}
+
+// `skipped` says what was wrong with each row that was left out.
+pub data Readings { gauges: List<Gauge>, skipped: List<Text> }
+
+data Row is csv.Csv { time: Moment, dam: Text, level: Metres?, turbine: Cumecs?, spill: Cumecs? }
+
+// A gauge's glitch mustn't blind the screen to every other gauge, so a bad row is skipped.
+pub fn parse(text: [u8], chain: River) -> Readings {
+  var by_dam = List.filled(chain.dams.size, List<Reading>()), skipped = List<Text>()
+  var rows = csv.named_line_reader(','), number = 0
+  (whole, unfinished) = split_unfinished(text)
+  for line in whole.split('\n') {
+    number += 1
+    (index, reading) = read_line(edit rows, line, chain) catch e {
+      skipped.push("line {number}: {e.message}")
+      continue
+    } else continue
+
+    by_dam[index].push(reading)
+  }
+
+  // A line that's still being written may have lost the last digits of a number.
+  if not unfinished.is_empty() { skipped.push("line {number}: it has no line ending yet") }
+
+  for edit readings in by_dam { readings.sort_by_int(reading => reading.minute) }
+  Readings { gauges: by_dam.map(readings => Gauge { readings }), skipped }
+}
+
+fn split_unfinished(text: [u8]) -> ([u8], [u8]) {
+  end = if text.find_last('\n') is some(last) { last + 1 } else { 0 }
+  (text[..end], text[end..])
+}
+
+// Returns a reading and the position of its dam, or none for the header or a blank line.
+fn read_line(edit rows: csv.LineReader, line: [u8], chain: River) -> (Size, Reading)? {
+  var outcome = rows.add_line(concat([line, "\n"]))
+
+  // A stray quote would otherwise swallow the lines that follow.
+  if rows.is_mid_row() { outcome = rows.end() }
+  match outcome {
+    :need_input => return none
+    :invalid(kind) => fail Problem { message: "{kind.message()}" }
+    :row => {}
+  }
+
+  row = rows.decode<Row>(csv.RecordOptions { trim_cells: true }) catch e {
+    fail Problem { message: "{e.column}: {e.message}" }
+  }
+
+  index = chain.position_of(row.dam)
+  (index, row.to_reading(chain.dams[index]))
+}
+
+fn Row.to_reading(self, site: river.Dam) -> Reading {
+  var reading = Reading { minute: units.minute_of(@time), stored: none, gates: none }
+  if @level is some(level) {
+    reading.stored = site.shape.volume_at(level)
+      else fail Problem { message: "the level is outside the shape of {site.name}" }
+  }
+
+  if @turbine is some(turbine) {
+    spill = @spill.map(rate => units.flow_of(rate))
+    reading.gates = Gates { turbine: units.flow_of(turbine), spill }
+  } else if @spill is not none {
+    fail Problem { message: "a spill needs a turbine flow beside it" }
+  }
+
+  reading
+}

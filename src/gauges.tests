@@ -1,0 +1,45 @@
+import ./fixtures { cumec, metre, two_dams }
+
+fn read(rows: Str) -> Readings { parse("time,dam,level,turbine,spill\n{rows}", two_dams()) }
+
+const good_row = "1970-01-01T00:05:00Z,Top,40,100,\n"
+
+test "a level counts in its own minute, and a flow for an hour" {
+  top = read(good_row).gauges[0]
+  expect top.stored_at(5) == 40 * metre and top.stored_at(each(4, 6)) is none
+  expect top.gates_at(each(5, 64)) == Gates { turbine: 100 * cumec }
+  expect top.gates_at(each(4, 65)) is none
+}
+
+test "readings may be late or partial, and end in CR LF" {
+  readings = read("1970-01-01T00:09:00Z,Top,41,,\r\n1970-01-01T00:07:00Z,Top,,80,3\r\n{good_row}")
+  top = readings.gauges[0]
+  expect readings.skipped.is_empty()
+  expect top.gates_at(9) == Gates { turbine: 80 * cumec, spill: 3 * cumec }
+  expect top.stored_at(7) is none and top.stored_at(9) == 41 * metre
+}
+
+test "a bad row costs only itself" {
+  bad = each(
+    "1970-01-01T00:01:00Z,Top,-999,,",
+    "1970-01-01T00:01:00Z,Tip,40,,",
+    "1970-01-01T00:01:00Z,Top,,,5",
+    "1970-01-01T00:01:00Z,Top,high,,",
+    `1970-01-01T00:01:00Z,"Top,40,,`,
+    "1970-01-01T00:01:00Z,Top",
+  )
+  readings = read("{bad}\n{good_row}")
+  expect readings.skipped.size == 1 and readings.skipped[0].starts_with("line 2: ")
+  expect readings.gauges[0].through(99).map(reading => reading.minute) == [5]
+}
+
+test "a line that's half written waits for its ending" {
+  readings = read("{good_row}1970-01-01T00:06:00Z,Top,40,100,1")
+  expect readings.skipped == ["line 3: it has no line ending yet"]
+  expect readings.gauges[0].through(99).size == 1
+}
+
+test "noise never stops the rows before it from being read" (noise: [u8]) {
+  text = concat(["time,dam,level,turbine,spill\n{good_row}", noise])
+  expect parse(text, two_dams()).gauges[0].stored_at(5) == 40 * metre
+}
