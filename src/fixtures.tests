@@ -1,5 +1,9 @@
 // A river with round numbers, for the tests of other modules.
+import ./gauges
 import ./river { River }
+import ./schedule { Schedule }
+import ./units
+import ./watch { Observed, Watch }
 
 // A metre holds 0.36 hm³ at both dams, so 100 m³/s moves a level by a metre an hour. The start is
 // minute 0.
@@ -22,4 +26,21 @@ pub const metre = 360_000_000
 
 pub fn two_dams() -> River {
   river.parse(river_json) catch e { panic("{e.message}") }
+}
+
+// A row of a CSV file, which begins with the time of `minute`.
+pub fn row_at(minute: Int, cells: Str) -> Text { "{units.start_of(minute)},{cells}\n" }
+
+// A steady inflow to Top, in m³/s, and these rows of readings.
+pub fn observing(inflow: Int, rows: Str = "") -> Observed {
+  Observed {
+    inflows: [Schedule.steady(inflow * cumec), Schedule.steady(0)],
+    gauges: gauges.parse("time,dam,level,turbine,spill\n{rows}", two_dams()).gauges,
+  }
+}
+
+// The river at its start, with steady flows in m³/s.
+pub fn steady_watch(inflow: Int, top: Int, foot: Int) -> Watch {
+  plans = [Schedule.steady(top * cumec), Schedule.steady(foot * cumec)]
+  Watch.new(two_dams(), plans, observing(inflow), 0)
 }

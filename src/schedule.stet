@@ -68,3 +68,8 @@ pub fn Schedule.with_steps(self, steps: [Step]) -> Schedule {
   for step in steps { changed.set_from(step.from, step.flow) }
   changed
 }
+
+pub fn Schedule.agrees_before(self, other: Schedule, minute: Minute) -> Bool {
+  @initial == other.initial
+    and @steps.filter(step => step.from < minute) == other.steps.filter(step => step.from < minute)
+}

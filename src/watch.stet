@@ -1,0 +1,113 @@
+// Follows the river up to the present: by its gauges where they speak, and by its plans elsewhere.
+//
+// Readings arrive late, so the last few hours are worked out again whenever something changes. That
+// gives the same releases only because the plans for minutes that are over can't be changed.
+import ./dam { Gates, Passage }
+import ./gauges { Gauge }
+import ./river { River }
+import ./schedule { Schedule }
+import ./units { Minute }
+import ./valley { Conditions, Valley }
+
+// How many minutes of the past are kept for the screen.
+pub const look_back = 6 * 60
+
+// What's known about the river from outside, for each dam.
+pub data Observed { inflows: List<Schedule>, gauges: List<Gauge> }
+
+// `settled` is the river `look_back` minutes ago, or at its start if that's later, and `past` has
+// each dam's passages from then until `present`.
+pub type Watch {
+  pub readonly chain: River,
+  pub readonly plans: List<Schedule>,
+  pub readonly observed: Observed,
+  pub readonly present: Valley,
+  pub readonly past: List<List<Passage>> = [],
+  settled: Valley,
+}
+
+pub fn Watch.new(chain: River, plans: [Schedule], take observed: Observed, now: Minute) -> Watch {
+  require chain.start <= now
+
+  settled = opening(chain, plans, observed)
+  var watch = Watch { chain, plans, observed, present: settled, settled }
+  watch.replay(now)
+  watch
+}
+
+// The first minute whose water hasn't been released yet.
+pub fn Watch.now(self) -> Minute { @present.minute }
+
+// If the clock is set back, the river waits for it, since released water can't be taken back.
+pub fn Watch.advance_to(edit self, minute: Minute) {
+  claim identical(@plans, old @plans)
+
+  if minute > @now() { @replay(minute) }
+}
+
+pub fn Watch.observe(edit self, take observed: Observed) {
+  claim identical(@plans, old @plans)
+
+  if not observed.agrees_through(@observed, @settled.minute) {
+    @settled = opening(@chain, @plans, observed)
+  }
+
+  @observed = observed
+  @replay(@now())
+}
+
+// Follows `proposed` at one dam from now on. This is the only way that a plan changes.
+pub fn Watch.change_plan(edit self, index: Size, proposed: Schedule) {
+  require index < @plans.size
+
+  // No water moves, and nothing changes but the plans.
+  claim identical(self, Watch { ..old self, plans: @plans }) and @plans.size == old @plans.size
+  claim every other in 0..@plans.size { other == index or @plans[other] == (old @plans)[other] }
+  claim every minute: Minute {
+    @plans[index].at(minute)
+      == if minute < @present.minute { (old @plans)[index].at(minute) } else { proposed.at(minute) }
+  }
+
+  @plans[index].follow_from(@present.minute, proposed)
+}
+
+fn Watch.replay(edit self, now: Minute) {
+  while @settled.minute < now - look_back { _ = follow(edit @settled, @plans, @observed) }
+
+  @present = @settled
+  @past = List.filled(@plans.size, List<Passage>())
+  while @present.minute < now {
+    for index, passage in follow(edit @present, @plans, @observed) { @past[index].push(passage) }
+  }
+}
+
+fn opening(chain: River, plans: [Schedule], observed: Observed) -> Valley {
+  var state = Valley.new(chain, plans)
+  believe_levels(edit state, observed)
+  state
+}
+
+// Lets one minute of the past go by.
+fn follow(edit state: Valley, plans: [Schedule], observed: Observed) -> List<Passage> {
+  minute = state.minute
+  passages = state.step(List.filled_by(plans.size, index => Conditions {
+    side_inflow: observed.inflows[index].at(minute),
+    gates: observed.gauges[index].gates_at(minute) else Gates { turbine: plans[index].at(minute) },
+  }))
+
+  believe_levels(edit state, observed)
+  passages
+}
+
+fn believe_levels(edit state: Valley, observed: Observed) {
+  for index, gauge in observed.gauges {
+    if gauge.stored_at(state.minute) is some(stored) { state.correct(index, stored) }
+  }
+}
+
+fn Observed.agrees_through(self, other: Observed, minute: Minute) -> Bool {
+  every index in 0..@gauges.size {
+    @gauges[index].through(minute) == other.gauges[index].through(minute)
+      and @inflows[index].agrees_before(other.inflows[index], minute)
+  }
+}
