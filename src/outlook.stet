@@ -1,0 +1,110 @@
+// What lies ahead for each reservoir, and what to do about it. Times here are minutes from now.
+import ./advice { Advised }
+import ./dam { Gates, Limits, Passage }
+import ./schedule { Schedule }
+import ./units { Flow }
+import ./valley { Conditions }
+import ./watch { Watch }
+
+pub const look_ahead = 48 * 60
+
+// Each list has an item for each minute. `passages` is what happens if every dam keeps to its plan,
+// and `advised` is what happens if this one takes its advice and the others don't.
+pub data Outlook { planned: List<Flow>, passages: List<Passage>, advised: List<Advised> }
+
+// The first two are things to do, and the others are things that will happen.
+pub type Kind = generate | hold_back | spill | run_low
+
+pub data Alert { kind: Kind, due: Size }
+
+// An unbroken run of minutes in which the advice is above the plan, or below it. `furthest` is its
+// highest flow or its lowest, and `volume` is how much it differs from the plan in all.
+pub data Move { is_more: Bool, from: Size, until: Size, furthest: Flow, volume: Int }
+
+pub fn of_each_dam(river: Watch) -> List<Outlook> {
+  var outlooks = List<Outlook>()
+  for index, passages in project(river, river.plans) {
+    stretch = river.present.stretches[index]
+    planned = river.plans[index].flows(river.now(), look_ahead)
+    inflows = passages.map(passage => passage.inflow)
+    advised = advice.advise(stretch.limits, stretch.stored, inflows, planned)
+    outlooks.push(Outlook { planned, passages, advised })
+  }
+
+  outlooks
+}
+
+// Returns each dam's passages, if `plans` are followed from now on.
+fn project(river: Watch, plans: [Schedule]) -> List<List<Passage>> {
+  var state = copy river.present, by_dam = List.filled(plans.size, List<Passage>())
+  for minute in river.now()..river.now() + look_ahead {
+    conditions = List.filled_by(plans.size, index => Conditions {
+      side_inflow: river.observed.inflows[index].at(minute),
+      gates: Gates { turbine: plans[index].at(minute) },
+    })
+
+    for index, passage in state.step(conditions) { by_dam[index].push(passage) }
+  }
+
+  by_dam
+}
+
+// Returns the plan of the dam at `index`, with its advice in place.
+pub fn advised_plan(river: Watch, outlooks: [Outlook], index: Size) -> Schedule {
+  river.plans[index].with_flows(river.now(), outlooks[index].advised.map(minute => minute.flow))
+}
+
+// Returns what would happen at each dam if just the one at `index` took its advice.
+pub fn after_advice(river: Watch, outlooks: [Outlook], index: Size) -> List<List<Passage>> {
+  var plans = copy river.plans
+  plans[index] = advised_plan(river, outlooks, index)
+  project(river, plans)
+}
+
+pub fn Outlook.advised_passages(self) -> List<Passage> { @advised.map(minute => minute.passage) }
+
+pub fn Outlook.moves(self) -> List<Move> {
+  var moves = List<Move>()
+  for at, minute in @advised {
+    change = minute.flow - @planned[at]
+    if change == 0 { continue }
+
+    is_more = change > 0
+    if not (moves.last() is some(last) and last.until == at and last.is_more == is_more) {
+      moves.push(Move { is_more, from: at, until: at, furthest: minute.flow, volume: 0 })
+    }
+
+    edit move = moves[moves.size - 1]
+    move.until += 1
+    move.volume += change.abs()
+    move.furthest = if is_more {
+      max(move.furthest, minute.flow)
+    } else {
+      min(move.furthest, minute.flow)
+    }
+  }
+
+  moves
+}
+
+// Returns what to count down to: the first deadline, or trouble before it that advice can't avert.
+pub fn Outlook.alert(self, limits: Limits) -> Alert? {
+  for due, minute in @advised {
+    if minute.flow > @planned[due] { return Alert { kind: :generate, due } }
+    if minute.flow < @planned[due] { return Alert { kind: :hold_back, due } }
+    if minute.passage.spill > 0 { return Alert { kind: :spill, due } }
+    if minute.passage.stored < limits.lower { return Alert { kind: :run_low, due } }
+  }
+
+  none
+}
+
+pub fn spilled(passages: [Passage]) -> Int { passages.sum(passage => passage.spill) }
+
+pub fn first_spill(passages: [Passage]) -> Size? {
+  passages.find_where(passage => passage.spill > 0)
+}
+
+pub fn first_low(passages: [Passage], limits: Limits) -> Size? {
+  passages.find_where(passage => passage.stored < limits.lower)
+}
