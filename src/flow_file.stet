@@ -19,6 +19,14 @@ pub fn parse_plan(text: Str, chain: River) -> List<List<Step>> {
   })
 }
 
+// Returns each dam's plan. Before its first row, a dam releases its minimum flow.
+pub fn first_plans(text: Str, chain: River) -> List<Schedule> {
+  steps = parse_plan(text, chain)
+  List.filled_by(steps.size, index => {
+    Schedule.steady(chain.dams[index].limits.min_flow).with_steps(steps[index])
+  })
+}
+
 // Returns what reaches each reservoir other than from the dam above.
 pub fn parse_inflows(text: Str, chain: River) -> List<Schedule> {
   parse(text, chain, (_, _) => {}).map(steps => Schedule.steady(0).with_steps(steps))

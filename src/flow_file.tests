@@ -28,3 +28,8 @@ test "a bad row is refused, with its line" {
   expect problem_in("1970-01-01T00:00:00Z,Tip,20") == "line 2: there's no dam called Tip"
   expect problem_in(each("noon,Top,20", "1970-01-01T00:00:00Z,Top,-1", "a,b")).contains("line 2")
 }
+
+test "a dam releases its minimum flow until its plan begins" {
+  plans = first_plans("time,dam,flow\n1970-01-01T00:01:00Z,Top,20", two_dams())
+  expect plans.map(plan => plan.flows(0, 2)) == [[10 * cumec, 20 * cumec], [10 * cumec, 10 * cumec]]
+}

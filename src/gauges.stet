@@ -4,8 +4,8 @@ import ./dam { Gates }
 import ./river { Problem, River }
 import ./units { Cumecs, Litres, Metres, Minute }
 
-// How many minutes a measured flow is believed for, if no other follows it.
-const flow_lasts = 60
+// How many minutes a reading stays fresh for. A measured flow is believed for that long.
+const fresh_for = 60
 
 pub data Reading { minute: Minute, stored: Litres?, gates: Gates? }
 
@@ -21,22 +21,21 @@ pub fn Gauge.through(self, minute: Minute) -> [Reading] {
 
 // Returns what the reservoir was measured to hold at the start of `minute`.
 pub fn Gauge.stored_at(self, minute: Minute) -> Litres? {
-  for _, reading in reverse @through(minute) {
-    if reading.minute < minute { break }
-    if reading.stored is not none { return reading.stored }
-  }
+  @recent(minute, 1).last_where(reading => reading.stored is not none)?.stored
+}
 
-  none
+pub fn Gauge.has_fresh_level(self, minute: Minute) -> Bool {
+  @recent(minute, fresh_for).any(reading => reading.stored is not none)
 }
 
 // Returns what the dam was last measured to let out, unless that's too long before `minute`.
 pub fn Gauge.gates_at(self, minute: Minute) -> Gates? {
-  for _, reading in reverse @through(minute) {
-    if reading.minute + flow_lasts <= minute { break }
-    if reading.gates is not none { return reading.gates }
-  }
+  @recent(minute, fresh_for).last_where(reading => reading.gates is not none)?.gates
+}
 
-  none
+// Returns the readings of the `count` minutes that end with `minute`.
+fn Gauge.recent(self, minute: Minute, count: Size) -> [Reading] {
+  @through(minute)[@through(minute - count).size..]
 }
 
 // `skipped` says what was wrong with each row that was left out.

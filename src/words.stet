@@ -1,0 +1,32 @@
+// Numbers and times as the screen shows them.
+import ./units
+
+// In m³/s, with no unit. A small flow keeps its fraction.
+pub fn flow(litres_a_minute: Int) -> Text {
+  cumecs = F64(litres_a_minute) / 60_000.0
+  if cumecs >= 10.0 { cumecs.to_fixed(0) } else { cumecs.to_fixed(2).without_trailing_zeros() }
+}
+
+// A small volume is in m³, rounded up so that a spill never reads as nothing.
+pub fn volume(litres: units.Litres) -> Text {
+  if litres >= 10_000_000 { return "{hectometres(litres)} hm³" }
+  "{litres.ceil_div(1000).with_commas()} m³"
+}
+
+pub fn hectometres(litres: Int) -> Text { (F64(litres) / 1e9).to_fixed(2) }
+
+pub fn countdown(left: Duration) -> Text {
+  seconds = left.seconds()
+  if seconds <= 0 { return "NOW" }
+  "in {seconds / 3600}:{(seconds / 60 % 60).zero_pad(2)}:{(seconds % 60).zero_pad(2)}"
+}
+
+pub fn span(minutes: Size) -> Text {
+  if minutes < 60 { return "{minutes}m" }
+  if minutes % 60 == 0 { "{minutes / 60}h" } else { "{minutes / 60}h{(minutes % 60).zero_pad(2)}" }
+}
+
+expect flow(12_600_000) == "210" and flow(30_000) == "0.5" and flow(0) == "0"
+expect volume(1_234_000_000) == "1.23 hm³" and volume(1) == "1 m³"
+expect countdown(26h + 5m + 9s) == "in 26:05:09" and countdown(-30s) == "NOW"
+expect span(45) == "45m" and span(180) == "3h" and span(305) == "5h05"
