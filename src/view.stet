@@ -2,6 +2,7 @@
 import extra/term_ui as ui
 import extra/tui { Run }
 import ./app { App }
+import ./chart
 import ./outlook { Alert }
 import ./overview
 import ./paint { faint, strong }
@@ -10,7 +11,12 @@ import ./words
 // This runs again after every key or timer, so the state changes only inside a handler.
 pub fn show(edit state: App) {
   title(state)
-  ui.with_size((_, rows) => dams(state, rows))
+  ui.with_size((_, rows) => {
+    dams(state, rows)
+    chart_title(state)
+    ui.canvas((edit frame) => chart.draw(edit frame, state))
+  })
+
   books(state)
   ui.label("↑↓ dam  space pause  <> speed  q quit", style: faint)
 
@@ -68,6 +74,20 @@ fn hidden_dams(state: App, first: Size, count: Size) {
   }
 
   ui.styled_text(runs, wraps: false)
+}
+
+fn chart_title(state: App) {
+  site = state.river.chain.dams[state.selected]
+  ui.canvas(height: :fixed(1), (edit frame) => {
+    frame.put(0, 0, "─".repeat(frame.columns), faint)
+    frame.put(1, 0, " {site.name} ", strong)
+    frame.append(
+      "{words.flow(site.limits.min_flow)}–{words.flow(site.limits.capacity)} m³/s ",
+      faint,
+    )
+    frame.append(" ⠒ planned", paint.water)
+    frame.append(" ⠒ advised ", paint.advised)
+  })
 }
 
 fn books(state: App) {

@@ -80,3 +80,15 @@ test "any size of screen can be drawn" (columns: u8, rows: u8) {
   var state = app_for(steady_watch(inflow: 200, top: 50, foot: 150))
   _ = screen(edit state, down, (columns, rows))
 }
+
+test "the chart runs the level into its limit, and marks the deadline under that point" {
+  var state = app_for(steady_watch(inflow: 100, top: 100, foot: 80))
+  text = screen(edit state, down)
+  deadline = line_with(text, "╵Fri").char_list().find('▲') else panic("it's marked")
+  expect deadline == 9 + (6 + 20) * 71 / 54
+
+  // The limit is dotted until the level reaches it, and is a solid line from then on.
+  upper_limit = line_with(text, "   10.00").char_list()
+  expect upper_limit[deadline - 15] == '⠁' and upper_limit[deadline + 2..].all(cell => cell == '⠉')
+  expect text.contains("    2.00")
+}
