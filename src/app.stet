@@ -1,6 +1,7 @@
 // The state of the screen, and what the scheduler can do to it. There are no ports here, so the
 // caller says what time it is.
 import zone { Zone }
+import ./dam { Passage }
 import ./outlook { Outlook }
 import ./units
 import ./watch { Watch }
@@ -16,10 +17,12 @@ pub table Speed | times: Int {
 // A rehearsal has a clock of its own.
 pub data Rehearsal { speed: Speed = :slow, is_paused: Bool = false }
 
-// `outlooks` is worked out again whenever `river` changes.
+// `outlooks` is worked out again whenever `river` changes, and so is `after_advice`, which is what
+// would happen at each dam if the selected one took its advice.
 pub type App {
   pub readonly river: Watch,
   pub readonly outlooks: List<Outlook> = [],
+  pub readonly after_advice: List<List<Passage>> = [],
   pub readonly clock: Moment,
   pub readonly local_zone: Zone,
   pub readonly selected: Size = 0,
@@ -54,9 +57,18 @@ pub fn Rehearsal.change_speed(edit self, by: Int) {
 
 pub fn App.move_selection(edit self, by: Int) {
   @selected = (@selected + by).clamp(0, @outlooks.size - 1)
+  @after_advice = outlook.after_advice(@river, @outlooks, @selected)
 }
 
 // Returns the time until the start of the minute that's `due` minutes ahead.
 pub fn App.time_until(self, due: Size) -> Duration { units.start_of(@river.now() + due) - @clock }
 
-fn App.look_ahead(edit self) { @outlooks = outlook.of_each_dam(@river) }
+// Returns the local day and time of the minute that's `due` minutes ahead.
+pub fn App.time_in(self, due: Size) -> Text {
+  @local_zone.format("%a %H:%M", units.start_of(@river.now() + due))
+}
+
+fn App.look_ahead(edit self) {
+  @outlooks = outlook.of_each_dam(@river)
+  @after_advice = outlook.after_advice(@river, @outlooks, @selected)
+}

@@ -1,4 +1,6 @@
 // A river with round numbers, for the tests of other modules.
+import zone { Zone }
+import ./app { App, Rehearsal }
 import ./gauges
 import ./river { River }
 import ./schedule { Schedule }
@@ -43,4 +45,8 @@ pub fn observing(inflow: Int, rows: Str = "") -> Observed {
 pub fn steady_watch(inflow: Int, top: Int, foot: Int) -> Watch {
   plans = [Schedule.steady(top * cumec), Schedule.steady(foot * cumec)]
   Watch.new(two_dams(), plans, observing(inflow), 0)
+}
+
+pub fn app_for(river_now: Watch) -> App {
+  App.new(river_now, units.start_of(river_now.now()), Zone.new_utc(), Rehearsal {})
 }

@@ -6,6 +6,7 @@ import ./chart
 import ./outlook { Alert }
 import ./overview
 import ./paint { faint, strong }
+import ./summary
 import ./words
 
 // This runs again after every key or timer, so the state changes only inside a handler.
@@ -15,6 +16,11 @@ pub fn show(edit state: App) {
     dams(state, rows)
     chart_title(state)
     ui.canvas((edit frame) => chart.draw(edit frame, state))
+
+    // The height is fixed so that the chart doesn't jump as advice comes and goes.
+    ui.column(height: :fixed(4), () => {
+      for line in summary.lines(state) { ui.label(line.text, style: line.style) }
+    })
   })
 
   books(state)

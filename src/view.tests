@@ -1,17 +1,9 @@
 // A Session runs the view with no terminal.
-import zone { Zone }
-import ./app { Rehearsal }
-import ./fixtures { observing, row_at, steady_watch }
+import ./fixtures { app_for, observing, row_at, steady_watch }
 import ./sample
-import ./units
-import ./watch { Watch }
 
 const one_row_waves = (80, 16)
 const down = "\x1b[B"
-
-fn app_for(river: Watch) -> App {
-  App.new(river, units.start_of(river.now()), Zone.new_utc(), Rehearsal {})
-}
 
 // Returns the text on the screen after these keys are typed.
 fn screen(edit state: App, keys: Str = "", size: (Int, Int) = (80, 24)) -> Text {

@@ -1,0 +1,94 @@
+// The selected dam's outlook and advice, in sentences.
+import extra/tui { Run, Style }
+import ./app { App }
+import ./dam { Limits, Passage }
+import ./outlook { Move }
+import ./paint { plain, too_high, too_low }
+import ./words
+
+// Returns a run for each line.
+pub fn lines(state: App) -> List<Run> {
+  ahead = state.outlooks[state.selected]
+  limits = state.river.chain.dams[state.selected].limits
+  var runs: List<Run> = [outcome(state, "As planned", ahead.passages, limits)]
+  moves = ahead.moves()
+  if moves.is_empty() {
+    if ahead.alert(limits) is not none {
+      runs.push(Run { text: "No change to this dam's own plan would help." })
+    }
+
+    return runs
+  }
+
+  runs.push(Run { text: instruction(state, moves[0]), style: paint.advised })
+  lead = if moves.size == 1 {
+    "Then"
+  } else {
+    "With {(moves.size - 1).with_noun("later move", "later moves")}"
+  }
+
+  runs.push(outcome(state, lead, ahead.advised_passages(), limits))
+  if harm_downstream(state) is some(text) { runs.push(Run { text, style: too_low }) }
+  runs
+}
+
+fn outcome(state: App, lead: Str, passages: [Passage], limits: Limits) -> Run {
+  var troubles = List<Text>(), style: Style = plain
+  if outlook.first_low(passages, limits) is some(due) {
+    troubles.push("is too low from {state.time_in(due)}")
+    style = too_low
+  }
+
+  if outlook.first_spill(passages) is some(due) {
+    troubles.push("spills {words.volume(outlook.spilled(passages))} from {state.time_in(due)}")
+    style = too_high
+  }
+
+  // A gauge can find a reservoir over its limit, which it may then leave without spilling.
+  if troubles.is_empty() and passages[0].stored > limits.upper {
+    troubles.push("starts over its upper limit, but spills nothing")
+  }
+
+  if troubles.is_empty() { troubles.push("stays within its limits") }
+  Run { text: "{lead}, it {troubles.join(" and ")}.", style }
+}
+
+fn instruction(state: App, move: Move) -> Text {
+  start = if move.from == 0 { "Now" } else { "By {state.time_in(move.from)}" }
+  (action, change) = if move.is_more {
+    ("generate up to", "more")
+  } else {
+    ("hold back to", "less")
+  }
+
+  "{start}, {action} {words.flow(move.furthest)} m³/s: {words.volume(move.volume)} {change}"
+    + " by {state.time_in(move.until)}."
+}
+
+// Advice is for one dam alone, so this names the first one below that it would make worse.
+fn harm_downstream(state: App) -> Text? {
+  for index in state.selected + 1..state.outlooks.size {
+    site = state.river.chain.dams[index]
+    (before, after) = (state.outlooks[index].passages[..], state.after_advice[index][..])
+    if sooner(outlook.first_spill(after), outlook.first_spill(before)) is some(due) {
+      return "But {site.name} would then spill from {state.time_in(due)}, unless it acts too."
+    }
+
+    extra = outlook.spilled(after) - outlook.spilled(before)
+    if extra > 0 {
+      return "But {site.name} would then spill {words.volume(extra)} more."
+    }
+
+    low = sooner(outlook.first_low(after, site.limits), outlook.first_low(before, site.limits))
+    if low is some(due) {
+      return "But {site.name} would then be too low from {state.time_in(due)}, unless it acts too."
+    }
+  }
+
+  none
+}
+
+// Returns `due` if `other` is later or never.
+fn sooner(due: Size?, other: Size?) -> Size? {
+  if due is some(at) and other is some(later) and later <= at { none } else { due }
+}
