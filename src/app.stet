@@ -3,7 +3,8 @@
 import zone { Zone }
 import ./dam { Passage }
 import ./outlook { Outlook }
-import ./units
+import ./schedule { Schedule }
+import ./units { Flow, Minute }
 import ./watch { Watch }
 
 pub table Speed | times: Int {
@@ -17,8 +18,12 @@ pub table Speed | times: Int {
 // A rehearsal has a clock of its own.
 pub data Rehearsal { speed: Speed = :slow, is_paused: Bool = false }
 
+// A change to the plans that the scheduler has asked for.
+pub type Request = raise_hour | lower_hour | take_advice | undo
+
 // `outlooks` is worked out again whenever `river` changes, and so is `after_advice`, which is what
-// would happen at each dam if the selected one took its advice.
+// would happen at each dam if the selected one took its advice. `hour` is the start of the hour
+// whose plan the keys change, and `history` has the plans from before each change.
 pub type App {
   pub readonly river: Watch,
   pub readonly outlooks: List<Outlook> = [],
@@ -26,11 +31,15 @@ pub type App {
   pub readonly clock: Moment,
   pub readonly local_zone: Zone,
   pub readonly selected: Size = 0,
+  pub readonly hour: Minute,
   pub rehearsal: Rehearsal?,
+  pub notice: Text = "",
+  history: List<List<Schedule>> = [],
 }
 
 pub fn App.new(take river: Watch, clock: Moment, local_zone: Zone, rehearsal: Rehearsal?) -> App {
-  var app = App { river, clock, local_zone, rehearsal }
+  hour = hour_of(river.now(), local_zone)
+  var app = App { river, clock, local_zone, hour, rehearsal }
   app.look_ahead()
   app
 }
@@ -41,6 +50,7 @@ pub fn App.set_clock(edit self, clock: Moment) {
   if minute <= @river.now() { return }
 
   @river.advance_to(minute)
+  @move_hour(0)
   @look_ahead()
 }
 
@@ -58,6 +68,84 @@ pub fn Rehearsal.change_speed(edit self, by: Int) {
 pub fn App.move_selection(edit self, by: Int) {
   @selected = (@selected + by).clamp(0, @outlooks.size - 1)
   @after_advice = outlook.after_advice(@river, @outlooks, @selected)
+}
+
+// The chosen hour stays between the present one and the end of the outlook.
+pub fn App.move_hour(edit self, by: Int) {
+  first = hour_of(@river.now(), @local_zone)
+  @hour = (@hour + 60 * by).clamp(first, first + outlook.look_ahead - 60)
+}
+
+// Returns what's left of the chosen hour, in minutes from now.
+pub fn App.chosen_minutes(self) -> (Size, Size) {
+  (max(@hour - @river.now(), 0), @hour + 60 - @river.now())
+}
+
+// Returns the start of the hour on the local clock, which needn't be a whole hour in UTC.
+fn hour_of(minute: Minute, local_zone: Zone) -> Minute {
+  minute - local_zone.to_local(units.start_of(minute)).time.minute
+}
+
+pub fn App.carry_out(edit self, request: Request) {
+  name = @river.chain.dams[@selected].name
+  match request {
+    :raise_hour => @notice = if @replan(@nudged(1)) { "" } else { "The turbines are flat out." }
+    :lower_hour => @notice = if @replan(@nudged(-1)) { "" } else { "That's the minimum flow." }
+    :take_advice => {
+      is_changed = @replan(outlook.advised_plan(@river, @outlooks, @selected))
+      @notice = if is_changed { "{name} follows the advice." } else { "{name} has no advice." }
+    }
+    :undo => @undo()
+  }
+}
+
+// Returns the selected dam's plan, with the chosen hour moved by `steps`, as far as the dam allows.
+fn App.nudged(self, steps: Int) -> Schedule {
+  limits = @river.chain.dams[@selected].limits
+  (from, until) = @chosen_minutes()
+  flows: List<Flow> = @outlooks[@selected].planned[from..until].map(flow => {
+    (flow + steps * step_for(limits.capacity)).clamp(limits.min_flow, limits.capacity)
+  })
+
+  @river.plans[@selected].with_flows(@river.now() + from, flows)
+}
+
+// Returns a power of ten, in m³/s, that takes at least ten presses to cross a dam's range.
+fn step_for(capacity: Flow) -> Int {
+  var step = units.flow_of(0.001)
+  while step * 100 <= capacity { step *= 10 }
+  step
+}
+
+// Returns whether that changed the selected dam's plan.
+fn App.replan(edit self, proposed: Schedule) -> Bool {
+  var plans = copy @river.plans
+  plans[@selected] = proposed
+  @change_plans(plans)
+}
+
+// Follows `plans` from now on, in a way that can be undone. Returns whether anything changed.
+pub fn App.change_plans(edit self, plans: [Schedule]) -> Bool {
+  before = @river.plans
+  @follow(plans)
+  if @river.plans == before { return false }
+  @history.push(before)
+  true
+}
+
+fn App.undo(edit self) {
+  plans = @history.pop() else {
+    @notice = "There's nothing to undo."
+    return
+  }
+
+  @follow(plans)
+  @notice = "Undone from now on. What's already released stays released."
+}
+
+fn App.follow(edit self, plans: [Schedule]) {
+  for index, plan in plans { @river.change_plan(index, plan) }
+  @look_ahead()
 }
 
 // Returns the time until the start of the minute that's `due` minutes ahead.

@@ -45,7 +45,7 @@ pub fn draw(edit frame: Frame, state: App) {
   }
 
   plot.draw_levels(edit frame, level_rows)
-  plot.draw_flows(edit frame, level_rows, flow_rows)
+  plot.draw_flows(edit frame, level_rows, flow_rows, state.hour)
   plot.draw_axis(edit frame, state)
 }
 
@@ -116,7 +116,7 @@ fn Scale.dot_of(self, level: F64) -> Size {
 }
 
 // Inflow and outflow share a scale, so that they can be compared by eye.
-fn Plot.draw_flows(self, edit frame: Frame, top: Size, rows: Size) {
+fn Plot.draw_flows(self, edit frame: Frame, top: Size, rows: Size, hour: Minute) {
   peak = @planned.map(passage => max(passage.inflow, passage.released())).max() else 0
   scale = F64(max(max(peak, @site.limits.capacity), 1))
   frame.put(0, top + rows - 1, "in".pad_start(margin - 1), faint)
@@ -129,27 +129,37 @@ fn Plot.draw_flows(self, edit frame: Frame, top: Size, rows: Size) {
     paint.column(edit frame, margin + x, top, rows, inflow / scale, Style { ..water, dim: is_past })
 
     outflow = F64(part.sum(passage => passage.released()) / part.size)
-    style = Style { color: if outlook.spilled(part) > 0 { :red } else { :blue }, dim: is_past }
+    var style = Style { color: if outlook.spilled(part) > 0 { :red } else { :blue }, dim: is_past }
+    if @column_of(max(hour, @now)) <= margin + x <= @column_of(hour + 59) {
+      style = Style { color: :magenta }
+    }
+
     paint.column(edit frame, margin + x, top + rows, rows, outflow / scale, style)
   }
 }
 
-// Marks local hours, and the deadline of each move that's advised.
+// Marks local hours, the deadline of each move that's advised, and the chosen hour.
 fn Plot.draw_axis(self, edit frame: Frame, state: App) {
   y = frame.rows - 1
+  var marks: List<(Int, Text, Style)> = [(@column_of(max(state.hour, @now)), "↑", paint.chosen)]
+  for move in state.outlooks[state.selected].moves() {
+    marks.push((@column_of(@now + move.from), if move.is_more { "▲" } else { "▼" }, paint.advised))
+  }
+
   hours_apart = if @width >= 110 { 3 } else if @width >= 54 { 6 } else { 12 }
   for minute in @now - look_back..@now + look_ahead {
     moment = units.start_of(minute)
     time = state.local_zone.to_local(moment).time
     if time.minute != 0 or time.hour % hours_apart != 0 { continue }
 
+    // Half of a label would read as another hour, so one that doesn't fit whole is left out.
     (pattern, style) = if time.hour == 0 { ("╵%a", strong) } else { ("╵%H", faint) }
     text = state.local_zone.format(pattern, moment)
-    x = @column_of(minute)
-    if x + text.char_count() <= frame.columns { frame.put(x, y, text, style) }
+    (x, end) = (@column_of(minute), @column_of(minute) + text.char_count())
+    if end <= frame.columns and not marks.any(mark => x < mark.0 < end) {
+      frame.put(x, y, text, style)
+    }
   }
 
-  for move in state.outlooks[state.selected].moves() {
-    frame.put(@column_of(@now + move.from), y, if move.is_more { "▲" } else { "▼" }, paint.advised)
-  }
+  for (x, text, style) in marks { frame.put(x, y, text, style) }
 }

@@ -28,7 +28,7 @@ fn run_on_screen(edit state: App) -> ui.Ending {
     ui.run_without_undo(
       ui.Options { uses_mouse: false },
       (edit provider) => with ui.View = edit provider {
-        view.show(edit state)
+        if view.show(edit state) is some(request) { state.carry_out(request) }
         if ui.every("clock", tick) { state.rehearse_for(tick) }
       },
     )

@@ -1,7 +1,7 @@
 // How the screen is laid out, and what each key does.
 import extra/term_ui as ui
 import extra/tui { Run }
-import ./app { App }
+import ./app { App, Request }
 import ./chart
 import ./outlook { Alert }
 import ./overview
@@ -9,8 +9,20 @@ import ./paint { faint, strong }
 import ./summary
 import ./words
 
-// This runs again after every key or timer, so the state changes only inside a handler.
-pub fn show(edit state: App) {
+const notice_time = 4s
+
+// `=` shares a key with `+`, and saves holding Shift.
+const request_keys: List<(Char, Request)> = [
+  ('+', :raise_hour),
+  ('=', :raise_hour),
+  ('-', :lower_hour),
+  ('a', :take_advice),
+  ('u', :undo),
+]
+
+// This runs again after every key or timer, so the state changes only inside a handler. A change
+// to a plan is returned, for the caller to carry out.
+pub fn show(edit state: App) -> Request? {
   title(state)
   ui.with_size((_, rows) => {
     dams(state, rows)
@@ -24,16 +36,41 @@ pub fn show(edit state: App) {
   })
 
   books(state)
-  ui.label("↑↓ dam  space pause  <> speed  q quit", style: faint)
+  status(edit state)
+  keys(edit state)
+}
 
+fn keys(edit state: App) -> Request? {
   if ui.is_pressed(:up) { state.move_selection(-1) }
   if ui.is_pressed(:down) { state.move_selection(1) }
+  if ui.is_pressed(:left) { state.move_hour(-1) }
+  if ui.is_pressed(:right) { state.move_hour(1) }
   if ui.is_pressed(:char('q')) { ui.quit() }
   if edit state.rehearsal is some(pace) {
     if ui.is_pressed(:char(' ')) { pace.is_paused = not pace.is_paused }
     if ui.is_pressed(:char('<')) { pace.change_speed(-1) }
     if ui.is_pressed(:char('>')) { pace.change_speed(1) }
   }
+
+  var request: Request? = none
+  for (key, asked) in request_keys {
+    if ui.is_pressed(:char(key)) { request = asked }
+  }
+
+  request
+}
+
+fn status(edit state: App) {
+  if not state.notice.is_empty() {
+    ui.label(state.notice, style: strong)
+
+    // The timer is named after the notice, so that a new notice gets its full time.
+    if ui.after(state.notice, notice_time) { state.notice.clear() }
+    return
+  }
+
+  pace = if state.rehearsal is none { "" } else { "space pause  <> speed  " }
+  ui.label("↑↓ dam  ←→ hour  +- flow  a take advice  u undo  {pace}q quit", style: faint)
 }
 
 fn title(state: App) {
@@ -84,13 +121,14 @@ fn hidden_dams(state: App, first: Size, count: Size) {
 
 fn chart_title(state: App) {
   site = state.river.chain.dams[state.selected]
+  (from, until) = state.chosen_minutes()
+  planned = state.outlooks[state.selected].planned[from..until]
+  allowed = words.flow_range([site.limits.min_flow, site.limits.capacity])
   ui.canvas(height: :fixed(1), (edit frame) => {
     frame.put(0, 0, "─".repeat(frame.columns), faint)
-    frame.put(1, 0, " {site.name} ", strong)
-    frame.append(
-      "{words.flow(site.limits.min_flow)}–{words.flow(site.limits.capacity)} m³/s ",
-      faint,
-    )
+    frame.put(1, 0, " {tui.truncate(site.name, 20)} ", strong)
+    frame.append(" {state.time_in(from)} plan {words.flow_range(planned)} ", paint.chosen)
+    frame.append(" may be {allowed} ", faint)
     frame.append(" ⠒ planned", paint.water)
     frame.append(" ⠒ advised ", paint.advised)
   })

@@ -3,13 +3,18 @@ import ./fixtures { app_for, observing, row_at, steady_watch }
 import ./sample
 
 const one_row_waves = (80, 16)
+const right = "\x1b[C"
 const down = "\x1b[B"
 
 // Returns the text on the screen after these keys are typed.
 fn screen(edit state: App, keys: Str = "", size: (Int, Int) = (80, 24)) -> Text {
   var session = ui.Session.new(size)
   session.send_keys(keys)
-  session.render((edit provider) => with ui.View = edit provider { show(edit state) }).text()
+  session
+    .render((edit provider) => with ui.View = edit provider {
+      if show(edit state) is some(request) { state.carry_out(request) }
+    })
+    .text()
 }
 
 fn line_with(text: Str, part: Str) -> Text {
@@ -83,4 +88,15 @@ test "the chart runs the level into its limit, and marks the deadline under that
   upper_limit = line_with(text, "   10.00").char_list()
   expect upper_limit[deadline - 15] == '⠁' and upper_limit[deadline + 2..].all(cell => cell == '⠉')
   expect text.contains("    2.00")
+}
+
+test "the keys change the chosen hour of the selected dam" {
+  var state = app_for(steady_watch(inflow: 50, top: 50, foot: 50))
+  expect screen(edit state, "{down}{right}{right}+=+-").contains("Foot  Thu 02:00 plan 70 ")
+}
+
+test "taking the advice clears the countdown, and undoing that brings it back" {
+  var state = app_for(steady_watch(inflow: 100, top: 100, foot: 80))
+  expect not screen(edit state, "{down}a").contains("GENERATE")
+  expect screen(edit state, "u").contains("GENERATE in 20:00:00")
 }

@@ -7,6 +7,11 @@ pub fn flow(litres_a_minute: Int) -> Text {
   if cumecs >= 10.0 { cumecs.to_fixed(0) } else { cumecs.to_fixed(2).without_trailing_zeros() }
 }
 
+pub fn flow_range(flows: [units.Flow]) -> Text {
+  (some(least), some(most)) = (flows.min(), flows.max()) else panic("there's a flow to show")
+  if flow(least) == flow(most) { flow(most) } else { "{flow(least)}–{flow(most)}" }
+}
+
 // A small volume is in m³, rounded up so that a spill never reads as nothing.
 pub fn volume(litres: units.Litres) -> Text {
   if litres >= 10_000_000 { return "{hectometres(litres)} hm³" }
@@ -27,6 +32,7 @@ pub fn span(minutes: Size) -> Text {
 }
 
 expect flow(12_600_000) == "210" and flow(30_000) == "0.5" and flow(0) == "0"
+expect flow_range([60_000, 60_001]) == "1" and flow_range([120_000, 60_000]) == "1–2"
 expect volume(1_234_000_000) == "1.23 hm³" and volume(1) == "1 m³"
 expect countdown(26h + 5m + 9s) == "in 26:05:09" and countdown(-30s) == "NOW"
 expect span(45) == "45m" and span(180) == "3h" and span(305) == "5h05"

@@ -1,0 +1,59 @@
+import ./fixtures { app_for, cumec, steady_watch }
+
+fn App.top_plan_at(self, minutes: [Minute]) -> List<Int> {
+  minutes.map(minute => @river.plans[0].at(minute) / cumec)
+}
+
+test "only what's left of the present hour changes" {
+  var state = app_for(steady_watch(inflow: 50, top: 50, foot: 50))
+  state.set_clock(units.start_of(80))
+  state.carry_out(:raise_hour)
+  expect state.top_plan_at([79, 80, 119, 120]) == [50, 60, 60, 50]
+}
+
+test "an undo leaves what was released in the meantime" {
+  var state = app_for(steady_watch(inflow: 50, top: 50, foot: 50))
+  state.carry_out(:raise_hour)
+  state.set_clock(units.start_of(20))
+  state.carry_out(:undo)
+  expect state.top_plan_at([0, 19, 20]) == [60, 60, 50]
+  state.carry_out(:undo)
+  expect state.notice == "There's nothing to undo."
+}
+
+test "a plan stops at the turbines' capacity and at the minimum flow" {
+  var state = app_for(steady_watch(inflow: 50, top: 195, foot: 50))
+  for _ in 0..2 { state.carry_out(:raise_hour) }
+  expect state.top_plan_at([0]) == [200] and state.notice == "The turbines are flat out."
+  for _ in 0..20 { state.carry_out(:lower_hour) }
+  expect state.top_plan_at([0]) == [10] and state.notice == "That's the minimum flow."
+}
+
+test "hours are those of the local clock" {
+  india = zone.parse_posix("IST-5:30") else panic("that's a zone")
+  state = App.new(steady_watch(inflow: 50, top: 50, foot: 50), units.start_of(0), india, none)
+  expect state.chosen_minutes() == (0, 30) and state.time_in(30) == "Thu 06:00"
+}
+
+type Action = wait(u8) | dam(i8) | hour(i8) | ask(Request)
+
+test "no key alters released water or plans what a dam can't do" (actions: [Action]) {
+  var state = app_for(steady_watch(inflow: 120, top: 190, foot: 20))
+  for action in actions.first_items(6) {
+    before = state.river
+    match action {
+      :wait(minutes) => state.set_clock(state.clock + 1m * Int(minutes))
+      :dam(by) => state.move_selection(by)
+      :hour(by) => state.move_hour(by)
+      :ask(request) => state.carry_out(request)
+    }
+
+    expect Watch.new(before.chain, state.river.plans, before.observed, before.now()).present
+      == before.present
+    for index, site in before.chain.dams {
+      expect state.outlooks[index].planned.all(flow => {
+        site.limits.min_flow <= flow <= site.limits.capacity
+      })
+    }
+  }
+}
