@@ -5,7 +5,7 @@ import ./dam { Passage }
 import ./outlook { Outlook }
 import ./schedule { Schedule }
 import ./units { Flow, Minute }
-import ./watch { Watch }
+import ./watch { Observed, Watch }
 
 pub table Speed | times: Int {
   real          | 1
@@ -34,6 +34,7 @@ pub type App {
   pub readonly hour: Minute,
   pub rehearsal: Rehearsal?,
   pub notice: Text = "",
+  pub warnings: List<Text> = [],
   history: List<List<Schedule>> = [],
 }
 
@@ -51,6 +52,11 @@ pub fn App.set_clock(edit self, clock: Moment) {
 
   @river.advance_to(minute)
   @move_hour(0)
+  @look_ahead()
+}
+
+pub fn App.observe(edit self, take observed: Observed) {
+  @river.observe(observed)
   @look_ahead()
 }
 

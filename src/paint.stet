@@ -8,6 +8,7 @@ pub const water = Style { color: :cyan }
 pub const too_high = Style { color: :red }
 pub const too_low = Style { color: :yellow }
 pub const advised = Style { color: :green }
+pub const warning = Style { color: :yellow, reverse: true }
 pub const chosen = Style { color: :magenta, reverse: true }
 
 const rising: [Str; 9] = [" ", "▁", "▂", "▃", "▄", "▅", "▆", "▇", "█"]

@@ -35,6 +35,7 @@ pub fn show(edit state: App) -> Request? {
     })
   })
 
+  for warning in state.warnings { ui.label(warning, style: paint.warning) }
   books(state)
   status(edit state)
   keys(edit state)

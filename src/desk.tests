@@ -1,0 +1,98 @@
+// These tests run the real main on a simulated machine, with a river's folder on its disk.
+import extra/tui
+import server/scenarios { HostProcess, becomes_true, run_command, start_command, write_file }
+import ./fixtures { river_json, row_at }
+import ./main
+
+const readings_header = "time,dam,level,turbine,spill\n"
+
+fn screen(program: HostProcess) -> Text {
+  var pane = tui.Pane.new(80, 24, 0)
+  _ = pane.push(program.terminal_output().bytes)
+  pane.frame(0).text()
+}
+
+fn shows(program: HostProcess, text: Str) -> Bool {
+  becomes_true(3s, () => screen(program).contains(text))
+}
+
+fn this_minute() -> Int { units.minute_of(Clock.now()) }
+
+// Top is steady at 100 m³/s, and Foot, which lets out 80, will be full 20 hours after the start.
+fn plan_csv(foot: Int = 80) -> Text {
+  "time,dam,flow\n{row_at(0, "Top,100")}{row_at(0, "Foot,{foot}")}"
+}
+
+fn with_river(story: fn()) {
+  scenarios.run(main.main, autostart: false, files: [("river/plan.csv", plan_csv())], () => {
+    start = "{units.start_of(this_minute())}"
+    write_file("river/river.json", river_json.replace("1970-01-01T00:00:00Z", start))
+    write_file("river/inflows.csv", "time,dam,flow\n{row_at(0, "Top,100")}")
+    story()
+  })
+}
+
+fn start(arguments: Str = "river") -> HostProcess {
+  program = start_command(arguments, has_terminal: true)
+  expect shows(program, "Foot")
+  program
+}
+
+fn quit(program: HostProcess) {
+  program.type_text("q")
+  expect program.wait_for_exit(1s) == 0
+}
+
+test "the countdown follows the clock, and then a new reading" with scenarios {
+  with_river(() => {
+    program = start()
+    expect shows(program, "live") and shows(program, "GENERATE in 19:59:")
+    scenarios.move_clock(2h)
+    expect shows(program, "GENERATE in 17:59:")
+    write_file("river/readings.csv", readings_header + row_at(this_minute(), "Foot,9,,"))
+    expect shows(program, "GENERATE in 4:59:")
+    quit(program)
+  })
+}
+
+test "a file that goes bad is reported until it's mended, and the last good one stands"
+    with scenarios {
+  with_river(() => {
+    program = start()
+    write_file("river/inflows.csv", "time,dam,flow\n{row_at(0, "Tip,5")}")
+    write_file("river/readings.csv", readings_header + row_at(0, "Foot,99,,"))
+    expect shows(program, "inflows.csv: line 2: there's no dam called Tip")
+    expect shows(program, "readings.csv: 1 row skipped, line 2: the level is outside")
+
+    scenarios.remove_file("river/inflows.csv")
+    expect shows(program, "inflows.csv: no such file") and not screen(program).contains("HOLD BACK")
+
+    write_file("river/inflows.csv", "time,dam,flow\n")
+    expect shows(program, "HOLD BACK") and not screen(program).contains("inflows.csv")
+    quit(program)
+  })
+}
+
+test "a rehearsal starts from the time that's given" with scenarios {
+  with_river(() => {
+    program = start("river --rehearse {units.start_of(this_minute() + 600)}")
+    expect shows(program, "rehearsal") and shows(program, "GENERATE in 9:5")
+    quit(program)
+  })
+}
+
+fn refusal_of(arguments: Str) -> Text {
+  ended = run_command(arguments, has_terminal: true)
+  expect ended.exit_code == 1
+  ended.stdout + ended.stderr
+}
+
+test "a folder that can't be followed is refused, with the reason" with scenarios {
+  with_river(() => {
+    expect refusal_of("elsewhere").contains("elsewhere/river.json: no such file")
+    expect refusal_of("river --rehearse 1999-01-01T00:00:00Z").contains("doesn't start until")
+    expect run_command("--rehearse 1999-01-01T00:00:00Z").exit_code == 2
+    write_file("river/plan.csv", plan_csv(foot: 151))
+    expect refusal_of("river").contains("plan.csv: line 3: that's more than the turbines")
+  })
+}

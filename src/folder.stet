@@ -1,0 +1,98 @@
+// The folder that describes a river, whose files are followed as they change.
+import io
+import ./flow_file
+import ./gauges { Gauge }
+import ./river { Problem, River }
+import ./schedule { Schedule }
+import ./watch { Observed }
+
+// `seen` is the version of the file that was last read, and `warning` is what's wrong with it.
+type Feed { name: Text, seen: io.Stat? = none, warning: Text? = none }
+
+pub type Folder {
+  path: Path,
+  pub readonly chain: River,
+  inflows: Feed = Feed { name: "inflows.csv" },
+  readings: Feed = Feed { name: "readings.csv" },
+}
+
+pub fn Folder.open(path: Path) -> Folder {
+  text = read_text(path, "river.json")
+  Folder { path, chain: river.parse(text) catch e { fail in_file("river.json", e) } }
+}
+
+pub fn Folder.first_plans(self) -> List<Schedule> {
+  text = read_text(@path, "plan.csv")
+  flow_file.first_plans(text, @chain) catch e { fail in_file("plan.csv", e) }
+}
+
+// Reads the inflows and the readings for the first time. Neither file has to be there.
+pub fn Folder.first_observed(edit self) -> Observed {
+  count = @chain.dams.size
+  Observed {
+    inflows: @new_inflows() else List.filled(count, Schedule.steady(0)),
+    gauges: @new_gauges() else List.filled(count, Gauge.silent()),
+  }
+}
+
+// Returns `known` with whatever has changed in the files, or none if nothing has. While a file
+// can't be read, what was last read from it stands, and there's a warning.
+pub fn Folder.news(edit self, known: Observed) -> Observed? {
+  inflows = @new_inflows() catch e {
+    @inflows.warning = e.message
+    none
+  }
+
+  measured = @new_gauges() catch e {
+    @readings.warning = e.message
+    none
+  }
+
+  if inflows is none and measured is none { return none }
+  Observed { inflows: inflows else known.inflows, gauges: measured else known.gauges }
+}
+
+pub fn Folder.warnings(self) -> List<Text> {
+  [@inflows.warning, @readings.warning].filter_map(warning => warning)
+}
+
+fn Folder.new_inflows(edit self) -> List<Schedule>? {
+  bytes = try @inflows.changed_contents(@path)
+  flow_file.parse_inflows(text_of(bytes), @chain) catch e { fail in_file(@inflows.name, e) }
+}
+
+fn Folder.new_gauges(edit self) -> List<Gauge>? {
+  parsed = gauges.parse(try @readings.changed_contents(@path), @chain)
+  if parsed.skipped.last() is some(latest) {
+    count = parsed.skipped.size.with_noun("row", "rows")
+    @readings.warning = "{@readings.name}: {count} skipped, {latest}"
+  }
+
+  parsed.gauges
+}
+
+// Returns the file's bytes, unless it's the same as when it was last read, or was never there.
+fn Feed.changed_contents(edit self, folder: Path) -> List<u8>? {
+  // The file is looked at before it's read, so a write in between is noticed the next time.
+  {
+    version = io.stat("{folder}/{@name}")
+    if version == @seen { return none }
+
+    bytes = io.read("{folder}/{@name}")
+    (@seen, @warning) = (version, none)
+    bytes
+  } catch e {
+    @seen = none
+    fail Problem { message: "{e.unquoted()}" }
+  }
+}
+
+fn read_text(folder: Path, name: Str) -> Text {
+  io.read_text("{folder}/{name}") catch e { fail Problem { message: "{e.unquoted()}" } }
+}
+
+fn text_of(bytes: [u8]) -> Str { bytes.utf8() else fail Problem { message: "it isn't UTF-8" } }
+
+fn in_file(name: Str, problem: Problem) -> Problem {
+  Problem { message: "{name}: {problem.message}" }
+}
