@@ -35,6 +35,7 @@ pub type App {
   pub rehearsal: Rehearsal?,
   pub notice: Text = "",
   pub warnings: List<Text> = [],
+  pub plan_digest: Text = "",
   history: List<List<Schedule>> = [],
 }
 

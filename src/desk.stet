@@ -1,8 +1,9 @@
 // Connects the state of the screen to the clock and to the river's folder.
 import zone { Zone }
 import extra/term_ui as ui
-import ./app { App, Rehearsal }
+import ./app { App, Rehearsal, Request }
 import ./folder { Folder }
+import ./kept { Plans }
 import ./river { Problem }
 import ./sample
 import ./units
@@ -21,7 +22,7 @@ pub fn Desk.for_sample(local_zone: Zone) -> Desk {
   Desk { state, files: none }
 }
 
-// Follows the real clock, unless there's a time to rehearse from.
+// Follows the real clock, unless there's a time to rehearse from. A rehearsal saves nothing.
 pub fn Desk.open(path: Path, rehearse_from: Moment?, local_zone: Zone) -> Desk {
   var files = Folder.open(path)
   clock = rehearse_from else Clock.now()
@@ -30,27 +31,49 @@ pub fn Desk.open(path: Path, rehearse_from: Moment?, local_zone: Zone) -> Desk {
     fail Problem { message: "the river doesn't start until {units.start_of(files.chain.start)}" }
   }
 
+  if rehearse_from is none { files.take_charge() }
+  plans = files.first_plans()
   observed = files.first_observed()
-  followed = Watch.new(files.chain, files.first_plans(), observed, now)
+  if rehearse_from is none { files.keep(plans) }
+
+  followed = Watch.new(files.chain, plans.schedules, observed, now)
   var state = App.new(followed, clock, local_zone, rehearse_from.map(_ => Rehearsal {}))
+  state.plan_digest = plans.digest
   state.warnings = files.warnings()
   Desk { state, files }
 }
 
 // One pass of the interface.
 pub fn Desk.show(edit self) {
-  if view.show(edit @state) is some(request) {
-    // A minute may have ended since the last tick, and its water is no longer the plan's to change.
-    @follow_clock()
-    @state.carry_out(request)
-  }
-
+  if view.show(edit @state) is some(request) { @carry_out(request) }
   if ui.every("clock", clock_interval) {
     @follow_clock()
     @state.rehearse_for(clock_interval)
   }
 
   if ui.every("files", file_interval) { @follow_files() }
+}
+
+// A change takes effect only once it's saved, so that a restart finds the same past.
+fn Desk.carry_out(edit self, request: Request) {
+  // A minute may have ended since the last tick, and its water is no longer the plan's to change.
+  @follow_clock()
+  var changed = copy @state
+  changed.carry_out(request)
+  if @state.rehearsal is none
+      and plans_of(changed) != plans_of(@state)
+      and edit @files is some(files) {
+    files.keep(plans_of(changed)) catch e {
+      @state.notice = "Not changed, since it can't be saved: {e.message}"
+      return
+    }
+  }
+
+  @state = changed
+}
+
+fn plans_of(state: App) -> Plans {
+  Plans { schedules: state.river.plans, digest: state.plan_digest }
 }
 
 fn Desk.follow_clock(edit self) {
@@ -61,4 +84,7 @@ fn Desk.follow_files(edit self) {
   edit files = @files else return
   if files.news(@state.river.observed) is some(observed) { @state.observe(observed) }
   @state.warnings = files.warnings()
+  if files.is_in_doubt {
+    files.keep(plans_of(@state)) catch e { @state.warnings.push("Can't save: {e.message}") }
+  }
 }

@@ -96,3 +96,64 @@ test "a folder that can't be followed is refused, with the reason" with scenario
     expect refusal_of("river").contains("plan.csv: line 3: that's more than the turbines")
   })
 }
+
+// The screen's line of totals, which would show any change to the water that was released.
+fn books(program: HostProcess) -> Text {
+  screen(program).lines().first_where(line => line.starts_with("hm³")) else panic("it's shown")
+}
+
+test "after a power cut, the plan and the water are as they were" with scenarios {
+  with_river(() => {
+    before = start()
+    before.type_text("+++")
+    expect shows(before, "plan 130")
+    scenarios.move_clock(30m)
+    expect shows(before, "0.14 passed")
+    totals = books(before)
+
+    scenarios.power_loss()
+    write_file("river/plan.csv", plan_csv(foot: 20))
+    after = start()
+    expect shows(after, totals) and shows(after, "plan 130")
+    quit(after)
+  })
+}
+
+test "a change that can't be saved isn't made" with scenarios {
+  with_river(() => {
+    program = start()
+    scenarios.set_disk_fault(:full)
+    program.type_text("+")
+    expect shows(program, "Not changed")
+      and shows(program, "Can't save")
+      and shows(program, "plan 100")
+
+    scenarios.set_disk_fault(:ok)
+    expect becomes_true(3s, () => not screen(program).contains("Can't save"))
+    program.type_text("+")
+    expect shows(program, "plan 110")
+    quit(program)
+  })
+}
+
+test "a second scheduler can only rehearse, which changes nothing for the first" with scenarios {
+  with_river(() => {
+    first = start()
+    saved = scenarios.read_file("river/kept-plan.json")
+    expect saved is not none and refusal_of("river").contains("already being followed")
+
+    second = start("river --rehearse {Clock.now()}")
+    second.type_text("\x1b[C++")
+    expect shows(second, "plan 120") and scenarios.read_file("river/kept-plan.json") == saved
+    quit(second)
+    quit(first)
+  })
+}
+
+test "a damaged record is left alone" with scenarios {
+  with_river(() => {
+    write_file("river/kept-plan.json", "shopping list")
+    expect refusal_of("river").contains("kept-plan.json: ")
+    expect scenarios.read_file("river/kept-plan.json") == "shopping list"
+  })
+}

@@ -1,7 +1,10 @@
 // The folder that describes a river, whose files are followed as they change.
+import codec
 import io
+import sha256
 import ./flow_file
 import ./gauges { Gauge }
+import ./kept { Plans }
 import ./river { Problem, River }
 import ./schedule { Schedule }
 import ./watch { Observed }
@@ -9,11 +12,14 @@ import ./watch { Observed }
 // `seen` is the version of the file that was last read, and `warning` is what's wrong with it.
 type Feed { name: Text, seen: io.Stat? = none, warning: Text? = none }
 
+// `is_in_doubt` is set by a save that failed, since that may still have replaced the file.
 pub type Folder {
   path: Path,
   pub readonly chain: River,
   inflows: Feed = Feed { name: "inflows.csv" },
   readings: Feed = Feed { name: "readings.csv" },
+  lock: io.Lock? = none,
+  pub readonly is_in_doubt: Bool = false,
 }
 
 pub fn Folder.open(path: Path) -> Folder {
@@ -21,9 +27,37 @@ pub fn Folder.open(path: Path) -> Folder {
   Folder { path, chain: river.parse(text) catch e { fail in_file("river.json", e) } }
 }
 
-pub fn Folder.first_plans(self) -> List<Schedule> {
+// Keeps other copies of the program from saving their plans over this one's.
+pub fn Folder.take_charge(edit self) {
+  @lock = io.lock("{@path}/", wait: 1s) catch e {
+    if e.reason is not :busy { fail Problem { message: "{e.unquoted()}" } }
+    fail Problem { message: "that river is already being followed, so it can only be rehearsed" }
+  }
+}
+
+// Returns the plans that were kept, or the first time, those of plan.csv.
+pub fn Folder.first_plans(self) -> Plans {
+  saved = io.read("{@path}/{kept.file_name}") catch e {
+    if e.reason is not :missing { fail Problem { message: "{e.unquoted()}" } }
+    return @plans_from_csv()
+  }
+
+  kept.decode(saved, @chain) catch e { fail in_file(kept.file_name, e) }
+}
+
+fn Folder.plans_from_csv(self) -> Plans {
   text = read_text(@path, "plan.csv")
-  flow_file.first_plans(text, @chain) catch e { fail in_file("plan.csv", e) }
+  schedules = flow_file.first_plans(text, @chain) catch e { fail in_file("plan.csv", e) }
+  Plans { schedules, digest: digest_of(text) }
+}
+
+pub fn Folder.keep(edit self, plans: Plans) {
+  @is_in_doubt = true
+  io.save("{@path}/{kept.file_name}", kept.encode(plans, @chain)) catch e {
+    fail Problem { message: "{e.unquoted()}" }
+  }
+
+  @is_in_doubt = false
 }
 
 // Reads the inflows and the readings for the first time. Neither file has to be there.
@@ -90,6 +124,8 @@ fn Feed.changed_contents(edit self, folder: Path) -> List<u8>? {
 fn read_text(folder: Path, name: Str) -> Text {
   io.read_text("{folder}/{name}") catch e { fail Problem { message: "{e.unquoted()}" } }
 }
+
+fn digest_of(bytes: [u8]) -> Text { codec.hex(sha256.sha256(bytes)) }
 
 fn text_of(bytes: [u8]) -> Str { bytes.utf8() else fail Problem { message: "it isn't UTF-8" } }
 
