@@ -3,7 +3,7 @@
 import zone { Zone }
 import ./dam { Passage }
 import ./outlook { Outlook }
-import ./schedule { Schedule }
+import ./schedule { Schedule, Step }
 import ./units { Flow, Minute }
 import ./watch { Observed, Watch }
 
@@ -19,7 +19,10 @@ pub table Speed | times: Int {
 pub data Rehearsal { speed: Speed = :slow, is_paused: Bool = false }
 
 // A change to the plans that the scheduler has asked for.
-pub type Request = raise_hour | lower_hour | take_advice | undo
+pub type Request = raise_hour | lower_hour | take_advice | load_offer | undo
+
+// A version of plan.csv that hasn't been loaded, with the steps of each dam.
+pub data Offer { steps: List<List<Step>>, digest: Text }
 
 // `outlooks` is worked out again whenever `river` changes, and so is `after_advice`, which is what
 // would happen at each dam if the selected one took its advice. `hour` is the start of the hour
@@ -36,6 +39,7 @@ pub type App {
   pub notice: Text = "",
   pub warnings: List<Text> = [],
   pub plan_digest: Text = "",
+  pub offer: Offer? = none,
   history: List<List<Schedule>> = [],
 }
 
@@ -102,6 +106,7 @@ pub fn App.carry_out(edit self, request: Request) {
       is_changed = @replan(outlook.advised_plan(@river, @outlooks, @selected))
       @notice = if is_changed { "{name} follows the advice." } else { "{name} has no advice." }
     }
+    :load_offer => @load_offer()
     :undo => @undo()
   }
 }
@@ -132,12 +137,26 @@ fn App.replan(edit self, proposed: Schedule) -> Bool {
 }
 
 // Follows `plans` from now on, in a way that can be undone. Returns whether anything changed.
-pub fn App.change_plans(edit self, plans: [Schedule]) -> Bool {
+fn App.change_plans(edit self, plans: [Schedule]) -> Bool {
   before = @river.plans
   @follow(plans)
   if @river.plans == before { return false }
   @history.push(before)
   true
+}
+
+// Each dam keeps its plan until its first row in the file, and nothing changes before now.
+fn App.load_offer(edit self) {
+  offer = @offer.take() else {
+    @notice = "There's no new plan.csv to load."
+    return
+  }
+
+  plans =
+    List.filled_by(offer.steps.size, index => @river.plans[index].with_steps(offer.steps[index]))
+  _ = @change_plans(plans)
+  @plan_digest = offer.digest
+  @notice = "Following plan.csv from now on."
 }
 
 fn App.undo(edit self) {

@@ -57,3 +57,12 @@ test "no key alters released water or plans what a dam can't do" (actions: [Acti
     }
   }
 }
+
+test "a file of tomorrow's rows leaves today's plan, and the other dams" {
+  var state = app_for(steady_watch(inflow: 50, top: 50, foot: 50))
+  state.carry_out(:raise_hour)
+  state.offer = Offer { steps: [[Step { from: 1440, flow: 90 * cumec }], []], digest: "new" }
+  state.carry_out(:load_offer)
+  expect state.top_plan_at([0, 1439, 1440]) == [60, 50, 90]
+  expect state.river.plans[1] == Schedule.steady(50 * cumec) and state.offer is none
+}

@@ -39,8 +39,9 @@ pub fn Desk.open(path: Path, rehearse_from: Moment?, local_zone: Zone) -> Desk {
   followed = Watch.new(files.chain, plans.schedules, observed, now)
   var state = App.new(followed, clock, local_zone, rehearse_from.map(_ => Rehearsal {}))
   state.plan_digest = plans.digest
-  state.warnings = files.warnings()
-  Desk { state, files }
+  var desk = Desk { state, files }
+  desk.follow_files()
+  desk
 }
 
 // One pass of the interface.
@@ -83,6 +84,7 @@ fn Desk.follow_clock(edit self) {
 fn Desk.follow_files(edit self) {
   edit files = @files else return
   if files.news(@state.river.observed) is some(observed) { @state.observe(observed) }
+  files.update_offer(edit @state.offer, @state.plan_digest)
   @state.warnings = files.warnings()
   if files.is_in_doubt {
     files.keep(plans_of(@state)) catch e { @state.warnings.push("Can't save: {e.message}") }

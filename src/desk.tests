@@ -157,3 +157,25 @@ test "a damaged record is left alone" with scenarios {
     expect scenarios.read_file("river/kept-plan.json") == "shopping list"
   })
 }
+
+test "a rewritten plan.csv waits for a key, and then changes only the future" with scenarios {
+  with_river(() => {
+    program = start()
+    scenarios.move_clock(30m)
+    expect shows(program, "0.14 passed") and not screen(program).contains("Press l")
+    totals = books(program)
+
+    write_file("river/plan.csv", plan_csv(foot: 151))
+    expect shows(program, "plan.csv: line 3") and not screen(program).contains("Press l")
+    write_file("river/plan.csv", plan_csv(foot: 100))
+    expect shows(program, "Press l") and shows(program, "GENERATE")
+    program.type_text("l")
+    expect shows(program, "Following plan.csv") and not screen(program).contains("GENERATE")
+    quit(program)
+
+    again = start()
+    expect books(again) == totals
+    expect not screen(again).contains("Press l") and not screen(again).contains("GENERATE")
+    quit(again)
+  })
+}

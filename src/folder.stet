@@ -2,6 +2,7 @@
 import codec
 import io
 import sha256
+import ./app { Offer }
 import ./flow_file
 import ./gauges { Gauge }
 import ./kept { Plans }
@@ -16,6 +17,7 @@ type Feed { name: Text, seen: io.Stat? = none, warning: Text? = none }
 pub type Folder {
   path: Path,
   pub readonly chain: River,
+  plan: Feed = Feed { name: "plan.csv" },
   inflows: Feed = Feed { name: "inflows.csv" },
   readings: Feed = Feed { name: "readings.csv" },
   lock: io.Lock? = none,
@@ -23,8 +25,8 @@ pub type Folder {
 }
 
 pub fn Folder.open(path: Path) -> Folder {
-  text = read_text(path, "river.json")
-  Folder { path, chain: river.parse(text) catch e { fail in_file("river.json", e) } }
+  bytes = read(path, "river.json")
+  Folder { path, chain: river.parse(text_of(bytes)) catch e { fail in_file("river.json", e) } }
 }
 
 // Keeps other copies of the program from saving their plans over this one's.
@@ -46,9 +48,9 @@ pub fn Folder.first_plans(self) -> Plans {
 }
 
 fn Folder.plans_from_csv(self) -> Plans {
-  text = read_text(@path, "plan.csv")
-  schedules = flow_file.first_plans(text, @chain) catch e { fail in_file("plan.csv", e) }
-  Plans { schedules, digest: digest_of(text) }
+  bytes = read(@path, @plan.name)
+  schedules = flow_file.first_plans(text_of(bytes), @chain) catch e { fail in_file(@plan.name, e) }
+  Plans { schedules, digest: digest_of(bytes) }
 }
 
 pub fn Folder.keep(edit self, plans: Plans) {
@@ -86,8 +88,23 @@ pub fn Folder.news(edit self, known: Observed) -> Observed? {
   Observed { inflows: inflows else known.inflows, gauges: measured else known.gauges }
 }
 
+// Keeps `offer` as what plan.csv holds, for as long as that's valid and its digest isn't `loaded`.
+pub fn Folder.update_offer(edit self, edit offer: Offer?, loaded: Str) {
+  {
+    bytes = @plan.changed_contents(@path) else return
+    offer = none
+    digest = digest_of(bytes)
+    if digest == loaded { return }
+
+    steps = flow_file.parse_plan(text_of(bytes), @chain) catch e { fail in_file(@plan.name, e) }
+    offer = Offer { steps, digest }
+  } catch e {
+    @plan.warning = e.message
+  }
+}
+
 pub fn Folder.warnings(self) -> List<Text> {
-  [@inflows.warning, @readings.warning].filter_map(warning => warning)
+  [@plan.warning, @inflows.warning, @readings.warning].filter_map(warning => warning)
 }
 
 fn Folder.new_inflows(edit self) -> List<Schedule>? {
@@ -121,8 +138,8 @@ fn Feed.changed_contents(edit self, folder: Path) -> List<u8>? {
   }
 }
 
-fn read_text(folder: Path, name: Str) -> Text {
-  io.read_text("{folder}/{name}") catch e { fail Problem { message: "{e.unquoted()}" } }
+fn read(folder: Path, name: Str) -> List<u8> {
+  io.read("{folder}/{name}") catch e { fail Problem { message: "{e.unquoted()}" } }
 }
 
 fn digest_of(bytes: [u8]) -> Text { codec.hex(sha256.sha256(bytes)) }

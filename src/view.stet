@@ -17,6 +17,7 @@ const request_keys: List<(Char, Request)> = [
   ('=', :raise_hour),
   ('-', :lower_hour),
   ('a', :take_advice),
+  ('l', :load_offer),
   ('u', :undo),
 ]
 
@@ -36,6 +37,10 @@ pub fn show(edit state: App) -> Request? {
   })
 
   for warning in state.warnings { ui.label(warning, style: paint.warning) }
+  if state.offer is not none {
+    ui.label("plan.csv has changed. Press l to follow it from now on.", style: paint.warning)
+  }
+
   books(state)
   status(edit state)
   keys(edit state)
