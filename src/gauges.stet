@@ -28,9 +28,11 @@ pub fn Gauge.has_fresh_level(self, minute: Minute) -> Bool {
   @recent(minute, fresh_for).any(reading => reading.stored is not none)
 }
 
-// Returns what the dam was last measured to let out, unless that's too long before `minute`.
-pub fn Gauge.gates_at(self, minute: Minute) -> Gates? {
-  @recent(minute, fresh_for).last_where(reading => reading.gates is not none)?.gates
+// Returns when the dam's flow was last measured and what it was, unless that's too long before
+// `minute`.
+pub fn Gauge.gates_at(self, minute: Minute) -> (Minute, Gates)? {
+  latest = try @recent(minute, fresh_for).last_where(reading => reading.gates is not none)
+  (latest.minute, try latest.gates)
 }
 
 // Returns the readings of the `count` minutes that end with `minute`.

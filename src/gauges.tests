@@ -7,7 +7,7 @@ const good_row = "1970-01-01T00:05:00Z,Top,40,100,\n"
 test "a level counts in its own minute, and a flow for an hour" {
   top = read(good_row).gauges[0]
   expect top.stored_at(5) == 40 * metre and top.stored_at(each(4, 6)) is none
-  expect top.gates_at(each(5, 64)) == Gates { turbine: 100 * cumec }
+  expect top.gates_at(each(5, 64)) == (5, Gates { turbine: 100 * cumec })
   expect top.gates_at(each(4, 65)) is none
   expect top.has_fresh_level(64) and not top.has_fresh_level(65)
 }
@@ -16,7 +16,7 @@ test "readings may be late or partial, and end in CR LF" {
   readings = read("1970-01-01T00:09:00Z,Top,41,,\r\n1970-01-01T00:07:00Z,Top,,80,3\r\n{good_row}")
   top = readings.gauges[0]
   expect readings.skipped.is_empty()
-  expect top.gates_at(9) == Gates { turbine: 80 * cumec, spill: 3 * cumec }
+  expect top.gates_at(9) == (7, Gates { turbine: 80 * cumec, spill: 3 * cumec })
   expect top.stored_at(7) is none and top.stored_at(9) == 41 * metre
 }
 

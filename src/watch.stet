@@ -2,7 +2,7 @@
 //
 // Readings arrive late, so the last few hours are worked out again whenever something changes. That
 // gives the same releases only because the plans for minutes that are over can't be changed.
-import ./dam { Gates, Passage }
+import ./dam { Gates, Limits, Passage }
 import ./gauges { Gauge }
 import ./river { River }
 import ./schedule { Schedule }
@@ -90,13 +90,28 @@ fn opening(chain: River, plans: [Schedule], observed: Observed) -> Valley {
 // Lets one minute of the past go by.
 fn follow(edit state: Valley, plans: [Schedule], observed: Observed) -> List<Passage> {
   minute = state.minute
-  passages = state.step(List.filled_by(plans.size, index => Conditions {
+  conditions = List.filled_by(plans.size, index => Conditions {
     side_inflow: observed.inflows[index].at(minute),
-    gates: observed.gauges[index].gates_at(minute) else Gates { turbine: plans[index].at(minute) },
-  }))
+    gates: likely_gates(
+      observed.gauges[index],
+      plans[index],
+      state.stretches[index].limits,
+      minute,
+    ),
+  })
+
+  passages = state.step(conditions)
 
   believe_levels(edit state, observed)
   passages
+}
+
+// Between readings, the turbines are taken to move as the plan does, from where they were measured.
+// Otherwise a dam that acted on time would seem to spill until its gauge next reported.
+fn likely_gates(gauge: Gauge, plan: Schedule, limits: Limits, minute: Minute) -> Gates {
+  (taken, measured) = gauge.gates_at(minute) else return Gates { turbine: plan.at(minute) }
+  moved = measured.turbine + plan.at(minute) - plan.at(taken)
+  Gates { ..measured, turbine: moved.clamp(0, max(limits.capacity, measured.turbine)) }
 }
 
 fn believe_levels(edit state: Valley, observed: Observed) {

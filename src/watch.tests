@@ -15,6 +15,17 @@ test "a measured flow is what travels, until it's an hour old" {
   expect watch.held() == [49 * metre, 7 * metre]
 }
 
+test "between readings, a measured flow moves with the plan, as far as turbines can" {
+  (measured, planned, released) =
+    each((90, 150, 140), (190, 150, 200), (20, 10, 0), (205, 150, 205))
+  var watch = steady_watch(inflow: 100, top: 100, foot: 100)
+  watch.observe(observing(100, row_at(0, "Top,,{measured},")))
+  watch.advance_to(1)
+  watch.change_plan(0, Schedule.steady(planned * cumec))
+  watch.advance_to(2)
+  expect watch.past[0].map(passage => passage.turbine) == [measured * cumec, released * cumec]
+}
+
 test "a reading counts however late it comes" {
   var watch = steady_watch(inflow: 100, top: 100, foot: 100)
   watch.advance_to(1000)
