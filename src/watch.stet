@@ -25,6 +25,14 @@ pub type Watch {
   pub readonly past: List<List<Passage>> = [],
   settled: Valley,
 }
+  // Nothing changes the plan for a minute that's over.
+  claim every method {
+    @plans.size == (old @plans).size and every index, plan in @plans {
+      every minute: Minute {
+        if minute < (old @present).minute { plan.at(minute) == (old @plans)[index].at(minute) }
+      }
+    }
+  }
 
 pub fn Watch.new(chain: River, plans: [Schedule], take observed: Observed, now: Minute) -> Watch {
   require chain.start <= now
@@ -40,14 +48,10 @@ pub fn Watch.now(self) -> Minute { @present.minute }
 
 // If the clock is set back, the river waits for it, since released water can't be taken back.
 pub fn Watch.advance_to(edit self, minute: Minute) {
-  claim identical(@plans, old @plans)
-
   if minute > @now() { @replay(minute) }
 }
 
 pub fn Watch.observe(edit self, take observed: Observed) {
-  claim identical(@plans, old @plans)
-
   if not observed.agrees_through(@observed, @settled.minute) {
     @settled = opening(@chain, @plans, observed)
   }
