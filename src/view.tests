@@ -1,6 +1,11 @@
 // A Session runs the view with no terminal.
 import ./fixtures { app_for, observing, row_at, steady_watch }
+import ./gauges { Gauge }
+import ./river
 import ./sample
+import ./schedule { Schedule }
+import ./units
+import ./watch { Observed, Watch }
 
 const one_row_waves = (80, 16)
 const right = "\x1b[C"
@@ -30,21 +35,21 @@ test "a dam's row has its level, its flows and a countdown that runs" {
 }
 
 test "a level that was just measured isn't marked as an estimate" {
-  var river = steady_watch(inflow: 50, top: 50, foot: 50)
-  river.observe(observing(50, row_at(0, "Top,61.5,,")))
-  var state = app_for(river)
+  var followed = steady_watch(inflow: 50, top: 50, foot: 50)
+  followed.observe(observing(50, row_at(0, "Top,61.5,,")))
+  var state = app_for(followed)
   expect line_with(screen(edit state), "Top").contains(" 61.50")
 }
 
 test "a steady river is drawn level, and a release is drawn moving down it" {
-  var river = steady_watch(inflow: 50, top: 40, foot: 50)
-  var state = app_for(river)
+  var followed = steady_watch(inflow: 50, top: 40, foot: 50)
+  var state = app_for(followed)
   expect screen(edit state, size: one_row_waves).contains("╰{"▂".repeat(32)}▶ 0.14 hm³ 1h")
 
-  river.observe(observing(50, row_at(0, "Top,,200,") + row_at(10, "Top,,40,")))
+  followed.observe(observing(50, row_at(0, "Top,,200,") + row_at(10, "Top,,40,")))
   crests = [20, 40, 60].map(minute => {
-    river.advance_to(minute)
-    state = app_for(river)
+    followed.advance_to(minute)
+    state = app_for(followed)
     line_with(screen(edit state, size: one_row_waves), "╰").char_list().find('▄')
       else panic("there's a crest")
   })
@@ -99,4 +104,29 @@ test "taking the advice clears the countdown, and undoing that brings it back" {
   var state = app_for(steady_watch(inflow: 100, top: 100, foot: 80))
   expect not screen(edit state, "{down}a").contains("GENERATE")
   expect screen(edit state, "u").contains("GENERATE in 20:00:00")
+}
+
+// One dam feeding another like it, with the most or the least of everything that a file may give.
+fn extreme_river(start: Str, volume: Str, capacity: Str, travel: Int) -> river.River {
+  dams = ["A", "B"].map(name => """
+    \{"name": "{name}", "shape": [[-1000, 0], [10000, {volume}]], "lower_level": -1000,
+      "upper_level": 10000, "start_level": 10000, "turbine_capacity": {capacity}, "min_flow": 0,
+      "travel_minutes": {travel}, "spread_minutes": {min(travel, 3)}}
+    """)
+  river.parse(`{"name": "", "start": "` + start + `", "dams": [` + dams.join(",") + "]}")
+}
+
+test "rivers at the ends of every range can be shown and replanned" {
+  (start, travel) =
+    each(("0000-01-01T00:00:00Z", 0), ("9999-12-31T23:59:00Z", 1), ("1969-12-31T23:59:00Z", 3000))
+  chain = extreme_river(start, each("0.000001", "10000000"), each("0", "1000000"), travel)
+  observed = Observed {
+    inflows: List.filled(2, Schedule.steady(units.flow_of(1_000_000))),
+    gauges: List.filled(2, Gauge.silent()),
+  }
+
+  var state =
+    app_for(Watch.new(chain, List.filled(2, Schedule.steady(0)), observed, chain.start + 2))
+  _ = screen(edit state, "+a{down}a")
+  expect state.outlooks.all(ahead => ahead.moves().is_empty())
 }
