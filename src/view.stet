@@ -10,6 +10,7 @@ import ./summary
 import ./words
 
 const notice_time = 4s
+const full_width = 80
 
 // `=` shares a key with `+`, and saves holding Shift.
 const request_keys: List<(Char, Request)> = [
@@ -25,7 +26,9 @@ const request_keys: List<(Char, Request)> = [
 // to a plan is returned, for the caller to carry out.
 pub fn show(edit state: App) -> Request? {
   title(state)
-  ui.with_size((_, rows) => {
+  ui.with_size((columns, rows) => {
+    if columns < full_width { return countdowns(state) }
+
     dams(state, rows)
     chart_title(state)
     ui.canvas((edit frame) => chart.draw(edit frame, state))
@@ -94,6 +97,19 @@ fn title(state: App) {
   })
 }
 
+// A countdown that's cut off would read as another time, so a narrow screen shows little else.
+fn countdowns(state: App) {
+  ui.label("Widen to {full_width} columns for the river.", style: faint)
+  for index, site in state.river.chain.dams {
+    ui.row(gap: 1, () => {
+      ui.label(site.name, style: tui.Style { reverse: index == state.selected }, width: :fill)
+      if state.outlooks[index].alert(site.limits) is some(alert) {
+        ui.styled_text([overview.countdown(state, alert)], wraps: false)
+      }
+    })
+  }
+}
+
 // The dams take about half of `rows`, and scroll if they don't fit in that.
 fn dams(state: App, rows: Size) {
   total = state.outlooks.size
@@ -118,7 +134,7 @@ fn hidden_dams(state: App, first: Size, count: Size) {
 
   var runs: List<Run> = [Run { text: "  {state.outlooks.size - count} more", style: faint }]
   if alerts.min_by(each => each.1.due) is some((name, alert)) {
-    runs.push(Run { text: ", and the soonest is {name}: ", style: faint })
+    runs.push(Run { text: ", and the soonest is {tui.truncate(name, 20)}: ", style: faint })
     runs.push(overview.countdown(state, alert))
   }
 

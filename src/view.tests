@@ -78,6 +78,11 @@ test "a deadline at a dam that's scrolled away still shows" {
   expect screen(edit state, down.repeat(9), (80, 16)).contains("the soonest is Alder Gorge")
 }
 
+test "a narrow screen still has the whole countdown" {
+  var state = app_for(steady_watch(inflow: 100, top: 100, foot: 80))
+  expect screen(edit state, size: (each(30, 79, 80), 24)).contains("GENERATE in 20:00:00")
+}
+
 test "any size of screen can be drawn" (columns: u8, rows: u8) {
   var state = app_for(steady_watch(inflow: 200, top: 50, foot: 150))
   _ = screen(edit state, down, (columns, rows))
