@@ -5,6 +5,10 @@
   gauge system appends to. Is there a feed that should be read directly?
 - When making room for a flood would take a reservoir under its lower limit, which gives way? The
   advice keeps the limit and accepts the spill. The minimum flow comes before both.
+- Should advice keep a margin? It's the very last moment, so it runs a reservoir right up to its
+  limit, and a small error in a forecast then spills a little. For now, set the limits further in.
+- Should one dam hold back to spare the next? Advice is for one dam at a time, with the others on
+  their plans. The screen warns when taking it would make things worse below.
 
 ## Rules that must always hold
 1. Every litre that's released is in transit, stored or passed downstream.
@@ -13,3 +17,29 @@
 4. Advice never cuts the river below its minimum flow.
 5. The countdown is right: acting at its end still works, and acting any later doesn't.
 6. Making room for a flood never takes a reservoir under its lower limit.
+
+## Other rules
+- Time moves in whole minutes. A minute's water counts as released when the minute ends.
+- Nothing beyond 48 hours is considered, so a later flood or drought gets no advice yet.
+- A dam spills whatever would raise it past its upper limit. One that a gauge finds over the limit
+  rises no further, and is advised to generate its way back.
+- The projection follows a plan even under the lower limit, down to the shape's lowest point.
+- Turbines can change flow at once, and the minimum flow goes through them.
+- Before its first row a dam's plan is its minimum flow, and its inflow is 0. Plan rows from before
+  the river's `start` say what's already in transit then.
+- A plan.csv with a flow outside a dam's range is refused whole. Loading one replaces a dam's plan
+  from its first row in the file, or from now if that's later.
+- Of two rows for one dam and minute, the later counts.
+- A measured level replaces the estimate, and the difference is shown as "gauged". It isn't
+  projected forward as an inflow.
+- A measured flow stands until the next, or for an hour, and moves as the plan does meanwhile. A
+  blank spill is worked out. The projection always starts from the plan.
+- A bad row of readings is skipped with a warning, and so is a last line with no line ending. If a
+  file goes bad or missing while running, its last good version stands, with a warning.
+- A change of plan that can't be saved isn't made. Undo doesn't reach back past a restart.
+- One copy of the program follows a folder live. Others may rehearse it.
+- If the clock is set back while running, the river waits for it.
+- river.json is read only at startup, and applies to the whole past. The kept plan isn't checked
+  against new limits, but the advice brings it within them.
+- Flows go up to 1,000,000 m³/s, volumes to 10,000,000 hm³, levels from -1,000 to 10,000 m, and
+  travel times to 30 days, so that the arithmetic fits.
