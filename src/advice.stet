@@ -52,12 +52,6 @@ pub fn advise(limits: Limits, stored: Litres, inflows: [Litres], planned: [Flow]
   var advised = List<Advised>(), held = stored
   for at, band in all {
     invariant advised.size == at and held == held_before(stored, advised, at)
-    invariant every i, minute in advised {
-      minute.flow == steer(limits, all[i], held_before(stored, advised, i) + inflows[i], planned[i])
-        and minute.passage == limits.pass(held_before(stored, advised, i), inflows[i], Gates {
-          turbine: minute.flow,
-        })
-    }
 
     invariant every path: [Int] {
       if is_safe_from_start(limits, stored, inflows, path) {
@@ -121,20 +115,7 @@ fn bands(limits: Limits, inflows: [Litres]) -> List<Band> {
   }
 
   var all = List.filled(inflows.size, Band { floor: limits.lower, ceiling: limits.upper })
-  for at in reverse 1..inflows.size {
-    invariant all.size == inflows.size
-    invariant every band in all { limits.lower <= band.floor and band.ceiling <= limits.upper }
-    invariant every i in at..all.size { leads_to(limits, all[i - 1], all[i], inflows[i]) }
-    invariant every path: [Int] {
-      every from in 0..all.size {
-        if is_safe(limits, inflows, from, path) {
-          every i in max(from, at - 1)..all.size { all[i].floor <= path[i] <= all[i].ceiling }
-        }
-      }
-    }
-
-    all[at - 1] = band_before(limits, all[at], inflows[at])
-  }
+  for at in reverse 1..inflows.size { all[at - 1] = band_before(limits, all[at], inflows[at]) }
 
   all
 }

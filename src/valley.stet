@@ -58,6 +58,8 @@ pub fn Valley.step(edit self, conditions: [Conditions]) -> List<Passage> {
   var passages = List<Passage>(), arriving: Litres = 0
   for index, given in conditions {
     invariant @entered == old @entered + conditions[..index].sum(each => each.side_inflow)
+
+    // Between two dams, the books are short by just the water that's being handed on.
     invariant @entered + @corrected
       == @stretches.sum(each => each.stored + each.below.arrivals.sum()) + @passed + arriving
 
