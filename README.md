@@ -46,9 +46,11 @@ The CSV files are watched while it runs. Keep the old rows of inflows.csv and re
 the past is worked out from them, or else move the river's `start` and `start_level`s forward.
 
 ## What's proved
-- In the model of the river, every litre is stored, in transit or passed downstream. The only water
-  that comes in is the inflow it's given, and what a gauge finds or misses, which is booked apart.
-- Changing a plan moves no water, and nothing changes the plan for a minute that's over.
+- In the model of the river, every litre is stored, in transit or passed downstream. After the
+  start, the only water that comes in is the inflow it's given, and what a gauge finds or misses,
+  which is booked apart.
+- Changing a plan moves no water, and while the program runs, nothing changes the plan for a minute
+  that's over.
 - Advised flows are never above the turbines' capacity or below the minimum flow. (An empty
   reservoir still lets out only what comes in.)
 - In any minute in which the advice is above the minimum flow, it leaves the reservoir at or above
