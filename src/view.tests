@@ -1,5 +1,6 @@
 // A Session runs the view with no terminal.
 import ./fixtures { app_for, observing, row_at, steady_watch }
+import ./flow_file
 import ./gauges { Gauge }
 import ./river
 import ./sample
@@ -134,4 +135,118 @@ test "rivers at the ends of every range can be shown and replanned" {
     app_for(Watch.new(chain, List.filled(2, Schedule.steady(0)), observed, chain.start + 2))
   _ = screen(edit state, "+a{down}a")
   expect state.outlooks.all(ahead => ahead.moves().is_empty())
+}
+
+// Dams called A, B and so on, at 00:10, with limits of 2 and 8 m. A metre holds 1 hm³, and 100 m³/s
+// flows into A and straight on down. Each dam has a reading or "", and the times and flows of a
+// plan.
+fn gauged_river(dams: [(Text, List<(Text, Int)>)]) -> App {
+  var entries = List<Text>(), plan = "time,dam,flow\n", readings = "time,dam,level,turbine,spill\n"
+  for index, (level, steps) in dams {
+    name = "ABCDEFGH"[index..index + 1]
+    entries.push("""
+      \{"name": "{name}", "shape": [[0, 0], [10, 10]], "lower_level": 2, "upper_level": 8,
+        "start_level": 5, "turbine_capacity": 200, "min_flow": 10, "travel_minutes": 0}
+      """)
+    readings.add("2027-04-12T00:10:00Z,{name},{level},,\n")
+    for (from, flow) in steps { plan.add("2027-04-12T{from}:00Z,{name},{flow}\n") }
+  }
+
+  chain = river.parse(
+    `{"name": "", "start": "2027-04-12T00:00:00Z", "dams": [` + entries.join(",") + "]}"
+  )
+  observed = Observed {
+    inflows: flow_file.parse_inflows("time,dam,flow\n2027-04-12T00:00:00Z,A,100\n", chain),
+    gauges: gauges.parse(readings, chain).gauges,
+  }
+
+  app_for(Watch.new(chain, flow_file.first_plans(plan, chain), observed, chain.start + 10))
+}
+
+const balanced: List<(Text, Int)> = [("00:00", 100)]
+const flat_out: List<(Text, Int)> = [("00:00", 200), ("02:00", 100)]
+const eases_too_soon: List<(Text, Int)> = [("00:00", 200), ("00:40", 100)]
+const refilling: List<(Text, Int)> = [("00:00", 10), ("02:00", 100)]
+
+fn wait_until(edit state: App, time_of_day: Duration) {
+  state.set_clock(units.start_of(state.river.chain.start) + time_of_day)
+}
+
+fn selected_row(edit state: App, keys: Str = "") -> Text {
+  line_with(screen(edit state, keys), "▸")
+}
+
+test "a reservoir that's over its limit says so until it's back, on a narrow screen too" {
+  var state = gauged_river([("8.5", flat_out)])
+  for time_of_day in [10m, 1h + 33m] {
+    wait_until(edit state, time_of_day)
+    expect selected_row(edit state).contains("OVER LIMIT NOW")
+    expect screen(edit state, size: (70, 24)).contains("OVER LIMIT NOW")
+    expect line_with(screen(edit state), "As planned").trim()
+      == "As planned, it starts over its upper limit, but spills nothing."
+  }
+
+  wait_until(edit state, 1h + 34m)
+  expect selected_row(edit state).contains("within limits")
+  expect screen(edit state).contains("As planned, it stays within its limits.")
+  expect not screen(edit state, size: (70, 24)).contains("LIMIT")
+}
+
+test "taking the advice doesn't make a reservoir that's over its limit look safe" {
+  var state = gauged_river([("8.5", balanced)])
+  expect selected_row(edit state).contains("GENERATE NOW")
+  expect selected_row(edit state, "a").contains("OVER LIMIT NOW")
+  wait_until(edit state, 1h + 33m)
+  expect selected_row(edit state).contains("OVER LIMIT NOW")
+  wait_until(edit state, 1h + 34m)
+  expect selected_row(edit state).contains("within limits")
+}
+
+test "a reservoir that's over its limit keeps its countdown" {
+  var state = gauged_river([("8.5", eases_too_soon)])
+  expect screen(edit state, size: (each(70, 80), 24)).contains("GENERATE in 0:30:00")
+}
+
+test "a level exactly at a limit is within it" {
+  var state = gauged_river([(each("2", "8"), balanced)])
+  expect selected_row(edit state).contains("within limits")
+}
+
+test "a reservoir that's under its limit says so, even if it's back in a minute" {
+  var state = gauged_river([("1.998", refilling)])
+  expect selected_row(edit state).contains("UNDER LIMIT NOW")
+  expect screen(edit state, size: (70, 24)).contains("UNDER LIMIT NOW")
+  expect screen(edit state).contains("As planned, it starts under its lower limit, but recovers")
+  wait_until(edit state, 11m)
+  expect selected_row(edit state).contains("within limits")
+}
+
+test "advice that brings a reservoir back in a minute doesn't say that it stays within its limits" {
+  (level, start) = each(("8.002", "over its upper"), ("1.998", "under its lower"))
+  var state = gauged_river([(level, balanced)])
+  expect screen(edit state).contains("Then, it starts {start} limit")
+}
+
+test "a reservoir is outside its limits now, even if the clock is set back" {
+  var state = gauged_river([("8.5", flat_out)])
+  wait_until(edit state, 5m)
+  expect selected_row(edit state).contains("OVER LIMIT NOW")
+}
+
+// Returns the line about the dams that are scrolled away, when `lowest` end a river of eight.
+fn scrolled_away(lowest: [(Text, List<(Text, Int)>)]) -> Text {
+  var state = gauged_river(List.filled(8 - lowest.size, ("", balanced)) + lowest)
+  line_with(screen(edit state), " more").trim()
+}
+
+test "the uppermost dam that's scrolled away and outside its limits is named" {
+  expect scrolled_away([]) == "5 more"
+  expect scrolled_away([("8.5", flat_out)]) == "5 more, including H: OVER LIMIT NOW"
+  expect scrolled_away([("1.998", refilling), ("8.5", flat_out)])
+    == "5 more, including G: UNDER LIMIT NOW"
+}
+
+test "a dam that's scrolled away and outside its limits doesn't hide another's deadline" {
+  expect scrolled_away([("1.998", refilling), ("8.5", eases_too_soon)])
+    == "5 more, and the soonest is H: GENERATE in 0:30:00"
 }
