@@ -32,6 +32,24 @@ pub fn draw(edit frame: Frame, state: App, first: Size, count: Size, wave_rows: 
   }
 }
 
+// Returns what a dam's row calls attention to, or none if it may say "within limits".
+pub fn headline(state: App, index: Size) -> tui.Run? {
+  require index < state.river.present.stretches.size
+
+  spec limits = state.river.chain.dams[index].limits
+  spec stored = state.river.present.stretches[index].stored
+  spec deadline = state.outlooks[index].alert(limits)
+
+  // There's nothing to say just when nothing lies ahead and the level is within its limits now.
+  claim (result is none) == (deadline is none and limits.lower <= stored <= limits.upper)
+
+  // Nothing takes the place of a countdown.
+  claim if deadline is some(alert) { result == countdown(state, alert) }
+
+  alert = try state.outlooks[index].alert(state.river.chain.dams[index].limits)
+  countdown(state, alert)
+}
+
 pub fn countdown(state: App, alert: Alert) -> tui.Run {
   (name, color) = label(alert.kind)
   left = state.time_until(alert.due)
@@ -105,8 +123,8 @@ fn profile(below: Reach) -> List<Int> {
 
 fn draw_outlook(edit frame: Frame, y: Int, state: App, index: Size, layout: Layout) {
   limits = state.river.chain.dams[index].limits
-  if state.outlooks[index].alert(limits) is some(alert) {
-    frame.put_row(layout.outlook_x, y, [countdown(state, alert)])
+  if headline(state, index) is some(run) {
+    frame.put_row(layout.outlook_x, y, [run])
   } else {
     frame.put(layout.outlook_x, y, "within limits", faint)
   }

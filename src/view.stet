@@ -103,9 +103,7 @@ fn countdowns(state: App) {
   for index, site in state.river.chain.dams {
     ui.row(gap: 1, () => {
       ui.label(site.name, style: tui.Style { reverse: index == state.selected }, width: :fill)
-      if state.outlooks[index].alert(site.limits) is some(alert) {
-        ui.styled_text([overview.countdown(state, alert)], wraps: false)
-      }
+      if overview.headline(state, index) is some(run) { ui.styled_text([run], wraps: false) }
     })
   }
 }

@@ -250,3 +250,84 @@ test "a dam that's scrolled away and outside its limits doesn't hide another's d
   expect scrolled_away([("1.998", refilling), ("8.5", eases_too_soon)])
     == "5 more, and the soonest is H: GENERATE in 0:30:00"
 }
+
+type Limit = lower | upper
+
+table Pace | flow: Int {
+  level    | 100
+  filling  | 10
+  emptying | 200
+}
+
+// A dam that's gauged near a limit, and whose plan keeps to `pace` for some minutes after that.
+data Drawn { near: Limit, millimetres: i8, pace: Pace, minutes: u8, takes_advice: Bool }
+
+fn drawn_river(drawn: [Drawn]) -> App {
+  var state = gauged_river(drawn.map(dam => {
+    level = F64(dam.millimetres) / 1000.0 + if dam.near is :lower { 2.0 } else { 8.0 }
+    until = 11 + Int(dam.minutes)
+    time = "{(until / 60).zero_pad(2)}:{(until % 60).zero_pad(2)}"
+    steps: List<(Text, Int)> = [("00:00", 100), ("00:10", dam.pace.flow), (time, 100)]
+    (level.to_fixed(3), steps)
+  }))
+
+  for dam in drawn {
+    if dam.takes_advice { state.carry_out(:take_advice) }
+    state.move_selection(1)
+  }
+
+  state
+}
+
+// What a dam's present level calls for, by the limits that `gauged_river` gives it.
+fn level_words(state: App, index: Size) -> Text? {
+  litres = state.river.present.stretches[index].stored
+  if litres > 8_000_000_000 { return "OVER LIMIT NOW" }
+  if litres < 2_000_000_000 { "UNDER LIMIT NOW" } else { none }
+}
+
+fn alert_of(state: App, index: Size) -> Alert? {
+  state.outlooks[index].alert(state.river.chain.dams[index].limits)
+}
+
+test "every part of the screen shows a deadline, or else is true to the present level" (
+  drawn: [Drawn; 5],
+  minutes: u8,
+  selected: u8,
+) {
+  set_time_limit(120s)
+  var state = drawn_river(drawn)
+  wait_until(edit state, 10m + 1m * Int(minutes % 32))
+  state.move_selection(Int(selected % 5) - state.selected)
+  (wide, narrow) = (screen(edit state), screen(edit state, size: (70, 24)))
+
+  var hidden = List<Size>()
+  for index, site in state.river.chain.dams {
+    expected = alert_of(state, index).map(alert => overview.countdown(state, alert).text)
+      else level_words(state, index)
+    expect narrow.lines()[2 + index].words().list()
+      == "{site.name} {expected else ""}".words().list()
+    if wide.lines().first_where(line => line.contains(" {site.name}  ") and line.contains("▕"))
+        is some(row) {
+      expect row.trim().ends_with("  {expected else "within limits"}")
+    } else {
+      hidden.push(index)
+    }
+  }
+
+  if level_words(state, state.selected) is not none {
+    expect not wide.contains("within its limits")
+  }
+
+  rest = line_with(wide, "  {hidden.size} more").trim()
+  deadlines = hidden.filter_map(index => alert_of(state, index))
+  if deadlines.min_by(alert => alert.due) is some(alert) {
+    expect rest.ends_with(": {overview.countdown(state, alert).text}")
+  } else if hidden.first_where(index => level_words(state, index) is not none) is some(index) {
+    expect rest.ends_with(
+      " {state.river.chain.dams[index].name}: {level_words(state, index) else ""}"
+    )
+  } else {
+    expect rest.ends_with(" more")
+  }
+}
