@@ -6,6 +6,14 @@ import ./units { Flow, Litres }
 pub data Limits { lower: Litres, upper: Litres, min_flow: Flow, capacity: Flow }
   where lower < upper and min_flow <= capacity
 
+// The way in which a reservoir is outside its limits.
+pub type Breach = over | under
+
+// A reservoir that's exactly at a limit is within it.
+pub fn Limits.breach(self, stored: Litres) -> Breach? {
+  if stored > @upper { :over } else if stored < @lower { :under } else { none }
+}
+
 // What a dam is known or meant to let out. If the spill isn't gauged, it's worked out.
 pub data Gates { turbine: Flow, spill: Flow? = none }
 

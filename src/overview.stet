@@ -1,7 +1,7 @@
 // The top of the screen: each dam with its countdown, and under it the water that's on its way.
 import extra/tui { Frame, Style }
 import ./app { App }
-import ./dam { Limits, Passage }
+import ./dam { Breach, Limits, Passage }
 import ./outlook { Alert, Kind }
 import ./paint { faint, plain, strong, too_high, too_low, water }
 import ./reach { Reach }
@@ -46,8 +46,22 @@ pub fn headline(state: App, index: Size) -> tui.Run? {
   // Nothing takes the place of a countdown.
   claim if deadline is some(alert) { result == countdown(state, alert) }
 
-  alert = try state.outlooks[index].alert(state.river.chain.dams[index].limits)
-  countdown(state, alert)
+  if state.outlooks[index].alert(state.river.chain.dams[index].limits) is some(alert) {
+    return countdown(state, alert)
+  }
+
+  notice(try state.river.breach(index))
+}
+
+// This looks like a countdown that has run out. It isn't one, since a clock that's set back would
+// put that in the future.
+pub fn notice(breach: Breach) -> tui.Run {
+  text = match breach {
+    :over => "OVER LIMIT NOW"
+    :under => "UNDER LIMIT NOW"
+  }
+
+  tui.Run { text, style: Style { color: :red, bold: true, reverse: true } }
 }
 
 pub fn countdown(state: App, alert: Alert) -> tui.Run {

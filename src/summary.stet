@@ -44,12 +44,15 @@ fn outcome(state: App, lead: Str, passages: [Passage], limits: Limits) -> Run {
     style = too_high
   }
 
-  // A gauge can find a reservoir over its limit, which it may then leave without spilling.
-  if troubles.is_empty() and passages[0].stored > limits.upper {
-    troubles.push("starts over its upper limit, but spills nothing")
+  // A reservoir can be outside its limits now, and yet have no trouble ahead.
+  if troubles.is_empty() {
+    troubles.push(match state.river.breach(state.selected) {
+      some(:over) => "starts over its upper limit, but spills nothing"
+      some(:under) => "starts under its lower limit, but recovers at once"
+      none => "stays within its limits"
+    })
   }
 
-  if troubles.is_empty() { troubles.push("stays within its limits") }
   Run { text: "{lead}, it {troubles.join(" and ")}.", style }
 }
 

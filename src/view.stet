@@ -3,6 +3,7 @@ import extra/term_ui as ui
 import extra/tui { Run }
 import ./app { App, Request }
 import ./chart
+import ./dam { Breach }
 import ./outlook { Alert }
 import ./overview
 import ./paint { faint, strong }
@@ -122,18 +123,23 @@ fn dams(state: App, rows: Size) {
   if count < total { hidden_dams(state, first, count) }
 }
 
-// A deadline mustn't pass unseen because its dam is scrolled away.
+// A deadline mustn't pass unseen because its dam is scrolled away. If there's none, the line names
+// the uppermost of those dams that's outside its limits.
 fn hidden_dams(state: App, first: Size, count: Size) {
-  var alerts = List<(Text, Alert)>()
+  var alerts = List<(Text, Alert)>(), breaches = List<(Text, Breach)>()
   for index, site in state.river.chain.dams {
     if first <= index < first + count { continue }
     if state.outlooks[index].alert(site.limits) is some(alert) { alerts.push((site.name, alert)) }
+    if state.river.breach(index) is some(breach) { breaches.push((site.name, breach)) }
   }
 
   var runs: List<Run> = [Run { text: "  {state.outlooks.size - count} more", style: faint }]
   if alerts.min_by(each => each.1.due) is some((name, alert)) {
     runs.push(Run { text: ", and the soonest is {tui.truncate(name, 20)}: ", style: faint })
     runs.push(overview.countdown(state, alert))
+  } else if breaches.first() is some((name, breach)) {
+    runs.push(Run { text: ", including {tui.truncate(name, 20)}: ", style: faint })
+    runs.push(overview.notice(breach))
   }
 
   ui.styled_text(runs, wraps: false)

@@ -227,6 +227,11 @@ test "advice that brings a reservoir back in a minute doesn't say that it stays 
   expect screen(edit state).contains("Then, it starts {start} limit")
 }
 
+test "a notice looks like a countdown to running low that has run out" {
+  ran_out = overview.countdown(gauged_river([("", balanced)]), Alert { kind: :run_low, due: 0 })
+  expect overview.notice(:under) == ran_out and overview.notice(:over).style == ran_out.style
+}
+
 test "a reservoir is outside its limits now, even if the clock is set back" {
   var state = gauged_river([("8.5", flat_out)])
   wait_until(edit state, 5m)

@@ -2,7 +2,7 @@
 //
 // Readings arrive late, so the last few hours are worked out again whenever something changes. That
 // gives the same releases only because the plans for minutes that are over can't be changed.
-import ./dam { Gates, Limits, Passage }
+import ./dam { Breach, Gates, Limits, Passage }
 import ./gauges { Gauge }
 import ./river { River }
 import ./schedule { Schedule }
@@ -45,6 +45,12 @@ pub fn Watch.new(chain: River, plans: [Schedule], take observed: Observed, now: 
 
 // The first minute whose water hasn't been released yet.
 pub fn Watch.now(self) -> Minute { @present.minute }
+
+// Returns how a reservoir's present level, measured or estimated, is outside its limits, if it is.
+// An outlook can't tell, since it begins at the end of this minute.
+pub fn Watch.breach(self, index: Size) -> Breach? {
+  @chain.dams[index].limits.breach(@present.stretches[index].stored)
+}
 
 // If the clock is set back, the river waits for it, since released water can't be taken back.
 pub fn Watch.advance_to(edit self, minute: Minute) {
