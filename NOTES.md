@@ -1,14 +1,7 @@
 # Notes
 
 ## Open questions
-- SPEC.md doesn't say where actual levels and flows come from. They're read from a file that a
-  gauge system appends to. Is there a feed that should be read directly?
-- When making room for a flood would take a reservoir under its lower limit, which gives way? The
-  advice keeps the limit and accepts the spill. The minimum flow comes before both.
-- Should advice keep a margin? It's the very last moment, so it runs a reservoir right up to its
-  limit, and a small error in a forecast then spills a little. For now, set the limits further in.
-- Should one dam hold back to spare the next? Advice is for one dam at a time, with the others on
-  their plans. The screen warns when taking it would make things worse below.
+None.
 
 ## Rules that must always hold
 1. Every litre that's released is in transit, stored or passed downstream.
@@ -17,8 +10,19 @@
 4. Advice never cuts the river below its minimum flow.
 5. The countdown is right: acting at its end still works, and acting any later doesn't.
 6. Making room for a flood never takes a reservoir under its lower limit.
+7. The screen never calls a reservoir within its limits while its present level is outside them.
+8. A notice about the present level never hides a deadline.
 
 ## Other rules
+- Actual levels and flows come from readings.csv, which a gauge system appends to.
+- The minimum flow comes first, then the lower limit, then avoiding a spill.
+- Advice keeps no margin. It's the very last moment, and runs a reservoir right up to its limit.
+- Advice is for one dam at a time, with the others on their plans. The screen warns when taking it
+  would make things worse below.
+- A level exactly at a limit is within it. The level is judged to the litre, not as it's rounded
+  for the screen.
+- The line about dams that are scrolled away gives their soonest countdown. If they have none, it
+  names the uppermost of them that's outside its limits.
 - Time moves in whole minutes. A minute's water counts as released when the minute ends.
 - Nothing beyond 48 hours is considered, so a later flood or drought gets no advice yet.
 - A dam spills whatever would raise it past its upper limit. One that a gauge finds over the limit

@@ -18,6 +18,10 @@ its inflow, outflow and plan. The second has the water that's moving toward the 
 own level over the next 48 hours (`▲` spilling, `▼` too low). The selected dam is charted below,
 with its advice. The screen wants 80 by 24 or more.
 
+A dam with no countdown says `OVER LIMIT NOW` or `UNDER LIMIT NOW` while its present level, measured
+or estimated, is outside its limits, and otherwise "within limits". A narrow screen has just the
+countdowns and those two notices.
+
 | Key | |
 |-|-|
 | ↑ ↓ | choose a dam |
@@ -58,6 +62,9 @@ the past is worked out from them, or else move the river's `start` and `start_le
 - Given a dam's projected inflow, if any way of running its turbines avoids a spill and stays within
   its limits for the 48 hours, the advice does. It departs from a valid plan only when one more
   minute of the plan would leave no such way.
+- The choice of what a dam's row says: its countdown if it has one, and "within limits" exactly when
+  it has none and its present level is within them. The wording and drawing of that are only tested,
+  as are the sentences under the chart and the line about dams that are scrolled away.
 
 The rest is only tested. That includes reading the files, the timing and shape of waves, projecting
 the inflow, turning advice into a countdown and a plan, the screen, and that a replay or a restart
