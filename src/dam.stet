@@ -22,12 +22,24 @@ pub data Passage { inflow: Litres, turbine: Litres, spill: Litres, stored: Litre
 
 pub fn Passage.released(self) -> Litres { @turbine + @spill }
 
+// Whether `passage` is what a dam that held `stored` does with its inflow. Only one is.
+pub spec fn Limits.allows(self, stored: Int, gates: Gates, passage: Passage) -> Bool {
+  water = stored + passage.inflow
+  passage.stored + passage.turbine + passage.spill == water
+    and passage.turbine == min(gates.turbine, water)
+    and match gates.spill {
+      some(gauged) => passage.spill == min(gauged, water - passage.turbine)
+      none => passage.stored == min(water - passage.turbine, max(@upper, stored))
+    }
+}
+
 // The dam lets out what `gates` says for as long as there's water, even under the lower limit. It
 // spills whatever would raise it past the upper limit. A reservoir that's already past that limit
 // rises no further, but isn't emptied down to it in a single minute, which no spillway could do.
 pub fn Limits.pass(self, stored: Litres, inflow: Litres, gates: Gates) -> Passage {
   claim result.inflow == inflow and result.stored + result.turbine + result.spill == stored + inflow
   claim result.turbine == min(gates.turbine, stored + inflow)
+  claim @allows(stored, gates, result)
 
   turbine = min(gates.turbine, stored + inflow)
   left = stored + inflow - turbine

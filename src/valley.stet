@@ -47,6 +47,14 @@ pub fn Valley.stored(self) -> Int { @stretches.sum(each => each.stored) }
 
 pub fn Valley.in_transit(self) -> Int { @stretches.sum(each => each.below.in_transit()) }
 
+// The water that leaves the river above the dam at `index`, in a minute with these `passages`. Past
+// the last dam, that's what passes downstream.
+pub spec fn Valley.arriving(self, passages: [Passage], index: Int) -> Int {
+  if not 0 < index <= min(@stretches.size, passages.size) { return 0 }
+  above = passages[index - 1]
+  @stretches[index - 1].below.due(above.turbine + above.spill, 0)
+}
+
 // Lets a minute pass, and returns what happened in it at each dam.
 pub fn Valley.step(edit self, conditions: [Conditions]) -> List<Passage> {
   require conditions.size == @stretches.size
@@ -54,6 +62,19 @@ pub fn Valley.step(edit self, conditions: [Conditions]) -> List<Passage> {
   // The books can't be balanced by making up an inflow or a correction.
   claim @entered == old @entered + conditions.sum(each => each.side_inflow)
   claim @corrected == old @corrected
+  claim @minute == old @minute + 1
+  claim @stretches.size == conditions.size and result.size == conditions.size
+
+  // A dam gets its own side inflow, and what's due from the dam just above it, and nothing else.
+  claim every index, passage in result {
+    passage.inflow == conditions[index].side_inflow + (old self).arriving(result, index)
+  }
+
+  claim every index, stretch in @stretches {
+    stretch.follows((old @stretches)[index], conditions[index].gates, result[index])
+  }
+
+  claim @passed == old @passed + (old self).arriving(result, result.size)
 
   var passages = List<Passage>(), arriving: Litres = 0
   for index, given in conditions {
@@ -62,6 +83,16 @@ pub fn Valley.step(edit self, conditions: [Conditions]) -> List<Passage> {
     // Between two dams, the books are short by just the water that's being handed on.
     invariant @entered + @corrected
       == @stretches.sum(each => each.stored + each.below.arrivals.sum()) + @passed + arriving
+
+    invariant passages.size == index and arriving == (old self).arriving(passages, index)
+    invariant every at in index..@stretches.size { @stretches[at] == (old @stretches)[at] }
+    invariant every at, passage in passages {
+      passage.inflow == conditions[at].side_inflow + (old self).arriving(passages, at)
+    }
+
+    invariant every at, passage in passages {
+      @stretches[at].follows((old @stretches)[at], conditions[at].gates, passage)
+    }
 
     (passage, leaving) = @stretches[index].step(arriving + given.side_inflow, given.gates)
     @entered += given.side_inflow
@@ -74,10 +105,24 @@ pub fn Valley.step(edit self, conditions: [Conditions]) -> List<Passage> {
   passages
 }
 
+// Whether this is `before` a minute later, if `passage` is what its dam did: the reservoir keeps
+// what isn't let out, and what's let out sets off down this stretch's own reach.
+pub spec fn Stretch.follows(self, before: Stretch, gates: Gates, passage: Passage) -> Bool {
+  @limits == before.limits
+    and @below.course == before.below.course
+    and before.limits.allows(before.stored, gates, passage)
+    and @stored == passage.stored
+    and every delay, water in @below.arrivals {
+      water == before.below.due(passage.turbine + passage.spill, delay + 1)
+    }
+}
+
 // Also returns the water that reaches the far end of the stretch in this minute.
 fn Stretch.step(edit self, inflow: Litres, gates: Gates) -> (Passage, Litres) {
   claim @stored + @below.arrivals.sum() + result.1
     == old @stored + (old @below).arrivals.sum() + inflow
+  claim result.0.inflow == inflow and @follows(old self, gates, result.0)
+  claim result.1 == (old @below).due(result.0.turbine + result.0.spill, 0)
 
   passage = @limits.pass(@stored, inflow, gates)
   @stored = passage.stored
@@ -87,7 +132,9 @@ fn Stretch.step(edit self, inflow: Litres, gates: Gates) -> (Passage, Litres) {
 // Believes a gauge about what a reservoir holds, and books the difference.
 pub fn Valley.correct(edit self, index: Size, stored: Litres) {
   require index < @stretches.size
-  claim @entered == old @entered and @passed == old @passed
+  claim @entered == old @entered and @passed == old @passed and @minute == old @minute
+  claim @stretches
+    == (old @stretches).with_item_at(index, Stretch { ..(old @stretches)[index], stored })
 
   @corrected += stored - @stretches[index].stored
   @stretches[index].stored = stored
