@@ -11,13 +11,22 @@ pub type Schedule { pub readonly initial: Flow, pub readonly steps: List<Step> =
 
 pub fn Schedule.steady(flow: Flow) -> Schedule { Schedule { initial: flow } }
 
+// The flow of the latest step that has begun by `minute`.
+pub spec fn Schedule.flow_in(self, minute: Int) -> Flow {
+  @steps.last_where(step => step.from <= minute)?.flow else @initial
+}
+
 pub fn Schedule.at(self, minute: Minute) -> Flow {
+  claim result == @flow_in(minute)
+
   begun = @steps.partition_point(step => step.from <= minute)
   if begun == 0 { @initial } else { @steps[begun - 1].flow }
 }
 
 // Returns the flow in each of the `count` minutes that begin at `from`.
 pub fn Schedule.flows(self, from: Minute, count: Size) -> List<Flow> {
+  claim result.size == count and every offset, flow in result { flow == @flow_in(from + offset) }
+
   List.filled_by(count, offset => @at(from + offset))
 }
 
@@ -56,20 +65,50 @@ pub fn Schedule.follow_from(edit self, from: Minute, other: Schedule) {
 
 // Returns this schedule with other flows for the minutes that begin at `from`, one for each.
 pub fn Schedule.with_flows(self, from: Minute, flows: [Flow]) -> Schedule {
+  claim every minute: Minute {
+    result.at(minute)
+      == if from <= minute < from + flows.size { flows[minute - from] } else { @at(minute) }
+  }
+
   var changed = copy self
-  for offset, flow in flows { changed.set_from(from + offset, flow) }
+  for offset, flow in flows {
+    invariant every minute: Minute {
+      if minute < from + offset {
+        changed.at(minute) == if minute < from { @at(minute) } else { flows[minute - from] }
+      }
+    }
+
+    changed.set_from(from + offset, flow)
+  }
+
   changed.follow_from(from + flows.size, self)
   changed
 }
 
 // Returns this schedule until the first of `steps`, and then those, which are in order of time.
 pub fn Schedule.with_steps(self, steps: [Step]) -> Schedule {
+  claim every minute: Minute {
+    result.at(minute) == (steps.last_where(step => step.from <= minute)?.flow else @at(minute))
+  }
+
   var changed = copy self
-  for step in steps { changed.set_from(step.from, step.flow) }
+  for done, step in steps {
+    invariant every minute: Minute {
+      changed.at(minute)
+        == (steps[..done].last_where(each => each.from <= minute)?.flow else @at(minute))
+    }
+
+    changed.set_from(step.from, step.flow)
+  }
+
   changed
 }
 
 pub fn Schedule.agrees_before(self, other: Schedule, minute: Minute) -> Bool {
+  claim every earlier: Minute {
+    if result and earlier < minute { @at(earlier) == other.at(earlier) }
+  }
+
   @initial == other.initial
     and @steps.filter(step => step.from < minute) == other.steps.filter(step => step.from < minute)
 }
