@@ -11,16 +11,43 @@ pub data Reading { minute: Minute, stored: Litres?, gates: Gates? }
 
 // One dam's readings, in order of time. Of two in one minute, the later counts.
 pub type Gauge { readings: List<Reading> = [] }
+  claim every i in 0..@readings.size {
+    every j in 0..i { @readings[j].minute <= @readings[i].minute }
+  }
+
+// The last level that was measured in `minute` itself.
+pub spec fn Gauge.level_in(self, minute: Int) -> Litres? {
+  @readings.last_where(reading => reading.minute == minute and reading.stored is not none)?.stored
+}
+
+// The last reading of a flow that's still fresh in `minute`.
+pub spec fn Gauge.flow_in(self, minute: Int) -> Reading? {
+  claim if result is some(reading) { reading.minute <= minute }
+
+  @readings.last_where(
+    reading => minute - fresh_for < reading.minute <= minute and reading.gates is not none
+  )
+}
 
 pub fn Gauge.silent() -> Gauge { Gauge {} }
 
+fn Gauge.of(take readings: List<Reading>) -> Gauge {
+  readings.sort_by_int(reading => reading.minute)
+  Gauge { readings }
+}
+
 // Returns the readings that were taken in `minute` or before it.
 pub fn Gauge.through(self, minute: Minute) -> [Reading] {
+  claim result.is_prefix_of(@readings)
+  claim every at, reading in @readings { (at < result.size) == (reading.minute <= minute) }
+
   @readings[..@readings.partition_point(reading => reading.minute <= minute)]
 }
 
 // Returns what the reservoir was measured to hold at the start of `minute`.
 pub fn Gauge.stored_at(self, minute: Minute) -> Litres? {
+  claim result == @level_in(minute)
+
   @recent(minute, 1).last_where(reading => reading.stored is not none)?.stored
 }
 
@@ -31,8 +58,25 @@ pub fn Gauge.has_fresh_level(self, minute: Minute) -> Bool {
 // Returns when the dam's flow was last measured and what it was, unless that's too long before
 // `minute`.
 pub fn Gauge.gates_at(self, minute: Minute) -> (Minute, Gates)? {
+  claim match @flow_in(minute) {
+    some(reading) =>
+      result is some((taken, gates)) and taken == reading.minute and reading.gates == gates
+    none => result is none
+  }
+
   latest = try @recent(minute, fresh_for).last_where(reading => reading.gates is not none)
   (latest.minute, try latest.gates)
+}
+
+// Returns whether the two have the same readings up to the end of `minute`.
+pub fn Gauge.agrees_through(self, other: Gauge, minute: Minute) -> Bool {
+  claim every earlier: Minute {
+    if result and earlier <= minute {
+      @level_in(earlier) == other.level_in(earlier) and @flow_in(earlier) == other.flow_in(earlier)
+    }
+  }
+
+  @through(minute) == other.through(minute)
 }
 
 // Returns the readings of the `count` minutes that end with `minute`.
@@ -63,8 +107,7 @@ pub fn parse(text: [u8], chain: River) -> Readings {
   // A line that's still being written may have lost the last digits of a number.
   if not unfinished.is_empty() { skipped.push("line {number}: it has no line ending yet") }
 
-  for edit readings in by_dam { readings.sort_by_int(reading => reading.minute) }
-  Readings { gauges: by_dam.map(readings => Gauge { readings }), skipped }
+  Readings { gauges: by_dam.map(readings => Gauge.of(readings)), skipped }
 }
 
 fn split_unfinished(text: [u8]) -> ([u8], [u8]) {

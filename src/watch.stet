@@ -132,7 +132,7 @@ fn believe_levels(edit state: Valley, observed: Observed) {
 
 fn Observed.agrees_through(self, other: Observed, minute: Minute) -> Bool {
   every index in 0..@gauges.size {
-    @gauges[index].through(minute) == other.gauges[index].through(minute)
+    @gauges[index].agrees_through(other.gauges[index], minute)
       and @inflows[index].agrees_before(other.inflows[index], minute)
   }
 }
