@@ -1,5 +1,6 @@
 // Where all of the river's water is at one minute.
 import ./dam { Gates, Limits, Passage }
+import ./model { Model, Outcome, planned_wave }
 import ./reach { Reach }
 import ./river { Dam, River }
 import ./schedule { Schedule }
@@ -26,20 +27,87 @@ pub type Valley {
   claim @entered + @corrected
     == @stretches.sum(each => each.stored + each.below.arrivals.sum()) + @passed
 
+// Whether this is the river as `model` has it, at the start of this minute.
+pub spec fn Valley.matches(self, model: Model) -> Bool {
+  @carries(model)
+    and @corrected == model.corrected(@minute)
+    and every index, stretch in @stretches { stretch.stored == model.stored(index, @minute) }
+}
+
+// The same, before this minute's gauges have been believed.
+pub spec fn Valley.estimates(self, model: Model) -> Bool {
+  @carries(model)
+    and @corrected == model.corrected(@minute - 1)
+    and every index, stretch in @stretches { stretch.stored == model.estimate(index, @minute) }
+}
+
+// Whether it has the dams of `model`, and the same water in transit and passed downstream.
+pub spec fn Valley.carries(self, model: Model) -> Bool {
+  model.is_complete()
+    and @minute >= model.chain.start
+    and @stretches.size == model.chain.dams.size
+    and @passed == model.passed(@minute)
+    and every index, stretch in @stretches {
+      stretch.limits == model.chain.dams[index].limits
+        and stretch.below.course == model.chain.dams[index].course
+        and every delay, water in stretch.below.arrivals {
+          water == model.due(index, @minute, delay)
+        }
+    }
+}
+
+// Whether these are what `model` has for each dam in `minute`.
+pub spec fn are_given(conditions: [Conditions], model: Model, minute: Int) -> Bool {
+  conditions.size == model.inflows.size and every index, given in conditions {
+    given.side_inflow == model.inflows[index].flow_in(minute)
+      and given.gates.turbine == model.setting(index, minute).turbine
+      and given.gates.spill == model.setting(index, minute).spill
+  }
+}
+
 // The river at its start, when it already carries what `plans` released before that.
 pub fn Valley.new(chain: River, plans: [Schedule]) -> Valley {
   require plans.size == chain.dams.size
+  claim result.minute == chain.start
+  claim every model: Model {
+    if model.is_complete() and model.chain == chain and model.plans == plans {
+      result.estimates(model)
+    }
+  }
 
   var stretches = List<Stretch>()
-  for index, each in chain.dams { stretches.push(Stretch.new(each, plans[index], chain.start)) }
+  for index, each in chain.dams {
+    invariant stretches.size == index
+      and every at, stretch in stretches { stretch.begins(chain.dams[at], plans[at], chain.start) }
+
+    stretches.push(Stretch.new(each, plans[index], chain.start))
+  }
 
   entered = stretches.sum(each => each.stored + each.below.arrivals.sum())
   Valley { minute: chain.start, stretches, entered }
 }
 
+spec fn Stretch.begins(self, site: Dam, plan: Schedule, start: Int) -> Bool {
+  @limits == site.limits
+    and @stored == site.opening
+    and @below.course == site.course
+    and every delay, water in @below.arrivals {
+      water == planned_wave(site.course, plan, start - site.course.longest(), start, delay)
+    }
+}
+
 fn Stretch.new(site: Dam, plan: Schedule, start: Minute) -> Stretch {
+  claim result.begins(site, plan, start)
+
   var below = Reach.new(site.course)
-  for minute in start - site.course.longest()..start { _ = below.carry(plan.at(minute)) }
+  for minute in start - site.course.longest()..start {
+    invariant below.course == site.course and every delay, water in below.arrivals {
+      water == planned_wave(site.course, plan, start - site.course.longest(), minute, delay)
+    }
+
+    _ = below.carry(plan.at(minute))
+  }
+
   Stretch { limits: site.limits, stored: site.opening, below }
 }
 
@@ -76,6 +144,16 @@ pub fn Valley.step(edit self, conditions: [Conditions]) -> List<Passage> {
 
   claim @passed == old @passed + (old self).arriving(result, result.size)
 
+  claim every model: Model {
+    if (old self).matches(model) and are_given(conditions, model, old @minute) {
+      @estimates(model) and every index, passage in result {
+        Outcome.of(passage) == model.outcome(index, old @minute)
+      }
+    }
+  } by {
+    step_matches(model, old self, conditions, result, self)
+  }
+
   var passages = List<Passage>(), arriving: Litres = 0
   for index, given in conditions {
     invariant @entered == old @entered + conditions[..index].sum(each => each.side_inflow)
@@ -103,6 +181,38 @@ pub fn Valley.step(edit self, conditions: [Conditions]) -> List<Passage> {
   @passed += arriving
   @minute += 1
   passages
+}
+
+proof fn step_matches(
+  model: Model,
+  before: Valley,
+  conditions: [Conditions],
+  passages: [Passage],
+  after: Valley,
+) {
+  require before.matches(model) and are_given(conditions, model, before.minute)
+  require after.minute == before.minute + 1 and after.corrected == before.corrected
+  require after.stretches.size == conditions.size and passages.size == conditions.size
+  require after.passed == before.passed + before.arriving(passages, passages.size)
+  require every index, passage in passages {
+    passage.inflow == conditions[index].side_inflow + before.arriving(passages, index)
+  }
+
+  require every index, stretch in after.stretches {
+    stretch.follows(before.stretches[index], conditions[index].gates, passages[index])
+  }
+
+  claim every index, passage in passages {
+    Outcome.of(passage) == model.outcome(index, before.minute)
+  }
+
+  claim after.estimates(model)
+
+  prove every index in 0..passages.size {
+    Outcome.of(passages[index]) == model.outcome(index, before.minute)
+  } by {
+    prove before.arriving(passages, index) == model.arriving(index, before.minute)
+  }
 }
 
 // Whether this is `before` a minute later, if `passage` is what its dam did: the reservoir keeps

@@ -1,0 +1,163 @@
+// What the river does, worked out from its plans, inflows and readings alone. It's only for claims.
+//
+// The program keeps the river's state, and steps it forward from a checkpoint. This has no state,
+// so whatever is proved to match it can't depend on the order in which things were learned.
+import ./dam { Passage }
+import ./gauges { Gauge }
+import ./reach { Course }
+import ./river { River }
+import ./schedule { Schedule }
+
+// Each list has an item for each dam. In a projection, the gauges are believed up to the start of
+// the minute `projects_from`, and from there on the dams keep to their plans.
+pub spec data Model {
+  chain: River,
+  plans: List<Schedule>,
+  inflows: List<Schedule>,
+  gauges: List<Gauge>,
+  projects_from: Int? = none,
+}
+
+// These are like Gates and Passage, with no limit on their numbers.
+pub spec data Setting { turbine: Int, spill: Int? }
+pub spec data Outcome { inflow: Int, turbine: Int, spill: Int, stored: Int }
+
+pub spec fn Outcome.of(passage: Passage) -> Outcome {
+  Outcome {
+    inflow: passage.inflow,
+    turbine: passage.turbine,
+    spill: passage.spill,
+    stored: passage.stored,
+  }
+}
+
+pub spec fn Model.is_complete(self) -> Bool {
+  @plans.size == @chain.dams.size
+    and @inflows.size == @chain.dams.size
+    and @gauges.size == @chain.dams.size
+}
+
+spec fn Model.covers(self, index: Int, minute: Int) -> Bool {
+  @is_complete() and 0 <= index < @chain.dams.size and minute >= @chain.start
+}
+
+spec fn Model.is_projected(self, minute: Int) -> Bool {
+  @projects_from is some(now) and minute >= now
+}
+
+// What a dam is taken to let out: its plan, or a fresh measurement moved as the plan has since.
+pub spec fn Model.setting(self, index: Int, minute: Int) -> Setting {
+  if not @covers(index, minute) { return Setting { turbine: 0, spill: none } }
+
+  plan = @plans[index]
+  if not @is_projected(minute)
+      and @gauges[index].flow_in(minute) is some(reading)
+      and reading.gates is some(measured) {
+    moved = measured.turbine + plan.flow_in(minute) - plan.flow_in(reading.minute)
+    most = max(@chain.dams[index].limits.capacity, measured.turbine)
+    return Setting { turbine: max(0, min(moved, most)), spill: measured.spill }
+  }
+
+  Setting { turbine: plan.flow_in(minute), spill: none }
+}
+
+// What happens at a dam in `minute`.
+pub spec fn Model.outcome(self, index: Int, minute: Int) -> Outcome {
+  decreases (minute - @chain.start, index, 2)
+
+  if not @covers(index, minute) {
+    return Outcome { inflow: 0, turbine: 0, spill: 0, stored: 0 }
+  }
+
+  (held, setting) = (@stored(index, minute), @setting(index, minute))
+  inflow = @inflows[index].flow_in(minute) + @arriving(index, minute)
+  turbine = min(setting.turbine, held + inflow)
+  left = held + inflow - turbine
+  spill = match setting.spill {
+    some(gauged) => min(gauged, left)
+    none => max(left - max(@chain.dams[index].limits.upper, held), 0)
+  }
+
+  Outcome { inflow, turbine, spill, stored: left - spill }
+}
+
+// What a reservoir holds at the start of `minute`, before its gauge is asked.
+pub spec fn Model.estimate(self, index: Int, minute: Int) -> Int {
+  decreases (minute - @chain.start, index, 0)
+
+  if not @covers(index, minute) { return 0 }
+  if minute == @chain.start {
+    @chain.dams[index].opening
+  } else {
+    @outcome(index, minute - 1).stored
+  }
+}
+
+// What a reservoir holds at the start of `minute`.
+pub spec fn Model.stored(self, index: Int, minute: Int) -> Int {
+  decreases (minute - @chain.start, index, 1)
+
+  if not @covers(index, minute) { return 0 }
+  if not @is_projected(minute - 1) and @gauges[index].level_in(minute) is some(measured) {
+    return measured
+  }
+
+  @estimate(index, minute)
+}
+
+// The water that's below a dam at the start of `minute`, and will leave that reach `delay` later.
+pub spec fn Model.due(self, index: Int, minute: Int, delay: Int) -> Int {
+  decreases (minute - @chain.start, index, 0)
+
+  if not @covers(index, minute) { return 0 }
+
+  course = @chain.dams[index].course
+  if delay >= course.longest() { return 0 }
+  if minute == @chain.start {
+    return planned_wave(course, @plans[index], minute - course.longest(), minute, delay)
+  }
+
+  last = @outcome(index, minute - 1)
+  @due(index, minute - 1, delay + 1) + course.share(last.turbine + last.spill, delay + 1)
+}
+
+// The water that `plan` released in the minutes `from..until`, and that leaves at `until + delay`.
+pub spec fn planned_wave(course: Course, plan: Schedule, from: Int, until: Int, delay: Int) -> Int {
+  decreases until - from
+
+  if until <= from or delay >= course.longest() { return 0 }
+  planned_wave(course, plan, from, until - 1, delay + 1)
+    + course.share(plan.flow_in(until - 1), delay + 1)
+}
+
+// The water that reaches a dam from the one above in `minute`, or past the last, leaves the river.
+pub spec fn Model.arriving(self, index: Int, minute: Int) -> Int {
+  decreases (minute - @chain.start, index, 0)
+
+  if not @covers(index - 1, minute) { return 0 }
+
+  above = @outcome(index - 1, minute)
+  @due(index - 1, minute, 0) + @chain.dams[index - 1].course.share(above.turbine + above.spill, 0)
+}
+
+// The water that has left the river by the start of `minute`.
+pub spec fn Model.passed(self, minute: Int) -> Int {
+  decreases minute - @chain.start
+
+  if minute <= @chain.start { return 0 }
+  @passed(minute - 1) + @arriving(@chain.dams.size, minute - 1)
+}
+
+// What the gauges have found beyond the estimates, up to and including the start of `minute`.
+pub spec fn Model.corrected(self, minute: Int) -> Int {
+  decreases minute - @chain.start + 1
+
+  if minute < @chain.start { return 0 }
+  @corrected(minute - 1) + @found(@chain.dams.size, minute)
+}
+
+// What the gauges of the first `count` dams find beyond the estimates at the start of `minute`.
+pub spec fn Model.found(self, count: Int, minute: Int) -> Int {
+  if count <= 0 { return 0 }
+  @found(count - 1, minute) + @stored(count - 1, minute) - @estimate(count - 1, minute)
+}
