@@ -7,6 +7,7 @@ import ./gauges { Gauge }
 import ./reach { Course }
 import ./river { River }
 import ./schedule { Schedule }
+import ./units { Minute }
 
 // Each list has an item for each dam. In a projection, the gauges are believed up to the start of
 // the minute `projects_from`, and from there on the dams keep to their plans.
@@ -61,6 +62,12 @@ pub spec fn Model.setting(self, index: Int, minute: Int) -> Setting {
   Setting { turbine: plan.flow_in(minute), spill: none }
 }
 
+// What a reservoir is measured to hold at the start of `minute`.
+pub spec fn Model.level(self, index: Int, minute: Int) -> Int? {
+  if not @covers(index, minute) or @is_projected(minute - 1) { return none }
+  @gauges[index].level_in(minute)
+}
+
 // What happens at a dam in `minute`.
 pub spec fn Model.outcome(self, index: Int, minute: Int) -> Outcome {
   decreases (minute - @chain.start, index, 2)
@@ -98,11 +105,7 @@ pub spec fn Model.stored(self, index: Int, minute: Int) -> Int {
   decreases (minute - @chain.start, index, 1)
 
   if not @covers(index, minute) { return 0 }
-  if not @is_projected(minute - 1) and @gauges[index].level_in(minute) is some(measured) {
-    return measured
-  }
-
-  @estimate(index, minute)
+  @level(index, minute) else @estimate(index, minute)
 }
 
 // The water that's below a dam at the start of `minute`, and will leave that reach `delay` later.
@@ -125,7 +128,7 @@ pub spec fn Model.due(self, index: Int, minute: Int, delay: Int) -> Int {
 pub spec fn planned_wave(course: Course, plan: Schedule, from: Int, until: Int, delay: Int) -> Int {
   decreases until - from
 
-  if until <= from or delay >= course.longest() { return 0 }
+  if until <= max(from, Int.min_value()) or delay >= course.longest() { return 0 }
   planned_wave(course, plan, from, until - 1, delay + 1)
     + course.share(plan.flow_in(until - 1), delay + 1)
 }
@@ -160,4 +163,101 @@ pub spec fn Model.corrected(self, minute: Int) -> Int {
 pub spec fn Model.found(self, count: Int, minute: Int) -> Int {
   if count <= 0 { return 0 }
   @found(count - 1, minute) + @stored(count - 1, minute) - @estimate(count - 1, minute)
+}
+
+// Whether the two are given the same for their first `count` dams, up to the start of `until`.
+pub spec fn Model.agrees_with(self, other: Model, count: Int, until: Int) -> Bool {
+  @is_complete()
+    and other.is_complete()
+    and @chain == other.chain
+    and 0 <= count <= @chain.dams.size
+    and @chain.start <= until <= Int.max_value()
+    and every index in 0..count {
+      every minute: Minute {
+        (minute > until or @level(index, minute) == other.level(index, minute))
+          and (minute >= until
+            or (@plans[index].flow_in(minute) == other.plans[index].flow_in(minute)
+              and @inflows[index].flow_in(minute) == other.inflows[index].flow_in(minute)
+              and @setting(index, minute) == other.setting(index, minute)))
+      }
+    }
+}
+
+// Nothing reaches back in time or up the river: what happens at a dam depends only on what was
+// given so far, for it and for the dams above.
+pub proof fn same_outcome(a: Model, b: Model, count: Int, until: Int, index: Int, minute: Int) {
+  require a.agrees_with(b, count, until) and index < count and minute < until
+  claim a.outcome(index, minute) == b.outcome(index, minute)
+  decreases (minute - a.chain.start, index, 2)
+
+  if a.covers(index, minute) {
+    same_stored(a, b, count, until, index, minute)
+    same_arriving(a, b, count, until, index, minute)
+  }
+}
+
+pub proof fn same_stored(a: Model, b: Model, count: Int, until: Int, index: Int, minute: Int) {
+  require a.agrees_with(b, count, until) and index < count and minute <= until
+  claim a.estimate(index, minute) == b.estimate(index, minute)
+  claim a.stored(index, minute) == b.stored(index, minute)
+  decreases (minute - a.chain.start, index, 0)
+
+  if a.covers(index, minute - 1) { same_outcome(a, b, count, until, index, minute - 1) }
+}
+
+pub proof fn same_arriving(a: Model, b: Model, count: Int, until: Int, index: Int, minute: Int) {
+  require a.agrees_with(b, count, until) and index <= count and minute < until
+  claim a.arriving(index, minute) == b.arriving(index, minute)
+  decreases (minute - a.chain.start, index, 0)
+
+  if a.covers(index - 1, minute) {
+    same_outcome(a, b, count, until, index - 1, minute)
+    same_due(a, b, count, until, index - 1, minute, 0)
+  }
+}
+
+pub proof fn same_due(
+  a: Model,
+  b: Model,
+  count: Int,
+  until: Int,
+  index: Int,
+  minute: Int,
+  delay: Int,
+) {
+  require a.agrees_with(b, count, until) and index < count and minute <= until
+  claim a.due(index, minute, delay) == b.due(index, minute, delay)
+  decreases (minute - a.chain.start, index, 0)
+
+  if a.covers(index, minute - 1) {
+    same_outcome(a, b, count, until, index, minute - 1)
+    same_due(a, b, count, until, index, minute - 1, delay + 1)
+  } else if a.covers(index, minute) {
+    course = a.chain.dams[index].course
+    same_wave(course, a.plans[index], b.plans[index], minute - course.longest(), minute, delay)
+  }
+}
+
+proof fn same_wave(course: Course, a: Schedule, b: Schedule, from: Int, until: Int, delay: Int) {
+  require until <= Int.max_value()
+  require every minute: Minute { minute >= until or a.flow_in(minute) == b.flow_in(minute) }
+  claim planned_wave(course, a, from, until, delay) == planned_wave(course, b, from, until, delay)
+  decreases until - from
+
+  if until > max(from, Int.min_value()) { same_wave(course, a, b, from, until - 1, delay + 1) }
+}
+
+pub proof fn same_totals(a: Model, b: Model, until: Int, minute: Int) {
+  require a.agrees_with(b, a.chain.dams.size, until) and minute <= until
+  claim a.passed(minute) == b.passed(minute) and a.corrected(minute) == b.corrected(minute)
+  decreases minute - a.chain.start + 1
+
+  count = a.chain.dams.size
+  if minute >= a.chain.start {
+    same_totals(a, b, until, minute - 1)
+    same_arriving(a, b, count, until, count, minute - 1)
+    prove every done in 0..count + 1 { a.found(done, minute) == b.found(done, minute) } by {
+      same_stored(a, b, count, until, done - 1, minute)
+    }
+  }
 }

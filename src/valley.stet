@@ -1,6 +1,6 @@
 // Where all of the river's water is at one minute.
 import ./dam { Gates, Limits, Passage }
-import ./model { Model, Outcome, planned_wave }
+import ./model { Model, Outcome, planned_wave, same_due, same_stored, same_totals }
 import ./reach { Reach }
 import ./river { Dam, River }
 import ./schedule { Schedule }
@@ -54,6 +54,26 @@ pub spec fn Valley.carries(self, model: Model) -> Bool {
           water == model.due(index, @minute, delay)
         }
     }
+}
+
+// A state of the river is as good for one model as for another with the same past.
+pub proof fn matches_both(state: Valley, a: Model, b: Model, until: Int) {
+  require a.agrees_with(b, a.chain.dams.size, until) and state.minute <= until and state.matches(a)
+  claim state.matches(b)
+
+  count = a.chain.dams.size
+  same_totals(a, b, until, state.minute)
+  prove every index, stretch in state.stretches {
+    stretch.stored == b.stored(index, state.minute)
+  } by {
+    same_stored(a, b, count, until, index, state.minute)
+  }
+
+  prove every index, stretch in state.stretches {
+    every delay, water in stretch.below.arrivals { water == b.due(index, state.minute, delay) }
+  } by {
+    same_due(a, b, count, until, index, state.minute, delay)
+  }
 }
 
 // Whether these are what `model` has for each dam in `minute`.
