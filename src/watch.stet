@@ -4,16 +4,21 @@
 // gives the same releases only because the plans for minutes that are over can't be changed.
 import ./dam { Breach, Gates, Limits, Passage }
 import ./gauges { Gauge }
+import ./model { Model, Outcome, same_outcome }
 import ./river { River }
 import ./schedule { Schedule }
 import ./units { Minute }
-import ./valley { Conditions, Valley }
+import ./valley { Conditions, Valley, are_given, matches_both }
 
 // How many minutes of the past are kept for the screen.
 pub const look_back = 6 * 60
 
 // What's known about the river from outside, for each dam.
 pub data Observed { inflows: List<Schedule>, gauges: List<Gauge> }
+
+pub spec fn Observed.model(self, chain: River, plans: [Schedule]) -> Model {
+  Model { chain, plans, inflows: @inflows, gauges: @gauges }
+}
 
 // `settled` is the river `look_back` minutes ago, or at its start if that's later, and `past` has
 // each dam's passages from then until `present`.
@@ -22,9 +27,14 @@ pub type Watch {
   pub readonly plans: List<Schedule>,
   pub readonly observed: Observed,
   pub readonly present: Valley,
-  pub readonly past: List<List<Passage>> = [],
+  pub readonly past: List<List<Passage>>,
   settled: Valley,
 }
+  // However it came to this minute, it has what its plans and observations alone would give.
+  claim @present.matches(@model()) and @settled.matches(@model())
+  claim @settled.minute == max(@chain.start, @present.minute - look_back)
+  claim are_passages(@past, @model(), @settled.minute, @present.minute)
+
   // Nothing changes the plan for a minute that's over.
   claim every method {
     @plans.size == (old @plans).size and every index, plan in @plans {
@@ -34,13 +44,25 @@ pub type Watch {
     }
   }
 
-pub fn Watch.new(chain: River, plans: [Schedule], take observed: Observed, now: Minute) -> Watch {
-  require chain.start <= now
+pub spec fn Watch.model(self) -> Model { @observed.model(@chain, @plans) }
 
-  settled = opening(chain, plans, observed)
-  var watch = Watch { chain, plans, observed, present: settled, settled }
-  watch.replay(now)
-  watch
+// Whether `by_dam` has what `model` does at each dam in the minutes `from..until`.
+pub spec fn are_passages(by_dam: [List<Passage>], model: Model, from: Int, until: Int) -> Bool {
+  by_dam.size == model.chain.dams.size and every index, passages in by_dam {
+    passages.size == until - from and every offset, passage in passages {
+      Outcome.of(passage) == model.outcome(index, from + offset)
+    }
+  }
+}
+
+pub fn Watch.new(chain: River, plans: [Schedule], take observed: Observed, now: Minute) -> Watch {
+  require chain.start <= now and plans.size == chain.dams.size and observed.is_of(chain)
+  claim result.chain == chain and result.plans == plans and result.observed == observed
+  claim result.present.minute == now
+
+  var settled = opening(chain, plans, observed)
+  (present, past) = replay(edit settled, chain, plans, observed, now)
+  Watch { chain, plans, observed, present, past, settled }
 }
 
 // The first minute whose water hasn't been released yet.
@@ -54,16 +76,26 @@ pub fn Watch.breach(self, index: Size) -> Breach? {
 
 // If the clock is set back, the river waits for it, since released water can't be taken back.
 pub fn Watch.advance_to(edit self, minute: Minute) {
-  if minute > @now() { @replay(minute) }
+  claim @present.minute == max(minute, old @present.minute)
+  claim @plans == old @plans and @observed == old @observed
+
+  if minute > @now() {
+    (@present, @past) = replay(edit @settled, @chain, @plans, @observed, minute)
+  }
 }
 
 pub fn Watch.observe(edit self, take observed: Observed) {
-  if not observed.agrees_through(@observed, @settled.minute) {
+  require observed.is_of(@chain)
+  claim @observed == observed and @plans == old @plans and @present.minute == old @present.minute
+
+  if observed.agrees_through(@observed, @settled.minute) {
+    proof matches_both(@settled, @model(), observed.model(@chain, @plans), @settled.minute)
+  } else {
     @settled = opening(@chain, @plans, observed)
   }
 
   @observed = observed
-  @replay(@now())
+  (@present, @past) = replay(edit @settled, @chain, @plans, @observed, @present.minute)
 }
 
 // Follows `proposed` at one dam from now on. This is the only way that a plan changes.
@@ -79,39 +111,108 @@ pub fn Watch.change_plan(edit self, index: Size, proposed: Schedule) {
   }
 
   @plans[index].follow_from(@present.minute, proposed)
-}
 
-fn Watch.replay(edit self, now: Minute) {
-  while @settled.minute < now - look_back { _ = follow(edit @settled, @plans, @observed) }
-
-  @present = @settled
-  @past = List.filled(@plans.size, List<Passage>())
-  while @present.minute < now {
-    for index, passage in follow(edit @present, @plans, @observed) { @past[index].push(passage) }
+  proof {
+    (before, after) = ((old self).model(), @model())
+    same_past(@chain, @observed, old @plans, @plans, @present.minute)
+    matches_both(@settled, before, after, @present.minute)
+    matches_both(@present, before, after, @present.minute)
+    prove every each, passages in @past {
+      every offset, passage in passages {
+        Outcome.of(passage) == after.outcome(each, @settled.minute + offset)
+      }
+    } by {
+      same_outcome(before, after, @plans.size, @present.minute, each, @settled.minute + offset)
+    }
   }
 }
 
+proof fn same_past(chain: River, observed: Observed, a: [Schedule], b: [Schedule], now: Int) {
+  require observed.model(chain, a).is_complete()
+    and a.size == b.size
+    and chain.start <= now <= Int.max_value()
+  require every index, plan in a {
+    every minute: Minute {
+      minute >= now or plan.flow_in(minute) == b[index].flow_in(minute)
+    }
+  }
+
+  claim observed.model(chain, a).agrees_with(observed.model(chain, b), a.size, now)
+}
+
+// Brings `settled` up to `look_back` minutes before `now`. Returns the river at `now`, and each
+// dam's passages in between.
+fn replay(
+  edit settled: Valley,
+  chain: River,
+  plans: [Schedule],
+  observed: Observed,
+  now: Minute,
+) -> (Valley, List<List<Passage>>) {
+  spec model = observed.model(chain, plans)
+  proved require settled.matches(model) and settled.minute <= now
+  claim settled.matches(model) and settled.minute == max(old settled.minute, now - look_back)
+  claim result.0.matches(model) and result.0.minute == now
+  claim are_passages(result.1, model, settled.minute, now)
+
+  while settled.minute < now - look_back {
+    invariant settled.matches(model)
+      and old settled.minute <= settled.minute <= max(old settled.minute, now - look_back)
+
+    _ = follow(edit settled, chain, plans, observed)
+  }
+
+  var present = copy settled, past = List.filled(plans.size, List<Passage>())
+  while present.minute < now {
+    invariant present.matches(model) and settled.minute <= present.minute <= now
+    invariant are_passages(past, model, settled.minute, present.minute)
+
+    record(edit past, follow(edit present, chain, plans, observed))
+  }
+
+  (present, past)
+}
+
+// Adds a minute's passages to those of each dam.
+pub fn record(edit by_dam: List<List<Passage>>, passages: [Passage]) {
+  require passages.size == by_dam.size
+  claim by_dam.size == passages.size
+    and every index, passage in passages { by_dam[index] == (old by_dam)[index] + [passage] }
+
+  for index, passage in passages { by_dam[index].push(passage) }
+}
+
 fn opening(chain: River, plans: [Schedule], observed: Observed) -> Valley {
+  proved require observed.model(chain, plans).is_complete()
+  claim result.matches(observed.model(chain, plans)) and result.minute == chain.start
+
   var state = Valley.new(chain, plans)
   believe_levels(edit state, observed)
   state
 }
 
 // Lets one minute of the past go by.
-fn follow(edit state: Valley, plans: [Schedule], observed: Observed) -> List<Passage> {
+fn follow(
+  edit state: Valley,
+  chain: River,
+  plans: [Schedule],
+  observed: Observed,
+) -> List<Passage> {
+  spec model = observed.model(chain, plans)
+  proved require state.matches(model)
+  claim state.matches(model) and state.minute == old state.minute + 1
+  claim result.size == plans.size and every index, passage in result {
+    Outcome.of(passage) == model.outcome(index, old state.minute)
+  }
+
   minute = state.minute
   conditions = List.filled_by(plans.size, index => Conditions {
     side_inflow: observed.inflows[index].at(minute),
-    gates: likely_gates(
-      observed.gauges[index],
-      plans[index],
-      state.stretches[index].limits,
-      minute,
-    ),
+    gates: likely_gates(observed.gauges[index], plans[index], chain.dams[index].limits, minute),
   })
 
+  prove are_given(conditions, model, minute)
   passages = state.step(conditions)
-
   believe_levels(edit state, observed)
   passages
 }
@@ -125,9 +226,41 @@ fn likely_gates(gauge: Gauge, plan: Schedule, limits: Limits, minute: Minute) ->
 }
 
 fn believe_levels(edit state: Valley, observed: Observed) {
+  claim state.minute == old state.minute
+  claim every model: Model {
+    if model.gauges == observed.gauges
+        and model.projects_from is none
+        and (old state).estimates(model) {
+      state.matches(model)
+    }
+  }
+
   for index, gauge in observed.gauges {
+    invariant state.minute == old state.minute
+    invariant every model: Model {
+      if model.gauges == observed.gauges
+          and model.projects_from is none
+          and (old state).estimates(model) {
+        state.carries(model)
+          and state.corrected
+            == model.corrected(state.minute - 1) + model.found(index, state.minute)
+          and every at, stretch in state.stretches {
+            stretch.stored
+              == if at < index {
+                model.stored(at, state.minute)
+              } else {
+                model.estimate(at, state.minute)
+              }
+          }
+      }
+    }
+
     if gauge.stored_at(state.minute) is some(stored) { state.correct(index, stored) }
   }
+}
+
+fn Observed.is_of(self, chain: River) -> Bool {
+  @inflows.size == chain.dams.size and @gauges.size == chain.dams.size
 }
 
 fn Observed.agrees_through(self, other: Observed, minute: Minute) -> Bool {
