@@ -76,6 +76,18 @@ pub proof fn matches_both(state: Valley, a: Model, b: Model, until: Int) {
   }
 }
 
+// The model leaves nothing about the river open.
+pub proof fn only_one_matches(a: Valley, b: Valley, model: Model) {
+  require a.minute == b.minute and a.matches(model) and b.matches(model)
+  claim a == b
+
+  prove every index, stretch in a.stretches {
+    stretch.below.arrivals == b.stretches[index].below.arrivals
+  }
+
+  prove a.stretches == b.stretches
+}
+
 // Whether these are what `model` has for each dam in `minute`.
 pub spec fn are_given(conditions: [Conditions], model: Model, minute: Int) -> Bool {
   conditions.size == model.inflows.size and every index, given in conditions {

@@ -8,7 +8,7 @@ import ./model { Model, Outcome, same_outcome }
 import ./river { River }
 import ./schedule { Schedule }
 import ./units { Minute }
-import ./valley { Conditions, Valley, are_given, matches_both }
+import ./valley { Conditions, Valley, are_given, matches_both, only_one_matches }
 
 // How many minutes of the past are kept for the screen.
 pub const look_back = 6 * 60
@@ -43,6 +43,43 @@ pub type Watch {
       }
     }
   }
+
+  // The river never runs backwards. Only news of an inflow or a reading revises what was released,
+  // however long ago.
+  claim every method {
+    @chain == old @chain and @present.minute >= old @present.minute
+  }
+  claim every method {
+    if @observed == old @observed { @keeps_releases_of(old self) }
+  }
+
+pub spec fn Watch.keeps_releases_of(self, earlier: Watch) -> Bool {
+  every index in 0..@chain.dams.size {
+    every minute in @chain.start..earlier.present.minute {
+      @model().outcome(index, minute) == earlier.model().outcome(index, minute)
+    }
+  }
+}
+
+// A restart makes a new Watch from the kept plans. It finds the same water as the one before had at
+// that minute, even if the plans have been changed since.
+pub proof fn restart_finds_the_same_water(a: Watch, b: Watch) {
+  require a.chain == b.chain and a.observed == b.observed and a.present.minute == b.present.minute
+  require every index, plan in a.plans {
+    every minute: Minute {
+      minute >= a.present.minute or plan.at(minute) == b.plans[index].at(minute)
+    }
+  }
+
+  claim a.present == b.present and a.past == b.past
+
+  now = a.present.minute
+  same_past(a.chain, a.observed, a.plans, b.plans, now)
+  matches_both(a.present, a.model(), b.model(), now)
+  only_one_matches(a.present, b.present, b.model())
+  passages_of_both(a.past, a.model(), b.model(), a.settled.minute, now)
+  prove every index, passages in a.past { passages == b.past[index] }
+}
 
 pub spec fn Watch.model(self) -> Model { @observed.model(@chain, @plans) }
 
@@ -117,13 +154,25 @@ pub fn Watch.change_plan(edit self, index: Size, proposed: Schedule) {
     same_past(@chain, @observed, old @plans, @plans, @present.minute)
     matches_both(@settled, before, after, @present.minute)
     matches_both(@present, before, after, @present.minute)
-    prove every each, passages in @past {
-      every offset, passage in passages {
-        Outcome.of(passage) == after.outcome(each, @settled.minute + offset)
+    passages_of_both(@past, before, after, @settled.minute, @present.minute)
+    prove every each in 0..@plans.size {
+      every minute in @chain.start..@present.minute {
+        before.outcome(each, minute) == after.outcome(each, minute)
       }
     } by {
-      same_outcome(before, after, @plans.size, @present.minute, each, @settled.minute + offset)
+      same_outcome(before, after, @plans.size, @present.minute, each, minute)
     }
+  }
+}
+
+proof fn passages_of_both(by_dam: [List<Passage>], a: Model, b: Model, from: Int, until: Int) {
+  require a.agrees_with(b, by_dam.size, until) and are_passages(by_dam, a, from, until)
+  claim are_passages(by_dam, b, from, until)
+
+  prove every index, passages in by_dam {
+    every offset, passage in passages { Outcome.of(passage) == b.outcome(index, from + offset) }
+  } by {
+    same_outcome(a, b, by_dam.size, until, index, from + offset)
   }
 }
 
