@@ -16,37 +16,7 @@ pub data Advised { flow: Flow, passage: Passage }
 // Returns the advice for each minute of `inflows`, for a reservoir that now holds `stored`.
 pub fn advise(limits: Limits, stored: Litres, inflows: [Litres], planned: [Flow]) -> List<Advised> {
   require planned.size == inflows.size
-  claim result.size == inflows.size
-  claim every minute in result { limits.min_flow <= minute.flow <= limits.capacity }
-
-  // Each minute is what the dam would really do with the advised flow.
-  claim every at, minute in result {
-    minute.passage
-      == limits.pass(held_before(stored, result, at), inflows[at], Gates { turbine: minute.flow })
-  }
-
-  // Nothing more than the minimum flow is ever taken from under the lower limit.
-  claim every minute in result {
-    minute.flow == limits.min_flow or minute.passage.stored >= limits.lower
-  }
-
-  // It's in time: if any way of running the turbines stays within the limits, so does the advice.
-  claim every path: [Int] {
-    if is_safe_from_start(limits, stored, inflows, path) {
-      every minute in result { is_harmless(limits, minute.passage) }
-    }
-  }
-
-  // It's no earlier than it has to be: after one more minute of the plan, no way does.
-  claim every path: [Int] {
-    every at, minute in result {
-      if minute.flow != planned[at]
-          and limits.min_flow <= planned[at] <= limits.capacity
-          and is_safe(limits, inflows, at, path) {
-        path[at] != held_before(stored, result, at) + inflows[at] - planned[at]
-      }
-    }
-  }
+  claim is_sound(limits, stored, inflows, planned, result)
 
   all = bands(limits, inflows)
   var advised = List<Advised>(), held = stored
@@ -69,11 +39,81 @@ pub fn advise(limits: Limits, stored: Litres, inflows: [Litres], planned: [Flow]
   advised
 }
 
-spec fn held_before(stored: Int, advised: [Advised], at: Int) -> Int {
+// All that's promised of advice.
+pub spec fn is_sound(
+  limits: Limits,
+  stored: Int,
+  inflows: [Litres],
+  planned: [Flow],
+  advised: [Advised],
+) -> Bool {
+  planned.size == inflows.size
+    and advised.size == inflows.size
+    and is_in_range(limits, advised)
+    and is_real(limits, stored, inflows, advised)
+    and spares_lower_limit(limits, advised)
+    and is_in_time(limits, stored, inflows, advised)
+    and is_not_early(limits, stored, inflows, planned, advised)
+}
+
+spec fn is_in_range(limits: Limits, advised: [Advised]) -> Bool {
+  every minute in advised { limits.min_flow <= minute.flow <= limits.capacity }
+}
+
+// Each minute is what the dam would really do with the advised flow.
+spec fn is_real(limits: Limits, stored: Int, inflows: [Litres], advised: [Advised]) -> Bool {
+  every at, minute in advised {
+    inflows.get(at) == minute.passage.inflow
+      and limits.allows(
+        held_before(stored, advised, at),
+        Gates { turbine: minute.flow },
+        minute.passage,
+      )
+  }
+}
+
+// Nothing more than the minimum flow is ever taken from under the lower limit.
+spec fn spares_lower_limit(limits: Limits, advised: [Advised]) -> Bool {
+  every minute in advised {
+    minute.flow == limits.min_flow or minute.passage.stored >= limits.lower
+  }
+}
+
+// If any way of running the turbines stays within the limits, so does the advice.
+spec fn is_in_time(limits: Limits, stored: Int, inflows: [Litres], advised: [Advised]) -> Bool {
+  every path: [Int] {
+    if is_safe_from_start(limits, stored, inflows, path) {
+      every minute in advised { is_harmless(limits, minute.passage) }
+    }
+  }
+}
+
+// It's no earlier than it has to be: after one more minute of the plan, no way does.
+spec fn is_not_early(
+  limits: Limits,
+  stored: Int,
+  inflows: [Litres],
+  planned: [Flow],
+  advised: [Advised],
+) -> Bool {
+  require planned.size == advised.size and inflows.size == advised.size
+
+  every path: [Int] {
+    every at, minute in advised {
+      if minute.flow != planned[at]
+          and limits.min_flow <= planned[at] <= limits.capacity
+          and is_safe(limits, inflows, at, path) {
+        path[at] != held_before(stored, advised, at) + inflows[at] - planned[at]
+      }
+    }
+  }
+}
+
+pub spec fn held_before(stored: Int, advised: [Advised], at: Int) -> Int {
   if 0 < at <= advised.size { advised[at - 1].passage.stored } else { stored }
 }
 
-spec fn is_harmless(limits: Limits, passage: Passage) -> Bool {
+pub spec fn is_harmless(limits: Limits, passage: Passage) -> Bool {
   passage.spill == 0 and limits.lower <= passage.stored <= limits.upper
 }
 
@@ -87,7 +127,12 @@ spec fn is_safe(limits: Limits, inflows: [Litres], from: Int, path: [Int]) -> Bo
   }
 }
 
-spec fn is_safe_from_start(limits: Limits, stored: Int, inflows: [Litres], path: [Int]) -> Bool {
+pub spec fn is_safe_from_start(
+  limits: Limits,
+  stored: Int,
+  inflows: [Litres],
+  path: [Int],
+) -> Bool {
   is_safe(limits, inflows, 0, path)
     and limits.min_flow <= stored + inflows[0] - path[0] <= limits.capacity
 }

@@ -1,10 +1,11 @@
 // What lies ahead for each reservoir, and what to do about it. Times here are minutes from now.
 import ./advice { Advised }
 import ./dam { Gates, Limits, Passage }
+import ./model { Model, Outcome }
 import ./schedule { Schedule }
-import ./units { Flow }
-import ./valley { Conditions }
-import ./watch { Watch }
+import ./units { Flow, Litres, Minute }
+import ./valley { Conditions, are_given, matches_both }
+import ./watch { Watch, are_passages }
 
 pub const look_ahead = 48 * 60
 
@@ -21,9 +22,45 @@ pub data Alert { kind: Kind, due: Size }
 // highest flow or its lowest, and `volume` is how much it differs from the plan in all.
 pub data Move { is_more: Bool, from: Size, until: Size, furthest: Flow, volume: Int }
 
+// The river from now on, if `plans` are followed and the gauges say no more.
+pub spec fn projection(river: Watch, plans: [Schedule]) -> Model {
+  Model { ..river.model(), plans, projects_from: river.present.minute }
+}
+
+// Whether each dam has an outlook that's about its own limits, level, plan and inflow as they are
+// now.
+pub spec fn are_current(outlooks: [Outlook], river: Watch) -> Bool {
+  outlooks.size == river.chain.dams.size
+    and every index, ahead in outlooks { ahead.is_of(river, index) }
+}
+
+spec fn Outlook.is_of(self, river: Watch, index: Int) -> Bool {
+  now = river.present.minute
+  0 <= index < river.chain.dams.size
+    and @planned.size == look_ahead
+    and @passages.size == look_ahead
+    and (every at, flow in @planned { flow == river.plans[index].flow_in(now + at) })
+    and (every at, passage in @passages {
+      Outcome.of(passage) == projection(river, river.plans).outcome(index, now + at)
+    })
+    and advice.is_sound(
+      river.chain.dams[index].limits,
+      river.present.stretches[index].stored,
+      @inflows(),
+      @planned,
+      @advised,
+    )
+}
+
+pub spec fn Outlook.inflows(self) -> [Litres] { @passages.map(passage => passage.inflow) }
+
 pub fn of_each_dam(river: Watch) -> List<Outlook> {
+  claim are_current(result, river)
+
   var outlooks = List<Outlook>()
   for index, passages in project(river, river.plans) {
+    invariant outlooks.size == index and every at, ahead in outlooks { ahead.is_of(river, at) }
+
     stretch = river.present.stretches[index]
     planned = river.plans[index].flows(river.now(), look_ahead)
     inflows = passages.map(passage => passage.inflow)
@@ -36,14 +73,26 @@ pub fn of_each_dam(river: Watch) -> List<Outlook> {
 
 // Returns each dam's passages, if `plans` are followed from now on.
 fn project(river: Watch, plans: [Schedule]) -> List<List<Passage>> {
+  spec model = projection(river, plans)
+  spec now = river.present.minute
+  proved require watch.same_plans_before(river.plans, plans, now)
+  claim are_passages(result, model, now, now + look_ahead)
+
+  proof matches_both(river.present, river.model(), model, now)
   var state = copy river.present, by_dam = List.filled(plans.size, List<Passage>())
   for minute in river.now()..river.now() + look_ahead {
+    invariant state.minute == minute
+      and state.matches(model)
+      and are_passages(by_dam, model, now, minute)
+
     conditions = List.filled_by(plans.size, index => Conditions {
       side_inflow: river.observed.inflows[index].at(minute),
       gates: Gates { turbine: plans[index].at(minute) },
     })
 
-    for index, passage in state.step(conditions) { by_dam[index].push(passage) }
+    prove are_given(conditions, model, minute)
+    watch.record(edit by_dam, state.step(conditions))
+    prove every count in 0..plans.size + 1 { model.found(count, minute + 1) == 0 }
   }
 
   by_dam
@@ -51,6 +100,12 @@ fn project(river: Watch, plans: [Schedule]) -> List<List<Passage>> {
 
 // Returns the plan of the dam at `index`, with its advice in place.
 pub fn advised_plan(river: Watch, outlooks: [Outlook], index: Size) -> Schedule {
+  claim every minute: Minute {
+    result.at(minute)
+      == (outlooks[index].advised.get(minute - river.present.minute)?.flow
+        else river.plans[index].at(minute))
+  }
+
   river.plans[index].with_flows(river.now(), outlooks[index].advised.map(minute => minute.flow))
 }
 

@@ -61,15 +61,19 @@ pub spec fn Watch.keeps_releases_of(self, earlier: Watch) -> Bool {
   }
 }
 
+pub spec fn same_plans_before(a: [Schedule], b: [Schedule], now: Int) -> Bool {
+  a.size == b.size and every index, plan in a {
+    every minute: Minute {
+      minute >= now or plan.flow_in(minute) == b[index].flow_in(minute)
+    }
+  }
+}
+
 // A restart makes a new Watch from the kept plans. It finds the same water as the one before had at
 // that minute, even if the plans have been changed since.
 pub proof fn restart_finds_the_same_water(a: Watch, b: Watch) {
   require a.chain == b.chain and a.observed == b.observed and a.present.minute == b.present.minute
-  require every index, plan in a.plans {
-    every minute: Minute {
-      minute >= a.present.minute or plan.at(minute) == b.plans[index].at(minute)
-    }
-  }
+  require same_plans_before(a.plans, b.plans, a.present.minute)
 
   claim a.present == b.present and a.past == b.past
 
@@ -180,11 +184,7 @@ proof fn same_past(chain: River, observed: Observed, a: [Schedule], b: [Schedule
   require observed.model(chain, a).is_complete()
     and a.size == b.size
     and chain.start <= now <= Int.max_value()
-  require every index, plan in a {
-    every minute: Minute {
-      minute >= now or plan.flow_in(minute) == b[index].flow_in(minute)
-    }
-  }
+  require same_plans_before(a, b, now)
 
   claim observed.model(chain, a).agrees_with(observed.model(chain, b), a.size, now)
 }
