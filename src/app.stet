@@ -175,7 +175,11 @@ fn App.follow(edit self, plans: [Schedule]) {
 }
 
 // Returns the time until the start of the minute that's `due` minutes ahead.
-pub fn App.time_until(self, due: Size) -> Duration { units.start_of(@river.now() + due) - @clock }
+pub fn App.time_until(self, due: Size) -> Duration {
+  claim @clock + result == Moment.from_ms((@river.present.minute + due) * 60_000)
+
+  units.start_of(@river.now() + due) - @clock
+}
 
 // Returns the local day and time of the minute that's `due` minutes ahead.
 pub fn App.time_in(self, due: Size) -> Text {

@@ -142,8 +142,30 @@ pub fn Outlook.moves(self) -> List<Move> {
   moves
 }
 
+// Whether the advice for a minute is the plan, and nothing spills or runs low in it.
+spec fn Outlook.is_quiet(self, limits: Limits, at: Int) -> Bool {
+  @advised.get(at) is some(minute)
+    and @planned.get(at) == minute.flow
+    and minute.passage.spill == 0
+    and minute.passage.stored >= limits.lower
+}
+
 // Returns what to count down to: the first deadline, or trouble before it that advice can't avert.
 pub fn Outlook.alert(self, limits: Limits) -> Alert? {
+  require @planned.size == @advised.size
+  claim never panics
+  claim every at in 0..(result?.due else @advised.size) { @is_quiet(limits, at) }
+  claim if result is some(found) {
+    found.due < @advised.size and match found.kind {
+      :generate => @advised[found.due].flow > @planned[found.due]
+      :hold_back => @advised[found.due].flow < @planned[found.due]
+      :spill =>
+        @advised[found.due].flow == @planned[found.due] and @advised[found.due].passage.spill > 0
+      :run_low => @advised[found.due].flow == @planned[found.due]
+        and @advised[found.due].passage.stored < limits.lower
+    }
+  }
+
   for due, minute in @advised {
     if minute.flow > @planned[due] { return Alert { kind: :generate, due } }
     if minute.flow < @planned[due] { return Alert { kind: :hold_back, due } }
@@ -152,6 +174,41 @@ pub fn Outlook.alert(self, limits: Limits) -> Alert? {
   }
 
   none
+}
+
+// Whether a reservoir that holds `stored`, and then what `path` has at the end of each minute, is
+// on its plan for the first `count` minutes.
+pub spec fn Outlook.is_on_plan(self, stored: Int, path: [Int], count: Int) -> Bool {
+  0 <= count <= min(path.size, min(@planned.size, @passages.size)) and every at in 0..count {
+    path[at] == (if at == 0 { stored } else { path[at - 1] }) + @passages[at].inflow - @planned[at]
+  }
+}
+
+// `path` is any way of running a dam that stays within its limits. If there is one, the countdown
+// is to something to do. Keeping to the plan until it ends still leaves a way, which is the advice,
+// and keeping to the plan for a minute more leaves none.
+pub proof fn countdown_is_right(river: Watch, outlooks: [Outlook], index: Size, path: [Int]) {
+  require are_current(outlooks, river) and index < outlooks.size
+
+  spec ahead = outlooks[index]
+  spec limits = river.chain.dams[index].limits
+  spec stored = river.present.stretches[index].stored
+
+  require advice.is_safe_from_start(limits, stored, ahead.inflows(), path)
+
+  spec deadline = ahead.alert(limits)
+  claim every minute in ahead.advised { advice.is_harmless(limits, minute.passage) }
+  claim every at in 0..(deadline?.due else look_ahead) {
+    ahead.advised[at].flow == ahead.planned[at]
+  }
+
+  claim if deadline is some(alert) {
+    alert.kind is :generate | :hold_back and not ahead.is_on_plan(stored, path, alert.due + 1)
+  }
+
+  if deadline is some(alert) and ahead.is_on_plan(stored, path, alert.due + 1) {
+    prove every at in 0..alert.due { path[at] == ahead.advised[at].passage.stored }
+  }
 }
 
 pub fn spilled(passages: [Passage]) -> Int { passages.sum(passage => passage.spill) }
