@@ -29,8 +29,8 @@ pub data Offer { steps: List<List<Step>>, digest: Text }
 // whose plan the keys change, and `history` has the plans from before each change.
 pub type App {
   pub readonly river: Watch,
-  pub readonly outlooks: List<Outlook> = [],
-  pub readonly after_advice: List<List<Passage>> = [],
+  pub readonly outlooks: List<Outlook>,
+  pub readonly after_advice: List<List<Passage>>,
   pub readonly clock: Moment,
   pub readonly local_zone: Zone,
   pub readonly selected: Size = 0,
@@ -42,12 +42,14 @@ pub type App {
   pub offer: Offer? = none,
   history: List<List<Schedule>> = [],
 }
+  // What's shown of the future is never out of date.
+  claim outlook.are_current(@outlooks, @river) and @selected < @outlooks.size
+  claim @after_advice == outlook.after_advice(@river, @outlooks, @selected)
 
 pub fn App.new(take river: Watch, clock: Moment, local_zone: Zone, rehearsal: Rehearsal?) -> App {
   hour = hour_of(river.now(), local_zone)
-  var app = App { river, clock, local_zone, hour, rehearsal }
-  app.look_ahead()
-  app
+  (outlooks, after_advice) = look_ahead(river, 0)
+  App { river, outlooks, after_advice, clock, local_zone, hour, rehearsal }
 }
 
 pub fn App.set_clock(edit self, clock: Moment) {
@@ -56,13 +58,13 @@ pub fn App.set_clock(edit self, clock: Moment) {
   if minute <= @river.now() { return }
 
   @river.advance_to(minute)
+  (@outlooks, @after_advice) = look_ahead(@river, @selected)
   @move_hour(0)
-  @look_ahead()
 }
 
 pub fn App.observe(edit self, take observed: Observed) {
   @river.observe(observed)
-  @look_ahead()
+  (@outlooks, @after_advice) = look_ahead(@river, @selected)
 }
 
 // Moves a rehearsal's clock on, for `elapsed` of real time.
@@ -171,7 +173,7 @@ fn App.undo(edit self) {
 
 fn App.follow(edit self, plans: [Schedule]) {
   for index, plan in plans { @river.change_plan(index, plan) }
-  @look_ahead()
+  (@outlooks, @after_advice) = look_ahead(@river, @selected)
 }
 
 // Returns the time until the start of the minute that's `due` minutes ahead.
@@ -186,7 +188,9 @@ pub fn App.time_in(self, due: Size) -> Text {
   @local_zone.format("%a %H:%M", units.start_of(@river.now() + due))
 }
 
-fn App.look_ahead(edit self) {
-  @outlooks = outlook.of_each_dam(@river)
-  @after_advice = outlook.after_advice(@river, @outlooks, @selected)
+// Returns `outlooks` and `after_advice`.
+fn look_ahead(river: Watch, selected: Size) -> (List<Outlook>, List<List<Passage>>) {
+  outlooks = outlook.of_each_dam(river)
+  after_advice = outlook.after_advice(river, outlooks, selected)
+  (outlooks, after_advice)
 }
