@@ -49,15 +49,11 @@ pub spec fn is_sound(
 ) -> Bool {
   planned.size == inflows.size
     and advised.size == inflows.size
-    and is_in_range(limits, advised)
+    and advised.all(minute => limits.is_in_range(minute.flow))
     and is_real(limits, stored, inflows, advised)
     and spares_lower_limit(limits, advised)
     and is_in_time(limits, stored, inflows, advised)
     and is_not_early(limits, stored, inflows, planned, advised)
-}
-
-spec fn is_in_range(limits: Limits, advised: [Advised]) -> Bool {
-  every minute in advised { limits.min_flow <= minute.flow <= limits.capacity }
 }
 
 // Each minute is what the dam would really do with the advised flow.
@@ -101,7 +97,7 @@ spec fn is_not_early(
   every path: [Int] {
     every at, minute in advised {
       if minute.flow != planned[at]
-          and limits.min_flow <= planned[at] <= limits.capacity
+          and limits.is_in_range(planned[at])
           and is_safe(limits, inflows, at, path) {
         path[at] != held_before(stored, advised, at) + inflows[at] - planned[at]
       }

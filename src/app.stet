@@ -24,6 +24,11 @@ pub type Request = raise_hour | lower_hour | take_advice | load_offer | undo
 // A version of plan.csv that hasn't been loaded, with the steps of each dam.
 pub data Offer { steps: List<List<Step>>, digest: Text }
 
+// The flow of a dam's latest row that has begun by `minute`.
+spec fn Offer.flow_in(self, index: Int, minute: Int) -> Flow? {
+  (try @steps.get(index)).last_where(step => step.from <= minute)?.flow
+}
+
 // `outlooks` is worked out again whenever `river` changes, and so is `after_advice`, which is what
 // would happen at each dam if the selected one took its advice. `hour` is the start of the hour
 // whose plan the keys change, and `history` has the plans from before each change.
@@ -99,7 +104,64 @@ fn hour_of(minute: Minute, local_zone: Zone) -> Minute {
   minute - local_zone.to_local(units.start_of(minute)).time.minute
 }
 
+spec fn App.planned(self, index: Int, minute: Int) -> Int {
+  @river.plans.get(index)?.flow_in(minute) else 0
+}
+
+// Whether the plans are those of `earlier`, apart from the selected dam's in `from..until`.
+spec fn App.differs_only_in(self, earlier: App, from: Int, until: Int) -> Bool {
+  every index in 0..@river.plans.size {
+    every minute: Minute {
+      (index == earlier.selected and from <= minute < until)
+        or @planned(index, minute) == earlier.planned(index, minute)
+    }
+  }
+}
+
 pub fn App.carry_out(edit self, request: Request) {
+  spec before = old self
+  spec now = before.river.present.minute
+  spec limits = before.river.chain.dams[before.selected].limits
+  spec advised = before.outlooks[before.selected].advised
+  spec from = max(before.hour, now)
+
+  // No request moves any water, or changes what was released.
+  claim @river.present == before.river.present and @river.past == before.river.past
+  claim @river.chain == before.river.chain and @river.observed == before.river.observed
+  claim watch.same_plans_before(before.river.plans, @river.plans, now)
+
+  // Taking advice plans exactly the advised flows, and the dam is then projected to do as was
+  // foreseen.
+  claim if request is :take_advice {
+    @differs_only_in(before, now, now + outlook.look_ahead)
+      and @outlooks[before.selected].planned == advised.map(minute => minute.flow)
+      and @outlooks[before.selected].passages == advised.map(minute => minute.passage)
+  }
+
+  // The rest of the chosen hour goes up or down, unless it's at the end of the dam's range.
+  claim if request is :raise_hour | :lower_hour {
+    @differs_only_in(before, from, before.hour + 60) and every minute in from..before.hour + 60 {
+      (was, flow) = (before.planned(before.selected, minute), @planned(before.selected, minute))
+      limits.is_in_range(flow)
+        and if request is :raise_hour {
+          flow > was or flow == limits.capacity
+        } else {
+          flow < was or flow == limits.min_flow
+        }
+    }
+  }
+
+  // From now on, each dam follows its rows of the offer.
+  claim if request is :load_offer {
+    every index in 0..@river.plans.size {
+      every minute: Minute {
+        minute < now
+          or @planned(index, minute)
+            == (before.offer?.flow_in(index, minute) else before.planned(index, minute))
+      }
+    }
+  }
+
   name = @river.chain.dams[@selected].name
   match request {
     :raise_hour => @notice = if @replan(@nudged(1)) { "" } else { "The turbines are flat out." }
@@ -107,6 +169,7 @@ pub fn App.carry_out(edit self, request: Request) {
     :take_advice => {
       is_changed = @replan(outlook.advised_plan(@river, @outlooks, @selected))
       @notice = if is_changed { "{name} follows the advice." } else { "{name} has no advice." }
+      proof outlook.advice_comes_true(before.river, before.outlooks, @selected, @river)
     }
     :load_offer => @load_offer()
     :undo => @undo()
@@ -126,6 +189,8 @@ fn App.nudged(self, steps: Int) -> Schedule {
 
 // Returns a power of ten, in m³/s, that takes at least ten presses to cross a dam's range.
 fn step_for(capacity: Flow) -> Int {
+  claim result > 0
+
   var step = units.flow_of(0.001)
   while step * 100 <= capacity { step *= 10 }
   step
@@ -171,8 +236,33 @@ fn App.undo(edit self) {
   @notice = "Undone from now on. What's already released stays released."
 }
 
+// Whether `river` is `before`, with nothing changed but that it follows `plans` from now on.
+spec fn follows(river: Watch, before: Watch, plans: [Schedule]) -> Bool {
+  river.chain == before.chain
+    and river.observed == before.observed
+    and river.present == before.present
+    and river.past == before.past
+    and every index, plan in river.plans {
+      every minute: Minute {
+        plan.flow_in(minute)
+          == if index < plans.size and minute >= before.present.minute {
+            plans[index].flow_in(minute)
+          } else {
+            before.plans[index].flow_in(minute)
+          }
+      }
+    }
+}
+
 fn App.follow(edit self, plans: [Schedule]) {
-  for index, plan in plans { @river.change_plan(index, plan) }
+  claim follows(@river, old @river, plans)
+
+  for index, plan in plans {
+    invariant follows(@river, old @river, plans[..index])
+
+    @river.change_plan(index, plan)
+  }
+
   (@outlooks, @after_advice) = look_ahead(@river, @selected)
 }
 

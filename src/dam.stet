@@ -14,6 +14,9 @@ pub fn Limits.breach(self, stored: Litres) -> Breach? {
   if stored > @upper { :over } else if stored < @lower { :under } else { none }
 }
 
+// Whether the turbines can take `flow`, and it keeps the river at its minimum flow or above.
+pub spec fn Limits.is_in_range(self, flow: Int) -> Bool { @min_flow <= flow <= @capacity }
+
 // What a dam is known or meant to let out. If the spill isn't gauged, it's worked out.
 pub data Gates { turbine: Flow, spill: Flow? = none }
 

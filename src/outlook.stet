@@ -1,7 +1,7 @@
 // What lies ahead for each reservoir, and what to do about it. Times here are minutes from now.
 import ./advice { Advised }
 import ./dam { Gates, Limits, Passage }
-import ./model { Model, Outcome }
+import ./model { Model, Outcome, same_arriving }
 import ./schedule { Schedule }
 import ./units { Flow, Litres, Minute }
 import ./valley { Conditions, are_given, matches_both }
@@ -37,6 +37,7 @@ pub spec fn are_current(outlooks: [Outlook], river: Watch) -> Bool {
 spec fn Outlook.is_of(self, river: Watch, index: Int) -> Bool {
   now = river.present.minute
   0 <= index < river.chain.dams.size
+    and now + look_ahead <= Int.max_value()
     and @planned.size == look_ahead
     and @passages.size == look_ahead
     and (every at, flow in @planned { flow == river.plans[index].flow_in(now + at) })
@@ -76,7 +77,7 @@ fn project(river: Watch, plans: [Schedule]) -> List<List<Passage>> {
   spec model = projection(river, plans)
   spec now = river.present.minute
   proved require watch.same_plans_before(river.plans, plans, now)
-  claim are_passages(result, model, now, now + look_ahead)
+  claim are_passages(result, model, now, now + look_ahead) and now + look_ahead <= Int.max_value()
 
   proof matches_both(river.present, river.model(), model, now)
   var state = copy river.present, by_dam = List.filled(plans.size, List<Passage>())
@@ -107,6 +108,41 @@ pub fn advised_plan(river: Watch, outlooks: [Outlook], index: Size) -> Schedule 
   }
 
   river.plans[index].with_flows(river.now(), outlooks[index].advised.map(minute => minute.flow))
+}
+
+// Once a dam's plan has its advised flows, its projection is just what the advice foresaw.
+pub proof fn advice_comes_true(before: Watch, outlooks: [Outlook], index: Size, after: Watch) {
+  spec now = before.present.minute
+
+  require are_current(outlooks, before) and index < outlooks.size
+  require after.chain == before.chain
+    and after.observed == before.observed
+    and after.present == before.present
+  require every above in 0..index {
+    every minute: Minute {
+      after.plans[above].flow_in(minute) == before.plans[above].flow_in(minute)
+    }
+  }
+
+  require every at, minute in outlooks[index].advised {
+    after.plans[index].flow_in(now + at) == minute.flow
+  }
+
+  claim every at, minute in outlooks[index].advised {
+    projection(after, after.plans).outcome(index, now + at) == Outcome.of(minute.passage)
+  }
+
+  (was, ahead) = (projection(before, before.plans), projection(after, after.plans))
+  advised = outlooks[index].advised
+  matches_both(after.present, after.model(), ahead, now)
+  prove was.agrees_with(ahead, index, now + look_ahead)
+  prove every at in 0..advised.size {
+    ahead.outcome(index, now + at) == Outcome.of(advised[at].passage)
+  } by {
+    same_arriving(was, ahead, index, now + look_ahead, index, now + at)
+    prove ahead.stored(index, now + at)
+      == advice.held_before(before.present.stretches[index].stored, advised, at)
+  }
 }
 
 // Returns what would happen at each dam if just the one at `index` took its advice.
