@@ -2,6 +2,7 @@
 // caller says what time it is.
 import zone { Zone }
 import ./dam { Passage }
+import ./flow_file
 import ./outlook { Outlook }
 import ./schedule { Schedule, Step }
 import ./units { Flow, Minute }
@@ -118,7 +119,12 @@ spec fn App.differs_only_in(self, earlier: App, from: Int, until: Int) -> Bool {
   }
 }
 
+pub spec fn App.has_fit_offer(self) -> Bool {
+  if @offer is some(offer) { flow_file.are_in_range(offer.steps, @river.chain) } else { true }
+}
+
 pub fn App.carry_out(edit self, request: Request) {
+  proved require @has_fit_offer()
   spec before = old self
   spec now = before.river.present.minute
   spec limits = before.river.chain.dams[before.selected].limits
@@ -129,6 +135,31 @@ pub fn App.carry_out(edit self, request: Request) {
   claim @river.present == before.river.present and @river.past == before.river.past
   claim @river.chain == before.river.chain and @river.observed == before.river.observed
   claim watch.same_plans_before(before.river.plans, @river.plans, now)
+
+  // Any flow that's new is one that the dam can keep to. An undo only brings back old ones.
+  claim @has_fit_offer()
+  claim if request is not :undo {
+    every index, site in @river.chain.dams {
+      every minute: Minute {
+        @planned(index, minute) == before.planned(index, minute)
+          or site.limits.is_in_range(@planned(index, minute))
+      }
+    }
+  }
+
+  claim if request is not :undo {
+    @history
+      == if @river.plans == before.river.plans {
+        before.history
+      } else {
+        before.history + [before.river.plans]
+      }
+  }
+
+  claim if request is :undo {
+    follows(@river, before.river, before.history.last() else [])
+      and @history == before.history.first_items(max(before.history.size - 1, 0))
+  }
 
   // Taking advice plans exactly the advised flows, and the dam is then projected to do as was
   // foreseen.

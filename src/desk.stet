@@ -15,6 +15,9 @@ const file_interval = 1s
 
 // The sample river has no folder.
 pub type Desk { state: App, files: Folder? }
+  // A plan.csv is only on offer if this river's dams can keep to it.
+  claim @state.has_fit_offer()
+  claim if @files is some(files) { files.chain == @state.river.chain }
 
 pub fn Desk.for_sample(local_zone: Zone) -> Desk {
   followed = sample.watch_sample() catch e { panic("the sample is valid, but {e.message}") }

@@ -2,12 +2,21 @@
 import csv
 import ./river { Problem, River }
 import ./schedule { Schedule, Step }
-import ./units { Cumecs }
+import ./units { Cumecs, Minute }
 
 data Row is csv.Csv { time: Moment, dam: Text, flow: Cumecs }
 
+// Whether there are steps for each dam, and it can keep to all of them.
+pub spec fn are_in_range(by_dam: [List<Step>], chain: River) -> Bool {
+  by_dam.size == chain.dams.size and every index, steps in by_dam {
+    every step in steps { chain.dams[index].limits.is_in_range(step.flow) }
+  }
+}
+
 // Returns each dam's steps, in order of time. A flow that the dam can't keep to is refused.
 pub fn parse_plan(text: Str, chain: River) -> List<List<Step>> {
+  claim if succeeds { are_in_range(result, chain) }
+
   parse(text, chain, (site, step) => {
     if step.flow > site.limits.capacity {
       fail Problem { message: "that's more than the turbines of {site.name} can take" }
@@ -21,6 +30,12 @@ pub fn parse_plan(text: Str, chain: River) -> List<List<Step>> {
 
 // Returns each dam's plan. Before its first row, a dam releases its minimum flow.
 pub fn first_plans(text: Str, chain: River) -> List<Schedule> {
+  claim if succeeds {
+    result.size == chain.dams.size and every index, plan in result {
+      every minute: Minute { chain.dams[index].limits.is_in_range(plan.at(minute)) }
+    }
+  }
+
   steps = parse_plan(text, chain)
   List.filled_by(steps.size, index => {
     Schedule.steady(chain.dams[index].limits.min_flow).with_steps(steps[index])

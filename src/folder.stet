@@ -90,6 +90,9 @@ pub fn Folder.news(edit self, known: Observed) -> Observed? {
 
 // Keeps `offer` as what plan.csv holds, for as long as that's valid and its digest isn't `loaded`.
 pub fn Folder.update_offer(edit self, edit offer: Offer?, loaded: Str) {
+  claim offer == old offer
+    or if offer is some(fresh) { flow_file.are_in_range(fresh.steps, @chain) } else { true }
+
   {
     bytes = @plan.changed_contents(@path) else return
     offer = none
