@@ -19,6 +19,8 @@ pub type Desk { state: App, files: Folder? }
   claim @state.has_fit_offer()
   claim if @files is some(files) { files.chain == @state.river.chain }
 
+spec fn Desk.is_live(self) -> Bool { @state.rehearsal is none and @files is not none }
+
 pub fn Desk.for_sample(local_zone: Zone) -> Desk {
   followed = sample.watch_sample() catch e { panic("the sample is valid, but {e.message}") }
   state = App.new(followed, units.start_of(followed.now()), local_zone, Rehearsal {})
@@ -27,6 +29,17 @@ pub fn Desk.for_sample(local_zone: Zone) -> Desk {
 
 // Follows the real clock, unless there's a time to rehearse from. A rehearsal saves nothing.
 pub fn Desk.open(path: Path, rehearse_from: Moment?, local_zone: Zone) -> Desk {
+  // It starts from the plans that were kept. If it's live, they're saved before any water follows
+  // them.
+  claim if succeeds {
+    any Folder.first_plans(_) returned found { found.schedules == result.state.river.plans }
+  }
+
+  claim if succeeds and rehearse_from is none {
+    result.is_live()
+      and any Folder.keep(_, saved) returned _ { saved.schedules == result.state.river.plans }
+  }
+
   var files = Folder.open(path)
   clock = rehearse_from else Clock.now()
   now = units.minute_of(clock)
@@ -49,6 +62,11 @@ pub fn Desk.open(path: Path, rehearse_from: Moment?, local_zone: Zone) -> Desk {
 
 // One pass of the interface.
 pub fn Desk.show(edit self) {
+  // When it's live, no plan comes into force without being saved.
+  claim if (old self).is_live() and @state.river.plans != old @state.river.plans {
+    any Folder.keep(_, saved) returned _ { saved.schedules == @state.river.plans }
+  }
+
   if view.show(edit @state) is some(request) { @carry_out(request) }
   if ui.every("clock", clock_interval) {
     @follow_clock()
@@ -60,6 +78,19 @@ pub fn Desk.show(edit self) {
 
 // A change takes effect only once it's saved, so that a restart finds the same past.
 fn Desk.carry_out(edit self, request: Request) {
+  claim if (old self).is_live() and @state.river.plans != old @state.river.plans {
+    last Folder.keep(_, saved) returned _ and saved.schedules == @state.river.plans
+  }
+
+  claim if old @state.rehearsal is not none { Folder.keep never called }
+
+  // The plan can't be changed for a minute that the clock has already left.
+  claim if old @state.rehearsal is none {
+    any Clock.now() returned time {
+      watch.same_plans_before(old @state.river.plans, @state.river.plans, units.minute_of(time))
+    }
+  }
+
   // A minute may have ended since the last tick, and its water is no longer the plan's to change.
   @follow_clock()
   var changed = copy @state

@@ -37,9 +37,20 @@ pub fn Folder.take_charge(edit self) {
   }
 }
 
+fn Folder.kept_path(self) -> Path { "{@path}/{kept.file_name}" }
+
 // Returns the plans that were kept, or the first time, those of plan.csv.
 pub fn Folder.first_plans(self) -> Plans {
-  saved = io.read("{@path}/{kept.file_name}") catch e {
+  claim if succeeds {
+    io.read(@kept_path()) failed io.Error { reason: :missing, .. }
+      or any io.read(path, _) returned bytes {
+        path == @kept_path() and every plans: Plans {
+          if kept.holds(bytes, plans, @chain) { result.restores(plans, @chain) }
+        }
+      }
+  }
+
+  saved = io.read(@kept_path()) catch e {
     if e.reason is not :missing { fail Problem { message: "{e.unquoted()}" } }
     return @plans_from_csv()
   }
@@ -54,8 +65,16 @@ fn Folder.plans_from_csv(self) -> Plans {
 }
 
 pub fn Folder.keep(edit self, plans: Plans) {
+  claim if succeeds {
+    any io.save(path, bytes, _) returned _ {
+      path == @kept_path() and kept.holds(bytes, plans, @chain)
+    }
+  }
+
+  claim @is_in_doubt == fails
+
   @is_in_doubt = true
-  io.save("{@path}/{kept.file_name}", kept.encode(plans, @chain)) catch e {
+  io.save(@kept_path(), kept.encode(plans, @chain)) catch e {
     fail Problem { message: "{e.unquoted()}" }
   }
 

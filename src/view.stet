@@ -26,6 +26,9 @@ const request_keys: List<(Char, Request)> = [
 // This runs again after every key or timer, so the state changes only inside a handler. A change
 // to a plan is returned, for the caller to carry out.
 pub fn show(edit state: App) -> Request? {
+  claim state.river == old state.river
+    and (state.rehearsal is none) == (old state.rehearsal is none)
+
   title(state)
   ui.with_size((columns, rows) => {
     if columns < full_width { return countdowns(state) }
