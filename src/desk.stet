@@ -120,7 +120,13 @@ fn Desk.follow_files(edit self) {
   if files.news(@state.river.observed) is some(observed) { @state.observe(observed) }
   files.update_offer(edit @state.offer, @state.plan_digest)
   @state.warnings = files.warnings()
-  if files.is_in_doubt {
-    files.keep(plans_of(@state)) catch e { @state.warnings.push("Can't save: {e.message}") }
-  }
+  @settle_record() catch e { @state.warnings.push("Can't save: {e.message}") }
+}
+
+// A save that failed may still have replaced the record, and a restart would then put a change in
+// force that was never made. This writes the real plans over it.
+pub fn Desk.settle_record(edit self) {
+  claim if succeeds and @files is some(files) { not files.is_in_doubt }
+
+  if edit @files is some(files) and files.is_in_doubt { files.keep(plans_of(@state)) }
 }

@@ -179,3 +179,71 @@ test "a rewritten plan.csv waits for a key, and then changes only the future" wi
     quit(again)
   })
 }
+
+test "whatever fails during a change, a restart has the plan that the screen said was in force"
+    with scenarios {
+  with_river(() => {
+    program = start()
+    simulate(() => {
+      program.type_text("+")
+      scenarios.wait(50ms)
+    })
+
+    answer = screen(program)
+    if each(true, false) { scenarios.power_loss() } else { program.signal(:kill) }
+    again = start()
+    if answer.contains("plan 110") {
+      expect shows(again, "plan 110")
+    } else if answer.contains("Not changed") {
+      expect shows(again, "plan 100")
+    } else {
+      // It was stopped before it answered, so the change may or may not have been made.
+      expect shows(again, "plan 100") or shows(again, "plan 110")
+    }
+
+    quit(again)
+  })
+}
+
+// A save's first sync is of the new file, and its second comes after that has replaced the old one.
+fn fail_after_replacing(program: HostProcess) {
+  saved = scenarios.read_file("river/kept-plan.json")
+  scenarios.set_disk_fault(:error_after(1))
+  program.type_text("+")
+  expect shows(program, "Not changed") and scenarios.read_file("river/kept-plan.json") != saved
+}
+
+test "a refused change that reached the disk is taken back, even if the program stops first"
+    with scenarios {
+  with_river(() => {
+    program = start()
+    fail_after_replacing(program)
+    scenarios.move_clock(30m)
+    expect shows(program, "0.14 passed")
+    totals = books(program)
+
+    scenarios.set_disk_fault(:ok)
+    match each("q", "SIGTERM", "a crash later") {
+      "q" => quit(program)
+      "SIGTERM" => program.signal(:term)
+      else => {
+        scenarios.wait(2s)
+        program.signal(:kill)
+      }
+    }
+
+    again = start()
+    expect books(again) == totals and shows(again, "plan 100")
+    quit(again)
+  })
+}
+
+test "if a refused change can't be taken back, quitting says so" with scenarios {
+  with_river(() => {
+    program = start()
+    fail_after_replacing(program)
+    program.type_text("q")
+    expect program.wait_for_exit(1s) == 1
+    expect program.terminal_output().contains("kept-plan.json may hold a change that wasn't made")
+  })
+}

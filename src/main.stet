@@ -53,6 +53,11 @@ pub fn main() -> u8 {
     return io.report(1, "headwater: can't use the terminal: {e}")
   }
 
+  scheduler.settle_record() catch e {
+    problem = system.unquoted_line(e.message)
+    return io.report(1, "headwater: kept-plan.json may hold a change that wasn't made: {problem}")
+  }
+
   match ending {
     :quit => 0
     :interrupted => 130  // as a shell reports Ctrl-C
