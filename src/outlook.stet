@@ -147,6 +147,12 @@ pub proof fn advice_comes_true(before: Watch, outlooks: [Outlook], index: Size, 
 
 // Returns what would happen at each dam if just the one at `index` took its advice.
 pub fn after_advice(river: Watch, outlooks: [Outlook], index: Size) -> List<List<Passage>> {
+  require index < river.plans.size
+
+  spec now = river.present.minute
+  spec changed = river.plans.with_item_at(index, advised_plan(river, outlooks, index))
+  claim are_passages(result, projection(river, changed), now, now + look_ahead)
+
   var plans = copy river.plans
   plans[index] = advised_plan(river, outlooks, index)
   project(river, plans)
@@ -154,9 +160,34 @@ pub fn after_advice(river: Watch, outlooks: [Outlook], index: Size) -> List<List
 
 pub fn Outlook.advised_passages(self) -> List<Passage> { @advised.map(minute => minute.passage) }
 
+// Whether `move` is true of the advice in each of its minutes.
+spec fn Outlook.has_move(self, move: Move) -> Bool {
+  move.from < move.until <= min(@advised.size, @planned.size)
+    and (any at in move.from..move.until { @advised[at].flow == move.furthest })
+    and every at in move.from..move.until {
+      if move.is_more {
+        @planned[at] < @advised[at].flow <= move.furthest
+      } else {
+        move.furthest <= @advised[at].flow < @planned[at]
+      }
+    }
+}
+
+// Whether the advice is the plan until the first of `moves`, or if there's none, until `end`.
+spec fn Outlook.waits_for(self, moves: [Move], end: Int) -> Bool {
+  every at in 0..(moves.first()?.from else end) { @advised.get(at)?.flow == @planned.get(at) }
+}
+
 pub fn Outlook.moves(self) -> List<Move> {
+  require @planned.size == @advised.size
+  claim every move in result { @has_move(move) }
+  claim @waits_for(result, @advised.size)
+
   var moves = List<Move>()
   for at, minute in @advised {
+    invariant every move in moves { @has_move(move) and move.until <= at }
+    invariant @waits_for(moves, at)
+
     change = minute.flow - @planned[at]
     if change == 0 { continue }
 
