@@ -73,6 +73,26 @@ test "a file that goes bad is reported until it's mended, and the last good one 
   })
 }
 
+test "a new forecast leaves the readings as they were" with scenarios {
+  with_river(() => {
+    write_file("river/readings.csv", readings_header + row_at(this_minute(), "Foot,9,,"))
+    program = start()
+    write_file("river/inflows.csv", "time,dam,flow\n")
+    expect shows(program, "HOLD BACK") and shows(program, "GENERATE in 4:59:")
+    quit(program)
+  })
+}
+
+test "with no inflows.csv, no water comes in" with scenarios {
+  with_river(() => {
+    scenarios.remove_file("river/inflows.csv")
+    program = start()
+    scenarios.move_clock(10h)
+    expect shows(program, "2.88 passed") and books(program).starts_with("hm³: 20.52 in")
+    quit(program)
+  })
+}
+
 test "a rehearsal starts from the time that's given" with scenarios {
   with_river(() => {
     program = start("river --rehearse {units.start_of(this_minute() + 600)}")
@@ -177,6 +197,19 @@ test "a rewritten plan.csv waits for a key, and then changes only the future" wi
     expect books(again) == totals
     expect not screen(again).contains("Press l") and not screen(again).contains("GENERATE")
     quit(again)
+  })
+}
+
+test "an offer is withdrawn when plan.csv goes bad, or back to what was loaded" with scenarios {
+  with_river(() => {
+    program = start()
+    write_file("river/plan.csv", plan_csv(foot: 100))
+    expect shows(program, "Press l")
+    write_file("river/plan.csv", plan_csv(foot: each(151, 80)))
+    expect becomes_true(3s, () => not screen(program).contains("Press l"))
+    program.type_text("l")
+    expect shows(program, "There's no new plan.csv to load.")
+    quit(program)
   })
 }
 

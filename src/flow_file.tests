@@ -33,3 +33,8 @@ test "a dam releases its minimum flow until its plan begins" {
   plans = first_plans("time,dam,flow\n1970-01-01T00:01:00Z,Top,20", two_dams())
   expect plans.map(plan => plan.flows(0, 2)) == [[10 * cumec, 20 * cumec], [10 * cumec, 10 * cumec]]
 }
+
+test "a row for an earlier time doesn't cancel the rows above it" {
+  text = "time,dam,flow\n1970-01-01T00:02:00Z,Top,30\n1970-01-01T00:01:00Z,Top,20"
+  expect first_plans(text, two_dams())[0].flows(0, 3) == [10 * cumec, 20 * cumec, 30 * cumec]
+}

@@ -55,3 +55,18 @@ test "a reservoir that's found over its limit isn't called within it" {
   river.observe(observing(50, row_at(0, "Top,91,,")))
   expect said_of(river, 0)[0] == "As planned, it starts over its upper limit, but spills nothing."
 }
+
+test "of two moves, the one to make first is described" {
+  var river = steady_watch(inflow: 100, top: 100, foot: 100)
+  var observed = observing(100, row_at(0, "Top,90,,"))
+  for (hour, flow) in [(2, 150), (3, 100), (5, 180), (6, 100)] {
+    observed.inflows[0].set_from(hour * 60, flow * cumec)
+  }
+
+  river.observe(observed)
+  expect said_of(river, 0) == [
+    "As planned, it spills 0.47 hm³ from Thu 02:00.",
+    "By Thu 02:00, generate up to 150 m³/s: 0.18 hm³ more by Thu 03:00.",
+    "With 1 later move, it stays within its limits.",
+  ]
+}

@@ -10,7 +10,9 @@ import ./watch { Observed, Watch }
 
 const one_row_waves = (80, 16)
 const right = "\x1b[C"
+const left = "\x1b[D"
 const down = "\x1b[B"
+const up = "\x1b[A"
 
 // Returns the text on the screen after these keys are typed.
 fn screen(edit state: App, keys: Str = "", size: (Int, Int) = (80, 24)) -> Text {
@@ -104,6 +106,13 @@ test "the chart runs the level into its limit, and marks the deadline under that
 test "the keys change the chosen hour of the selected dam" {
   var state = app_for(steady_watch(inflow: 50, top: 50, foot: 50))
   expect screen(edit state, "{down}{right}{right}+=+-").contains("Foot  Thu 02:00 plan 70 ")
+}
+
+test "the arrows go both ways, and the chosen hour stays within the outlook" {
+  var state = app_for(steady_watch(inflow: 50, top: 50, foot: 50))
+  expect screen(edit state, "{down}{up}{right}{right}{left}+").contains("Top  Thu 01:00 plan 60 ")
+  expect screen(edit state, "{left.repeat(3)}-").contains("Top  Thu 00:00 plan 40 ")
+  expect screen(edit state, "{right.repeat(50)}+").contains("Top  Fri 23:00 plan 60 ")
 }
 
 test "taking the advice clears the countdown, and undoing that brings it back" {
@@ -254,6 +263,12 @@ test "the uppermost dam that's scrolled away and outside its limits is named" {
 test "a dam that's scrolled away and outside its limits doesn't hide another's deadline" {
   expect scrolled_away([("1.998", refilling), ("8.5", eases_too_soon)])
     == "5 more, and the soonest is H: GENERATE in 0:30:00"
+}
+
+test "of the deadlines that are scrolled away, the soonest shows and not the uppermost" {
+  eases_sooner: List<(Text, Int)> = [("00:00", 200), ("00:30", 100)]
+  expect scrolled_away([("8.5", eases_too_soon), ("8.5", eases_sooner)])
+    == "5 more, and the soonest is H: GENERATE in 0:20:00"
 }
 
 type Limit = lower | upper
