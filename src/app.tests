@@ -66,3 +66,23 @@ test "a file of tomorrow's rows leaves today's plan, and the other dams" {
   expect state.top_plan_at([0, 1439, 1440]) == [60, 50, 90]
   expect state.river.plans[1] == Schedule.steady(50 * cumec) and state.offer is none
 }
+
+// The proof of the countdown is about one outlook. This lets the clock run to its end.
+test "advice that's taken in the countdown's last minute averts all harm, and in the next it can't" {
+  (from, minutes, flow, late) = (each(0, 301), each(300, 419), each(10, 193), each(0, 1))
+  var river = steady_watch(inflow: 100, top: 100, foot: 100)
+  river.change_plan(0, river.plans[0].with_flows(from, List.filled(minutes, flow * cumec)))
+  limits = river.chain.dams[1].limits
+  var state = app_for(river)
+  state.move_selection(1)
+  alert = state.outlooks[1].alert(limits) else panic("Foot can't stay on its plan")
+  expect alert.kind == if flow > 100 { :generate } else { :hold_back }
+
+  state.set_clock(state.clock + state.time_until(alert.due) + 59s + 1s * late)
+  state.carry_out(:take_advice)
+  is_harmed = (state.river.past[1] + state.outlooks[1].passages).any(passage => {
+    passage.spill > 0 or passage.stored < limits.lower
+  })
+
+  expect is_harmed == (late == 1)
+}
