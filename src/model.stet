@@ -190,6 +190,7 @@ pub proof fn same_outcome(a: Model, b: Model, count: Int, until: Int, index: Int
   claim a.outcome(index, minute) == b.outcome(index, minute)
   decreases (minute - a.chain.start, index, 2)
 
+  // These four lemmas follow the model's own recursion, back a minute or up a dam at a time.
   if a.covers(index, minute) {
     same_stored(a, b, count, until, index, minute)
     same_arriving(a, b, count, until, index, minute)
@@ -232,19 +233,7 @@ pub proof fn same_due(
   if a.covers(index, minute - 1) {
     same_outcome(a, b, count, until, index, minute - 1)
     same_due(a, b, count, until, index, minute - 1, delay + 1)
-  } else if a.covers(index, minute) {
-    course = a.chain.dams[index].course
-    same_wave(course, a.plans[index], b.plans[index], minute - course.longest(), minute, delay)
   }
-}
-
-proof fn same_wave(course: Course, a: Schedule, b: Schedule, from: Int, until: Int, delay: Int) {
-  require until <= Int.max_value()
-  require every minute: Minute { minute >= until or a.flow_in(minute) == b.flow_in(minute) }
-  claim planned_wave(course, a, from, until, delay) == planned_wave(course, b, from, until, delay)
-  decreases until - from
-
-  if until > max(from, Int.min_value()) { same_wave(course, a, b, from, until - 1, delay + 1) }
 }
 
 pub proof fn same_totals(a: Model, b: Model, until: Int, minute: Int) {

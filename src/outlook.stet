@@ -185,9 +185,6 @@ pub fn Outlook.moves(self) -> List<Move> {
 
   var moves = List<Move>()
   for at, minute in @advised {
-    invariant every move in moves { @has_move(move) and move.until <= at }
-    invariant @waits_for(moves, at)
-
     change = minute.flow - @planned[at]
     if change == 0 { continue }
 

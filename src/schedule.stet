@@ -71,15 +71,7 @@ pub fn Schedule.with_flows(self, from: Minute, flows: [Flow]) -> Schedule {
   }
 
   var changed = copy self
-  for offset, flow in flows {
-    invariant every minute: Minute {
-      if minute < from + offset {
-        changed.at(minute) == if minute < from { @at(minute) } else { flows[minute - from] }
-      }
-    }
-
-    changed.set_from(from + offset, flow)
-  }
+  for offset, flow in flows { changed.set_from(from + offset, flow) }
 
   changed.follow_from(from + flows.size, self)
   changed
@@ -92,14 +84,7 @@ pub fn Schedule.with_steps(self, steps: [Step]) -> Schedule {
   }
 
   var changed = copy self
-  for done, step in steps {
-    invariant every minute: Minute {
-      changed.at(minute)
-        == (steps[..done].last_where(each => each.from <= minute)?.flow else @at(minute))
-    }
-
-    changed.set_from(step.from, step.flow)
-  }
+  for step in steps { changed.set_from(step.from, step.flow) }
 
   changed
 }

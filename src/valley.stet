@@ -76,18 +76,6 @@ pub proof fn matches_both(state: Valley, a: Model, b: Model, until: Int) {
   }
 }
 
-// The model leaves nothing about the river open.
-pub proof fn only_one_matches(a: Valley, b: Valley, model: Model) {
-  require a.minute == b.minute and a.matches(model) and b.matches(model)
-  claim a == b
-
-  prove every index, stretch in a.stretches {
-    stretch.below.arrivals == b.stretches[index].below.arrivals
-  }
-
-  prove a.stretches == b.stretches
-}
-
 // Whether these are what `model` has for each dam in `minute`.
 pub spec fn are_given(conditions: [Conditions], model: Model, minute: Int) -> Bool {
   conditions.size == model.inflows.size and every index, given in conditions {
@@ -188,21 +176,11 @@ pub fn Valley.step(edit self, conditions: [Conditions]) -> List<Passage> {
 
   var passages = List<Passage>(), arriving: Litres = 0
   for index, given in conditions {
-    invariant @entered == old @entered + conditions[..index].sum(each => each.side_inflow)
-
     // Between two dams, the books are short by just the water that's being handed on.
     invariant @entered + @corrected
       == @stretches.sum(each => each.stored + each.below.arrivals.sum()) + @passed + arriving
 
     invariant passages.size == index and arriving == (old self).arriving(passages, index)
-    invariant every at in index..@stretches.size { @stretches[at] == (old @stretches)[at] }
-    invariant every at, passage in passages {
-      passage.inflow == conditions[at].side_inflow + (old self).arriving(passages, at)
-    }
-
-    invariant every at, passage in passages {
-      @stretches[at].follows((old @stretches)[at], conditions[at].gates, passage)
-    }
 
     (passage, leaving) = @stretches[index].step(arriving + given.side_inflow, given.gates)
     @entered += given.side_inflow

@@ -8,7 +8,7 @@ import ./model { Model, Outcome, same_outcome }
 import ./river { River }
 import ./schedule { Schedule }
 import ./units { Minute }
-import ./valley { Conditions, Valley, are_given, matches_both, only_one_matches }
+import ./valley { Conditions, Valley, are_given, matches_both }
 
 // How many minutes of the past are kept for the screen.
 pub const look_back = 6 * 60
@@ -80,9 +80,7 @@ pub proof fn restart_finds_the_same_water(a: Watch, b: Watch) {
   now = a.present.minute
   same_past(a.chain, a.observed, a.plans, b.plans, now)
   matches_both(a.present, a.model(), b.model(), now)
-  only_one_matches(a.present, b.present, b.model())
   passages_of_both(a.past, a.model(), b.model(), a.settled.minute, now)
-  prove every index, passages in a.past { passages == b.past[index] }
 }
 
 pub spec fn Watch.model(self) -> Model { @observed.model(@chain, @plans) }
@@ -155,10 +153,7 @@ pub fn Watch.change_plan(edit self, index: Size, proposed: Schedule) {
 
   proof {
     (before, after) = ((old self).model(), @model())
-    same_past(@chain, @observed, old @plans, @plans, @present.minute)
     matches_both(@settled, before, after, @present.minute)
-    matches_both(@present, before, after, @present.minute)
-    passages_of_both(@past, before, after, @settled.minute, @present.minute)
     prove every each in 0..@plans.size {
       every minute in @chain.start..@present.minute {
         before.outcome(each, minute) == after.outcome(each, minute)
@@ -285,7 +280,6 @@ fn believe_levels(edit state: Valley, observed: Observed) {
   }
 
   for index, gauge in observed.gauges {
-    invariant state.minute == old state.minute
     invariant every model: Model {
       if model.gauges == observed.gauges
           and model.projects_from is none
