@@ -52,6 +52,12 @@ pub type App {
   claim outlook.are_current(@outlooks, @river) and @selected < @outlooks.size
   claim @after_advice == outlook.after_advice(@river, @outlooks, @selected)
 
+  // The plans change only by request, and what's observed only by news.
+  claim every method except [carry_out, replan, change_plans, load_offer, undo, follow] {
+    @river.plans == old @river.plans and @history == old @history
+  }
+  claim every method except [observe] { @river.observed == old @river.observed }
+
 pub fn App.new(take river: Watch, clock: Moment, local_zone: Zone, rehearsal: Rehearsal?) -> App {
   hour = hour_of(river.now(), local_zone)
   (outlooks, after_advice) = look_ahead(river, 0)

@@ -19,6 +19,17 @@ pub type Desk { state: App, files: Folder? }
   claim @state.has_fit_offer()
   claim if @files is some(files) { files.chain == @state.river.chain }
 
+  // The river is never swapped for one with another past.
+  claim every method {
+    @state.river.chain == old @state.river.chain
+      and @state.river.present.minute >= old @state.river.present.minute
+      and watch.same_plans_before(
+        old @state.river.plans,
+        @state.river.plans,
+        old @state.river.present.minute,
+      )
+  }
+
 spec fn Desk.is_live(self) -> Bool { @state.rehearsal is none and @files is not none }
 
 pub fn Desk.for_sample(local_zone: Zone) -> Desk {
