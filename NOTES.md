@@ -1,7 +1,10 @@
 # Notes
 
 ## Open questions
-None.
+- Should a restart refuse a clock that's earlier than the last run's? Today it believes the clock,
+  so a change made then can alter minutes that the last run had already released (rule 2). Refusing
+  would mean saving the time every minute, and one wrong date would then hold the river until it
+  came.
 
 ## Rules that must always hold
 1. Every litre that's released is in transit, stored or passed downstream.
@@ -41,6 +44,8 @@ None.
 - A bad row of readings is skipped with a warning, and so is a last line with no line ending. If a
   file goes bad or missing while running, its last good version stands, with a warning.
 - A change of plan that can't be saved isn't made. Undo doesn't reach back past a restart.
+- A refused change that reached kept-plan.json is in force after a restart, if the program was
+  killed before it could write over it, or quit with the warning that it couldn't.
 - One copy of the program follows a folder live. Others may rehearse it.
 - If the clock is set back while running, the river waits for it.
 - river.json is read only at startup, and applies to the whole past. The kept plan isn't checked

@@ -44,30 +44,69 @@ and times in RFC 3339.
 - **readings.csv** (optional) has `time,dam,level,turbine,spill`, and the last three may be blank.
   Append to it as the gauges report.
 - **kept-plan.json** is written by the program, and holds the plan in force. Remove it to start
-  again from plan.csv.
+  again from plan.csv. If a save fails, the change isn't made, but it may have reached this file.
+  So the real plan is written again each second until that works, and once more on quitting. If it
+  still fails then, the program says so and exits with 1.
 
 The CSV files are watched while it runs. Keep the old rows of inflows.csv and readings.csv, since
 the past is worked out from them, or else move the river's `start` and `start_level`s forward.
 
 ## What's proved
-- In the model of the river, every litre is stored, in transit or passed downstream. After the
-  start, the only water that comes in is the inflow it's given, and what a gauge finds or misses,
-  which is booked apart.
-- Changing a plan moves no water, and while the program runs, nothing changes the plan for a minute
-  that's over.
+The proofs begin with what was read from the files, and end before the drawing. They're about calls
+that return: overflow is checked at run time. "The model" is src/model.stet, which says what each
+dam does in each minute from the plans, inflows and readings alone.
+
+**The water**
+- Every litre is stored, in transit or passed downstream. After the start, the only water that comes
+  in is the inflow it's given, and what a gauge finds or misses, which is booked apart.
+- A release goes down its own dam's reach, and comes out at the next dam or past the last. It
+  arrives as the triangular wave that its course gives, with none before that begins or after it
+  ends. Unless a spill is gauged, a dam spills just what would raise it past its upper limit, or
+  further past it.
+- The present river, the last six hours and the projections are what the model gives, whatever order
+  the readings came in. That includes which reading is believed in each minute.
+
+**What's released stays released**
+- While the program runs, nothing changes the plan for a minute that's over. No key and no passing
+  of time changes what a dam released in such a minute, however long ago. New or changed inflows and
+  readings can, since they say what really happened.
+- Given the same river, inflows and readings, and the same plans for the minutes that are over, a
+  restart has the same water at the same minute: levels, waves, totals and the last six hours. It
+  believes the clock, so one that was set back between two runs reopens the minutes in between.
+- When it's live, a changed plan comes into force only once it has been saved to kept-plan.json.
+  What's saved is accepted when it's read back, and gives each dam the same flow in every minute.
+  That the disk keeps it through a crash is only tested, and so is taking back a save that failed.
+
+**Advice and the countdown**
+- Each dam's advice is for its own limits, present level, plan and projected inflow, and is never
+  left over from before one of those changed.
 - Advised flows are never above the turbines' capacity or below the minimum flow. (An empty
   reservoir still lets out only what comes in.)
 - In any minute in which the advice is above the minimum flow, it leaves the reservoir at or above
   its lower limit.
-- Given a dam's projected inflow, if any way of running its turbines avoids a spill and stays within
-  its limits for the 48 hours, the advice does. It departs from a valid plan only when one more
-  minute of the plan would leave no such way.
-- The choice of what a dam's row says: its countdown if it has one, and "within limits" exactly when
-  it has none and its present level is within them. The wording and drawing of that are only tested,
-  as are the sentences under the chart and the line about dams that are scrolled away.
+- The countdown ends at the first minute in which advice and plan differ, or at a spill or a low
+  level that comes before that. There's none only if the 48 hours have none of those.
+- If any way of running a dam's turbines avoids a spill and stays within its limits for the 48
+  hours, the advice does. Any countdown is then to generating or holding back. The advice keeps to
+  the plan until it ends, and no such way keeps to the plan for a minute more. That's proved of each
+  outlook by itself. That it still holds once the clock has run to the deadline is only tested.
+- A dam's row is given its countdown if it has one, and "within limits" exactly when it has none and
+  its present level is within them.
 
-The rest is only tested. That includes reading the files, the timing and shape of waves, projecting
-the inflow, turning advice into a countdown and a plan, the screen, and that a replay or a restart
-finds the same past. Where harm can't be avoided, a test compares the advice with every possible
-schedule on a small reservoir, and finds none that stays closer to the lower limit, or as close with
-less spill. Overflow is checked at run time.
+**The keys**
+- `a` plans exactly the advised flows, for that dam and those 48 hours alone. The dam's projection
+  is then just what the advice foresaw.
+- `+` and `-` change only what's left of the chosen hour at the selected dam. They raise or lower
+  each minute's flow, or leave it at that end of the dam's range. The size of a step is only tested.
+- `l` follows the offered rows from now on, and `u` brings back the plans from before the last
+  change, from now on.
+- Any flow that `a`, `+`, `-` or `l` changes is within its dam's range, and so is all of a plan
+  that's read from plan.csv. A kept plan isn't checked against a changed river.json, so it can be
+  out of range, and `u` can bring it back.
+
+**The rest is only tested.** That includes turning the files' text into levels, flows and times,
+noticing that a file has changed, which key asks for what, and all wording and drawing, such as the
+countdown's digits, the sentences under the chart and the line about dams that are scrolled away.
+Where harm can't be avoided, a test compares the advice with every possible schedule on a small
+reservoir, and finds none that stays closer to the lower limit, or as close with less spill. A
+simulation kills the program, cuts the power and fails the disk while a plan is being changed.
