@@ -78,7 +78,6 @@ pub proof fn restart_finds_the_same_water(a: Watch, b: Watch) {
   claim a.present == b.present and a.past == b.past
 
   now = a.present.minute
-  same_past(a.chain, a.observed, a.plans, b.plans, now)
   matches_both(a.present, a.model(), b.model(), now)
   passages_of_both(a.past, a.model(), b.model(), a.settled.minute, now)
 }
@@ -173,15 +172,6 @@ proof fn passages_of_both(by_dam: [List<Passage>], a: Model, b: Model, from: Int
   } by {
     same_outcome(a, b, by_dam.size, until, index, from + offset)
   }
-}
-
-proof fn same_past(chain: River, observed: Observed, a: [Schedule], b: [Schedule], now: Int) {
-  require observed.model(chain, a).is_complete()
-    and a.size == b.size
-    and chain.start <= now <= Int.max_value()
-  require same_plans_before(a, b, now)
-
-  claim observed.model(chain, a).agrees_with(observed.model(chain, b), a.size, now)
 }
 
 // Brings `settled` up to `look_back` minutes before `now`. Returns the river at `now`, and each
