@@ -351,3 +351,37 @@ test "every part of the screen shows a deadline, or else is true to the present 
     expect rest.ends_with(" more")
   }
 }
+
+// A dam that's near a limit and heading past it, whose flows aren't round numbers.
+fn pressed_dam(min_flow: units.Cumecs, capacity: units.Cumecs, is_flooding: Bool) -> App {
+  (level, plan, inflow) = if is_flooding {
+    (7.999, min_flow, 1_000_000)
+  } else {
+    (2.0, capacity, 0)
+  }
+
+  chain = river.parse("""
+    \{"name": "", "start": "1970-01-01T00:00:00Z", "dams": [
+      \{"name": "A", "shape": [[0, 0], [10, 10]], "lower_level": 2, "upper_level": 8,
+        "start_level": {level}, "turbine_capacity": {capacity}, "min_flow": {min_flow}}
+    ]}
+    """)
+  observed = Observed {
+    inflows: [Schedule.steady(inflow * fixtures.cumec)],
+    gauges: [Gauge.silent()],
+  }
+
+  app_for(Watch.new(chain, [Schedule.steady(units.flow_of(plan))], observed, 0))
+}
+
+test "advice isn't rounded up past the turbines' capacity" {
+  var state = pressed_dam(10.4, 12.6, is_flooding: true)
+  expect screen(edit state).contains("generate up to 12.6 m³/s")
+  expect screen(edit state, "a").contains("plan 12.6  may be 10.4–12.6 ")
+}
+
+test "advice isn't rounded down past the minimum flow" {
+  least: units.Cumecs = each(10.4, 0.004)
+  var state = pressed_dam(least, 200, is_flooding: false)
+  expect screen(edit state).contains("hold back to {least.text().without_trailing_zeros()} m³/s")
+}
