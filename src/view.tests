@@ -385,3 +385,29 @@ test "advice isn't rounded down past the minimum flow" {
   var state = pressed_dam(least, 200, is_flooding: false)
   expect screen(edit state).contains("hold back to {least.text().without_trailing_zeros()} m³/s")
 }
+
+// Returns the number, or the two ends of the range, that comes after `lead` on the screen.
+fn flows_after(text: Str, lead: Str) -> List<Int> {
+  word = text.cut_text(lead).1?.words().first() else panic("no {lead} in {text}")
+  word.split_text("–").map(part => {
+    units.flow_of(units.Thousandths.read(part) else panic("{part} isn't a flow"))
+  })
+}
+
+test "every flow that a scheduler is told to set reads back as one that the dam can keep to" (
+  least: u16,
+  room: u16,
+  is_flooding: Bool,
+) {
+  min_flow = units.Thousandths.units(least)
+  var state =
+    pressed_dam(min_flow, min_flow + units.Thousandths.units(Int(room) + 100), is_flooding)
+  limits = state.river.chain.dams[0].limits
+  text = screen(edit state)
+  expect flows_after(text, " may be ") == [limits.min_flow, limits.capacity]
+
+  told = flows_after(text, if is_flooding { "generate up to " } else { "hold back to " })
+  for flow in told + flows_after(screen(edit state, "a"), " plan ") {
+    expect limits.min_flow <= flow <= limits.capacity
+  }
+}
