@@ -64,7 +64,7 @@ fn instruction(state: App, move: Move) -> Text {
     ("hold back to", "less")
   }
 
-  "{start}, {action} {words.flow(move.furthest)} m³/s: {words.volume(move.volume)} {change}"
+  "{start}, {action} {words.setting(move.furthest)} m³/s: {words.volume(move.volume)} {change}"
     + " by {state.time_in(move.until)}."
 }
 

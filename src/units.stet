@@ -22,6 +22,9 @@ pub type CubicHectometres = Millionths where 0 <= it <= 10_000_000
 
 pub fn flow_of(rate: Cumecs) -> Flow { rate.units * 60 }
 
+// Rounds to the nearest.
+pub fn cumecs_of(flow: Flow) -> Cumecs { Thousandths.units((flow + 30) / 60) }
+
 pub fn litres_of(volume: CubicHectometres) -> Litres { volume.units * 1000 }
 
 // Returns the minute in which `moment` falls.

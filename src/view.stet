@@ -152,11 +152,11 @@ fn chart_title(state: App) {
   site = state.river.chain.dams[state.selected]
   (from, until) = state.chosen_minutes()
   planned = state.outlooks[state.selected].planned[from..until]
-  allowed = words.flow_range([site.limits.min_flow, site.limits.capacity])
+  allowed = words.setting_range([site.limits.min_flow, site.limits.capacity])
   ui.canvas(height: :fixed(1), (edit frame) => {
     frame.put(0, 0, "─".repeat(frame.columns), faint)
     frame.put(1, 0, " {tui.truncate(site.name, 20)} ", strong)
-    frame.append(" {state.time_in(from)} plan {words.flow_range(planned)} ", paint.chosen)
+    frame.append(" {state.time_in(from)} plan {words.setting_range(planned)} ", paint.chosen)
     frame.append(" may be {allowed} ", faint)
     frame.append(" ⠒ planned", paint.water)
     frame.append(" ⠒ advised ", paint.advised)

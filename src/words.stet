@@ -1,15 +1,22 @@
 // Numbers and times as the screen shows them.
 import ./units
 
-// In m³/s, with no unit. A small flow keeps its fraction.
+// In m³/s, with no unit, and rounded to fit a column. A small flow keeps its fraction.
 pub fn flow(litres_a_minute: Int) -> Text {
   cumecs = F64(litres_a_minute) / 60_000.0
   if cumecs >= 10.0 { cumecs.to_fixed(0) } else { cumecs.to_fixed(2).without_trailing_zeros() }
 }
 
-pub fn flow_range(flows: [units.Flow]) -> Text {
+// A flow to set the turbines by. It has as many places as a dam's range is given in, so rounding
+// can't take it outside that range.
+pub fn setting(litres_a_minute: units.Flow) -> Text {
+  units.cumecs_of(litres_a_minute).text().without_trailing_zeros()
+}
+
+pub fn setting_range(flows: [units.Flow]) -> Text {
   (some(least), some(most)) = (flows.min(), flows.max()) else panic("there's a flow to show")
-  if flow(least) == flow(most) { flow(most) } else { "{flow(least)}–{flow(most)}" }
+  (low, high) = (setting(least), setting(most))
+  if low == high { high } else { "{low}–{high}" }
 }
 
 // A small volume is in m³, rounded up so that a spill never reads as nothing.
@@ -32,7 +39,8 @@ pub fn span(minutes: Size) -> Text {
 }
 
 expect flow(12_600_000) == "210" and flow(30_000) == "0.5" and flow(0) == "0"
-expect flow_range([60_000, 60_001]) == "1" and flow_range([120_000, 60_000]) == "1–2"
+expect setting(756_000) == "12.6" and setting(6_000_059) == "100.001" and setting(0) == "0"
+expect setting_range([60_000, 60_001]) == "1" and setting_range([120_000, 60_000]) == "1–2"
 expect volume(1_234_000_000) == "1.23 hm³" and volume(1) == "1 m³"
 expect countdown(26h + 5m + 9s) == "in 26:05:09" and countdown(-30s) == "NOW"
 expect span(45) == "45m" and span(180) == "3h" and span(305) == "5h05"
