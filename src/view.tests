@@ -411,3 +411,15 @@ test "every flow that a scheduler is told to set reads back as one that the dam 
     expect limits.min_flow <= flow <= limits.capacity
   }
 }
+
+test "advice warns of the dam below, even if that's already under its limit" {
+  // A runs low, and is advised to hold back. B is refilling now, and would then be drained.
+  var state = gauged_river([("2.5", [("00:00", 200)]), ("1.9", [("00:00", 150)])])
+  expect screen(edit state).contains("But B would then be further under its limit from Mon 02:22.")
+}
+
+test "advice warns of the dam below, even if that's already over its limit" {
+  // A is advised to generate, which slows B's way back down.
+  var state = gauged_river([("8.1", balanced), ("8.5", flat_out)])
+  expect screen(edit state).contains("But B would then be further over its limit from Mon 00:10.")
+}
