@@ -423,3 +423,35 @@ test "advice warns of the dam below, even if that's already over its limit" {
   var state = gauged_river([("8.1", balanced), ("8.5", flat_out)])
   expect screen(edit state).contains("But B would then be further over its limit from Mon 00:10.")
 }
+
+// How far a reservoir is over its upper limit or under its lower, and how much of the minimum flow
+// the river below goes without, in each minute of its outlook.
+fn harms(state: App, index: Size) -> List<Int> {
+  limits = state.river.chain.dams[index].limits
+  state.outlooks[index].passages.flat_map(passage => [
+    max(passage.stored - limits.upper, 0),
+    max(limits.lower - passage.stored, 0),
+    max(limits.min_flow - passage.released(), 0),
+  ])
+}
+
+test "the screen warns just when taking the advice turns out worse for a dam below" {
+  set_time_limit(120s)
+  top = each(("2.5", 200), ("5", 100), ("7.9", 10), ("8.1", 100))
+  middle = (each("0", "1.9", "5", "8.5"), each(10, 100, 150, 200))
+  dams: List<(Text, Int)> = [top, middle, ("1.9", 100)]
+  var state = gauged_river(dams.map(((level, flow)) => (level, List.filled(1, ("00:00", flow)))))
+  has_warned = screen(edit state).contains("But ")
+  before = state
+  state.carry_out(:take_advice)
+
+  is_worse = [1, 2].any(index => {
+    (was, now) = (before.outlooks[index].passages[..], state.outlooks[index].passages[..])
+    (harm_was, harm_now) = (harms(before, index), harms(state, index))
+    outlook.spilled(now) > outlook.spilled(was)
+      or (outlook.first_spill(now) else now.size) < (outlook.first_spill(was) else was.size)
+      or any at in 0..harm_now.size { harm_now[at] > harm_was[at] }
+  })
+
+  expect has_warned == is_worse
+}
