@@ -86,9 +86,29 @@ fn harm_downstream(state: App) -> Text? {
     if low is some(due) {
       return "But {site.name} would then be too low from {state.time_in(due)}, unless it acts too."
     }
+
+    // It may be outside its limits as planned too, and still be worse off.
+    for due in 0..after.size {
+      if worsening(site.limits, before[due], after[due]) is some(harm) {
+        return "But {site.name} would then {harm} from {state.time_in(due)}."
+      }
+    }
   }
 
   none
+}
+
+// Returns how a minute at a dam is worse than it was, other than by spilling.
+fn worsening(limits: Limits, was: Passage, now: Passage) -> Text? {
+  if now.released() < min(was.released(), limits.min_flow) {
+    "run short of its minimum flow"
+  } else if now.stored < min(was.stored, limits.lower) {
+    "be further under its limit"
+  } else if now.stored > max(was.stored, limits.upper) {
+    "be further over its limit"
+  } else {
+    none
+  }
 }
 
 // Returns `due` if `other` is later or never.

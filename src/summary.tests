@@ -70,3 +70,12 @@ test "of two moves, the one to make first is described" {
     "With 1 later move, it stays within its limits.",
   ]
 }
+
+test "holding back warns that an empty reservoir below would cut the river short" {
+  river = steady_watch(inflow: 10, top: 110, foot: 150)
+  var chain = copy river.chain
+  chain.dams[1].limits.min_flow = 50 * cumec
+  observed = observing(10, row_at(0, "Foot,0,,"))
+  expect said_of(Watch.new(chain, river.plans, observed, 0), 0)[3]
+    == "But Foot would then run short of its minimum flow from Fri 17:02."
+}

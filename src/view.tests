@@ -415,7 +415,7 @@ test "every flow that a scheduler is told to set reads back as one that the dam 
 test "advice warns of the dam below, even if that's already under its limit" {
   // A runs low, and is advised to hold back. B is refilling now, and would then be drained.
   var state = gauged_river([("2.5", [("00:00", 200)]), ("1.9", [("00:00", 150)])])
-  expect screen(edit state).contains("But B would then be further under its limit from Mon 02:22.")
+  expect screen(edit state).contains("But B would then be further under its limit from Mon 02:23.")
 }
 
 test "advice warns of the dam below, even if that's already over its limit" {
