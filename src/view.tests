@@ -455,3 +455,15 @@ test "the screen warns just when taking the advice turns out worse for a dam bel
 
   expect has_warned == is_worse
 }
+
+const never_stops_filling: List<(Text, Int)> = [("00:00", 10)]
+
+test "a reservoir that's under its limit still counts down to the spill that it's heading for" {
+  var state = gauged_river([("1.5", never_stops_filling)])
+  expect screen(edit state, size: (each(70, 80), 24)).contains("GENERATE in 20:03:00")
+}
+
+test "a dam that's scrolled away and long under its limit doesn't hide another's deadline" {
+  expect scrolled_away([("1.5", refilling), ("8.5", eases_too_soon)])
+    == "5 more, and the soonest is H: GENERATE in 0:30:00"
+}
