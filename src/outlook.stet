@@ -218,6 +218,12 @@ spec fn Outlook.is_quiet(self, limits: Limits, at: Int) -> Bool {
 pub fn Outlook.alert(self, limits: Limits) -> Alert? {
   require @planned.size == @advised.size
   claim never panics
+
+  // Being too low already never hides something that's to be done.
+  claim if result is some(Alert { kind: :run_low, due: 0 }) {
+    every at, minute in @advised { minute.flow == @planned[at] }
+  }
+
   claim every at in 0..(result?.due else @advised.size) { @is_quiet(limits, at) }
   claim if result is some(found) {
     found.due < @advised.size and match found.kind {

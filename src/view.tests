@@ -467,3 +467,18 @@ test "a dam that's scrolled away and long under its limit doesn't hide another's
   expect scrolled_away([("1.5", refilling), ("8.5", eases_too_soon)])
     == "5 more, and the soonest is H: GENERATE in 0:30:00"
 }
+
+test "where the screen says that a level is outside its limits now, nothing is to be done" {
+  set_time_limit(120s)
+  low = (each("1.5", "1.998"), each(refilling, never_stops_filling))
+  other = each(("", balanced), ("8.5", flat_out), ("8.5", eases_too_soon))
+  dams: List<(Text, List<(Text, Int)>)> = [low, other]
+  var state = gauged_river(List.filled(3, ("", balanced)) + each(dams, dams.reversed()))
+  has_advice = [3, 4].map(index => not state.outlooks[index].moves().is_empty())
+  if has_advice.has(true) {
+    expect not line_with(screen(edit state), "2 more").contains("LIMIT NOW")
+  }
+
+  rows = screen(edit state, size: (70, 24)).lines()[5..7].map(row => row.contains("LIMIT NOW"))
+  expect not (has_advice[0] and rows[0]) and not (has_advice[1] and rows[1])
+}
