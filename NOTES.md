@@ -25,7 +25,8 @@
 - A level exactly at a limit is within it. The level is judged to the litre, not as it's rounded
   for the screen.
 - The line about dams that are scrolled away gives their soonest countdown. If they have none, it
-  names the uppermost of them that's outside its limits.
+  names the uppermost of them that's outside its limits. `UNDER LIMIT NOW` never comes before a
+  countdown, there or on a dam's row.
 - Time moves in whole minutes. A minute's water counts as released when the minute ends.
 - Nothing beyond 48 hours is considered, so a later flood or drought gets no advice yet.
 - A dam spills whatever would raise it past its upper limit. One that a gauge finds over the limit

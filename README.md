@@ -85,7 +85,8 @@ dam does in each minute from the plans, inflows and readings alone.
 - In any minute in which the advice is above the minimum flow, it leaves the reservoir at or above
   its lower limit.
 - The countdown ends at the first minute in which advice and plan differ, or at a spill or a low
-  level that comes before that. There's none only if the 48 hours have none of those.
+  level that comes before that. There's none only if the 48 hours have none of those. For a
+  reservoir that's too low already, it ends at that first difference whenever there is one.
 - If any way of running a dam's turbines avoids a spill and stays within its limits for the 48
   hours, the advice does. Any countdown is then to generating or holding back. The advice keeps to
   the plan until it ends, and no such way keeps to the plan for a minute more. That's proved of each

@@ -18,6 +18,9 @@ pub type Kind = generate | hold_back | spill | run_low
 
 pub data Alert { kind: Kind, due: Size }
 
+// Such an alert only tells of the present level, and has nothing to count down to.
+pub fn Alert.is_low_already(self) -> Bool { @kind is :run_low and @due == 0 }
+
 // An unbroken run of minutes in which the advice is above the plan, or below it. `furthest` is its
 // highest flow or its lowest, and `volume` is how much it differs from the plan in all.
 pub data Move { is_more: Bool, from: Size, until: Size, furthest: Flow, volume: Int }
@@ -214,17 +217,29 @@ spec fn Outlook.is_quiet(self, limits: Limits, at: Int) -> Bool {
     and minute.passage.stored >= limits.lower
 }
 
+fn Outlook.starts_low(self, limits: Limits) -> Bool {
+  @advised.first() is some(minute) and minute.passage.stored < limits.lower
+}
+
 // Returns what to count down to: the first deadline, or trouble before it that advice can't avert.
+// For a reservoir that's too low already, it's the deadline if there is one.
 pub fn Outlook.alert(self, limits: Limits) -> Alert? {
   require @planned.size == @advised.size
   claim never panics
 
   // Being too low already never hides something that's to be done.
-  claim if result is some(Alert { kind: :run_low, due: 0 }) {
+  claim if result is some(found) and found.is_low_already() {
     every at, minute in @advised { minute.flow == @planned[at] }
   }
 
-  claim every at in 0..(result?.due else @advised.size) { @is_quiet(limits, at) }
+  claim if @starts_low(limits) {
+    result is some(found) and (found.kind is :generate | :hold_back or found.is_low_already())
+  }
+
+  claim every at in 0..(result?.due else @advised.size) {
+    @advised[at].flow == @planned[at] and (@starts_low(limits) or @is_quiet(limits, at))
+  }
+
   claim if result is some(found) {
     found.due < @advised.size and match found.kind {
       :generate => @advised[found.due].flow > @planned[found.due]
@@ -236,14 +251,16 @@ pub fn Outlook.alert(self, limits: Limits) -> Alert? {
     }
   }
 
+  is_low = @starts_low(limits)
   for due, minute in @advised {
     if minute.flow > @planned[due] { return Alert { kind: :generate, due } }
     if minute.flow < @planned[due] { return Alert { kind: :hold_back, due } }
+    if is_low { continue }
     if minute.passage.spill > 0 { return Alert { kind: :spill, due } }
     if minute.passage.stored < limits.lower { return Alert { kind: :run_low, due } }
   }
 
-  none
+  if is_low { Alert { kind: :run_low, due: 0 } } else { none }
 }
 
 // Whether a reservoir that holds `stored`, and then what `path` has at the end of each minute, is

@@ -341,7 +341,8 @@ test "every part of the screen shows a deadline, or else is true to the present 
 
   rest = line_with(wide, "  {hidden.size} more").trim()
   deadlines = hidden.filter_map(index => alert_of(state, index))
-  if deadlines.min_by(alert => alert.due) is some(alert) {
+  ahead = deadlines.filter(alert => alert != Alert { kind: :run_low, due: 0 })
+  if (ahead.min_by(alert => alert.due) else deadlines.first()) is some(alert) {
     expect rest.ends_with(": {overview.countdown(state, alert).text}")
   } else if hidden.first_where(index => level_words(state, index) is not none) is some(index) {
     expect rest.ends_with(
