@@ -280,3 +280,31 @@ test "if a refused change can't be taken back, quitting says so" with scenarios 
     expect program.terminal_output().contains("kept-plan.json may hold a change that wasn't made")
   })
 }
+
+test "a file that's emptied or loses its header isn't taken for one with no rows" with scenarios {
+  with_river(() => {
+    reading = row_at(this_minute(), "Foot,9,,")
+    write_file("river/readings.csv", readings_header + reading)
+    program = start()
+    (name, row) = each(
+      ("readings.csv", reading),
+      ("inflows.csv", row_at(0, "Top,100")),
+      ("plan.csv", row_at(0, "Top,100")),
+    )
+
+    write_file("river/{name}", each("", row))
+    expect shows(program, "{name}: the first line has to be a header")
+    expect shows(program, "GENERATE in 4:59:") and not screen(program).contains("HOLD BACK")
+    expect not screen(program).contains("Press l")
+    quit(program)
+  })
+}
+
+test "an empty plan.csv isn't kept as a plan of minimum flows" with scenarios {
+  with_river(() => {
+    write_file("river/plan.csv", "")
+    program = start_command("river", has_terminal: true)
+    expect shows(program, "plan.csv: the first line has to be a header")
+    expect program.wait_for_exit(1s) == 1 and scenarios.read_file("river/kept-plan.json") is none
+  })
+}
