@@ -44,6 +44,8 @@
   blank spill is worked out. The projection always starts from the plan.
 - A bad row of readings is skipped with a warning, and so is a last line with no line ending. If a
   file goes bad or missing while running, its last good version stands, with a warning.
+- A CSV file that's empty or lacks a column is bad. At startup, a bad inflows.csv is refused, and so
+  is a bad plan.csv if no plan is kept. A bad readings.csv only gets a warning.
 - A change of plan that can't be saved isn't made. Undo doesn't reach back past a restart.
 - A refused change that reached kept-plan.json is in force after a restart, if the program was
   killed before it could write over it, or quit with the warning that it couldn't.

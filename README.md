@@ -48,7 +48,7 @@ and times in RFC 3339.
   So the real plan is written again each second until that works, and once more on quitting. If it
   still fails then, the program says so and exits with 1.
 
-The CSV files are watched while it runs. Keep the old rows of inflows.csv and readings.csv, since
+Each CSV file begins with its header, and is watched while it runs. Keep the old rows of inflows.csv and readings.csv, since
 the past is worked out from them, or else move the river's `start` and `start_level`s forward.
 
 ## What's proved

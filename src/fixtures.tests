@@ -35,9 +35,13 @@ pub fn row_at(minute: Int, cells: Str) -> Text { "{units.start_of(minute)},{cell
 
 // A steady inflow to Top, in m³/s, and these rows of readings.
 pub fn observing(inflow: Int, rows: Str = "") -> Observed {
+  readings = gauges.parse("time,dam,level,turbine,spill\n{rows}", two_dams()) catch e {
+    panic("{e.message}")
+  }
+
   Observed {
     inflows: [Schedule.steady(inflow * cumec), Schedule.steady(0)],
-    gauges: gauges.parse("time,dam,level,turbine,spill\n{rows}", two_dams()).gauges,
+    gauges: readings.gauges,
   }
 }
 

@@ -1,5 +1,6 @@
 // Reads plan.csv and inflows.csv. A row gives a dam's flow from a time until that dam's next row.
 import csv
+import ./header
 import ./river { Problem, River }
 import ./schedule { Schedule, Step }
 import ./units { Cumecs, Minute }
@@ -50,6 +51,7 @@ pub fn parse_inflows(text: Str, chain: River) -> List<Schedule> {
 fn parse(text: Str, chain: River, check: fn(river.Dam, Step) fails Problem) -> List<List<Step>> {
   var by_dam = List.filled(chain.dams.size, List<Step>())
   var rows = csv.named_reader(text, ',') catch e { fail Problem { message: "{e}" } }
+  header.check<Row>(rows.names)
   while rows.next() catch e { fail Problem { message: "{e}" } } {
     row = rows.decode<Row>(csv.RecordOptions { trim_cells: true }) catch e {
       fail Problem { message: "{e}" }

@@ -135,7 +135,14 @@ fn Folder.new_inflows(edit self) -> List<Schedule>? {
 }
 
 fn Folder.new_gauges(edit self) -> List<Gauge>? {
-  parsed = gauges.parse(try @readings.changed_contents(@path), @chain)
+  bytes = try @readings.changed_contents(@path)
+
+  // This doesn't stop the program from starting, since the gauges may not have begun their file.
+  parsed = gauges.parse(bytes, @chain) catch e {
+    @readings.warning = in_file(@readings.name, e).message
+    return none
+  }
+
   if parsed.skipped.last() is some(latest) {
     count = parsed.skipped.size.with_noun("row", "rows")
     @readings.warning = "{@readings.name}: {count} skipped, {latest}"

@@ -1,5 +1,6 @@
 import system { FakeDisk }
 import ./fixtures { river_json, row_at }
+import ./units
 
 with Fs, Disk, FileInfo, FileControl = FakeDisk.new()
 
@@ -36,6 +37,21 @@ test "wherever a file's header is cut, the last good version stands, with a warn
   expect_only_warning(input, each(text[..cut], text[cut + 1..]))
 }
 
-test "so it does when a file is replaced by something else" (input: Input, noise: [u8]) {
+test "so it does when a file is replaced by one that lacks a column" (input: Input, noise: [u8]) {
+  if input.header.split(',').all(column => noise.contains(column)) { return }
   expect_only_warning(input, noise)
+}
+
+test "readings that haven't begun don't stop it from starting, and are read once they have" {
+  var files = good_folder()
+  put("readings.csv", "")
+  known = files.first_observed()
+  expect known.gauges == List.filled(2, Gauge.silent()) and files.warnings().size == 1
+
+  put(
+    "readings.csv",
+    "\u{feff}dam, time, level, turbine, spill, note\r\nTop,{units.start_of(0)},60,,,\r\n",
+  )
+  expect files.news(known)?.gauges[0].stored_at(0) == 60 * fixtures.metre
+  expect files.warnings().is_empty()
 }

@@ -1,6 +1,7 @@
 // The levels and flows that were really measured, from readings.csv.
 import csv
 import ./dam { Gates }
+import ./header
 import ./river { Problem, River }
 import ./units { Cumecs, Litres, Metres, Minute }
 
@@ -89,7 +90,8 @@ pub data Readings { gauges: List<Gauge>, skipped: List<Text> }
 
 data Row is csv.Csv { time: Moment, dam: Text, level: Metres?, turbine: Cumecs?, spill: Cumecs? }
 
-// A gauge's glitch mustn't blind the screen to every other gauge, so a bad row is skipped.
+// A gauge's glitch mustn't blind the screen to every other gauge, so a bad row is skipped. This
+// fails only for a bad header.
 pub fn parse(text: [u8], chain: River) -> Readings {
   var by_dam = List.filled(chain.dams.size, List<Reading>()), skipped = List<Text>()
   var rows = csv.named_line_reader(','), number = 0
@@ -103,6 +105,8 @@ pub fn parse(text: [u8], chain: River) -> Readings {
 
     by_dam[index].push(reading)
   }
+
+  header.check<Row>(rows.names)
 
   // A line that's still being written may have lost the last digits of a number.
   if not unfinished.is_empty() { skipped.push("line {number}: it has no line ending yet") }
