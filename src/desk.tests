@@ -308,3 +308,22 @@ test "an empty plan.csv isn't kept as a plan of minimum flows" with scenarios {
     expect program.wait_for_exit(1s) == 1 and scenarios.read_file("river/kept-plan.json") is none
   })
 }
+
+test "a plan.csv that's loaded and undone can be loaded again" with scenarios {
+  with_river(() => {
+    var program = start()
+    write_file("river/plan.csv", plan_csv(foot: 100))
+    expect shows(program, "Press l")
+    program.type_text("lu")
+    expect shows(program, "Undone") and shows(program, "GENERATE")
+    if each(false, true) {
+      quit(program)
+      program = start()
+    }
+
+    expect screen(program).contains("Press l")
+    program.type_text("l")
+    expect shows(program, "Following plan.csv") and not screen(program).contains("GENERATE")
+    quit(program)
+  })
+}
