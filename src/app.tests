@@ -86,3 +86,14 @@ test "advice that's taken in the countdown's last minute averts all harm, and in
 
   expect is_harmed == (late == 1)
 }
+
+test "undoing every change leaves all that's saved as it was" (requests: [Request]) {
+  var state = app_for(steady_watch(inflow: 120, top: 190, foot: 20))
+  state.offer = Offer { steps: [[], [Step { from: 600, flow: 77 * cumec }]], digest: "new" }
+  before = state
+  changes = requests.first_items(4)
+  for request in changes { state.carry_out(request) }
+  for _ in changes { state.carry_out(:undo) }
+
+  expect state.river.plans == before.river.plans and state.plan_digest == before.plan_digest
+}
