@@ -37,6 +37,7 @@
   the river's `start` say what's already in transit then.
 - A plan.csv with a flow outside a dam's range is refused whole. Loading one replaces a dam's plan
   from its first row in the file, or from now if that's later.
+- Undoing a load puts plan.csv back on offer.
 - Of two rows for one dam and minute, the later counts.
 - A measured level replaces the estimate, and the difference is shown as "gauged". It isn't
   projected forward as an inflow.

@@ -3,6 +3,7 @@
 import zone { Zone }
 import ./dam { Passage }
 import ./flow_file
+import ./kept { Plans }
 import ./outlook { Outlook }
 import ./schedule { Schedule, Step }
 import ./units { Flow, Minute }
@@ -46,7 +47,7 @@ pub type App {
   pub warnings: List<Text> = [],
   pub plan_digest: Text = "",
   pub offer: Offer? = none,
-  history: List<List<Schedule>> = [],
+  history: List<Plans> = [],
 }
   // What's shown of the future is never out of date.
   claim outlook.are_current(@outlooks, @river) and @selected < @outlooks.size
@@ -63,6 +64,8 @@ pub fn App.new(take river: Watch, clock: Moment, local_zone: Zone, rehearsal: Re
   (outlooks, after_advice) = look_ahead(river, 0)
   App { river, outlooks, after_advice, clock, local_zone, hour, rehearsal }
 }
+
+pub fn App.plans(self) -> Plans { Plans { schedules: @river.plans, digest: @plan_digest } }
 
 pub fn App.set_clock(edit self, clock: Moment) {
   @clock = clock
@@ -158,12 +161,13 @@ pub fn App.carry_out(edit self, request: Request) {
       == if @river.plans == before.river.plans {
         before.history
       } else {
-        before.history + [before.river.plans]
+        before.history + [before.plans()]
       }
   }
 
   claim if request is :undo {
-    follows(@river, before.river, before.history.last() else [])
+    follows(@river, before.river, before.history.last()?.schedules else [])
+      and @plan_digest == (before.history.last()?.digest else before.plan_digest)
       and @history == before.history.first_items(max(before.history.size - 1, 0))
   }
 
@@ -242,9 +246,9 @@ fn App.replan(edit self, proposed: Schedule) -> Bool {
 
 // Follows `plans` from now on, in a way that can be undone. Returns whether anything changed.
 fn App.change_plans(edit self, plans: [Schedule]) -> Bool {
-  before = @river.plans
+  before = @plans()
   @follow(plans)
-  if @river.plans == before { return false }
+  if @river.plans == before.schedules { return false }
   @history.push(before)
   true
 }
@@ -269,7 +273,8 @@ fn App.undo(edit self) {
     return
   }
 
-  @follow(plans)
+  @follow(plans.schedules)
+  @plan_digest = plans.digest
   @notice = "Undone from now on. What's already released stays released."
 }
 

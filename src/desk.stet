@@ -3,7 +3,6 @@ import zone { Zone }
 import extra/term_ui as ui
 import ./app { App, Rehearsal, Request }
 import ./folder { Folder }
-import ./kept { Plans }
 import ./river { Problem }
 import ./sample
 import ./units
@@ -78,7 +77,11 @@ pub fn Desk.show(edit self) {
     any Folder.keep(_, saved) returned _ { saved.schedules == @state.river.plans }
   }
 
-  if view.show(edit @state) is some(request) { @carry_out(request) }
+  if view.show(edit @state) is some(request) {
+    @carry_out(request)
+    @follow_offer()
+  }
+
   if ui.every("clock", clock_interval) {
     @follow_clock()
     @state.rehearse_for(clock_interval)
@@ -106,10 +109,8 @@ fn Desk.carry_out(edit self, request: Request) {
   @follow_clock()
   var changed = copy @state
   changed.carry_out(request)
-  if @state.rehearsal is none
-      and plans_of(changed) != plans_of(@state)
-      and edit @files is some(files) {
-    files.keep(plans_of(changed)) catch e {
+  if @state.rehearsal is none and changed.plans() != @state.plans() and edit @files is some(files) {
+    files.keep(changed.plans()) catch e {
       @state.notice = "Not changed, since it can't be saved: {e.message}"
       return
     }
@@ -118,18 +119,18 @@ fn Desk.carry_out(edit self, request: Request) {
   @state = changed
 }
 
-fn plans_of(state: App) -> Plans {
-  Plans { schedules: state.river.plans, digest: state.plan_digest }
-}
-
 fn Desk.follow_clock(edit self) {
   if @state.rehearsal is none { @state.set_clock(Clock.now()) }
 }
 
+fn Desk.follow_offer(edit self) {
+  if edit @files is some(files) { files.update_offer(edit @state.offer, @state.plan_digest) }
+}
+
 fn Desk.follow_files(edit self) {
+  @follow_offer()
   edit files = @files else return
   if files.news(@state.river.observed) is some(observed) { @state.observe(observed) }
-  files.update_offer(edit @state.offer, @state.plan_digest)
   @state.warnings = files.warnings()
   @settle_record() catch e { @state.warnings.push("Can't save: {e.message}") }
 }
@@ -139,5 +140,5 @@ fn Desk.follow_files(edit self) {
 pub fn Desk.settle_record(edit self) {
   claim if succeeds and @files is some(files) { not files.is_in_doubt }
 
-  if edit @files is some(files) and files.is_in_doubt { files.keep(plans_of(@state)) }
+  if edit @files is some(files) and files.is_in_doubt { files.keep(@state.plans()) }
 }

@@ -13,13 +13,15 @@ import ./watch { Observed }
 // `seen` is the version of the file that was last read, and `warning` is what's wrong with it.
 type Feed { name: Text, seen: io.Stat? = none, warning: Text? = none }
 
-// `is_in_doubt` is set by a save that failed, since that may still have replaced the file.
+// `compared_with` is the digest that plan.csv was last compared with. `is_in_doubt` is set by a
+// save that failed, since that may still have replaced the file.
 pub type Folder {
   path: Path,
   pub readonly chain: River,
   plan: Feed = Feed { name: "plan.csv" },
   inflows: Feed = Feed { name: "inflows.csv" },
   readings: Feed = Feed { name: "readings.csv" },
+  compared_with: Text = "",
   lock: io.Lock? = none,
   pub readonly is_in_doubt: Bool = false,
 }
@@ -111,6 +113,9 @@ pub fn Folder.news(edit self, known: Observed) -> Observed? {
 pub fn Folder.update_offer(edit self, edit offer: Offer?, loaded: Str) {
   claim offer == old offer
     or if offer is some(fresh) { flow_file.are_in_range(fresh.steps, @chain) } else { true }
+
+  // After a load is undone, the same file is on offer again.
+  if loaded != @compared_with { (@compared_with, @plan.seen) = (loaded, none) }
 
   {
     bytes = @plan.changed_contents(@path) else return
