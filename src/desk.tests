@@ -327,3 +327,16 @@ test "a plan.csv that's loaded and undone can be loaded again" with scenarios {
     quit(program)
   })
 }
+
+test "a change that's refused after a long wait for the disk says so" with scenarios {
+  with_river(() => {
+    program = start()
+    scenarios.set_disk_fault(:stalled("river"))
+    program.type_text("+")
+    scenarios.wait(6s)
+    scenarios.set_disk_fault(:full)
+    expect shows(program, "Not changed")
+    scenarios.set_disk_fault(:ok)
+    quit(program)
+  })
+}
