@@ -340,3 +340,16 @@ test "a change that's refused after a long wait for the disk says so" with scena
     quit(program)
   })
 }
+
+test "however long a key takes, its answer stays long enough to read, and then goes"
+    with scenarios {
+  with_river(() => {
+    program = start()
+    scenarios.set_disk_fault(:slow(each(1ms, 1500ms, 10s)))
+    program.type_text("\x1b[Ba")
+    expect becomes_true(30s, () => screen(program).contains("follows the advice"))
+    expect scenarios.consistently(2s, () => screen(program).contains("follows the advice"))
+    expect shows(program, "q quit")
+    quit(program)
+  })
+}
