@@ -334,7 +334,8 @@ test "a change that's refused after a long wait for the disk says so" with scena
     scenarios.set_disk_fault(:stalled("river"))
     program.type_text("+")
     scenarios.wait(6s)
-    scenarios.set_disk_fault(:full)
+    scenarios.set_disk_fault(:error)
+    expect shows(program, "Can't save") and shows(program, "plan 100")
     expect shows(program, "Not changed")
     scenarios.set_disk_fault(:ok)
     quit(program)

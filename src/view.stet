@@ -1,4 +1,5 @@
 // How the screen is laid out, and what each key does.
+import bytes { encode_to, try_decode }
 import extra/term_ui as ui
 import extra/tui { Run }
 import ./app { App, Request }
@@ -10,7 +11,7 @@ import ./paint { faint, strong }
 import ./summary
 import ./words
 
-const notice_time = 4s
+const notice_seconds = 4
 const full_width = 80
 
 // `=` shares a key with `+`, and saves holding Shift.
@@ -75,10 +76,15 @@ fn keys(edit state: App) -> Request? {
 
 fn status(edit state: App) {
   if not state.notice.is_empty() {
-    ui.label(state.notice, style: strong)
+    // A timer would run from the key, and could be over before a slow save is. Beats that are
+    // missed don't count, and a new notice starts from none.
+    notice = copy state.notice
+    ui.with_state("notice", notice, 0, try_decode<Int>, encode_to<Int>, (edit beats) => {
+      ui.label(notice, style: strong)
+      if ui.every("beat", 1s) { beats += 1 }
+      if beats == notice_seconds { state.notice.clear() }
+    })
 
-    // The timer is named after the notice, so that a new notice gets its full time.
-    if ui.after(state.notice, notice_time) { state.notice.clear() }
     return
   }
 
