@@ -97,3 +97,19 @@ test "undoing every change leaves all that's saved as it was" (requests: [Reques
 
   expect state.river.plans == before.river.plans and state.plan_digest == before.plan_digest
 }
+
+// A river at `now`, whose Top has changed its flow every hour for `hours`, and is steady after
+// that.
+fn with_past(hours: Size, now: Minute) -> App {
+  var river = steady_watch(inflow: 50, top: 50, foot: 50)
+  flows: List<Flow> = List.filled_by(60 * hours, minute => (49 + minute / 60 % 2 * 2) * cumec)
+  river.change_plan(0, river.plans[0].with_flows(0, flows))
+  river.advance_to(now)
+  app_for(river)
+}
+
+test "a key doesn't keep a copy of the plan for the months that are over" {
+  var state = with_past(hours: 2000, now: 2000 * 60)
+  state.carry_out(:raise_hour)
+  expect state.history.size == 1 and state.history[0].schedules[0].steps.size == 0
+}
