@@ -113,3 +113,14 @@ test "a key doesn't keep a copy of the plan for the months that are over" {
   state.carry_out(:raise_hour)
   expect state.history.size == 1 and state.history[0].schedules[0].steps.size == 0
 }
+
+test "what's kept for undo doesn't depend on the past" (hours: u8, requests: [Request]) {
+  histories = [Int(hours), 0].map(past => {
+    var state = with_past(past, now: 256 * 60)
+    state.offer = Offer { steps: [[Step { from: 0, flow: 77 * cumec }], []], digest: "new" }
+    for request in requests.first_items(3) { state.carry_out(request) }
+    state.history
+  })
+
+  expect histories[0] == histories[1]
+}
