@@ -33,7 +33,7 @@ spec fn Offer.flow_in(self, index: Int, minute: Int) -> Flow? {
 
 // `outlooks` is worked out again whenever `river` changes, and so is `after_advice`, which is what
 // would happen at each dam if the selected one took its advice. `hour` is the start of the hour
-// whose plan the keys change, and `history` has the plans from before each change.
+// whose plan the keys change, and `history` has the plans that lay ahead before each change.
 pub type App {
   pub readonly river: Watch,
   pub readonly outlooks: List<Outlook>,
@@ -66,6 +66,19 @@ pub fn App.new(take river: Watch, clock: Moment, local_zone: Zone, rehearsal: Re
 }
 
 pub fn App.plans(self) -> Plans { Plans { schedules: @river.plans, digest: @plan_digest } }
+
+// This is all that an undo needs, however long the river has been followed.
+fn App.plans_ahead(self) -> Plans {
+  claim result.digest == @plan_digest and result.schedules.size == @river.plans.size
+  claim every index, plan in result.schedules {
+    every minute: Minute {
+      minute < @river.present.minute or plan.at(minute) == @river.plans[index].at(minute)
+    }
+  }
+
+  schedules = @river.plans.map(plan => plan.without_past(@river.now()))
+  Plans { schedules, digest: @plan_digest }
+}
 
 pub fn App.set_clock(edit self, clock: Moment) {
   @clock = clock
@@ -161,7 +174,7 @@ pub fn App.carry_out(edit self, request: Request) {
       == if @river.plans == before.river.plans {
         before.history
       } else {
-        before.history + [before.plans()]
+        before.history + [before.plans_ahead()]
       }
   }
 
@@ -246,10 +259,10 @@ fn App.replan(edit self, proposed: Schedule) -> Bool {
 
 // Follows `plans` from now on, in a way that can be undone. Returns whether anything changed.
 fn App.change_plans(edit self, plans: [Schedule]) -> Bool {
-  before = @plans()
+  (before, to_undo) = (@river.plans, @plans_ahead())
   @follow(plans)
-  if @river.plans == before.schedules { return false }
-  @history.push(before)
+  if @river.plans == before { return false }
+  @history.push(to_undo)
   true
 }
 

@@ -63,6 +63,15 @@ pub fn Schedule.follow_from(edit self, from: Minute, other: Schedule) {
   }
 }
 
+// Returns the same flows for `now` and ever after, and forgets the steps that led there.
+pub fn Schedule.without_past(self, now: Minute) -> Schedule {
+  claim every minute: Minute { result.at(minute) == @at(max(minute, now)) }
+
+  var ahead = Schedule.steady(@at(now))
+  ahead.follow_from(now, self)
+  ahead
+}
+
 // Returns this schedule with other flows for the minutes that begin at `from`, one for each.
 pub fn Schedule.with_flows(self, from: Minute, flows: [Flow]) -> Schedule {
   claim every minute: Minute {
