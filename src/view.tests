@@ -483,3 +483,10 @@ test "where the screen says that a level is outside its limits now, nothing is t
   rows = screen(edit state, size: (70, 24)).lines()[5..7].map(row => row.contains("LIMIT NOW"))
   expect not (has_advice[0] and rows[0]) and not (has_advice[1] and rows[1])
 }
+
+test "a level from before the river's start isn't used, so it doesn't make an estimate look measured" {
+  var followed = steady_watch(inflow: 50, top: 50, foot: 50)
+  followed.observe(observing(50, row_at(-5, "Top,95,,")))
+  var state = app_for(followed)
+  expect line_with(screen(edit state), "Top").contains("~50.00")
+}
