@@ -490,3 +490,13 @@ test "a level from before the river's start isn't used, so it doesn't make an es
   var state = app_for(followed)
   expect line_with(screen(edit state), "Top").contains("~50.00")
 }
+
+test "a level has no ~ just when a reading in the last hour has moved it" {
+  (taken, now) = (each(-60, -1, 0, 1, 60), each(0, 1, 58, 59, 60))
+  var followed = steady_watch(inflow: 50, top: 50, foot: 50)
+  followed.observe(observing(50, row_at(taken, "Top,60,,")))
+  followed.advance_to(now)
+  var state = app_for(followed)
+  is_believed = followed.present.corrected != 0
+  expect line_with(screen(edit state), "Top").contains("~") != (is_believed and now - taken < 60)
+}
