@@ -40,7 +40,7 @@
 - Undoing a load puts plan.csv back on offer.
 - Of two rows for one dam and minute, the later counts.
 - A measured level replaces the estimate, and the difference is shown as "gauged". It isn't
-  projected forward as an inflow.
+  projected forward as an inflow. One from before the river's `start` is ignored.
 - A measured flow stands until the next, or for an hour, and moves as the plan does meanwhile. A
   blank spill is worked out. The projection always starts from the plan.
 - A bad row of readings is skipped with a warning, and so is a last line with no line ending. If a

@@ -13,10 +13,10 @@ generate or hold back, or to a spill that can't be averted.
 ▸ Alder Gorge      417.76 ▕████▌    ▏   40    40    40  GENERATE in 8:27:06
   ╰▂▂▂▃▃▃▃▄▄▄▅▅▅▅▅▅▅▅▅▅▄▄▄▃▃▃▃▃▃▃▂▂▶ 1.66 hm³ 5h30      ▄▅▆▆▲▲▲▲▲████▇▇▇▆▆▅▄▅▅▅▅
 ```
-A dam's first row has its level (`~` if that's an estimate), how full it is between its limits, and
-its inflow, outflow and plan. The second has the water that's moving toward the next dam, and its
-own level over the next 48 hours (`▲` spilling, `▼` too low). The selected dam is charted below,
-with its advice. The screen wants 80 by 24 or more.
+A dam's first row has its level (`~` if it wasn't measured in the last hour), how full it is between
+its limits, and its inflow, outflow and plan, rounded. The second has the water that's moving toward
+the next dam, and its own level over the next 48 hours (`▲` spilling, `▼` too low). The selected dam
+is charted below, with its advice. The screen wants 80 by 24 or more.
 
 A dam with no countdown says `OVER LIMIT NOW` or `UNDER LIMIT NOW` while its present level, measured
 or estimated, is outside its limits, and otherwise "within limits". A narrow screen has just the

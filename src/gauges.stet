@@ -52,8 +52,9 @@ pub fn Gauge.stored_at(self, minute: Minute) -> Litres? {
   @recent(minute, 1).last_where(reading => reading.stored is not none)?.stored
 }
 
-pub fn Gauge.has_fresh_level(self, minute: Minute) -> Bool {
-  @recent(minute, fresh_for).any(reading => reading.stored is not none)
+// A level from before the river's `start` doesn't count, since it's never believed.
+pub fn Gauge.has_fresh_level(self, minute: Minute, start: Minute) -> Bool {
+  @recent(minute, fresh_for).any(reading => reading.stored is not none and reading.minute >= start)
 }
 
 // Returns when the dam's flow was last measured and what it was, unless that's too long before

@@ -9,7 +9,7 @@ test "a level counts in its own minute, and a flow for an hour" {
   expect top.stored_at(5) == 40 * metre and top.stored_at(each(4, 6)) is none
   expect top.gates_at(each(5, 64)) == (5, Gates { turbine: 100 * cumec })
   expect top.gates_at(each(4, 65)) is none
-  expect top.has_fresh_level(64) and not top.has_fresh_level(65)
+  expect top.has_fresh_level(64, start: 0) and not top.has_fresh_level(65, start: 0)
 }
 
 test "readings may be late or partial, and end in CR LF" {

@@ -80,12 +80,8 @@ fn draw_dam(edit frame: Frame, y: Int, state: App, index: Size, layout: Layout) 
   frame.put(2, y, tui.truncate(site.name, name_width), Style { bold: true, reverse: is_selected })
 
   stored = state.river.present.stretches[index].stored
-  mark = if state.river.observed.gauges[index].has_fresh_level(state.river.now()) {
-    ""
-  } else {
-    "~"
-  }
-
+  gauge = state.river.observed.gauges[index]
+  mark = if gauge.has_fresh_level(state.river.now(), state.river.chain.start) { "" } else { "~" }
   frame.put(16, y, "{mark}{site.shape.level_at(stored).to_fixed(2)}".pad_start(9), plain)
   frame.put(26, y, "▕", faint)
   frame.append(paint.bar(layout.outlook_x - 47, fullness(site.limits, stored)), water)
