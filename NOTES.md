@@ -5,6 +5,20 @@
   so a change made then can alter minutes that the last run had already released (rule 2). Refusing
   would mean saving the time every minute, and one wrong date would then hold the river until it
   came.
+- Should the projection start from a measured flow? It starts from the plan. So a dam whose gauge
+  says that its turbines have stopped reads "within limits", even 53 minutes before it would spill.
+  It could hold the measured flow for a while, or warn when that's far from the plan.
+- Should a level above a shape's highest point be believed? It's skipped as a glitch, with a
+  warning. If the shape ends at the upper limit, every flood reading is skipped, and the row goes on
+  saying "within limits" of its estimate.
+- Should `SPILL NOW` give way to a deadline, as `UNDER LIMIT NOW` does? It doesn't, on a row or on
+  the line about dams that are scrolled away. If it did, a spill under way could go unnamed.
+- Should a CSV file that has lost rows count as bad? One that's cut back to its header is believed
+  with no warning, and so is a last row of inflows.csv that's cut from 100 to 10. Refusing them would
+  also refuse a file that was trimmed on purpose, or that has no final line ending.
+- Should a restart ask about a refused change that may have reached kept-plan.json? After a failed
+  save and then a kill, it puts the change in force unasked, which alters released water (rule 2).
+  To know, each change would need a second save that confirms it.
 
 ## Rules that must always hold
 1. Every litre that's released is in transit, stored or passed downstream.
@@ -21,7 +35,8 @@
 - The minimum flow comes first, then the lower limit, then avoiding a spill.
 - Advice keeps no margin. It's the very last moment, and runs a reservoir right up to its limit.
 - Advice is for one dam at a time, with the others on their plans. The screen warns when taking it
-  would make things worse below.
+  would make things worse below: a sooner or larger spill, a level further outside a limit, or less
+  than the minimum flow. It names the uppermost such dam.
 - A level exactly at a limit is within it. The level is judged to the litre, not as it's rounded
   for the screen.
 - The line about dams that are scrolled away gives their soonest countdown. If they have none, it

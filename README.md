@@ -20,7 +20,7 @@ is charted below, with its advice. The screen wants 80 by 24 or more.
 
 A dam with no countdown says `OVER LIMIT NOW` or `UNDER LIMIT NOW` while its present level, measured
 or estimated, is outside its limits, and otherwise "within limits". A narrow screen has just the
-countdowns and those two notices.
+countdowns and those two notices, for as many dams as fit.
 
 | Key | |
 |-|-|
@@ -79,9 +79,11 @@ dam does in each minute from the plans, inflows and readings alone.
 
 **Advice and the countdown**
 - Each dam's advice is for its own limits, present level, plan and projected inflow, and is never
-  left over from before one of those changed.
+  left over from before one of those changed. It takes every dam to be on its plan from now on,
+  whatever flow was last measured.
 - Advised flows are never above the turbines' capacity or below the minimum flow. (An empty
-  reservoir still lets out only what comes in.)
+  reservoir still lets out only what comes in. One dam's advice can empty the next, and the warning
+  about that is only tested.)
 - In any minute in which the advice is above the minimum flow, it leaves the reservoir at or above
   its lower limit.
 - The countdown ends at the first minute in which advice and plan differ, or at a spill or a low
@@ -107,7 +109,8 @@ dam does in each minute from the plans, inflows and readings alone.
 
 **The rest is only tested.** That includes turning the files' text into levels, flows and times,
 noticing that a file has changed, which key asks for what, and all wording and drawing, such as the
-countdown's digits, the sentences under the chart and the line about dams that are scrolled away.
-Where harm can't be avoided, a test compares the advice with every possible schedule on a small
-reservoir, and finds none that stays closer to the lower limit, or as close with less spill. A
-simulation kills the program, cuts the power and fails the disk while a plan is being changed.
+countdown's digits, the sentences under the chart with their flows, and the line about dams that are
+scrolled away. Where harm can't be avoided, a test compares the advice with every possible schedule
+on a small reservoir that doesn't start over its limit. It finds none that stays closer to the lower
+limit, or as close with less spill. A simulation kills the program, cuts the power and fails the
+disk while a plan is being changed.
