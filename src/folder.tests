@@ -12,9 +12,10 @@ table Input | file: Str      | header: Str                    | cells: Str {
 
 fn Input.text(self) -> Text { "{@header}\n{row_at(0, @cells)}{row_at(1, @cells)}" }
 
-fn put(name: Str, bytes: [u8]) { Fs.files["river/{name}"] = copy bytes }
+fn put(name: Str, bytes: [u8]) { io.save("river/{name}", bytes) }
 
 fn good_folder() -> Folder {
+  io.make_folders("river")
   put("river.json", river_json)
   for input in Input.all { put(input.file, input.text()) }
   Folder.open("river")
@@ -54,4 +55,9 @@ test "readings that haven't begun don't stop it from starting, and are read once
   )
   expect files.news(known)?.gauges[0].stored_at(0) == 60 * fixtures.metre
   expect files.warnings().is_empty()
+}
+
+test "a file that's replaced by zeros of the same size is noticed" {
+  input = each(Input.all)
+  expect_only_warning(input, List.filled(input.text().size, u8(0)))
 }
