@@ -217,7 +217,7 @@ spec fn Outlook.is_quiet(self, limits: Limits, at: Int) -> Bool {
     and minute.passage.stored >= limits.lower
 }
 
-fn Outlook.starts_low(self, limits: Limits) -> Bool {
+spec fn Outlook.starts_low(self, limits: Limits) -> Bool {
   @advised.first() is some(minute) and minute.passage.stored < limits.lower
 }
 
@@ -251,7 +251,7 @@ pub fn Outlook.alert(self, limits: Limits) -> Alert? {
     }
   }
 
-  is_low = @starts_low(limits)
+  is_low = not @advised.is_empty() and @advised[0].passage.stored < limits.lower
   for due, minute in @advised {
     if minute.flow > @planned[due] { return Alert { kind: :generate, due } }
     if minute.flow < @planned[due] { return Alert { kind: :hold_back, due } }
