@@ -81,8 +81,10 @@ fn status(edit state: App) {
     notice = copy state.notice
     ui.with_state("notice", notice, 0, try_decode<Int>, encode_to<Int>, (edit beats) => {
       ui.label(notice, style: strong)
-      if ui.every("beat", 1s) { beats += 1 }
-      if beats == notice_seconds { state.notice.clear() }
+      if ui.every("beat", 1s) {
+        beats += 1
+        if beats == notice_seconds { state.notice.clear() }
+      }
     })
 
     return
