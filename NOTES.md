@@ -14,8 +14,8 @@
 - Should `SPILL NOW` give way to a deadline, as `UNDER LIMIT NOW` does? It doesn't, on a row or on
   the line about dams that are scrolled away. If it did, a spill under way could go unnamed.
 - Should a CSV file that has lost rows count as bad? One that's cut back to its header is believed
-  with no warning, and so is a last row of inflows.csv that's cut from 100 to 10. Refusing them would
-  also refuse a file that was trimmed on purpose, or that has no final line ending.
+  with no warning, and so is a last row of inflows.csv that's cut from 100 to 10. Refusing them
+  would also refuse a file that was trimmed on purpose, or that has no final line ending.
 - Should a restart ask about a refused change that may have reached kept-plan.json? After a failed
   save and then a kill, it puts the change in force unasked, which alters released water (rule 2).
   To know, each change would need a second save that confirms it.

@@ -48,8 +48,9 @@ and times in RFC 3339.
   So the real plan is written again each second until that works, and once more on quitting. If it
   still fails then, the program says so and exits with 1.
 
-Each CSV file begins with its header, and is watched while it runs. Keep the old rows of inflows.csv and readings.csv, since
-the past is worked out from them, or else move the river's `start` and `start_level`s forward.
+Each CSV file begins with its header, and is watched while it runs. Keep the old rows of inflows.csv
+and readings.csv, since the past is worked out from them, or else move the river's `start` and
+`start_level`s forward.
 
 ## What's proved
 The proofs begin with what was read from the files, and end before the drawing. They're about calls
