@@ -42,5 +42,10 @@ test "a line that's half written waits for its ending" {
 
 test "noise never stops the rows before it from being read" (noise: [u8]) {
   text = concat(["time,dam,level,turbine,spill\n{good_row}", noise])
-  expect parse(text, two_dams()).gauges[0].stored_at(5) == 40 * metre
+  good = Reading { minute: 5, stored: 40 * metre, gates: Gates { turbine: 100 * cumec } }
+  expect parse(text, two_dams()).gauges[0].recent(5, 1).first() == good
+}
+
+test "of two levels for one minute, the later row counts" {
+  expect read("{good_row}1970-01-01T00:05:00Z,Top,0,,\n").gauges[0].stored_at(5) == 0
 }
