@@ -146,30 +146,50 @@ test "rivers at the ends of every range can be shown and replanned" {
   expect state.outlooks.all(ahead => ahead.moves().is_empty())
 }
 
-// Dams called A, B and so on, at 00:10, with limits of 2 and 8 m. A metre holds 1 hm³, and 100 m³/s
-// flows into A and straight on down. Each dam has a reading or "", and the times and flows of a
-// plan.
-fn gauged_river(dams: [(Text, List<(Text, Int)>)]) -> App {
-  var entries = List<Text>(), plan = "time,dam,flow\n", readings = "time,dam,level,turbine,spill\n"
-  for index, (level, steps) in dams {
-    name = "ABCDEFGH"[index..index + 1]
+// Dams called A, B and so on, with limits of 2 and 8 m, on a Monday. A metre holds 1 hm³, and water
+// takes no time from one to the next. Each dam has the times and flows of a plan, and a row of
+// readings or inflows begins with its time of day.
+data Setup {
+  plans: List<List<(Text, Int)>> = [balanced],
+  readings: List<Text> = [],
+  inflows: List<Text> = ["00:00,A,100"],
+  shape: Text = "[[0, 0], [10, 10]]",
+  start_level: Int = 5,
+}
+
+fn letter(index: Size) -> Text { "ABCDEFGH"[index..index + 1] }
+
+fn monday_csv(header: Str, rows: [Text]) -> Text {
+  "{header}\n" + rows.map(row => "2027-04-12T{row[..5]}:00Z{row[5..]}\n").join("")
+}
+
+// Returns the river at 00:10, or at another minute of its first day.
+fn Setup.open(self, minute: Size = 10) -> App {
+  var entries = List<Text>(), plan = List<Text>()
+  for index, steps in @plans {
     entries.push("""
-      \{"name": "{name}", "shape": [[0, 0], [10, 10]], "lower_level": 2, "upper_level": 8,
-        "start_level": 5, "turbine_capacity": 200, "min_flow": 10, "travel_minutes": 0}
+      \{"name": "{letter(index)}", "shape": {@shape}, "lower_level": 2, "upper_level": 8,
+        "start_level": {@start_level}, "turbine_capacity": 200, "min_flow": 10, "travel_minutes": 0}
       """)
-    readings.add("2027-04-12T00:10:00Z,{name},{level},,\n")
-    for (from, flow) in steps { plan.add("2027-04-12T{from}:00Z,{name},{flow}\n") }
+    for (from, flow) in steps { plan.push("{from},{letter(index)},{flow}") }
   }
 
   chain = river.parse(
     `{"name": "", "start": "2027-04-12T00:00:00Z", "dams": [` + entries.join(",") + "]}"
   )
   observed = Observed {
-    inflows: flow_file.parse_inflows("time,dam,flow\n2027-04-12T00:00:00Z,A,100\n", chain),
-    gauges: gauges.parse(readings, chain).gauges,
+    inflows: flow_file.parse_inflows(monday_csv("time,dam,flow", @inflows), chain),
+    gauges: gauges.parse(monday_csv("time,dam,level,turbine,spill", @readings), chain).gauges,
   }
 
-  app_for(Watch.new(chain, flow_file.first_plans(plan, chain), observed, chain.start + 10))
+  plans = flow_file.first_plans(monday_csv("time,dam,flow", plan), chain)
+  app_for(Watch.new(chain, plans, observed, chain.start + minute))
+}
+
+// Each dam has a level that's read at 00:10 or "", and a plan.
+fn gauged_river(dams: [(Text, List<(Text, Int)>)]) -> App {
+  readings = List.filled_by(dams.size, index => "00:10,{letter(index)},{dams[index].0},,")
+  Setup { plans: dams.map(dam => dam.1), readings }.open()
 }
 
 const balanced: List<(Text, Int)> = [("00:00", 100)]
