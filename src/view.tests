@@ -520,3 +520,63 @@ test "a level has no ~ just when a reading in the last hour has moved it" {
   is_believed = followed.present.corrected != 0
   expect line_with(screen(edit state), "Top").contains("~") != (is_believed and now - taken < 60)
 }
+
+fn off_plan_lines(text: Str) -> List<Text> {
+  text.lines().filter(line => line.contains(": gauged ")).map(line => "{line.trim()}")
+}
+
+test "stopped turbines are off plan, with the time of the spill" {
+  var state = Setup { readings: ["00:10,A,7.7,0,"] }.open()
+  expect selected_row(edit state).contains("OFF PLAN")
+  text = screen(edit state, size: (each(70, 80), 24))
+  expect text.contains("OFF PLAN")
+  expect off_plan_lines(text) == ["A: gauged 0 m³/s, plan 100; would spill from Mon 01:00."]
+}
+
+test "a dam is off plan until its reading is an hour old" {
+  var state = Setup { readings: ["00:10,A,7,0,"] }.open()
+  wait_until(edit state, 1h + 9m)
+  expect selected_row(edit state).contains("OFF PLAN")
+  expect off_plan_lines(screen(edit state))
+    == ["A: gauged 0 m³/s, plan 100; would spill from Mon 02:56."]
+
+  wait_until(edit state, 1h + 10m)
+  expect selected_row(edit state).contains("within limits")
+  expect off_plan_lines(screen(edit state)).is_empty()
+}
+
+test "a flow within a twentieth of the capacity is on plan" {
+  var state = Setup { readings: ["00:10,A,5,{each(90, 110)},"] }.open()
+  expect selected_row(edit state).contains("within limits")
+  expect off_plan_lines(screen(edit state)).is_empty()
+}
+
+test "a flow that's any further from the plan is off it, either way" {
+  (flow, ending) =
+    each(("89.9", "."), ("110.001", "."), ("200", "; would be too low from Mon 08:30."))
+  var state = Setup { readings: ["00:10,A,5,{flow},"] }.open()
+  expect selected_row(edit state).contains("OFF PLAN")
+  expect off_plan_lines(screen(edit state)) == ["A: gauged {flow} m³/s, plan 100{ending}"]
+}
+
+fn eight_dams(readings: [Text]) -> App {
+  Setup { plans: List.filled(8, balanced), readings }.open()
+}
+
+test "the warning is about the soonest trouble, and the scrolled-away line about the uppermost" {
+  var state = eight_dams(["00:10,G,5,200,", "00:10,H,7.7,0,"])
+  text = screen(edit state)
+  expect off_plan_lines(text) == ["H: gauged 0 m³/s, plan 100; would spill from Mon 01:00."]
+  expect line_with(text, " more").trim() == "5 more, including G: OFF PLAN"
+}
+
+test "the sample warns of Kettle Falls, and keeps its countdowns" {
+  var state = app_for(sample.watch_sample())
+  text = screen(edit state)
+  expect off_plan_lines(text).size == 1
+  expect off_plan_lines(text)[0].starts_with("Kettle Falls: gauged 205 m³/s, plan 240")
+  for index, site in state.river.chain.dams {
+    said = alert_of(state, index).map(alert => overview.countdown(state, alert).text)
+    expect line_with(text, site.name).contains(said else "within limits")
+  }
+}
