@@ -40,8 +40,10 @@ pub fn headline(state: App, index: Size) -> tui.Run? {
   spec stored = state.river.present.stretches[index].stored
   spec deadline = state.outlooks[index].alert(limits)
 
-  // There's nothing to say just when nothing lies ahead and the level is within its limits now.
-  claim (result is none) == (deadline is none and limits.lower <= stored <= limits.upper)
+  // There's nothing to say just when nothing lies ahead, the level is within its limits now, and no
+  // gauge says otherwise.
+  claim (result is none)
+    == (deadline is none and limits.lower <= stored <= limits.upper and not state.river.is_off_plan(index))
 
   // Nothing takes the place of a countdown.
   claim if deadline is some(alert) { result == countdown(state, alert) }

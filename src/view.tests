@@ -580,3 +580,58 @@ test "the sample warns of Kettle Falls, and keeps its countdowns" {
     expect line_with(text, site.name).contains(said else "within limits")
   }
 }
+
+fn clock_text(minute: Int) -> Text { "{(minute / 60).zero_pad(2)}:{(minute % 60).zero_pad(2)}" }
+
+type OneOfFive = Int where 0 <= it < 5
+
+// One of ten times that are ten minutes apart.
+type Slot = Int where 0 <= it < 10
+
+data Metered { dam: OneOfFive, slot: Slot, flow: u8 }
+
+// Returns when a dam would first spill or be too low if `flow` were really its plan, and the words.
+fn trouble_if_planned(state: App, index: Size, flow: Int) -> (Size, Text)? {
+  var followed = copy state.river
+  followed.change_plan(index, Schedule.steady(flow * fixtures.cumec))
+  passages = outlook.of_each_dam(followed)[index].passages
+  due = try passages.find_where(passage => passage.spill > 0 or passage.stored < 2_000_000_000)
+  harm = if passages[due].spill > 0 { "spill" } else { "be too low" }
+  (due, "; would {harm} from {state.time_in(due)}")
+}
+
+test "every part of the screen is true to the flows that were measured" (
+  drawn: [Metered; 6],
+  minutes: u8,
+  selected: OneOfFive,
+) {
+  set_time_limit(120s)
+  now = Int(minutes % 128)
+  dips: List<(Text, Int)> = [("00:00", 100), ("00:30", 10), ("01:00", 100)]
+  readings = drawn.map(each => "{clock_text(10 * each.slot)},{letter(each.dam)},,{each.flow},")
+  var state = Setup { plans: List.filled(5, dips), readings }.open(now)
+  state.move_selection(selected)
+  (wide, narrow) = (screen(edit state), screen(edit state, size: (70, 24)))
+
+  var warnings = List<(Int, Text)>()
+  for index in 0..5 {
+    fresh = drawn.filter(each => each.dam == index and 0 <= now - 10 * each.slot < 60)
+    var expected = alert_of(state, index).map(alert => overview.countdown(state, alert).text)
+    if fresh.sorted_by(each => each.slot).last() is some(latest) {
+      planned = if 3 <= latest.slot < 6 { 10 } else { 100 }
+      if (Int(latest.flow) - planned).abs() > 10 {
+        expected = expected else "OFF PLAN"
+        (due, ending) = trouble_if_planned(state, index, latest.flow) else (outlook.look_ahead, "")
+        warnings.push((due, "{letter(index)}: gauged {latest.flow} m³/s, plan {planned}{ending}."))
+      }
+    }
+
+    expect narrow.lines()[2 + index].words().list()
+      == "{letter(index)} {expected else ""}".words().list()
+    rows = wide.lines().filter(line => line.contains(" {letter(index)}  ") and line.contains("▕"))
+    expect rows.all(row => row.trim().ends_with("  {expected else "within limits"}"))
+  }
+
+  expect off_plan_lines(wide)
+    == warnings.sorted_by(each => each.0).first_items(1).map(each => each.1)
+}

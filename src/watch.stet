@@ -112,6 +112,16 @@ pub fn Watch.breach(self, index: Size) -> Breach? {
   @chain.dams[index].limits.breach(@present.stretches[index].stored)
 }
 
+// Whether a dam's latest flow is fresh, and more than a twentieth of its capacity from what was
+// planned for that minute.
+pub spec fn Watch.is_off_plan(self, index: Size) -> Bool {
+  index < @chain.dams.size
+    and @observed.gauges[index].flow_in(@present.minute) is some(reading)
+    and reading.gates is some(measured)
+    and 20 * (measured.turbine - @plans[index].flow_in(reading.minute)).abs()
+      > @chain.dams[index].limits.capacity
+}
+
 // If the clock is set back, the river waits for it, since released water can't be taken back.
 pub fn Watch.advance_to(edit self, minute: Minute) {
   claim @present.minute == max(minute, old @present.minute)
