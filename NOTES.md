@@ -5,9 +5,6 @@
   so a change made then can alter minutes that the last run had already released (rule 2). Refusing
   would mean saving the time every minute, and one wrong date would then hold the river until it
   came.
-- Should the projection start from a measured flow? It starts from the plan. So a dam whose gauge
-  says that its turbines have stopped reads "within limits", even 53 minutes before it would spill.
-  It could hold the measured flow for a while, or warn when that's far from the plan.
 - Should a level above a shape's highest point be believed? It's skipped as a glitch, with a
   warning. If the shape ends at the upper limit, every flood reading is skipped, and the row goes on
   saying "within limits" of its estimate.
@@ -29,6 +26,7 @@
 6. Making room for a flood never takes a reservoir under its lower limit.
 7. The screen never calls a reservoir within its limits while its present level is outside them.
 8. A notice about the present level never hides a deadline.
+9. No row says "within limits" while a fresh reading has that dam off plan.
 
 ## Other rules
 - Actual levels and flows come from readings.csv, which a gauge system appends to.
@@ -40,8 +38,10 @@
 - A level exactly at a limit is within it. The level is judged to the litre, not as it's rounded
   for the screen.
 - The line about dams that are scrolled away gives their soonest countdown. If they have none, it
-  names the uppermost of them that's outside its limits. `UNDER LIMIT NOW` never comes before a
-  countdown, there or on a dam's row.
+  names the uppermost of them that's outside its limits, or else off plan. `UNDER LIMIT NOW` never
+  comes before a countdown, there or on a dam's row.
+- Of several dams that are off plan, the warning is about the one whose trouble would come soonest.
+  In a tie, or if none has any, it's about the uppermost.
 - Time moves in whole minutes. A minute's water counts as released when the minute ends.
 - Nothing beyond 48 hours is considered, so a later flood or drought gets no advice yet.
 - A dam spills whatever would raise it past its upper limit. One that a gauge finds over the limit

@@ -19,8 +19,13 @@ the next dam, and its own level over the next 48 hours (`▲` spilling, `▼` to
 is charted below, with its advice. The screen wants 80 by 24 or more.
 
 A dam with no countdown says `OVER LIMIT NOW` or `UNDER LIMIT NOW` while its present level, measured
-or estimated, is outside its limits, and otherwise "within limits". A narrow screen has just the
-countdowns and those two notices, for as many dams as fit.
+or estimated, is outside its limits. Failing that, it says `OFF PLAN` if it is, and otherwise
+"within limits". A narrow screen has just the countdowns and those notices, for as many dams as fit.
+
+A dam is off plan while its latest measured turbine flow is under an hour old, and differs from the
+plan for that minute by more than a twentieth of its capacity. Nobody can know how long that will
+last, so **the projection, the countdown and the advice still start from the plan.** A warning line
+gives both flows, and when the dam would first spill or be too low if it kept to the measured one.
 
 | Key | |
 |-|-|
@@ -94,8 +99,8 @@ dam does in each minute from the plans, inflows and readings alone.
   hours, the advice does. Any countdown is then to generating or holding back. The advice keeps to
   the plan until it ends, and no such way keeps to the plan for a minute more. That's proved of each
   outlook by itself. That it still holds once the clock has run to the deadline is only tested.
-- A dam's row is given its countdown if it has one, and "within limits" exactly when it has none and
-  its present level is within them.
+- A dam's row is given its countdown if it has one, and "within limits" exactly when it has none,
+  its present level is within them, and it isn't off plan.
 
 **The keys**
 - `a` plans exactly the advised flows, for that dam and those 48 hours alone. The dam's projection
@@ -110,8 +115,8 @@ dam does in each minute from the plans, inflows and readings alone.
 
 **The rest is only tested.** That includes turning the files' text into levels, flows and times,
 noticing that a file has changed, which key asks for what, and all wording and drawing, such as the
-countdown's digits, the sentences under the chart with their flows, and the line about dams that are
-scrolled away. Where harm can't be avoided, a test compares the advice with every possible schedule
+countdown's digits, the sentences under the chart with their flows, the line about dams that are
+scrolled away, and the warning about a dam that's off plan, with its time. Where harm can't be avoided, a test compares the advice with every possible schedule
 on a small reservoir that doesn't start over its limit. It finds none that stays closer to the lower
 limit, or as close with less spill. A simulation kills the program, cuts the power and fails the
 disk while a plan is being changed.

@@ -298,6 +298,23 @@ pub proof fn countdown_is_right(river: Watch, outlooks: [Outlook], index: Size, 
   }
 }
 
+// The first minute in which a reservoir spills, or else is too low.
+pub data Trouble { is_spill: Bool, due: Size }
+
+// Returns what would come of a dam that holds `stored` if it kept to `flow`, and the others kept to
+// their plans. What reaches it is as projected, since that depends only on the dams above.
+pub fn Outlook.trouble_at(self, limits: Limits, stored: Litres, flow: Flow) -> Trouble? {
+  var held = stored
+  for due, projected in @passages {
+    passage = limits.pass(held, projected.inflow, Gates { turbine: flow })
+    if passage.spill > 0 { return Trouble { is_spill: true, due } }
+    if passage.stored < limits.lower { return Trouble { is_spill: false, due } }
+    held = passage.stored
+  }
+
+  none
+}
+
 pub fn spilled(passages: [Passage]) -> Int { passages.sum(passage => passage.spill) }
 
 pub fn first_spill(passages: [Passage]) -> Size? {

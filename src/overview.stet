@@ -1,7 +1,7 @@
 // The top of the screen: each dam with its countdown, and under it the water that's on its way.
 import extra/tui { Frame, Style }
 import ./app { App }
-import ./dam { Breach, Limits, Passage }
+import ./dam { Limits, Passage }
 import ./outlook { Alert, Kind }
 import ./paint { faint, plain, strong, too_high, too_low, water }
 import ./reach { Reach }
@@ -17,6 +17,13 @@ table label(kind: Kind) -> (Str, tui.Color) {
   :hold_back => ("HOLD BACK", :yellow)
   :spill     => ("SPILL", :red)
   :run_low   => ("UNDER LIMIT", :red)
+}
+
+// What a dam with no countdown may say of the present. A lower `rank` is more pressing.
+pub table Notice | text: Str         | color: tui.Color | rank: Int {
+  over           | "OVER LIMIT NOW"  | :red             | 0
+  under          | "UNDER LIMIT NOW" | :red             | 0
+  off_plan       | "OFF PLAN"        | :yellow          | 1
 }
 
 pub fn draw(edit frame: Frame, state: App, first: Size, count: Size, wave_rows: Size) {
@@ -43,7 +50,9 @@ pub fn headline(state: App, index: Size) -> tui.Run? {
   // There's nothing to say just when nothing lies ahead, the level is within its limits now, and no
   // gauge says otherwise.
   claim (result is none)
-    == (deadline is none and limits.lower <= stored <= limits.upper and not state.river.is_off_plan(index))
+    == (deadline is none
+      and limits.lower <= stored <= limits.upper
+      and not state.river.is_off_plan(index))
 
   // Nothing takes the place of a countdown.
   claim if deadline is some(alert) { result == countdown(state, alert) }
@@ -52,18 +61,23 @@ pub fn headline(state: App, index: Size) -> tui.Run? {
     return countdown(state, alert)
   }
 
-  notice(try state.river.breach(index))
+  notice(try notice_for(state, index))
+}
+
+// Returns the most pressing notice that's true of a dam.
+pub fn notice_for(state: App, index: Size) -> Notice? {
+  match state.river.breach(index) {
+    some(:over) => :over
+    some(:under) => :under
+    none if state.river.departure(index) is not none => :off_plan
+    none => none
+  }
 }
 
 // This looks like a countdown that has run out. It isn't one, since a clock that's set back would
 // put that in the future.
-pub fn notice(breach: Breach) -> tui.Run {
-  text = match breach {
-    :over => "OVER LIMIT NOW"
-    :under => "UNDER LIMIT NOW"
-  }
-
-  tui.Run { text, style: Style { color: :red, bold: true, reverse: true } }
+pub fn notice(shown: Notice) -> tui.Run {
+  tui.Run { text: shown.text, style: Style { color: shown.color, bold: true, reverse: true } }
 }
 
 pub fn countdown(state: App, alert: Alert) -> tui.Run {

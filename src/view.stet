@@ -4,11 +4,11 @@ import extra/term_ui as ui
 import extra/tui { Run }
 import ./app { App, Request }
 import ./chart
-import ./dam { Breach }
-import ./outlook { Alert }
-import ./overview
+import ./outlook { Alert, Trouble }
+import ./overview { Notice }
 import ./paint { faint, strong }
 import ./summary
+import ./watch { Departure }
 import ./words
 
 const notice_seconds = 4
@@ -44,6 +44,7 @@ pub fn show(edit state: App) -> Request? {
     })
   })
 
+  if off_plan_warning(state) is some(warning) { ui.label(warning, style: paint.warning) }
   for warning in state.warnings { ui.label(warning, style: paint.warning) }
   if state.offer is not none {
     ui.label("plan.csv has changed. Press l to follow it from now on.", style: paint.warning)
@@ -135,25 +136,47 @@ fn dams(state: App, rows: Size) {
 }
 
 // A deadline mustn't pass unseen because its dam is scrolled away. If there's none, the line names
-// the uppermost of those dams that's outside its limits.
+// the uppermost of those dams with the most pressing notice.
 fn hidden_dams(state: App, first: Size, count: Size) {
-  var alerts = List<(Text, Alert)>(), breaches = List<(Text, Breach)>()
+  var alerts = List<(Text, Alert)>(), notices = List<(Text, Notice)>()
   for index, site in state.river.chain.dams {
     if first <= index < first + count { continue }
     if state.outlooks[index].alert(site.limits) is some(alert) { alerts.push((site.name, alert)) }
-    if state.river.breach(index) is some(breach) { breaches.push((site.name, breach)) }
+    if overview.notice_for(state, index) is some(notice) { notices.push((site.name, notice)) }
   }
 
   var runs: List<Run> = [Run { text: "  {state.outlooks.size - count} more", style: faint }]
   if alerts.min_by(each => (each.1.is_low_already(), each.1.due)) is some((name, alert)) {
     runs.push(Run { text: ", and the soonest is {tui.truncate(name, 20)}: ", style: faint })
     runs.push(overview.countdown(state, alert))
-  } else if breaches.first() is some((name, breach)) {
+  } else if notices.min_by(each => each.1.rank) is some((name, notice)) {
     runs.push(Run { text: ", including {tui.truncate(name, 20)}: ", style: faint })
-    runs.push(overview.notice(breach))
+    runs.push(overview.notice(notice))
   }
 
   ui.styled_text(runs, wraps: false)
+}
+
+// Of the dams that are off plan, this is about the one whose trouble would come soonest.
+fn off_plan_warning(state: App) -> Text? {
+  var found = List<(Text, Departure, Trouble?)>()
+  for index, site in state.river.chain.dams {
+    flows = state.river.departure(index) else continue
+    stored = state.river.present.stretches[index].stored
+    trouble = state.outlooks[index].trouble_at(site.limits, stored, flows.measured)
+    found.push((site.name, flows, trouble))
+  }
+
+  (name, flows, trouble) = try found.min_by(each => each.2?.due else outlook.look_ahead)
+  ending = match trouble {
+    some(first) if first.is_spill => "; would spill from {state.time_in(first.due)}"
+    some(first) => "; would be too low from {state.time_in(first.due)}"
+    none => ""
+  }
+
+  rest =
+    ": gauged {words.setting(flows.measured)} m³/s, plan {words.setting(flows.planned)}{ending}."
+  tui.truncate(name, full_width - tui.display_width(rest)) + rest
 }
 
 fn chart_title(state: App) {

@@ -635,3 +635,25 @@ test "every part of the screen is true to the flows that were measured" (
   expect off_plan_lines(wide)
     == warnings.sorted_by(each => each.0).first_items(1).map(each => each.1)
 }
+
+test "the warning fits in 80 columns, whatever the dam's name and flows" {
+  name = each("A", "Reservoir ".repeat(9), "水".repeat(50))
+  chain = river.parse("""
+    \{"name": "", "start": "1970-01-01T00:00:00Z", "dams": [
+      \{"name": "{name.trim()}", "shape": [[0, 0], [10, 10]], "lower_level": 2, "upper_level": 8,
+        "start_level": 5, "turbine_capacity": 1000000, "min_flow": 0}
+    ]}
+    """)
+  readings = "time,dam,level,turbine,spill\n{row_at(0, "{name},,999999.999,")}"
+  observed = Observed {
+    inflows: [Schedule.steady(0)],
+    gauges: gauges.parse(readings, chain).gauges,
+  }
+
+  var state = app_for(Watch.new(chain, [Schedule.steady(units.flow_of(100_000.001))], observed, 0))
+  line = line_with(screen(edit state), ": gauged ").trim()
+  expect line.char_list()[0] == name.char_list()[0]
+  expect line.ends_with(
+    ": gauged 999999.999 m³/s, plan 100000.001; would be too low from Thu 00:00."
+  )
+}

@@ -7,7 +7,7 @@ import ./gauges { Gauge }
 import ./model { Model, Outcome, same_outcome }
 import ./river { River }
 import ./schedule { Schedule }
-import ./units { Minute }
+import ./units { Flow, Minute }
 import ./valley { Conditions, Valley, are_given, matches_both }
 
 // How many minutes of the past are kept for the screen.
@@ -120,6 +120,20 @@ pub spec fn Watch.is_off_plan(self, index: Size) -> Bool {
     and reading.gates is some(measured)
     and 20 * (measured.turbine - @plans[index].flow_in(reading.minute)).abs()
       > @chain.dams[index].limits.capacity
+}
+
+// A turbine flow that was measured, and the plan for that minute.
+pub data Departure { measured: Flow, planned: Flow }
+
+// Returns the two flows of a dam that's off plan.
+pub fn Watch.departure(self, index: Size) -> Departure? {
+  require index < @chain.dams.size
+  claim (result is not none) == @is_off_plan(index)
+
+  (taken, gates) = try @observed.gauges[index].gates_at(@now())
+  (measured, planned) = (gates.turbine, @plans[index].at(taken))
+  if 20 * (measured - planned).abs() <= @chain.dams[index].limits.capacity { return none }
+  Departure { measured, planned }
 }
 
 // If the clock is set back, the river waits for it, since released water can't be taken back.
