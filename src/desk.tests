@@ -354,3 +354,14 @@ test "however long a key takes, its answer stays long enough to read, and then g
     quit(program)
   })
 }
+
+test "a flood reading above the shape is skipped, and the row says to check the level"
+    with scenarios {
+  with_river(() => {
+    program = start()
+    write_file("river/readings.csv", readings_header + row_at(this_minute(), "Top,101,,"))
+    expect shows(program, "readings.csv: 1 row skipped, line 2: the level is outside")
+    expect shows(program, "CHECK LEVEL") and shows(program, "~50.00")
+    quit(program)
+  })
+}

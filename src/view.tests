@@ -657,3 +657,44 @@ test "the warning fits in 80 columns, whatever the dam's name and flows" {
     ": gauged 999999.999 m³/s, plan 100000.001; would be too low from Thu 00:00."
   )
 }
+
+// A shape that ends at the limits, so that no level outside them is believed.
+const short_shape = "[[2, 2], [8, 8]]"
+
+test "a level outside the shape is to be checked, until a good one is read" {
+  readings: List<Text> = ["00:10,A,{each("8.5", "1.5")},,", "00:30,A,5,,"]
+  var state = Setup { shape: short_shape, readings }.open(9)
+  expect selected_row(edit state).contains("within limits")
+
+  wait_until(edit state, 10m)
+  expect selected_row(edit state).contains("CHECK LEVEL")
+  expect selected_row(edit state).contains("~5.00")
+  expect screen(edit state, size: (70, 24)).contains("CHECK LEVEL")
+  expect not screen(edit state).contains("stays within its limits")
+
+  wait_until(edit state, 30m)
+  expect selected_row(edit state).contains("within limits")
+  expect screen(edit state).contains("stays within its limits")
+}
+
+test "a countdown comes before CHECK LEVEL, and its advice doesn't promise to stay within limits" {
+  var state =
+    Setup { shape: short_shape, plans: [[("00:00", 150)]], readings: ["00:10,A,9,,"] }.open()
+  expect selected_row(edit state).contains("HOLD BACK in 16:30:00")
+  expect line_with(screen(edit state), "Then").trim()
+    == "Then, it shows no trouble, but its level needs checking."
+}
+
+test "of the dams that are scrolled away, the uppermost with the most pressing notice is named" {
+  (readings, named) = each(
+    (["00:10,F,,89,", "00:10,G,11,,", "00:10,H,11,,"], "G: CHECK LEVEL"),
+    (["00:10,F,,89,", "00:10,H,,89,", "00:10,H,-1,,"], "H: CHECK LEVEL"),
+    (["00:10,G,11,,", "00:10,H,8.5,,", "00:10,H,11,,"], "H: OVER LIMIT NOW"),
+  )
+  var state = Setup {
+    plans: List.filled(7, balanced) + [flat_out],
+    readings: readings.map(row => "{row}"),
+  }.open()
+
+  expect line_with(screen(edit state), " more").trim() == "5 more, including {named}"
+}
