@@ -698,3 +698,45 @@ test "of the dams that are scrolled away, the uppermost with the most pressing n
 
   expect line_with(screen(edit state), " more").trim() == "5 more, including {named}"
 }
+
+// What a gauge may give as a level, for a dam with the `short_shape`.
+table Sounding | cell: Str | is_outside: Bool {
+  blank        | ""        | false
+  middling     | "5"       | false
+  at_top       | "8"       | false
+  at_bottom    | "2"       | false
+  just_above   | "8.001"   | true
+  just_below   | "1.999"   | true
+  far_above    | "99999"   | true
+  far_below    | "-9999"   | true
+}
+
+// The rest of the row, which may be bad itself.
+table Rest     | cells: Str | is_good: Bool {
+  blank        | ","        | true
+  on_plan      | "100,0"    | true
+  only_a_spill | ",0"       | false
+  garbled      | "x,"       | false
+}
+
+data Sounded { slot: Slot, level: Sounding, rest: Rest }
+
+test "the screen asks for a check just while the latest level is fresh and outside the shape" (
+  drawn: [Sounded; 4],
+) {
+  set_time_limit(120s)
+  readings = drawn.map(each => "{clock_text(10 * each.slot)},A,{each.level.cell},{each.rest.cells}")
+  levels =
+    drawn.filter(each => each.level.is_outside or (each.level is not :blank and each.rest.is_good))
+  var state = Setup { shape: short_shape, readings }.open(0)
+  for now in [0, 29, 30, 59, 60, 90, 119, 150] {
+    wait_until(edit state, 1m * now)
+    latest = levels.filter(each => 10 * each.slot <= now).sorted_by(each => each.slot).last()
+    is_in_doubt = latest is some(found) and found.level.is_outside and now - 10 * found.slot < 60
+    text = screen(edit state)
+    expect line_with(text, "▸")
+      .trim()
+      .ends_with(if is_in_doubt { "CHECK LEVEL" } else { "within limits" })
+    expect text.contains("stays within its limits") != is_in_doubt
+  }
+}
