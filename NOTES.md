@@ -5,9 +5,8 @@
   so a change made then can alter minutes that the last run had already released (rule 2). Refusing
   would mean saving the time every minute, and one wrong date would then hold the river until it
   came.
-- Should a level above a shape's highest point be believed? It's skipped as a glitch, with a
-  warning. If the shape ends at the upper limit, every flood reading is skipped, and the row goes on
-  saying "within limits" of its estimate.
+- Should the turbine flow in a row with a level outside the shape count? The row is skipped whole,
+  so it gives `CHECK LEVEL`, but its flow neither puts the dam off plan nor back on it.
 - Should `SPILL NOW` give way to a deadline, as `UNDER LIMIT NOW` does? It doesn't, on a row or on
   the line about dams that are scrolled away. If it did, a spill under way could go unnamed.
 - Should a CSV file that has lost rows count as bad? One that's cut back to its header is believed
@@ -26,7 +25,8 @@
 6. Making room for a flood never takes a reservoir under its lower limit.
 7. The screen never calls a reservoir within its limits while its present level is outside them.
 8. A notice about the present level never hides a deadline.
-9. No row says "within limits" while a fresh reading has that dam off plan.
+9. No row says "within limits" while a fresh reading has that dam off plan, or its level outside its
+   shape.
 
 ## Other rules
 - Actual levels and flows come from readings.csv, which a gauge system appends to.
@@ -38,8 +38,8 @@
 - A level exactly at a limit is within it. The level is judged to the litre, not as it's rounded
   for the screen.
 - The line about dams that are scrolled away gives their soonest countdown. If they have none, it
-  names the uppermost of them that's outside its limits, or else off plan. `UNDER LIMIT NOW` never
-  comes before a countdown, there or on a dam's row.
+  names the uppermost of them that's outside its limits, or else that says `CHECK LEVEL`, or else
+  `OFF PLAN`. `UNDER LIMIT NOW` never comes before a countdown, there or on a dam's row.
 - Of several dams that are off plan, the warning is about the one whose trouble would come soonest.
   In a tie, or if none has any, it's about the uppermost.
 - Time moves in whole minutes. A minute's water counts as released when the minute ends.
@@ -55,7 +55,10 @@
 - Undoing a load puts plan.csv back on offer.
 - Of two rows for one dam and minute, the later counts.
 - A measured level replaces the estimate, and the difference is shown as "gauged". It isn't
-  projected forward as an inflow. One from before the river's `start` is ignored.
+  projected forward as an inflow. One from before the river's `start` is ignored, even if it's
+  outside the shape.
+- A level outside the shape gives `CHECK LEVEL` even if the row's flows are bad too. Only a later
+  level that's believed clears it within the hour.
 - A measured flow stands until the next, or for an hour, and moves as the plan does meanwhile. A
   blank spill is worked out. The projection always starts from the plan.
 - A bad row of readings is skipped with a warning, and so is a last line with no line ending. If a

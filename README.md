@@ -19,8 +19,13 @@ the next dam, and its own level over the next 48 hours (`▲` spilling, `▼` to
 is charted below, with its advice. The screen wants 80 by 24 or more.
 
 A dam with no countdown says `OVER LIMIT NOW` or `UNDER LIMIT NOW` while its present level, measured
-or estimated, is outside its limits. Failing that, it says `OFF PLAN` if it is, and otherwise
-"within limits". A narrow screen has just the countdowns and those notices, for as many dams as fit.
+or estimated, is outside its limits. Failing that, it says `CHECK LEVEL`, `OFF PLAN` or "within
+limits", in that order. A narrow screen has just the countdowns and those four notices, for as many
+dams as fit.
+
+A level outside a dam's shape can't be told from a glitch, so its row is skipped, with a warning.
+The dam says `CHECK LEVEL` while that's its latest measured level and is under an hour old. **A
+shape has to reach past both limits** for the levels of a flood or a drought to be believed.
 
 A dam is off plan while its latest measured turbine flow is under an hour old, and differs from the
 plan for that minute by more than a twentieth of its capacity. Nobody can know how long that will
@@ -100,7 +105,8 @@ dam does in each minute from the plans, inflows and readings alone.
   the plan until it ends, and no such way keeps to the plan for a minute more. That's proved of each
   outlook by itself. That it still holds once the clock has run to the deadline is only tested.
 - A dam's row is given its countdown if it has one, and "within limits" exactly when it has none,
-  its present level is within them, and it isn't off plan.
+  its present level is within them, it isn't off plan, and its latest level isn't a fresh one that
+  was found to be outside its shape. Finding those in readings.csv is only tested.
 
 **The keys**
 - `a` plans exactly the advised flows, for that dam and those 48 hours alone. The dam's projection

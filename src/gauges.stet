@@ -3,18 +3,20 @@ import csv
 import ./dam { Gates }
 import ./header
 import ./river { Problem, River }
-import ./units { Cumecs, Litres, Metres, Minute }
+import ./units { Cumecs, Litres, Metres, Minute, Thousandths }
 
 // How many minutes a reading stays fresh for. A measured flow is believed for that long.
 const fresh_for = 60
 
 pub data Reading { minute: Minute, stored: Litres?, gates: Gates? }
 
-// One dam's readings, in order of time. Of two in one minute, the later counts.
-pub type Gauge { readings: List<Reading> = [] }
+// One dam's readings, in order of time. Of two in one minute, the later counts. `strays` has the
+// minutes whose last level was skipped for being outside the dam's shape.
+pub type Gauge { readings: List<Reading> = [], strays: List<Minute> = [] }
   claim every i in 0..@readings.size {
     every j in 0..i { @readings[j].minute <= @readings[i].minute }
   }
+  claim @strays.is_sorted()
 
 // The last level that was measured in `minute` itself.
 pub spec fn Gauge.level_in(self, minute: Int) -> Litres? {
@@ -32,9 +34,9 @@ pub spec fn Gauge.flow_in(self, minute: Int) -> Reading? {
 
 pub fn Gauge.silent() -> Gauge { Gauge {} }
 
-fn Gauge.of(take readings: List<Reading>) -> Gauge {
+fn Gauge.of(take readings: List<Reading>, strays: [Minute]) -> Gauge {
   readings.sort_by_int(reading => reading.minute)
-  Gauge { readings }
+  Gauge { readings, strays: strays.sorted() }
 }
 
 // Returns the readings that were taken in `minute` or before it.
@@ -55,6 +57,19 @@ pub fn Gauge.stored_at(self, minute: Minute) -> Litres? {
 // A level from before the river's `start` doesn't count, since it's never believed.
 pub fn Gauge.has_fresh_level(self, minute: Minute, start: Minute) -> Bool {
   @recent(minute, fresh_for).any(reading => reading.stored is not none and reading.minute >= start)
+}
+
+// Whether the latest level is fresh, and outside the shape. It may be a glitch, or a flood.
+pub fn Gauge.is_level_in_doubt(self, minute: Minute, start: Minute) -> Bool {
+  claim result == any stray in @strays {
+    start <= stray and minute - fresh_for < stray <= minute and every reading in @readings {
+      reading.stored is none or not stray < reading.minute <= minute
+    }
+  }
+
+  stray = @strays.last_where(taken => taken <= minute) else return false
+  if stray < start or stray <= minute - fresh_for { return false }
+  @recent(minute, minute - stray).all(reading => reading.stored is none)
 }
 
 // Returns when the dam's flow was last measured and what it was, unless that's too long before
@@ -91,19 +106,28 @@ pub data Readings { gauges: List<Gauge>, skipped: List<Text> }
 
 data Row is csv.Csv { time: Moment, dam: Text, level: Metres?, turbine: Cumecs?, spill: Cumecs? }
 
+// Just the level of a row, however far out it is and whatever the other cells hold.
+data LevelRow is csv.Csv { time: Moment, dam: Text, level: Thousandths }
+
+// `stray` has the dam's position and the minute, if the row's level is outside that dam's shape.
+data BadRow { message: Text, stray: (Size, Minute)? = none }
+
 // A gauge's glitch mustn't blind the screen to every other gauge, so a bad row is skipped. This
 // fails only for a bad header.
 pub fn parse(text: [u8], chain: River) -> Readings {
   var by_dam = List.filled(chain.dams.size, List<Reading>()), skipped = List<Text>()
+  var strays = List.filled(chain.dams.size, Set<Minute>())
   var rows = csv.named_line_reader(','), number = 0
   (whole, unfinished) = split_unfinished(text)
   for line in whole.split('\n') {
     number += 1
     (index, reading) = read_line(edit rows, line, chain) catch e {
       skipped.push("line {number}: {e.message}")
+      if e.stray is some((at, minute)) { strays[at].add(minute) }
       continue
     } else continue
 
+    if reading.stored is not none { _ = strays[index].swap_remove(reading.minute) }
     by_dam[index].push(reading)
   }
 
@@ -112,7 +136,8 @@ pub fn parse(text: [u8], chain: River) -> Readings {
   // A line that's still being written may have lost the last digits of a number.
   if not unfinished.is_empty() { skipped.push("line {number}: it has no line ending yet") }
 
-  Readings { gauges: by_dam.map(readings => Gauge.of(readings)), skipped }
+  gauges = List.filled_by(by_dam.size, index => Gauge.of(by_dam[index], strays[index].keys()))
+  Readings { gauges, skipped }
 }
 
 fn split_unfinished(text: [u8]) -> ([u8], [u8]) {
@@ -128,16 +153,28 @@ fn read_line(edit rows: csv.LineReader, line: [u8], chain: River) -> (Size, Read
   if rows.is_mid_row() { outcome = rows.end() }
   match outcome {
     :need_input => return none
-    :invalid(kind) => fail Problem { message: "{kind.message()}" }
+    :invalid(kind) => fail BadRow { message: "{kind.message()}" }
     :row => {}
   }
 
+  read_row(rows, chain) catch e {
+    fail BadRow { message: e.message, stray: stray_in(rows, chain) }
+  }
+}
+
+fn read_row(rows: csv.LineReader, chain: River) -> (Size, Reading) {
   row = rows.decode<Row>(csv.RecordOptions { trim_cells: true }) catch e {
     fail Problem { message: "{e.column}: {e.message}" }
   }
 
   index = chain.position_of(row.dam)
   (index, row.to_reading(chain.dams[index]))
+}
+
+fn stray_in(rows: csv.LineReader, chain: River) -> (Size, Minute)? {
+  row = rows.decode<LevelRow>(csv.RecordOptions { trim_cells: true }) catch _ { return none }
+  index = chain.position_of(row.dam) catch _ { return none }
+  if chain.dams[index].shape.covers(row.level) { none } else { (index, units.minute_of(row.time)) }
 }
 
 fn Row.to_reading(self, site: river.Dam) -> Reading {

@@ -49,3 +49,18 @@ test "noise never stops the rows before it from being read" (noise: [u8]) {
 test "of two levels for one minute, the later row counts" {
   expect read("{good_row}1970-01-01T00:05:00Z,Top,0,,\n").gauges[0].stored_at(5) == 0
 }
+
+test "a level outside the shape is in doubt for an hour, unless it's from before the start" {
+  top = read("1970-01-01T00:05:00Z,Top,100.001,,\n").gauges[0]
+  expect top.is_level_in_doubt(each(5, 64), start: 5)
+  expect not top.is_level_in_doubt(each(4, 65), start: 5)
+  expect not top.is_level_in_doubt(6, start: 6)
+}
+
+test "of a good level and one outside the shape in one minute, the later row settles the doubt" {
+  stray_row = "1970-01-01T00:05:00Z,Top,101,0,\n"
+  is_stray_last = each(true, false)
+  top = read(if is_stray_last { good_row + stray_row } else { stray_row + good_row }).gauges[0]
+  expect top.is_level_in_doubt(5, start: 0) == is_stray_last
+  expect top.through(5) == read(good_row).gauges[0].through(5)
+}

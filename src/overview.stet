@@ -23,7 +23,8 @@ table label(kind: Kind) -> (Str, tui.Color) {
 pub table Notice | text: Str         | color: tui.Color | rank: Int {
   over           | "OVER LIMIT NOW"  | :red             | 0
   under          | "UNDER LIMIT NOW" | :red             | 0
-  off_plan       | "OFF PLAN"        | :yellow          | 1
+  check_level    | "CHECK LEVEL"     | :yellow          | 1
+  off_plan       | "OFF PLAN"        | :yellow          | 2
 }
 
 pub fn draw(edit frame: Frame, state: App, first: Size, count: Size, wave_rows: Size) {
@@ -52,6 +53,7 @@ pub fn headline(state: App, index: Size) -> tui.Run? {
   claim (result is none)
     == (deadline is none
       and limits.lower <= stored <= limits.upper
+      and not state.river.is_level_in_doubt(index)
       and not state.river.is_off_plan(index))
 
   // Nothing takes the place of a countdown.
@@ -69,6 +71,7 @@ pub fn notice_for(state: App, index: Size) -> Notice? {
   match state.river.breach(index) {
     some(:over) => :over
     some(:under) => :under
+    none if state.river.is_level_in_doubt(index) => :check_level
     none if state.river.departure(index) is not none => :off_plan
     none => none
   }

@@ -1,5 +1,5 @@
 // How much water a reservoir holds at each level.
-import ./units { Litres, Metres }
+import ./units { Litres, Metres, Thousandths }
 
 pub data Point { level: Metres, volume: Litres }
 
@@ -17,9 +17,13 @@ pub fn Shape.through(points: [Point]) -> Shape? {
   if points.size >= 2 and is_rising(points) { Shape { points } } else { none }
 }
 
+pub fn Shape.covers(self, level: Thousandths) -> Bool {
+  @points[0].level <= level <= @points[@points.size - 1].level
+}
+
 // Returns the water above the lowest point, or none if the shape doesn't cover `level`.
 pub fn Shape.volume_at(self, level: Metres) -> Litres? {
-  if not @points[0].level <= level <= @points[@points.size - 1].level { return none }
+  if not @covers(level) { return none }
 
   (low, high) = @segment(point => point.level < level)
   rise = level.units - low.level.units

@@ -49,6 +49,8 @@ fn outcome(state: App, lead: Str, passages: [Passage], limits: Limits) -> Run {
     troubles.push(match state.river.breach(state.selected) {
       some(:over) => "starts over its upper limit, but spills nothing"
       some(:under) => "starts under its lower limit, but recovers at once"
+      none if state.river.is_level_in_doubt(state.selected) =>
+        "shows no trouble, but its level needs checking"
       none => "stays within its limits"
     })
   }

@@ -112,6 +112,10 @@ pub fn Watch.breach(self, index: Size) -> Breach? {
   @chain.dams[index].limits.breach(@present.stretches[index].stored)
 }
 
+pub fn Watch.is_level_in_doubt(self, index: Size) -> Bool {
+  @observed.gauges[index].is_level_in_doubt(@now(), @chain.start)
+}
+
 // Whether a dam's latest flow is fresh, and more than a twentieth of its capacity from what was
 // planned for that minute.
 pub spec fn Watch.is_off_plan(self, index: Size) -> Bool {
