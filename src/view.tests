@@ -740,3 +740,43 @@ test "the screen asks for a check just while the latest level is fresh and outsi
     expect text.contains("stays within its limits") != is_in_doubt
   }
 }
+
+// A dam that's full and spilling at 00:10, and whose turbines are flat out until `eases`.
+fn spilling_until_two(eases: Str) -> App {
+  plan: List<(Text, Int)> = [("00:00", 200), (eases, 100)]
+  Setup { start_level: 8, inflows: ["00:00,A,300", "02:00,A,100"], plans: [plan] }.open()
+}
+
+test "a dam that's spilling counts down to its deadline, and still shows the spill" {
+  var state = spilling_until_two(eases: "01:00")
+  expect screen(edit state, size: (each(70, 80), 24)).contains("GENERATE in 0:50:00")
+  expect screen(edit state).contains("spills 1.02 hm³ from Mon 00:10")
+  expect line_with(screen(edit state), "╰▶").contains("▲")
+}
+
+test "a dam that's spilling with nothing to be done says so" {
+  var state = spilling_until_two(eases: "02:00")
+  expect selected_row(edit state).contains("SPILL NOW")
+}
+
+// Returns the line about scrolled-away dams when H is spilling, and G has this plan and reading.
+fn above_a_spill(plan: List<(Text, Int)>, reading: Str) -> Text {
+  var state = Setup {
+    plans: List.filled(6, balanced) + [plan, [("00:00", 200)]],
+    inflows: ["00:00,A,100", "00:00,H,300"],
+    readings: ["00:10,H,8,,", "00:10,G,{reading},"],
+  }.open()
+
+  line_with(screen(edit state), " more").trim()
+}
+
+test "a dam that's scrolled away and spilling doesn't hide another's deadline" {
+  expect above_a_spill([("00:00", 150)], ",")
+    == "5 more, and the soonest is G: HOLD BACK in 16:30:00"
+}
+
+test "a spill that's scrolled away still comes before the other notices" {
+  (plan, reading) =
+    each((flat_out, "8.5,"), (refilling, "1.5,"), (balanced, "11,"), (balanced, ",0"))
+  expect above_a_spill(plan, reading) == "5 more, and the soonest is H: SPILL NOW"
+}
