@@ -227,8 +227,8 @@ pub fn Outlook.alert(self, limits: Limits) -> Alert? {
   require @planned.size == @advised.size
   claim never panics
 
-  // Being too low already never hides something that's to be done.
-  claim if result is some(found) and found.is_low_already() {
+  // Nothing that's happening already hides something that's to be done.
+  claim if result is some(found) and found.due == 0 and found.kind is not :generate | :hold_back {
     every at, minute in @advised { minute.flow == @planned[at] }
   }
 

@@ -780,3 +780,47 @@ test "a spill that's scrolled away still comes before the other notices" {
     each((flat_out, "8.5,"), (refilling, "1.5,"), (balanced, "11,"), (balanced, ",0"))
   expect above_a_spill(plan, reading) == "5 more, and the soonest is H: SPILL NOW"
 }
+
+// Each notice about the present, and what brings it about: a reading, and an inflow of the dam's
+// own that begins with it. With a `steady` plan, there's nothing to be done.
+table Present | words: Str        | reading: Str | inflow: Int | steady: Int {
+  spilling    | "SPILL NOW"       | "8,"         | 300         | 200
+  low         | "UNDER LIMIT NOW" | "1.5,"       | 0           | 10
+  over        | "OVER LIMIT NOW"  | "8.5,"       | 0           | 200
+  in_doubt    | "CHECK LEVEL"     | "11,"        | 0           | 100
+  off_plan    | "OFF PLAN"        | ",0"         | 0           | 100
+}
+
+// A plan that leaves a dam with nothing to do, or else with a deadline.
+fn Present.plan(self, has_deadline: Bool) -> List<(Text, Int)> {
+  last_flow = if has_deadline { 10 } else if self is :spilling { 200 } else { 100 }
+  [("00:00", 100), ("00:10", @steady), ("03:00", last_flow)]
+}
+
+test "no notice about the present hides a deadline, its own dam's or another's" {
+  set_time_limit(120s)
+  (present, has_own, has_other) = (each(Present.all), each(false, true), each(false, true))
+  var state = Setup {
+    plans: List.filled(3, balanced) + [
+      if has_other { [("00:00", 100), ("09:00", 200)] } else { balanced },
+      present.plan(has_own),
+    ],
+    inflows: ["00:00,A,100", "00:10,E,{present.inflow}"],
+    readings: ["00:10,E,{present.reading},"],
+  }.open()
+
+  moves = [3, 4].map(index => state.outlooks[index].moves().first())
+  expect (moves[0] is not none) == has_other and (moves[1] is not none) == has_own
+
+  row = screen(edit state, size: (70, 24)).lines()[6].trim()
+  expect row.ends_with(deadline_words(state, moves[1]) else present.words)
+  soonest = moves.filter_map(move => move).min_by(move => move.from)
+  expect line_with(screen(edit state), "2 more")
+    .trim()
+    .ends_with(deadline_words(state, soonest) else present.words)
+}
+
+fn deadline_words(state: App, first: outlook.Move?) -> Text? {
+  move = try first
+  "{if move.is_more { "GENERATE" } else { "HOLD BACK" }} {words.countdown(state.time_until(move.from))}"
+}
