@@ -7,8 +7,6 @@
   came.
 - Should the turbine flow in a row with a level outside the shape count? The row is skipped whole,
   so it gives `CHECK LEVEL`, but its flow neither puts the dam off plan nor back on it.
-- Should `SPILL NOW` give way to a deadline, as `UNDER LIMIT NOW` does? It doesn't, on a row or on
-  the line about dams that are scrolled away. If it did, a spill under way could go unnamed.
 - Should a CSV file that has lost rows count as bad? One that's cut back to its header is believed
   with no warning, and so is a last row of inflows.csv that's cut from 100 to 10. Refusing them
   would also refuse a file that was trimmed on purpose, or that has no final line ending.
@@ -24,7 +22,7 @@
 5. The countdown is right: acting at its end still works, and acting any later doesn't.
 6. Making room for a flood never takes a reservoir under its lower limit.
 7. The screen never calls a reservoir within its limits while its present level is outside them.
-8. A notice about the present level never hides a deadline.
+8. No notice about the present, `SPILL NOW` included, hides a deadline.
 9. No row says "within limits" while a fresh reading has that dam off plan, or its level outside its
    shape.
 
@@ -38,8 +36,10 @@
 - A level exactly at a limit is within it. The level is judged to the litre, not as it's rounded
   for the screen.
 - The line about dams that are scrolled away gives their soonest countdown. If they have none, it
-  names the uppermost of them that's outside its limits, or else that says `CHECK LEVEL`, or else
-  `OFF PLAN`. `UNDER LIMIT NOW` never comes before a countdown, there or on a dam's row.
+  names the uppermost of them that's spilling, or else that's outside its limits, or else that says
+  `CHECK LEVEL`, or else `OFF PLAN`. One that stays too low comes before others outside their limits.
+- On a dam's row, `SPILL NOW` and `UNDER LIMIT NOW` give way to its deadline to generate or hold
+  back, but not to later harm that can't be averted.
 - Of several dams that are off plan, the warning is about the one whose trouble would come soonest.
   In a tie, or if none has any, it's about the uppermost.
 - Time moves in whole minutes. A minute's water counts as released when the minute ends.

@@ -18,10 +18,11 @@ its limits, and its inflow, outflow and plan, rounded. The second has the water 
 the next dam, and its own level over the next 48 hours (`▲` spilling, `▼` too low). The selected dam
 is charted below, with its advice. The screen wants 80 by 24 or more.
 
-A dam with no countdown says `OVER LIMIT NOW` or `UNDER LIMIT NOW` while its present level, measured
-or estimated, is outside its limits. Failing that, it says `CHECK LEVEL`, `OFF PLAN` or "within
-limits", in that order. A narrow screen has just the countdowns and those four notices, for as many
-dams as fit.
+A dam with no countdown says the first of these that's true, and otherwise "within limits":
+`SPILL NOW`; `OVER LIMIT NOW` or `UNDER LIMIT NOW`, of its present level, measured or estimated;
+`CHECK LEVEL`; and `OFF PLAN`. One that's spilling and has a deadline shows the deadline, and the
+`▲` and the sentences show the spill. A narrow screen has just the countdowns and those notices, for
+as many dams as fit.
 
 A level outside a dam's shape can't be told from a glitch, so its row is skipped, with a warning.
 The dam says `CHECK LEVEL` while that's its latest measured level and is under an hour old. **A
@@ -99,7 +100,8 @@ dam does in each minute from the plans, inflows and readings alone.
   its lower limit.
 - The countdown ends at the first minute in which advice and plan differ, or at a spill or a low
   level that comes before that. There's none only if the 48 hours have none of those. For a
-  reservoir that's too low already, it ends at that first difference whenever there is one.
+  reservoir that's too low or spilling already, it ends at that first difference whenever there is
+  one.
 - If any way of running a dam's turbines avoids a spill and stays within its limits for the 48
   hours, the advice does. Any countdown is then to generating or holding back. The advice keeps to
   the plan until it ends, and no such way keeps to the plan for a minute more. That's proved of each

@@ -18,8 +18,14 @@ pub type Kind = generate | hold_back | spill | run_low
 
 pub data Alert { kind: Kind, due: Size }
 
-// Such an alert only tells of the present level, and has nothing to count down to.
-pub fn Alert.is_low_already(self) -> Bool { @kind is :run_low and @due == 0 }
+// An alert that only tells of the present has nothing to count down to, so it ranks after the rest.
+pub fn Alert.rank(self) -> Int {
+  match self {
+    Alert { kind: :spill, due: 0 } => 1
+    Alert { kind: :run_low, due: 0 } => 2
+    else => 0
+  }
+}
 
 // An unbroken run of minutes in which the advice is above the plan, or below it. `furthest` is its
 // highest flow or its lowest, and `volume` is how much it differs from the plan in all.
@@ -221,8 +227,12 @@ spec fn Outlook.starts_low(self, limits: Limits) -> Bool {
   @advised.first() is some(minute) and minute.passage.stored < limits.lower
 }
 
+spec fn Outlook.starts_spilling(self) -> Bool {
+  @advised.first() is some(minute) and minute.passage.spill > 0
+}
+
 // Returns what to count down to: the first deadline, or trouble before it that advice can't avert.
-// For a reservoir that's too low already, it's the deadline if there is one.
+// For a reservoir that's too low or spilling already, it's the deadline if there is one.
 pub fn Outlook.alert(self, limits: Limits) -> Alert? {
   require @planned.size == @advised.size
   claim never panics
@@ -233,11 +243,17 @@ pub fn Outlook.alert(self, limits: Limits) -> Alert? {
   }
 
   claim if @starts_low(limits) {
-    result is some(found) and (found.kind is :generate | :hold_back or found.is_low_already())
+    result is some(found)
+      and (found.kind is :generate | :hold_back or found == Alert { kind: :run_low, due: 0 })
+  }
+
+  claim if @starts_spilling() {
+    result is some(found) and (found.kind is :generate | :hold_back or found.due == 0)
   }
 
   claim every at in 0..(result?.due else @advised.size) {
-    @advised[at].flow == @planned[at] and (@starts_low(limits) or @is_quiet(limits, at))
+    @advised[at].flow == @planned[at]
+      and (@starts_low(limits) or @starts_spilling() or @is_quiet(limits, at))
   }
 
   claim if result is some(found) {
@@ -251,16 +267,20 @@ pub fn Outlook.alert(self, limits: Limits) -> Alert? {
     }
   }
 
-  is_low = not @advised.is_empty() and @advised[0].passage.stored < limits.lower
+  under_way = harm_in((try @advised.first()).passage, limits)
   for due, minute in @advised {
     if minute.flow > @planned[due] { return Alert { kind: :generate, due } }
     if minute.flow < @planned[due] { return Alert { kind: :hold_back, due } }
-    if is_low { continue }
-    if minute.passage.spill > 0 { return Alert { kind: :spill, due } }
-    if minute.passage.stored < limits.lower { return Alert { kind: :run_low, due } }
+    if under_way is none and harm_in(minute.passage, limits) is some(kind) {
+      return Alert { kind, due }
+    }
   }
 
-  if is_low { Alert { kind: :run_low, due: 0 } } else { none }
+  Alert { kind: try under_way, due: 0 }
+}
+
+fn harm_in(passage: Passage, limits: Limits) -> Kind? {
+  if passage.stored < limits.lower { :run_low } else if passage.spill > 0 { :spill } else { none }
 }
 
 // Whether a reservoir that holds `stored`, and then what `path` has at the end of each minute, is

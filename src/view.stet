@@ -146,7 +146,7 @@ fn hidden_dams(state: App, first: Size, count: Size) {
   }
 
   var runs: List<Run> = [Run { text: "  {state.outlooks.size - count} more", style: faint }]
-  if alerts.min_by(each => (each.1.is_low_already(), each.1.due)) is some((name, alert)) {
+  if alerts.min_by(each => (each.1.rank(), each.1.due)) is some((name, alert)) {
     runs.push(Run { text: ", and the soonest is {tui.truncate(name, 20)}: ", style: faint })
     runs.push(overview.countdown(state, alert))
   } else if notices.min_by(each => each.1.rank) is some((name, notice)) {

@@ -361,8 +361,9 @@ test "every part of the screen shows a deadline, or else is true to the present 
 
   rest = line_with(wide, "  {hidden.size} more").trim()
   deadlines = hidden.filter_map(index => alert_of(state, index))
-  ahead = deadlines.filter(alert => alert != Alert { kind: :run_low, due: 0 })
-  if (ahead.min_by(alert => alert.due) else deadlines.first()) is some(alert) {
+  ahead = deadlines.filter(alert => alert.due > 0 or alert.kind is :generate | :hold_back)
+  spill = deadlines.first_where(alert => alert.kind is :spill)
+  if (ahead.min_by(alert => alert.due) else spill else deadlines.first()) is some(alert) {
     expect rest.ends_with(": {overview.countdown(state, alert).text}")
   } else if hidden.first_where(index => level_words(state, index) is not none) is some(index) {
     expect rest.ends_with(
@@ -751,7 +752,7 @@ test "a dam that's spilling counts down to its deadline, and still shows the spi
   var state = spilling_until_two(eases: "01:00")
   expect screen(edit state, size: (each(70, 80), 24)).contains("GENERATE in 0:50:00")
   expect screen(edit state).contains("spills 1.02 hm³ from Mon 00:10")
-  expect line_with(screen(edit state), "╰▶").contains("▲")
+  expect line_with(screen(edit state), "│").contains("▲")
 }
 
 test "a dam that's spilling with nothing to be done says so" {
@@ -800,13 +801,14 @@ fn Present.plan(self, has_deadline: Bool) -> List<(Text, Int)> {
 test "no notice about the present hides a deadline, its own dam's or another's" {
   set_time_limit(120s)
   (present, has_own, has_other) = (each(Present.all), each(false, true), each(false, true))
+
+  // D is so near its limit that a little more gives it a deadline, without giving E one.
+  draws_down: List<(Text, Int)> = [("00:00", 100), ("09:00", 110), ("11:00", 100)]
   var state = Setup {
-    plans: List.filled(3, balanced) + [
-      if has_other { [("00:00", 100), ("09:00", 200)] } else { balanced },
-      present.plan(has_own),
-    ],
+    plans: List.filled(3, balanced)
+      + [if has_other { draws_down } else { balanced }, present.plan(has_own)],
     inflows: ["00:00,A,100", "00:10,E,{present.inflow}"],
-    readings: ["00:10,E,{present.reading},"],
+    readings: ["00:10,D,2.05,,", "00:10,E,{present.reading},"],
   }.open()
 
   moves = [3, 4].map(index => state.outlooks[index].moves().first())
