@@ -365,3 +365,66 @@ test "a flood reading above the shape is skipped, and the row says to check the 
     quit(program)
   })
 }
+
+// Rehearses one dam, paused at 00:10. It was just gauged over its limit, and 100 m³/s flows
+// through.
+fn with_gauged_flood(story: fn(HostProcess)) {
+  steady = "time,dam,flow\n2027-04-12T00:00:00Z,A,100\n"
+  scenarios.run(main.main, autostart: false, files: [("river/plan.csv", steady)], () => {
+    write_file(
+      "river/river.json",
+      """
+        \{"name": "", "start": "2027-04-12T00:00:00Z", "dams": [
+          \{"name": "A", "shape": [[0, 0], [10, 10]], "lower_level": 2, "upper_level": 8,
+            "start_level": 5, "turbine_capacity": 200, "min_flow": 10}
+        ]}
+        """,
+    )
+    write_file("river/inflows.csv", steady)
+    write_file("river/readings.csv", "{readings_header}2027-04-12T00:10:00Z,A,8.5,,\n")
+    program = start_command("river --rehearse 2027-04-12T00:10:00Z", has_terminal: true)
+    program.type_text(" ")
+    expect shows(program, "paused") and shows(program, "00:10:")
+    story(program)
+    quit(program)
+  })
+}
+
+// The level of the selected dam, and all that comes after its bar.
+fn row_of(program: HostProcess) -> Text {
+  row = screen(program).lines().first_where(line => line.starts_with("▸")) else panic("it's shown")
+  "{row.words().list()[2]} {row.split_text("▏").last()?.words().list().join(" ") else ""}"
+}
+
+test "a file that's cut back to its header is bad until it has a row again" with scenarios {
+  with_gauged_flood(program => {
+    write_file("river/readings.csv", readings_header)
+    expect shows(program, "readings.csv: ") and row_of(program) == "8.50 100 100 100 GENERATE NOW"
+
+    write_file("river/readings.csv", "{readings_header}2027-04-12T00:10:00Z,A,7,,\n")
+    expect shows(program, "within limits") and not screen(program).contains("readings.csv")
+    expect row_of(program) == "7.00 100 100 100 within limits"
+
+    write_file("river/inflows.csv", "time,dam,flow\n")
+    expect shows(program, "inflows.csv: ") and row_of(program) == "7.00 100 100 100 within limits"
+  })
+}
+
+test "a last inflow with no line ending is believed, with a warning until that comes"
+    with scenarios {
+  with_gauged_flood(program => {
+    cut = "time,dam,flow\n2027-04-12T00:00:00Z,A,10"
+    if each(false, true) {
+      write_file("river/inflows.csv", "time,dam,flow\n")
+      scenarios.wait(2s)
+    }
+
+    write_file("river/inflows.csv", cut)
+    expect shows(program, "inflows.csv: its last row has no line ending")
+    expect row_of(program).starts_with("8.50 10 ")
+
+    write_file("river/inflows.csv", cut + "\n")
+    expect becomes_true(3s, () => not screen(program).contains("inflows.csv"))
+    expect row_of(program).starts_with("8.50 10 ")
+  })
+}
