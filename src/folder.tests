@@ -61,3 +61,55 @@ test "a file that's replaced by zeros of the same size is noticed" {
   input = each(Input.all)
   expect_only_warning(input, List.filled(input.text().size, u8(0)))
 }
+
+test "wherever a file is cut, it's only believed in silence if what's left is whole rows" {
+  input = each(Input.inflows, :readings)
+  text = input.text().replace("\n", each("\n", "\r\n"))
+  left = text[..each(input.header.size..text.size)]
+  var files = good_folder()
+  known = files.first_observed()
+  put(input.file, left)
+  news = files.news(known)
+
+  has_whole_row = left.count("\n") >= 2
+  is_whole = has_whole_row and left.ends_with("\n")
+  expect files.warnings().size == if is_whole { 0 } else { 1 }
+  expect files.warnings().all(warning => warning.starts_with(input.file))
+
+  ends_in_number = left.trim_end() == left and left.lines().last()?.contains("Top,1") == true
+  is_believed = if input is :readings { has_whole_row } else { is_whole or ends_in_number }
+  expect (news is not none) == is_believed
+}
+
+type Version = rows | header_alone | blank_lines | emptied | missing
+
+fn put_version(input: Input, version: Version) {
+  match version {
+    :rows => put(input.file, input.text())
+    :header_alone => put(input.file, "{input.header}\n")
+    :blank_lines => put(input.file, "{input.header}\r\n\r\n\n")
+    :emptied => put(input.file, "")
+    :missing => io.remove("river/{input.file}")
+  }
+}
+
+test "a header alone is good just until the file has had a row, whatever comes in between" (
+  is_readings: Bool,
+  versions: [Version],
+) {
+  input = if is_readings { Input.readings } else { Input.inflows }
+  var files = good_folder(), has_had_rows = false
+  with_rows = good_folder().first_observed()
+  put_version(input, :header_alone)
+  var known = files.first_observed()
+  expect files.warnings().is_empty()
+
+  for version in versions {
+    put_version(input, version)
+    known = files.news(known) else known
+    has_had_rows = has_had_rows or version is :rows
+    is_good = version is :rows or (version is :header_alone | :blank_lines and not has_had_rows)
+    expect files.warnings().is_empty() == is_good
+    expect (known == with_rows) == has_had_rows
+  }
+}
