@@ -7,9 +7,6 @@
   came.
 - Should the turbine flow in a row with a level outside the shape count? The row is skipped whole,
   so it gives `CHECK LEVEL`, but its flow neither puts the dam off plan nor back on it.
-- Should a CSV file that has lost rows count as bad? One that's cut back to its header is believed
-  with no warning, and so is a last row of inflows.csv that's cut from 100 to 10. Refusing them
-  would also refuse a file that was trimmed on purpose, or that has no final line ending.
 - Should a restart ask about a refused change that may have reached kept-plan.json? After a failed
   save and then a kill, it puts the change in force unasked, which alters released water (rule 2).
   To know, each change would need a second save that confirms it.
@@ -65,6 +62,8 @@
   file goes bad or missing while running, its last good version stands, with a warning.
 - A CSV file that's empty or lacks a column is bad. At startup, a bad inflows.csv is refused, and so
   is a bad plan.csv if no plan is kept. A bad readings.csv only gets a warning.
+- In telling whether a file has only its header, a reading that's skipped as bad counts as a row. A
+  blank line doesn't, and nor does a reading with no line ending yet.
 - A change of plan that can't be saved isn't made. Undo doesn't reach back past a restart.
 - A refused change that reached kept-plan.json is in force after a restart, if the program was
   killed before it could write over it, or quit with the warning that it couldn't.

@@ -63,6 +63,11 @@ Each CSV file begins with its header, and is watched while it runs. Keep the old
 and readings.csv, since the past is worked out from them, or else move the river's `start` and
 `start_level`s forward.
 
+While it runs, an inflows.csv or readings.csv that had rows and is cut back to its header is bad. Its
+last good version stands, with a warning, until it has a row again. At startup a header alone is
+good. A last row of inflows.csv with no line ending is believed, with a warning, since its number may
+be cut. **A file that has lost only some of its rows is believed,** with no warning.
+
 ## What's proved
 The proofs begin with what was read from the files, and end before the drawing. They're about calls
 that return: overflow is checked at run time. "The model" is src/model.stet, which says what each

@@ -67,7 +67,7 @@ test "a file that goes bad is reported until it's mended, and the last good one 
     scenarios.remove_file("river/inflows.csv")
     expect shows(program, "inflows.csv: no such file") and not screen(program).contains("HOLD BACK")
 
-    write_file("river/inflows.csv", "time,dam,flow\n")
+    write_file("river/inflows.csv", "time,dam,flow\n{row_at(0, "Top,0")}")
     expect shows(program, "HOLD BACK") and not screen(program).contains("inflows.csv")
     quit(program)
   })
@@ -77,7 +77,7 @@ test "a new forecast leaves the readings as they were" with scenarios {
   with_river(() => {
     write_file("river/readings.csv", readings_header + row_at(this_minute(), "Foot,9,,"))
     program = start()
-    write_file("river/inflows.csv", "time,dam,flow\n")
+    write_file("river/inflows.csv", "time,dam,flow\n{row_at(0, "Top,0")}")
     expect shows(program, "HOLD BACK") and shows(program, "GENERATE in 4:59:")
     quit(program)
   })

@@ -43,9 +43,16 @@ pub fn first_plans(text: Str, chain: River) -> List<Schedule> {
   })
 }
 
-// Returns what reaches each reservoir other than from the dam above.
-pub fn parse_inflows(text: Str, chain: River) -> List<Schedule> {
-  parse(text, chain, (_, _) => {}).map(steps => Schedule.steady(0).with_steps(steps))
+// What reaches each reservoir other than from the dam above. A row of 0 leaves no step behind, so
+// `has_rows` can't be told from the schedules.
+pub data Inflows { schedules: List<Schedule>, has_rows: Bool }
+
+pub fn parse_inflows(text: Str, chain: River) -> Inflows {
+  by_dam = parse(text, chain, (_, _) => {})
+  Inflows {
+    schedules: by_dam.map(steps => Schedule.steady(0).with_steps(steps)),
+    has_rows: by_dam.any(steps => not steps.is_empty()),
+  }
 }
 
 fn parse(text: Str, chain: River, check: fn(river.Dam, Step) fails Problem) -> List<List<Step>> {

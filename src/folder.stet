@@ -11,7 +11,8 @@ import ./schedule { Schedule }
 import ./watch { Observed }
 
 // `seen` is the version of the file that was last read, and `warning` is what's wrong with it.
-type Feed { name: Text, seen: io.Stat? = none, warning: Text? = none }
+// `has_rows` is of its last good version.
+type Feed { name: Text, seen: io.Stat? = none, warning: Text? = none, has_rows: Bool = false }
 
 // `compared_with` is the digest that plan.csv was last compared with. `is_in_doubt` is set by a
 // save that failed, since that may still have replaced the file.
@@ -136,7 +137,16 @@ pub fn Folder.warnings(self) -> List<Text> {
 
 fn Folder.new_inflows(edit self) -> List<Schedule>? {
   bytes = try @inflows.changed_contents(@path)
-  flow_file.parse_inflows(text_of(bytes), @chain) catch e { fail in_file(@inflows.name, e) }
+  parsed = flow_file.parse_inflows(text_of(bytes), @chain) catch e {
+    fail in_file(@inflows.name, e)
+  }
+
+  @inflows.accept(parsed.has_rows)
+  if parsed.has_rows and not bytes.ends_with("\n") {
+    @inflows.warning = "{@inflows.name}: its last row has no line ending, so it may be cut short"
+  }
+
+  parsed.schedules
 }
 
 fn Folder.new_gauges(edit self) -> List<Gauge>? {
@@ -148,12 +158,22 @@ fn Folder.new_gauges(edit self) -> List<Gauge>? {
     return none
   }
 
+  @readings.accept(parsed.has_rows)
   if parsed.skipped.last() is some(latest) {
     count = parsed.skipped.size.with_noun("row", "rows")
     @readings.warning = "{@readings.name}: {count} skipped, {latest}"
   }
 
   parsed.gauges
+}
+
+// Takes a version that has been parsed for the last good one, or fails if it has lost every row.
+fn Feed.accept(edit self, has_rows: Bool) {
+  if @has_rows and not has_rows {
+    fail Problem { message: "{@name}: it has lost all its rows, so its last good version stands" }
+  }
+
+  @has_rows = has_rows
 }
 
 // Returns the file's bytes, unless it's the same as when it was last read, or was never there.

@@ -113,3 +113,23 @@ test "a header alone is good just until the file has had a row, whatever comes i
     expect (known == with_rows) == has_had_rows
   }
 }
+
+test "a row that changes nothing is still a row, to gain or to lose" {
+  (input, cells) =
+    each((Input.inflows, "Top,0"), (Input.readings, "Top,,,"), (Input.readings, "Top,101,,"))
+  var files = good_folder()
+  known = files.first_observed()
+  put(input.file, "{input.header}\n{row_at(0, cells)}")
+  expect files.news(known) is not none
+
+  put_version(input, :header_alone)
+  expect files.news(known) is none and files.warnings()[0].contains("lost all its rows")
+}
+
+test "at startup, only a row of inflows is warned of for having no line ending" {
+  (text, count) = each(("time,dam,flow", 0), (Input.inflows.text().trim_end(), 1))
+  var files = good_folder()
+  put("inflows.csv", text)
+  expect files.first_observed().inflows[0].at(1) == count * 100 * fixtures.cumec
+  expect files.warnings().size == count
+}

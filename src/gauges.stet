@@ -101,8 +101,9 @@ fn Gauge.recent(self, minute: Minute, count: Size) -> [Reading] {
   @through(minute)[@through(minute - count).size..]
 }
 
-// `skipped` says what was wrong with each row that was left out.
-pub data Readings { gauges: List<Gauge>, skipped: List<Text> }
+// `skipped` says what was wrong with each row that was left out. Such a row counts for `has_rows`,
+// unless it's still being written.
+pub data Readings { gauges: List<Gauge>, skipped: List<Text>, has_rows: Bool }
 
 data Row is csv.Csv { time: Moment, dam: Text, level: Metres?, turbine: Cumecs?, spill: Cumecs? }
 
@@ -132,12 +133,13 @@ pub fn parse(text: [u8], chain: River) -> Readings {
   }
 
   header.check<Row>(rows.names)
+  has_rows = not skipped.is_empty() or by_dam.any(readings => not readings.is_empty())
 
   // A line that's still being written may have lost the last digits of a number.
   if not unfinished.is_empty() { skipped.push("line {number}: it has no line ending yet") }
 
   gauges = List.filled_by(by_dam.size, index => Gauge.of(by_dam[index], strays[index].keys()))
-  Readings { gauges, skipped }
+  Readings { gauges, skipped, has_rows }
 }
 
 fn split_unfinished(text: [u8]) -> ([u8], [u8]) {

@@ -16,7 +16,7 @@ pub fn watch_sample() -> Watch {
   chain = river.parse(river_json)
   plans = flow_file.first_plans(plan_csv, chain)
   observed = Observed {
-    inflows: flow_file.parse_inflows(inflows_csv, chain),
+    inflows: flow_file.parse_inflows(inflows_csv, chain).schedules,
     gauges: gauges.parse(readings_csv, chain).gauges,
   }
 

@@ -178,7 +178,7 @@ fn Setup.open(self, minute: Size = 10) -> App {
     `{"name": "", "start": "2027-04-12T00:00:00Z", "dams": [` + entries.join(",") + "]}"
   )
   observed = Observed {
-    inflows: flow_file.parse_inflows(monday_csv("time,dam,flow", @inflows), chain),
+    inflows: flow_file.parse_inflows(monday_csv("time,dam,flow", @inflows), chain).schedules,
     gauges: gauges.parse(monday_csv("time,dam,level,turbine,spill", @readings), chain).gauges,
   }
 
