@@ -1,19 +1,17 @@
 # Notes
 
 ## Open questions
-- Should a restart refuse a clock that's earlier than the last run's? Today it believes the clock,
-  so a change made then can alter minutes that the last run had already released (rule 2). Refusing
-  would mean saving the time every minute, and one wrong date would then hold the river until it
-  came.
 - Should the turbine flow in a row with a level outside the shape count? The row is skipped whole,
   so it gives `CHECK LEVEL`, but its flow neither puts the dam off plan nor back on it.
-- Should a restart ask about a refused change that may have reached kept-plan.json? After a failed
-  save and then a kill, it puts the change in force unasked, which alters released water (rule 2).
-  To know, each change would need a second save that confirms it.
 
 ## Rules that must always hold
 1. Every litre that's released is in transit, stored or passed downstream.
-2. Changing a plan never alters water that's already released, even after a restart.
+2. Changing a plan never alters water that's already released, even after a restart. That has two
+   limits, since the program can't know better:
+   - A restart believes the clock. If that was set back between runs, a change can alter minutes
+     that the last run had already released.
+   - A restart believes kept-plan.json. A refused change that reached it is in force, if the program
+     was killed before it could write over it, or quit with the warning that it couldn't.
 3. Advice never asks for more than the turbines can take.
 4. Advice never cuts the river below its minimum flow.
 5. The countdown is right: acting at its end still works, and acting any later doesn't.
@@ -65,8 +63,6 @@
 - In telling whether a file has only its header, a reading that's skipped as bad counts as a row. A
   blank line doesn't, and nor does a reading with no line ending yet.
 - A change of plan that can't be saved isn't made. Undo doesn't reach back past a restart.
-- A refused change that reached kept-plan.json is in force after a restart, if the program was
-  killed before it could write over it, or quit with the warning that it couldn't.
 - One copy of the program follows a folder live. Others may rehearse it.
 - If the clock is set back while running, the river waits for it.
 - river.json is read only at startup, and applies to the whole past. The kept plan isn't checked

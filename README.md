@@ -89,7 +89,8 @@ dam does in each minute from the plans, inflows and readings alone.
   readings can, since they say what really happened.
 - Given the same river, inflows and readings, and the same plans for the minutes that are over, a
   restart has the same water at the same minute: levels, waves, totals and the last six hours. It
-  believes the clock, so one that was set back between two runs reopens the minutes in between.
+  believes the clock, so one that was set back between two runs reopens the minutes in between. It
+  believes kept-plan.json too, even if that holds a change whose save failed.
 - When it's live, a changed plan comes into force only once it has been saved to kept-plan.json.
   What's saved is accepted when it's read back, and gives each dam the same flow in every minute.
   That the disk keeps it through a crash is only tested, and so is taking back a save that failed.
