@@ -46,6 +46,7 @@ pub fn headline(state: App, index: Size) -> tui.Run? {
 
   spec limits = state.river.chain.dams[index].limits
   spec stored = state.river.present.stretches[index].stored
+  spec gauge = state.river.observed.gauges[index]
   spec deadline = state.outlooks[index].alert(limits)
 
   // There's nothing to say just when nothing lies ahead, the level is within its limits now, and no
@@ -53,7 +54,7 @@ pub fn headline(state: App, index: Size) -> tui.Run? {
   claim (result is none)
     == (deadline is none
       and limits.lower <= stored <= limits.upper
-      and not state.river.is_level_in_doubt(index)
+      and not gauge.is_level_in_doubt(state.river.present.minute, state.river.chain.start)
       and not state.river.is_off_plan(index))
 
   // Nothing takes the place of a countdown.
