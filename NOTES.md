@@ -31,8 +31,8 @@
 - A level exactly at a limit is within it. The level is judged to the litre, not as it's rounded
   for the screen.
 - The line about dams that are scrolled away gives their soonest countdown. If they have none, it
-  names the uppermost of them that's spilling, or else that's outside its limits, or else that says
-  `CHECK LEVEL`, or else `OFF PLAN`. One that stays too low comes before others outside their limits.
+  gives their most pressing notice, at the uppermost of equals: `SPILL NOW`, then a level that stays
+  too low, then any other that's outside its limits, then `CHECK LEVEL`, and then `OFF PLAN`.
 - On a dam's row, `SPILL NOW` and `UNDER LIMIT NOW` give way to its deadline to generate or hold
   back, but not to later harm that can't be averted.
 - Of several dams that are off plan, the warning is about the one whose trouble would come soonest.

@@ -18,11 +18,11 @@ its limits, and its inflow, outflow and plan, rounded. The second has the water 
 the next dam, and its own level over the next 48 hours (`▲` spilling, `▼` too low). The selected dam
 is charted below, with its advice. The screen wants 80 by 24 or more.
 
-A dam with no countdown says the first of these that's true, and otherwise "within limits":
-`SPILL NOW`; `OVER LIMIT NOW` or `UNDER LIMIT NOW`, of its present level, measured or estimated;
-`CHECK LEVEL`; and `OFF PLAN`. One that's spilling and has a deadline shows the deadline, and the
-`▲` and the sentences show the spill. A narrow screen has just the countdowns and those notices, for
-as many dams as fit.
+A dam with no countdown says `SPILL NOW` while it's spilling, or `OVER LIMIT NOW` or
+`UNDER LIMIT NOW` while its present level, measured or estimated, is outside its limits. After those
+come `CHECK LEVEL` and then `OFF PLAN`, and otherwise it says "within limits". A spilling dam that
+has a deadline shows that, and the `▲` and the sentences show the spill. A narrow screen has just
+the countdowns and those notices, for as many dams as fit.
 
 A level outside a dam's shape can't be told from a glitch, so its row is skipped, with a warning.
 The dam says `CHECK LEVEL` while that's its latest measured level and is under an hour old. **A
@@ -63,10 +63,10 @@ Each CSV file begins with its header, and is watched while it runs. Keep the old
 and readings.csv, since the past is worked out from them, or else move the river's `start` and
 `start_level`s forward.
 
-While it runs, an inflows.csv or readings.csv that had rows and is cut back to its header is bad. Its
-last good version stands, with a warning, until it has a row again. At startup a header alone is
-good. A last row of inflows.csv with no line ending is believed, with a warning, since its number may
-be cut. **A file that has lost only some of its rows is believed,** with no warning.
+While it runs, an inflows.csv or readings.csv that had rows and is cut back to its header is bad.
+Its last good version stands, with a warning, until it has a row again. At startup a header alone is
+good. A last row of inflows.csv with no line ending is believed, with a warning, since its number
+may be cut. **A file that has lost only some of its rows is believed,** with no warning.
 
 ## What's proved
 The proofs begin with what was read from the files, and end before the drawing. They're about calls
@@ -130,7 +130,8 @@ dam does in each minute from the plans, inflows and readings alone.
 **The rest is only tested.** That includes turning the files' text into levels, flows and times,
 noticing that a file has changed, which key asks for what, and all wording and drawing, such as the
 countdown's digits, the sentences under the chart with their flows, the line about dams that are
-scrolled away, and the warning about a dam that's off plan, with its time. Where harm can't be avoided, a test compares the advice with every possible schedule
-on a small reservoir that doesn't start over its limit. It finds none that stays closer to the lower
-limit, or as close with less spill. A simulation kills the program, cuts the power and fails the
-disk while a plan is being changed.
+scrolled away, and the warning about a dam that's off plan, with its time. Where harm can't be
+avoided, a test compares the advice with every possible schedule on a small reservoir that doesn't
+start over its limit. It finds none that stays closer to the lower limit, or as close with less
+spill. A simulation kills the program, cuts the power and fails the disk while a plan is
+being changed.
