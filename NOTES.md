@@ -1,8 +1,11 @@
 # Notes
 
 ## Open questions
-- Should the turbine flow in a row with a level outside the shape count? The row is skipped whole,
-  so it gives `CHECK LEVEL`, but its flow neither puts the dam off plan nor back on it.
+- Should `a` keep the plan in minutes that an outage cuts and the advice leaves alone? It plans
+  exactly the advised flows, so those minutes stay cut if the outage is then withdrawn, until `u`.
+  At a dam with no advice, it changes nothing.
+- Should a measured flow move with the cut plan even under the minimum flow? Gauged at 80 on a plan
+  of 100 that's then cut to 10, it would fall to 0. Rule 11 wins, so it stops at the minimum flow.
 
 ## Rules that must always hold
 1. Every litre that's released is in transit, stored or passed downstream.
@@ -12,14 +15,19 @@
      that the last run had already released.
    - A restart believes kept-plan.json. A refused change that reached it is in force, if the program
      was killed before it could write over it, or quit with the warning that it couldn't.
-3. Advice never asks for more than the turbines can take.
+3. Advice never asks for more than the turbines can take. Neither advice nor a projection uses
+   capacity that's out.
 4. Advice never cuts the river below its minimum flow.
-5. The countdown is right: acting at its end still works, and acting any later doesn't.
+5. The countdown is right: acting at its end still works, with the turbines that are left, and
+   acting any later doesn't.
 6. Making room for a flood never takes a reservoir under its lower limit.
 7. The screen never calls a reservoir within its limits while its present level is outside them.
 8. No notice about the present, `SPILL NOW` included, hides a deadline.
 9. No row says "within limits" while a fresh reading has that dam off plan, or its level outside its
    shape.
+10. No outage changes the plan in force, and one that lies wholly ahead alters no water that's
+    already released.
+11. No outage cuts the river below its minimum flow.
 
 ## Other rules
 - Actual levels and flows come from readings.csv, which a gauge system appends to.
@@ -42,7 +50,17 @@
 - A dam spills whatever would raise it past its upper limit. One that a gauge finds over the limit
   rises no further, and is advised to generate its way back.
 - The projection follows a plan even under the lower limit, down to the shape's lowest point.
-- Turbines can change flow at once, and the minimum flow goes through them.
+- Turbines can change flow at once, and the minimum flow goes through them, or through a bypass that
+  counts as turbine flow.
+- A dam follows its cut plan: the plan or what outages leave of its capacity, whichever is less.
+  Deadlines, moves, `OFF PLAN`, `+` and `-` all go by that. It applies to the past too, including
+  what's in transit at the river's `start`.
+- An outage that takes nothing away, such as a loss of 0, has no mark and no sentence. Nor has one
+  that begins after the 48 hours. The chart doesn't mark hours that are over.
+- A stretch of reduced capacity runs from one change in what's left to the next, whichever rows make
+  it up. Its start has a date if it's over 48 hours ago, and a date in another year has the year.
+- If what's left changes within the chosen hour, the title's range ends at the most that's left.
+- Water in transit is red where it's more than the next dam's full capacity, whatever is out there.
 - Before its first row a dam's plan is its minimum flow, and its inflow is 0. Plan rows from before
   the river's `start` say what's already in transit then.
 - A plan.csv with a flow outside a dam's range is refused whole. Loading one replaces a dam's plan
@@ -53,19 +71,22 @@
   projected forward as an inflow. One from before the river's `start` is ignored, even if it's
   outside the shape.
 - A level outside the shape gives `CHECK LEVEL` even if the row's flows are bad too. Only a later
-  level that's believed clears it within the hour.
-- A measured flow stands until the next, or for an hour, and moves as the plan does meanwhile. A
-  blank spill is worked out. The projection always starts from the plan.
+  level that's believed clears it within the hour. The row is skipped whole, so its flow neither
+  puts the dam off plan nor back on it.
+- A measured flow stands until the next, or for an hour, and moves as the cut plan does meanwhile,
+  even above what's left. A blank spill is worked out. The projection always starts from the cut
+  plan.
 - A bad row of readings is skipped with a warning, and so is a last line with no line ending. If a
   file goes bad or missing while running, its last good version stands, with a warning.
-- A CSV file that's empty or lacks a column is bad. At startup, a bad inflows.csv is refused, and so
-  is a bad plan.csv if no plan is kept. A bad readings.csv only gets a warning.
+- A CSV file that's empty or lacks a column is bad. At startup, a bad inflows.csv or outages.csv is
+  refused, and so is a bad plan.csv if no plan is kept. A bad readings.csv only gets a warning.
 - In telling whether a file has only its header, a reading that's skipped as bad counts as a row. A
   blank line doesn't, and nor does a reading with no line ending yet.
 - A change of plan that can't be saved isn't made. Undo doesn't reach back past a restart.
 - One copy of the program follows a folder live. Others may rehearse it.
 - If the clock is set back while running, the river waits for it.
 - river.json is read only at startup, and applies to the whole past. The kept plan isn't checked
-  against new limits, but the advice brings it within them.
+  against new limits, but the advice brings it within them. One that's above the capacity is cut
+  only during an outage.
 - Flows go up to 1,000,000 m³/s, volumes to 10,000,000 hm³, levels from -1,000 to 10,000 m, and
   travel times to 30 days, so that the arithmetic fits.
