@@ -33,6 +33,8 @@ pub fn two_dams() -> River {
 // A row of a CSV file, which begins with the time of `minute`.
 pub fn row_at(minute: Int, cells: Str) -> Text { "{units.start_of(minute)},{cells}\n" }
 
+pub fn no_losses(dams: Size) -> List<Schedule> { List.filled(dams, Schedule.steady(0)) }
+
 // A steady inflow to Top, in m³/s, and these rows of readings.
 pub fn observing(inflow: Int, rows: Str = "") -> Observed {
   readings = gauges.parse("time,dam,level,turbine,spill\n{rows}", two_dams()) catch e {
@@ -42,6 +44,7 @@ pub fn observing(inflow: Int, rows: Str = "") -> Observed {
   Observed {
     inflows: [Schedule.steady(inflow * cumec), Schedule.steady(0)],
     gauges: readings.gauges,
+    losses: no_losses(2),
   }
 }
 
@@ -49,6 +52,14 @@ pub fn observing(inflow: Int, rows: Str = "") -> Observed {
 pub fn steady_watch(inflow: Int, top: Int, foot: Int) -> Watch {
   plans = [Schedule.steady(top * cumec), Schedule.steady(foot * cumec)]
   Watch.new(two_dams(), plans, observing(inflow), 0)
+}
+
+// Makes a dam's loss `lost` m³/s in the minutes `from..until`.
+pub fn take_out(edit river_now: Watch, index: Size, from: Int, until: Int, lost: Int) {
+  var observed = river_now.observed
+  observed.losses[index] =
+    observed.losses[index].with_flows(from, List.filled(until - from, lost * cumec))
+  river_now.observe(observed)
 }
 
 pub fn app_for(river_now: Watch) -> App {

@@ -90,6 +90,7 @@ pub fn Folder.first_observed(edit self) -> Observed {
   Observed {
     inflows: @new_inflows() else List.filled(count, Schedule.steady(0)),
     gauges: @new_gauges() else List.filled(count, Gauge.silent()),
+    losses: List.filled(count, Schedule.steady(0)),
   }
 }
 
@@ -107,7 +108,11 @@ pub fn Folder.news(edit self, known: Observed) -> Observed? {
   }
 
   if inflows is none and measured is none { return none }
-  Observed { inflows: inflows else known.inflows, gauges: measured else known.gauges }
+  Observed {
+    inflows: inflows else known.inflows,
+    gauges: measured else known.gauges,
+    losses: known.losses,
+  }
 }
 
 // Keeps `offer` as what plan.csv holds, for as long as that's valid and its digest isn't `loaded`.

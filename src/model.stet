@@ -1,21 +1,22 @@
-// What the river does, worked out from its plans, inflows and readings alone. It's only for claims.
+// What the river does, worked out from its plans, inflows, readings and outages alone. It's only
+// for claims.
 //
 // The program keeps the river's state, and steps it forward from a checkpoint. This has no state,
 // so whatever is proved to match it can't depend on the order in which things were learned.
-import ./dam { Passage }
+import ./dam { Limits, Passage }
 import ./gauges { Gauge }
-import ./reach { Course }
-import ./river { River }
+import ./river { Dam, River }
 import ./schedule { Schedule }
 import ./units { Minute }
 
 // Each list has an item for each dam. In a projection, the gauges are believed up to the start of
-// the minute `projects_from`, and from there on the dams keep to their plans.
+// the minute `projects_from`, and from there on the dams keep to their cut plans.
 pub spec data Model {
   chain: River,
   plans: List<Schedule>,
   inflows: List<Schedule>,
   gauges: List<Gauge>,
+  losses: List<Schedule>,
   projects_from: Int? = none,
 }
 
@@ -36,6 +37,7 @@ pub spec fn Model.is_complete(self) -> Bool {
   @plans.size == @chain.dams.size
     and @inflows.size == @chain.dams.size
     and @gauges.size == @chain.dams.size
+    and @losses.size == @chain.dams.size
 }
 
 spec fn Model.covers(self, index: Int, minute: Int) -> Bool {
@@ -46,20 +48,44 @@ spec fn Model.is_projected(self, minute: Int) -> Bool {
   @projects_from is some(now) and minute >= now
 }
 
-// What a dam is taken to let out: its plan, or a fresh measurement moved as the plan has since.
+// What's left of a dam's capacity: that less the losses, but never under the minimum flow.
+pub spec fn capacity_left(limits: Limits, lost: Int) -> Int {
+  if limits.capacity - lost < limits.min_flow { limits.min_flow } else { limits.capacity - lost }
+}
+
+// The plan, or during an outage what's left, if that's less.
+pub spec fn cut_flow(limits: Limits, plan: Int, lost: Int) -> Int {
+  if lost > 0 and capacity_left(limits, lost) < plan { capacity_left(limits, lost) } else { plan }
+}
+
+pub spec fn Model.left(self, index: Int, minute: Int) -> Int {
+  if not (@is_complete() and 0 <= index < @chain.dams.size) { return 0 }
+  capacity_left(@chain.dams[index].limits, @losses[index].flow_in(minute))
+}
+
+pub spec fn Model.cut_plan(self, index: Int, minute: Int) -> Int {
+  if not (@is_complete() and 0 <= index < @chain.dams.size) { return 0 }
+  cut_flow(@chain.dams[index].limits, @plans[index].flow_in(minute), @losses[index].flow_in(minute))
+}
+
+// What a dam is taken to let out: its cut plan, or a fresh measurement moved as that has since.
+// Capacity that's lost after the measurement takes it no lower than the minimum flow.
 pub spec fn Model.setting(self, index: Int, minute: Int) -> Setting {
   if not @covers(index, minute) { return Setting { turbine: 0, spill: none } }
 
-  plan = @plans[index]
   if not @is_projected(minute)
       and @gauges[index].flow_in(minute) is some(reading)
       and reading.gates is some(measured) {
-    moved = measured.turbine + plan.flow_in(minute) - plan.flow_in(reading.minute)
-    most = max(@chain.dams[index].limits.capacity, measured.turbine)
+    limits = @chain.dams[index].limits
+    offset = measured.turbine - @cut_plan(index, reading.minute)
+    as_before =
+      cut_flow(limits, @plans[index].flow_in(minute), @losses[index].flow_in(reading.minute))
+    moved = max(@cut_plan(index, minute) + offset, min(as_before + offset, limits.min_flow))
+    most = max(limits.capacity, measured.turbine)
     return Setting { turbine: max(0, min(moved, most)), spill: measured.spill }
   }
 
-  Setting { turbine: plan.flow_in(minute), spill: none }
+  Setting { turbine: @cut_plan(index, minute), spill: none }
 }
 
 // What a reservoir is measured to hold at the start of `minute`.
@@ -117,20 +143,30 @@ pub spec fn Model.due(self, index: Int, minute: Int, delay: Int) -> Int {
   course = @chain.dams[index].course
   if delay >= course.longest() { return 0 }
   if minute == @chain.start {
-    return planned_wave(course, @plans[index], minute - course.longest(), minute, delay)
+    from = minute - course.longest()
+    return planned_wave(@chain.dams[index], @plans[index], @losses[index], from, minute, delay)
   }
 
   last = @outcome(index, minute - 1)
   @due(index, minute - 1, delay + 1) + course.share(last.turbine + last.spill, delay + 1)
 }
 
-// The water that `plan` released in the minutes `from..until`, and that leaves at `until + delay`.
-pub spec fn planned_wave(course: Course, plan: Schedule, from: Int, until: Int, delay: Int) -> Int {
+// The water that a dam's cut plan released in the minutes `from..until`, and that leaves at
+// `until + delay`.
+pub spec fn planned_wave(
+  site: Dam,
+  plan: Schedule,
+  losses: Schedule,
+  from: Int,
+  until: Int,
+  delay: Int,
+) -> Int {
   decreases until - from
 
-  if until <= max(from, Int.min_value()) or delay >= course.longest() { return 0 }
-  planned_wave(course, plan, from, until - 1, delay + 1)
-    + course.share(plan.flow_in(until - 1), delay + 1)
+  if until <= max(from, Int.min_value()) or delay >= site.course.longest() { return 0 }
+  released = cut_flow(site.limits, plan.flow_in(until - 1), losses.flow_in(until - 1))
+  planned_wave(site, plan, losses, from, until - 1, delay + 1)
+    + site.course.share(released, delay + 1)
 }
 
 // The water that reaches a dam from the one above in `minute`, or past the last, leaves the river.
@@ -178,6 +214,7 @@ pub spec fn Model.agrees_with(self, other: Model, count: Int, until: Int) -> Boo
           and (minute >= until
             or (@plans[index].flow_in(minute) == other.plans[index].flow_in(minute)
               and @inflows[index].flow_in(minute) == other.inflows[index].flow_in(minute)
+              and @losses[index].flow_in(minute) == other.losses[index].flow_in(minute)
               and @setting(index, minute) == other.setting(index, minute)))
       }
     }

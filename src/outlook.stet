@@ -81,7 +81,7 @@ pub fn of_each_dam(river: Watch) -> List<Outlook> {
   outlooks
 }
 
-// Returns each dam's passages, if `plans` are followed from now on.
+// Returns each dam's passages, if `plans` are followed from now on, as far as outages allow.
 fn project(river: Watch, plans: [Schedule]) -> List<List<Passage>> {
   spec model = projection(river, plans)
   spec now = river.present.minute
@@ -95,9 +95,12 @@ fn project(river: Watch, plans: [Schedule]) -> List<List<Passage>> {
       and state.matches(model)
       and are_passages(by_dam, model, now, minute)
 
-    conditions = List.filled_by(plans.size, index => Conditions {
-      side_inflow: river.observed.inflows[index].at(minute),
-      gates: Gates { turbine: plans[index].at(minute) },
+    conditions = List.filled_by(plans.size, index => {
+      lost = river.observed.losses[index].at(minute)
+      Conditions {
+        side_inflow: river.observed.inflows[index].at(minute),
+        gates: Gates { turbine: river.chain.dams[index].limits.cut(plans[index].at(minute), lost) },
+      }
     })
 
     prove are_given(conditions, model, minute)

@@ -1,4 +1,4 @@
-import ./fixtures { cumec, metre, observing, steady_watch }
+import ./fixtures { cumec, metre, observing, steady_watch, take_out }
 
 fn alert_at(river: Watch, index: Size) -> Alert? {
   of_each_dam(river)[index].alert(river.chain.dams[index].limits)
@@ -22,6 +22,16 @@ test "a balanced river needs nothing" {
 test "the projection is what then happens" {
   var river = before_a_wave()
   projected = of_each_dam(river)[1].passages
+  river.advance_to(1000)
+  expect river.past[1] == projected[640..1000]
+}
+
+test "so it is with turbines out, at the dam and above it" {
+  var river = before_a_wave()
+  take_out(edit river, 0, 700, 800, 120)
+  take_out(edit river, 1, 650, 750, 130)
+  projected = of_each_dam(river)[1].passages
+  expect projected[700].turbine == 20 * cumec and projected[800].inflow == 80 * cumec
   river.advance_to(1000)
   expect river.past[1] == projected[640..1000]
 }

@@ -2,6 +2,7 @@
 import ./flow_file
 import ./gauges
 import ./river
+import ./schedule { Schedule }
 import ./watch { Observed, Watch }
 
 const river_json: Str = embed "../sample/river.json"
@@ -18,6 +19,7 @@ pub fn watch_sample() -> Watch {
   observed = Observed {
     inflows: flow_file.parse_inflows(inflows_csv, chain).schedules,
     gauges: gauges.parse(readings_csv, chain).gauges,
+    losses: List.filled(chain.dams.size, Schedule.steady(0)),
   }
 
   Watch.new(chain, plans, observed, chain.start + minutes_in)

@@ -85,47 +85,51 @@ pub spec fn are_given(conditions: [Conditions], model: Model, minute: Int) -> Bo
   }
 }
 
-// The river at its start, when it already carries what `plans` released before that.
-pub fn Valley.new(chain: River, plans: [Schedule]) -> Valley {
-  require plans.size == chain.dams.size
+// The river at its start, when it already carries what the cut plans released before that.
+pub fn Valley.new(chain: River, plans: [Schedule], losses: [Schedule]) -> Valley {
+  require plans.size == chain.dams.size and losses.size == chain.dams.size
   claim result.minute == chain.start
   claim every model: Model {
-    if model.is_complete() and model.chain == chain and model.plans == plans {
+    if model.is_complete()
+        and model.chain == chain
+        and model.plans == plans
+        and model.losses == losses {
       result.estimates(model)
     }
   }
 
   var stretches = List<Stretch>()
   for index, each in chain.dams {
-    invariant stretches.size == index
-      and every at, stretch in stretches { stretch.begins(chain.dams[at], plans[at], chain.start) }
+    invariant stretches.size == index and every at, stretch in stretches {
+      stretch.begins(chain.dams[at], plans[at], losses[at], chain.start)
+    }
 
-    stretches.push(Stretch.new(each, plans[index], chain.start))
+    stretches.push(Stretch.new(each, plans[index], losses[index], chain.start))
   }
 
   entered = stretches.sum(each => each.stored + each.below.arrivals.sum())
   Valley { minute: chain.start, stretches, entered }
 }
 
-spec fn Stretch.begins(self, site: Dam, plan: Schedule, start: Int) -> Bool {
+spec fn Stretch.begins(self, site: Dam, plan: Schedule, losses: Schedule, start: Int) -> Bool {
   @limits == site.limits
     and @stored == site.opening
     and @below.course == site.course
     and every delay, water in @below.arrivals {
-      water == planned_wave(site.course, plan, start - site.course.longest(), start, delay)
+      water == planned_wave(site, plan, losses, start - site.course.longest(), start, delay)
     }
 }
 
-fn Stretch.new(site: Dam, plan: Schedule, start: Minute) -> Stretch {
-  claim result.begins(site, plan, start)
+fn Stretch.new(site: Dam, plan: Schedule, losses: Schedule, start: Minute) -> Stretch {
+  claim result.begins(site, plan, losses, start)
 
   var below = Reach.new(site.course)
   for minute in start - site.course.longest()..start {
     invariant below.course == site.course and every delay, water in below.arrivals {
-      water == planned_wave(site.course, plan, start - site.course.longest(), minute, delay)
+      water == planned_wave(site, plan, losses, start - site.course.longest(), minute, delay)
     }
 
-    _ = below.carry(plan.at(minute))
+    _ = below.carry(site.limits.cut(plan.at(minute), losses.at(minute)))
   }
 
   Stretch { limits: site.limits, stored: site.opening, below }

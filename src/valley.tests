@@ -1,7 +1,7 @@
 import ./fixtures { cumec, metre, two_dams }
 
 fn valley_after(plan: Flow) -> Valley {
-  Valley.new(two_dams(), [Schedule.steady(plan), Schedule.steady(plan)])
+  Valley.new(two_dams(), [Schedule.steady(plan), Schedule.steady(plan)], fixtures.no_losses(2))
 }
 
 fn releasing(top: Flow, foot: Flow) -> List<Conditions> {

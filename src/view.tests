@@ -1,5 +1,5 @@
 // A Session runs the view with no terminal.
-import ./fixtures { app_for, observing, row_at, steady_watch }
+import ./fixtures { app_for, no_losses, observing, row_at, steady_watch }
 import ./flow_file
 import ./gauges { Gauge }
 import ./river
@@ -138,6 +138,7 @@ test "rivers at the ends of every range can be shown and replanned" {
   observed = Observed {
     inflows: List.filled(2, Schedule.steady(units.flow_of(1_000_000))),
     gauges: List.filled(2, Gauge.silent()),
+    losses: no_losses(2),
   }
 
   var state =
@@ -180,6 +181,7 @@ fn Setup.open(self, minute: Size = 10) -> App {
   observed = Observed {
     inflows: flow_file.parse_inflows(monday_csv("time,dam,flow", @inflows), chain).schedules,
     gauges: gauges.parse(monday_csv("time,dam,level,turbine,spill", @readings), chain).gauges,
+    losses: no_losses(chain.dams.size),
   }
 
   plans = flow_file.first_plans(monday_csv("time,dam,flow", plan), chain)
@@ -391,6 +393,7 @@ fn pressed_dam(min_flow: units.Cumecs, capacity: units.Cumecs, is_flooding: Bool
   observed = Observed {
     inflows: [Schedule.steady(inflow * fixtures.cumec)],
     gauges: [Gauge.silent()],
+    losses: no_losses(1),
   }
 
   app_for(Watch.new(chain, [Schedule.steady(units.flow_of(plan))], observed, 0))
@@ -649,6 +652,7 @@ test "the warning fits in 80 columns, whatever the dam's name and flows" {
   observed = Observed {
     inflows: [Schedule.steady(0)],
     gauges: gauges.parse(readings, chain).gauges,
+    losses: no_losses(1),
   }
 
   var state = app_for(Watch.new(chain, [Schedule.steady(units.flow_of(100_000.001))], observed, 0))

@@ -13,11 +13,11 @@ import ./valley { Conditions, Valley, are_given, matches_both }
 // How many minutes of the past are kept for the screen.
 pub const look_back = 6 * 60
 
-// What's known about the river from outside, for each dam.
-pub data Observed { inflows: List<Schedule>, gauges: List<Gauge> }
+// What's known about the river from outside, for each dam. `losses` is the capacity that's out.
+pub data Observed { inflows: List<Schedule>, gauges: List<Gauge>, losses: List<Schedule> }
 
 pub spec fn Observed.model(self, chain: River, plans: [Schedule]) -> Model {
-  Model { chain, plans, inflows: @inflows, gauges: @gauges }
+  Model { chain, plans, inflows: @inflows, gauges: @gauges, losses: @losses }
 }
 
 // `settled` is the river `look_back` minutes ago, or at its start if that's later, and `past` has
@@ -44,14 +44,22 @@ pub type Watch {
     }
   }
 
-  // The river never runs backwards. Only news of an inflow or a reading revises what was released,
-  // however long ago.
+  // The river never runs backwards. Only news of an inflow, a reading or an outage that has begun
+  // revises what was released, however long ago.
   claim every method {
     @chain == old @chain and @present.minute >= old @present.minute
   }
   claim every method {
-    if @observed == old @observed { @keeps_releases_of(old self) }
+    if @observed.differs_only_in_outages_from(old @observed, old @present.minute) {
+      @keeps_releases_of(old self)
+    }
   }
+
+pub spec fn Observed.differs_only_in_outages_from(self, other: Observed, now: Int) -> Bool {
+  @inflows == other.inflows
+    and @gauges == other.gauges
+    and same_plans_before(@losses, other.losses, now)
+}
 
 pub spec fn Watch.keeps_releases_of(self, earlier: Watch) -> Bool {
   every index in 0..@chain.dams.size {
@@ -248,7 +256,7 @@ fn opening(chain: River, plans: [Schedule], observed: Observed) -> Valley {
   proved require observed.model(chain, plans).is_complete()
   claim result.matches(observed.model(chain, plans)) and result.minute == chain.start
 
-  var state = Valley.new(chain, plans)
+  var state = Valley.new(chain, plans, observed.losses)
   believe_levels(edit state, observed)
   state
 }
@@ -270,7 +278,13 @@ fn follow(
   minute = state.minute
   conditions = List.filled_by(plans.size, index => Conditions {
     side_inflow: observed.inflows[index].at(minute),
-    gates: likely_gates(observed.gauges[index], plans[index], chain.dams[index].limits, minute),
+    gates: likely_gates(
+      observed.gauges[index],
+      plans[index],
+      observed.losses[index],
+      chain.dams[index].limits,
+      minute,
+    ),
   })
 
   prove are_given(conditions, model, minute)
@@ -279,11 +293,24 @@ fn follow(
   passages
 }
 
-// Between readings, the turbines are taken to move as the plan does, from where they were measured.
-// Otherwise a dam that acted on time would seem to spill until its gauge next reported.
-fn likely_gates(gauge: Gauge, plan: Schedule, limits: Limits, minute: Minute) -> Gates {
-  (taken, measured) = gauge.gates_at(minute) else return Gates { turbine: plan.at(minute) }
-  moved = measured.turbine + plan.at(minute) - plan.at(taken)
+// Between readings, the turbines are taken to move as the cut plan does, from where they were
+// measured. Otherwise a dam that acted on time would seem to spill until its gauge next reported.
+fn likely_gates(
+  gauge: Gauge,
+  plan: Schedule,
+  losses: Schedule,
+  limits: Limits,
+  minute: Minute,
+) -> Gates {
+  planned = plan.at(minute)
+  cut = limits.cut(planned, losses.at(minute))
+  (taken, measured) = gauge.gates_at(minute) else return Gates { turbine: cut }
+  lost_then = losses.at(taken)
+  offset = measured.turbine - limits.cut(plan.at(taken), lost_then)
+
+  // At a dam that was gauged under its plan, a new outage would otherwise cut the minimum flow.
+  least = min(limits.cut(planned, lost_then) + offset, limits.min_flow)
+  moved = max(cut + offset, least)
   Gates { ..measured, turbine: moved.clamp(0, max(limits.capacity, measured.turbine)) }
 }
 
@@ -321,12 +348,15 @@ fn believe_levels(edit state: Valley, observed: Observed) {
 }
 
 fn Observed.is_of(self, chain: River) -> Bool {
-  @inflows.size == chain.dams.size and @gauges.size == chain.dams.size
+  @inflows.size == chain.dams.size
+    and @gauges.size == chain.dams.size
+    and @losses.size == chain.dams.size
 }
 
 fn Observed.agrees_through(self, other: Observed, minute: Minute) -> Bool {
   every index in 0..@gauges.size {
     @gauges[index].agrees_through(other.gauges[index], minute)
       and @inflows[index].agrees_before(other.inflows[index], minute)
+      and @losses[index].agrees_before(other.losses[index], minute)
   }
 }

@@ -1,4 +1,4 @@
-import ./fixtures { cumec, metre, observing, row_at, steady_watch, two_dams }
+import ./fixtures { cumec, metre, observing, row_at, steady_watch, take_out, two_dams }
 
 fn Watch.held(self) -> List<Int> { @present.stretches.map(each => each.stored) }
 
@@ -54,11 +54,78 @@ test "water that's on its way arrives though the plan is cut" {
   expect watch.held() == [50 * metre, 7 * metre]
 }
 
+fn Watch.top_flows(self) -> List<Int> { @past[0].map(passage => passage.turbine / cumec) }
+
+test "a dam lets out its plan or what's left, and never spills the minimum flow" {
+  (lost, released) = each((50, 100), (100, 100), (160, 40), (190, 10), (1000, 10))
+  var watch = steady_watch(inflow: 100, top: 100, foot: 100)
+  take_out(edit watch, 0, 1, 3, lost)
+  watch.advance_to(4)
+  expect watch.top_flows() == [100, released, released, 100]
+  expect watch.past[0].all(passage => passage.spill == 0)
+  expect watch.plans[0] == Schedule.steady(100 * cumec)
+}
+
+test "an outage counts however late it's entered, until it's withdrawn" {
+  var watch = steady_watch(inflow: 100, top: 100, foot: 100)
+  watch.advance_to(1000)
+  (before, from) = (watch, each(0, 520, 521, 639, 640, 880))
+  take_out(edit watch, 0, from, from + 120, 150)
+  expect watch.held()[0] == 51 * metre
+  watch.observe(before.observed)
+  expect watch == before
+}
+
+test "an outage from before the start cuts what's in transit then" {
+  var watch = steady_watch(inflow: 100, top: 100, foot: 100)
+  take_out(edit watch, 0, -100, 0, 150)
+  expect watch.present.in_transit() == metre / 2
+}
+
+test "an outage that lies ahead alters no water that's released" {
+  var watch = steady_watch(inflow: 100, top: 100, foot: 100)
+  watch.observe(observing(100, row_at(990, "Top,,120,")))
+  watch.advance_to(1000)
+  before = watch
+  take_out(edit watch, 0, 1000, 2000, 200)
+  expect watch.present == before.present and watch.past == before.past
+}
+
+// Top's flows in three minutes with these losses, on a plan of 100. It's gauged in the first.
+fn flows_after_reading(measured: Int, losses: [Int]) -> List<Int> {
+  var watch = steady_watch(inflow: 100, top: 100, foot: 100)
+  watch.observe(observing(100, row_at(0, "Top,,{measured},")))
+  for minute, lost in losses { take_out(edit watch, 0, minute, minute + 1, lost) }
+  watch.advance_to(3)
+  watch.top_flows()
+}
+
+test "a measured flow is believed even above what's left, and moves as the cut plan does" {
+  expect flows_after_reading(90, [0, 160, 0]) == [90, 30, 90]
+  expect flows_after_reading(120, [0, 160, 0]) == [120, 60, 120]
+  expect flows_after_reading(100, [160, 160, 0]) == [100, 100, 160]
+}
+
+test "an outage doesn't take a measured flow under the minimum, or raise one that's under it" {
+  expect flows_after_reading(80, [0, 200, 0]) == [80, 10, 80]
+  expect flows_after_reading(20, [160, 200, 160]) == [20, 10, 20]
+  expect flows_after_reading(4, [0, 200, 0]) == [4, 4, 4]
+  expect flows_after_reading(0, [200, 200, 0]) == [0, 0, 90]
+}
+
+test "a kept plan that's above the capacity is cut only during an outage" {
+  var watch = steady_watch(inflow: 100, top: 250, foot: 100)
+  take_out(edit watch, 0, 1, 2, 1)
+  watch.advance_to(3)
+  expect watch.top_flows() == [250, 199, 250]
+}
+
 type Event =
   | wait(u8)
   | replan(is_top: Bool, offset: i8, flow: u8)
   | reading(age: u8, level: u8, flow: u8)
   | forecast(age: u8, flow: u8)
+  | outage(offset: i8, lost: u8)
 
 test "whatever happens, a restart finds the same river" (events: [Event]) {
   var watch = steady_watch(inflow: 100, top: 100, foot: 100), rows = ""
@@ -80,10 +147,14 @@ test "whatever happens, a restart finds the same river" (events: [Event]) {
       :forecast(age, flow) => {
         observed.inflows[0].set_from(watch.now() - 2 * Int(age), Int(flow) * cumec)
       }
+      :outage(offset, lost) => {
+        observed.losses[0].set_from(watch.now() + 4 * Int(offset), Int(lost) * cumec)
+      }
     }
 
     watch.observe(observed)
     if event is :replan(_, _, _) { expect watch.present == before }
+    if event is :outage(offset, _) and offset >= 0 { expect watch.present == before }
   }
 
   expect Watch.new(two_dams(), watch.plans, watch.observed, watch.now()) == watch
