@@ -1,7 +1,12 @@
 const limits = Limits { lower: 6, upper: 16, min_flow: 2, capacity: 5 }
 
 fn flows_for(stored: Litres, inflows: [Litres], plan: Flow) -> List<Flow> {
-  advise(limits, stored, inflows, List.filled(inflows.size, plan)).map(minute => minute.flow)
+  flows_with(List.filled(inflows.size, limits.capacity), stored, inflows, plan)
+}
+
+fn flows_with(left: [Flow], stored: Litres, inflows: [Litres], plan: Flow) -> List<Flow> {
+  advise(limits, stored, inflows, left, left.map(most => min(plan, most)))
+    .map(minute => minute.flow)
 }
 
 test "a plan that stays within the limits is left alone" {
@@ -32,6 +37,11 @@ test "a reservoir over its upper limit is brought back at once" {
   expect flows_for(20, [2, 2, 2], plan: 2) == [5, 3, 2]
 }
 
+test "room is made before an outage, and with what it leaves" {
+  expect flows_with([5, 5, 5, 2, 2], 16, [4, 4, 4, 4, 3], plan: 4) == [5, 5, 5, 2, 2]
+  expect flows_with([5, 5, 3, 3, 5], 16, [2, 2, 2, 5, 2], plan: 2) == [2, 3, 3, 3, 2]
+}
+
 // What follows is a model that tries every possible schedule, and knows nothing of bands.
 
 type SmallInflow = Int where 0 <= it <= 11
@@ -49,10 +59,15 @@ fn after_minute(stored: Int, inflow: Int, flow: Int) -> (Int, Harm) {
 }
 
 // Returns the least harm that's possible when the first minutes have the flows `fixed`.
-fn least_harm(stored: Int, inflows: [Litres], fixed: [Flow]) -> Harm {
+fn least_harm(stored: Int, inflows: [Litres], left: [Flow], fixed: [Flow]) -> Harm {
   var from_here: List<Harm> = List.filled(17, (0, 0))
   for at, inflow in reverse inflows {
-    choices: List<Int> = if at < fixed.size { [fixed[at]] } else { [2, 3, 4, 5] }
+    choices: List<Int> = if at < fixed.size {
+      [fixed[at]]
+    } else {
+      [2, 3, 4, 5].filter(flow => flow <= left[at])
+    }
+
     from_here = List.filled_by(
       17,
       held => choices
@@ -70,19 +85,22 @@ fn least_harm(stored: Int, inflows: [Litres], fixed: [Flow]) -> Harm {
 
 test "no schedule does less harm, and no change could wait" (
   stored: SmallStore,
-  minutes: [(SmallInflow, SmallPlan)],
+  minutes: [(SmallInflow, SmallPlan, SmallPlan)],
+  has_outages: Bool,
 ) {
   inflows: List<Litres> = minutes.first_items(30).map(minute => minute.0)
-  planned: List<Flow> = minutes.first_items(30).map(minute => minute.1)
-  flows = advise(limits, stored, inflows, planned).map(minute => minute.flow)
-  least = least_harm(stored, inflows, [])
-  expect least_harm(stored, inflows, flows) == least
+  left: List<Flow> = minutes.first_items(30).map(minute => if has_outages { minute.2 } else { 5 })
+  planned: List<Flow> = List.filled_by(left.size, at => min(minutes[at].1, left[at]))
+  advised = advise(limits, stored, inflows, left, planned)
+  flows = advised.map(minute => minute.flow)
+  least = least_harm(stored, inflows, left, [])
+  expect least_harm(stored, inflows, left, flows) == least
 
   for at in 0..flows.size {
     if flows[at] == planned[at] { continue }
 
     // An empty reservoir is as empty whatever is asked of it.
-    is_empty = advise(limits, stored, inflows, planned)[at].passage.stored == 0
-    expect is_empty or least_harm(stored, inflows, flows[..at] + [planned[at]]) > least
+    is_empty = advised[at].passage.stored == 0
+    expect is_empty or least_harm(stored, inflows, left, flows[..at] + [planned[at]]) > least
   }
 }

@@ -1,4 +1,4 @@
-import ./fixtures { app_for, cumec, steady_watch }
+import ./fixtures { app_for, cumec, steady_watch, take_out }
 
 fn App.top_plan_at(self, minutes: [Minute]) -> List<Int> {
   minutes.map(minute => @river.plans[0].at(minute) / cumec)
@@ -67,6 +67,12 @@ test "a file of tomorrow's rows leaves today's plan, and the other dams" {
   expect state.river.plans[1] == Schedule.steady(50 * cumec) and state.offer is none
 }
 
+fn is_foot_harmed(state: App) -> Bool {
+  (state.river.past[1] + state.outlooks[1].passages).any(passage => {
+    passage.spill > 0 or passage.stored < state.river.chain.dams[1].limits.lower
+  })
+}
+
 // The proof of the countdown is about one outlook. This lets the clock run to its end.
 test "advice that's taken in the countdown's last minute averts all harm, and in the next it can't" {
   (from, minutes, flow, late) = (each(0, 301), each(300, 419), each(10, 193), each(0, 1))
@@ -80,11 +86,26 @@ test "advice that's taken in the countdown's last minute averts all harm, and in
 
   state.set_clock(state.clock + state.time_until(alert.due) + 59s + 1s * late)
   state.carry_out(:take_advice)
-  is_harmed = (state.river.past[1] + state.outlooks[1].passages).any(passage => {
-    passage.spill > 0 or passage.stored < limits.lower
-  })
+  expect is_foot_harmed(state) == (late == 1)
+}
 
-  expect is_harmed == (late == 1)
+test "so it is when room has to be made before an outage, or water held back for one above" {
+  (index, from, minutes, late) = (each(0, 1), each(700, 1001), each(400, 519), each(0, 1))
+  var river = steady_watch(inflow: 100, top: 100, foot: 100)
+  take_out(edit river, index, from, from + minutes, each(173, 200))
+  limits = river.chain.dams[1].limits
+  var state = app_for(river)
+  state.move_selection(1)
+  alert = state.outlooks[1].alert(limits) else panic("Foot can't stay on its plan")
+  expect if index == 1 {
+    alert.kind is :generate and alert.due < from
+  } else {
+    alert.kind is :hold_back
+  }
+
+  state.set_clock(state.clock + state.time_until(alert.due) + 59s + 1s * late)
+  state.carry_out(:take_advice)
+  expect is_foot_harmed(state) == (late == 1)
 }
 
 test "undoing every change leaves all that's saved as it was" (requests: [Request]) {

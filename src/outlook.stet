@@ -9,9 +9,15 @@ import ./watch { Watch, are_passages }
 
 pub const look_ahead = 48 * 60
 
-// Each list has an item for each minute. `passages` is what happens if every dam keeps to its plan,
-// and `advised` is what happens if this one takes its advice and the others don't.
-pub data Outlook { planned: List<Flow>, passages: List<Passage>, advised: List<Advised> }
+// Each list has an item for each minute. `left` is the capacity that outages leave, and `planned`
+// is the plan as they cut it. `passages` is what happens if every dam keeps to its cut plan, and
+// `advised` is what happens if this one takes its advice and the others don't.
+pub data Outlook {
+  left: List<Flow>,
+  planned: List<Flow>,
+  passages: List<Passage>,
+  advised: List<Advised>,
+}
 
 // The first two are things to do, and the others are things that will happen.
 pub type Kind = generate | hold_back | spill | run_low
@@ -36,8 +42,8 @@ pub spec fn projection(river: Watch, plans: [Schedule]) -> Model {
   Model { ..river.model(), plans, projects_from: river.present.minute }
 }
 
-// Whether each dam has an outlook that's about its own limits, level, plan and inflow as they are
-// now.
+// Whether each dam has an outlook that's about its own limits, level, plan, outages and inflow as
+// they are now.
 pub spec fn are_current(outlooks: [Outlook], river: Watch) -> Bool {
   outlooks.size == river.chain.dams.size
     and every index, ahead in outlooks { ahead.is_of(river, index) }
@@ -49,7 +55,8 @@ spec fn Outlook.is_of(self, river: Watch, index: Int) -> Bool {
     and now + look_ahead <= Int.max_value()
     and @planned.size == look_ahead
     and @passages.size == look_ahead
-    and (every at, flow in @planned { flow == river.plans[index].flow_in(now + at) })
+    and (every at, flow in @left { flow == river.model().left(index, now + at) })
+    and (every at, flow in @planned { flow == river.model().cut_plan(index, now + at) })
     and (every at, passage in @passages {
       Outcome.of(passage) == projection(river, river.plans).outcome(index, now + at)
     })
@@ -57,6 +64,7 @@ spec fn Outlook.is_of(self, river: Watch, index: Int) -> Bool {
       river.chain.dams[index].limits,
       river.present.stretches[index].stored,
       @inflows(),
+      @left,
       @planned,
       @advised,
     )
@@ -72,10 +80,15 @@ pub fn of_each_dam(river: Watch) -> List<Outlook> {
     invariant outlooks.size == index and every at, ahead in outlooks { ahead.is_of(river, at) }
 
     stretch = river.present.stretches[index]
-    planned = river.plans[index].flows(river.now(), look_ahead)
+    losses = river.observed.losses[index].flows(river.now(), look_ahead)
+    left = losses.map(lost => stretch.limits.left(lost))
+    planned = List.filled_by(look_ahead, at => {
+      stretch.limits.cut(river.plans[index].at(river.now() + at), losses[at])
+    })
+
     inflows = passages.map(passage => passage.inflow)
-    advised = advice.advise(stretch.limits, stretch.stored, inflows, planned)
-    outlooks.push(Outlook { planned, passages, advised })
+    advised = advice.advise(stretch.limits, stretch.stored, inflows, left, planned)
+    outlooks.push(Outlook { left, planned, passages, advised })
   }
 
   outlooks
@@ -294,9 +307,9 @@ pub spec fn Outlook.is_on_plan(self, stored: Int, path: [Int], count: Int) -> Bo
   }
 }
 
-// `path` is any way of running a dam that stays within its limits. If there is one, the countdown
-// is to something to do. Keeping to the plan until it ends still leaves a way, which is the advice,
-// and keeping to the plan for a minute more leaves none.
+// `path` is any way of running a dam that stays within its limits, with the turbines that are left.
+// If there is one, the countdown is to something to do. Keeping to the cut plan until it ends still
+// leaves a way, which is the advice, and keeping to that for a minute more leaves none.
 pub proof fn countdown_is_right(river: Watch, outlooks: [Outlook], index: Size, path: [Int]) {
   require are_current(outlooks, river) and index < outlooks.size
 
@@ -304,7 +317,7 @@ pub proof fn countdown_is_right(river: Watch, outlooks: [Outlook], index: Size, 
   spec limits = river.chain.dams[index].limits
   spec stored = river.present.stretches[index].stored
 
-  require advice.is_safe_from_start(limits, stored, ahead.inflows(), path)
+  require advice.is_safe_from_start(limits, stored, ahead.inflows(), ahead.left, path)
 
   spec deadline = ahead.alert(limits)
   claim every minute in ahead.advised { advice.is_harmless(limits, minute.passage) }

@@ -86,7 +86,7 @@ test "a move ends where the advice rejoins the plan or crosses it" {
   passage = Passage { inflow: 0, turbine: 0, spill: 0, stored: 0 }
   flows: List<Flow> = [5, 7, 9, 6, 5, 8, 1, 4]
   advised = flows.map(flow => Advised { flow, passage })
-  expect Outlook { planned: List.filled(8, 5), passages: [], advised }.moves() == [
+  expect Outlook { left: [], planned: List.filled(8, 5), passages: [], advised }.moves() == [
     Move { is_more: true, from: 1, until: 4, furthest: 9, volume: 7 },
     Move { is_more: true, from: 5, until: 6, furthest: 8, volume: 3 },
     Move { is_more: false, from: 6, until: 8, furthest: 1, volume: 5 },

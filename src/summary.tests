@@ -1,4 +1,4 @@
-import ./fixtures { app_for, cumec, observing, row_at, steady_watch }
+import ./fixtures { app_for, cumec, observing, row_at, steady_watch, take_out }
 import ./watch { Watch }
 
 fn said_of(river: Watch, index: Size) -> List<Text> {
@@ -48,6 +48,19 @@ test "making room warns of the spill that it sends on" {
   observed.inflows[0].set_from(46 * 60, 500 * cumec)
   river.observe(observed)
   expect said_of(river, 0)[3] == "But Foot would then spill from Fri 21:00, unless it acts too."
+}
+
+test "that warning allows for an outage below" {
+  var river = steady_watch(inflow: 100, top: 100, foot: 100)
+  var observed = observing(100, row_at(0, "Top,90,,"))
+  observed.inflows[0].set_from(47 * 60, 300 * cumec)
+  river.observe(observed)
+  expect said_of(river, 0).size == 3
+
+  // This just fills Foot, so it has no room for the water that Top's advice sends an hour sooner.
+  take_out(edit river, 1, 0, 300, 130)
+  expect said_of(river, 1)[0].ends_with("from Fri 23:40.")
+  expect said_of(river, 0)[3] == "But Foot would then spill from Fri 22:40, unless it acts too."
 }
 
 test "a reservoir that's found over its limit isn't called within it" {

@@ -2,6 +2,7 @@
 import ./fixtures { app_for, no_losses, observing, row_at, steady_watch }
 import ./flow_file
 import ./gauges { Gauge }
+import ./outages
 import ./river
 import ./sample
 import ./schedule { Schedule }
@@ -149,19 +150,24 @@ test "rivers at the ends of every range can be shown and replanned" {
 
 // Dams called A, B and so on, with limits of 2 and 8 m, on a Monday. A metre holds 1 hm³, and water
 // takes no time from one to the next. Each dam has the times and flows of a plan, and a row of
-// readings or inflows begins with its time of day.
+// readings or inflows begins with its time of day. Rows of outages are whole.
 data Setup {
   plans: List<List<(Text, Int)>> = [balanced],
   readings: List<Text> = [],
   inflows: List<Text> = ["00:00,A,100"],
+  outage_rows: List<Text> = [],
   shape: Text = "[[0, 0], [10, 10]]",
-  start_level: Int = 5,
+  start_level: F64 = 5.0,
 }
 
 fn letter(index: Size) -> Text { "ABCDEFGH"[index..index + 1] }
 
 fn monday_csv(header: Str, rows: [Text]) -> Text {
   "{header}\n" + rows.map(row => "2027-04-12T{row[..5]}:00Z{row[5..]}\n").join("")
+}
+
+fn losses_of(rows: [Text], chain: river.River) -> List<Schedule> {
+  outages.parse("from,until,dam,lost\n{rows.join("\n")}", chain).losses
 }
 
 // Returns the river at 00:10, or at another minute of its first day.
@@ -181,7 +187,7 @@ fn Setup.open(self, minute: Size = 10) -> App {
   observed = Observed {
     inflows: flow_file.parse_inflows(monday_csv("time,dam,flow", @inflows), chain).schedules,
     gauges: gauges.parse(monday_csv("time,dam,level,turbine,spill", @readings), chain).gauges,
-    losses: no_losses(chain.dams.size),
+    losses: losses_of(@outage_rows, chain),
   }
 
   plans = flow_file.first_plans(monday_csv("time,dam,flow", plan), chain)
@@ -749,7 +755,7 @@ test "the screen asks for a check just while the latest level is fresh and outsi
 // A dam that's full and spilling at 00:10, and whose turbines are flat out until `eases`.
 fn spilling_until_two(eases: Str) -> App {
   plan: List<(Text, Int)> = [("00:00", 200), (eases, 100)]
-  Setup { start_level: 8, inflows: ["00:00,A,300", "02:00,A,100"], plans: [plan] }.open()
+  Setup { start_level: 8.0, inflows: ["00:00,A,300", "02:00,A,100"], plans: [plan] }.open()
 }
 
 test "a dam that's spilling counts down to its deadline, and still shows the spill" {
@@ -829,4 +835,95 @@ test "no notice about the present hides a deadline, its own dam's or another's" 
 fn deadline_words(state: App, first: outlook.Move?) -> Text? {
   move = try first
   "{if move.is_more { "GENERATE" } else { "HOLD BACK" }} {words.countdown(state.time_until(move.from))}"
+}
+
+// A row of outages.csv, with times on the first day. `until` may be blank.
+fn outage(from: Str, until: Str, cells: Str) -> Text {
+  [from, until].map(time => if time == "" { "" } else { "2027-04-12T{time}:00Z" }).join(",")
+    + ",{cells}"
+}
+
+// This leaves 40.
+const the_outage = "2027-04-12T02:00:00Z,2027-04-12T08:00:00Z,A,160"
+
+// Gives a river that's being followed another version of outages.csv.
+fn enter_outages(edit state: App, rows: [Text]) {
+  state.observe(Observed { ..state.river.observed, losses: losses_of(rows, state.river.chain) })
+}
+
+// The selected dam's level, and all that comes after its bar.
+fn figures(edit state: App) -> Text {
+  (start, rest) = selected_row(edit state).cut_text("▕")
+  "{start.words().last() else ""} {rest?.split_text("▏").last()?.words().list().join(" ") else ""}"
+}
+
+test "a cut that does no harm gets no countdown, and the Plan column gives it" {
+  var state = Setup { outage_rows: [the_outage] }.open()
+  expect figures(edit state) == "~5.00 100 100 100 within limits"
+  wait_until(edit state, 2h)
+  expect figures(edit state) == "~5.00 100 100 40 within limits"
+  wait_until(edit state, 8h)
+  expect figures(edit state) == "~6.30 100 40 100 within limits"
+}
+
+test "advice makes room before an outage" {
+  var state = Setup { start_level: 7.28, outage_rows: [the_outage] }.open()
+  text = screen(edit state)
+  expect text.contains("As planned, it spills 0.58 hm³ from Mon 05:20.")
+  expect text.contains("By Mon 00:24, generate up to 200 m³/s: 0.58 hm³ more by Mon 02:00.")
+  expect selected_row(edit state).contains("GENERATE in 0:14:00")
+  expect selected_row(edit state, "a").contains("within limits")
+}
+
+fn overlapping_outages() -> App {
+  Setup {
+    outage_rows: [outage("02:00", "08:00", "A,120"), outage("04:00", "06:00", "A,120")],
+  }.open()
+}
+
+test "overlapping losses leave the minimum flow, which isn't a spill" {
+  var state = overlapping_outages()
+  wait_until(edit state, 4h)
+  expect figures(edit state) == "~5.14 100 80 10 within limits"
+  wait_until(edit state, 8h)
+  expect figures(edit state).starts_with("~5.94 ") and outlook.spilled(state.river.past[0]) == 0
+}
+
+// A has the outage, and is an hour above B, which is near its lower limit.
+fn below_an_outage() -> App {
+  followed = Setup { plans: [balanced, balanced], outage_rows: [the_outage] }.open().river
+  var chain = copy followed.chain
+  chain.dams[0].course.travel = 60
+  chain.dams[1].opening = 2_720_000_000
+  plans = flow_file.first_plans(
+    "time,dam,flow\n2027-04-11T23:00:00Z,A,100\n2027-04-12T00:00:00Z,B,100",
+    chain,
+  )
+  app_for(Watch.new(chain, plans, followed.observed, followed.now()))
+}
+
+test "an outage makes the dam below hold back" {
+  var state = below_an_outage()
+  expect selected_row(edit state).contains("within limits")
+  expect selected_row(edit state, down).contains("HOLD BACK in 6:10:00")
+  expect screen(edit state)
+    .contains("By Mon 06:20, hold back to 40 m³/s: 0.58 hm³ less by Mon 09:00.")
+}
+
+fn sample_with_outage() -> App {
+  var state = app_for(sample.watch_sample())
+  enter_outages(edit state, [outage("14:00", "22:00", "Alder Gorge,70")])
+  state
+}
+
+test "an outage brings the sample's deadline forward, at that dam alone" {
+  var state = sample_with_outage(), without = app_for(sample.watch_sample())
+  (text, before) = (screen(edit state, down), screen(edit without, down))
+  expect line_with(text, "▸").contains("GENERATE in 5:11:00")
+  expect text.contains("By Mon 11:41, generate up to 210 m³/s: 2.50 hm³ more by Mon 17:00.")
+  for name in ["High Tarn", "Kettle Falls", "Saltford"] {
+    expect line_with(text, name) == line_with(before, name)
+  }
+
+  expect off_plan_lines(text).size == 1 and off_plan_lines(text)[0].starts_with("Kettle Falls")
 }
