@@ -366,9 +366,8 @@ test "a flood reading above the shape is skipped, and the row says to check the 
   })
 }
 
-// Rehearses one dam, paused at 00:10. It was just gauged over its limit, and 100 m³/s flows
-// through.
-fn with_gauged_flood(story: fn(HostProcess)) {
+// One dam, with 100 m³/s flowing through from midnight.
+fn with_one_dam(story: fn()) {
   steady = "time,dam,flow\n2027-04-12T00:00:00Z,A,100\n"
   scenarios.run(main.main, autostart: false, files: [("river/plan.csv", steady)], () => {
     write_file(
@@ -381,10 +380,22 @@ fn with_gauged_flood(story: fn(HostProcess)) {
         """,
     )
     write_file("river/inflows.csv", steady)
+    story()
+  })
+}
+
+fn paused_at(time_of_day: Str) -> HostProcess {
+  program = start_command("river --rehearse 2027-04-12T{time_of_day}:00Z", has_terminal: true)
+  program.type_text(" ")
+  expect shows(program, "paused") and shows(program, "{time_of_day}:")
+  program
+}
+
+// Rehearses that dam, paused at 00:10. It was just gauged over its limit.
+fn with_gauged_flood(story: fn(HostProcess)) {
+  with_one_dam(() => {
     write_file("river/readings.csv", "{readings_header}2027-04-12T00:10:00Z,A,8.5,,\n")
-    program = start_command("river --rehearse 2027-04-12T00:10:00Z", has_terminal: true)
-    program.type_text(" ")
-    expect shows(program, "paused") and shows(program, "00:10:")
+    program = paused_at("00:10")
     story(program)
     quit(program)
   })
@@ -426,5 +437,45 @@ test "a last inflow with no line ending is believed, with a warning until that c
     write_file("river/inflows.csv", cut + "\n")
     expect becomes_true(3s, () => not screen(program).contains("inflows.csv"))
     expect row_of(program).starts_with("8.50 10 ")
+  })
+}
+
+const outages_header = "from,until,dam,lost\n"
+
+test "an outage revises the past, and a bad row gets a warning, or at startup a refusal"
+    with scenarios {
+  with_one_dam(() => {
+    program = paused_at("02:00")
+    expect row_of(program).starts_with("~5.00 ")
+
+    good = "{outages_header}2027-04-12T00:00:00Z,2027-04-12T01:00:00Z,A,160\n"
+    write_file("river/outages.csv", good)
+    expect shows(program, "~5.22")
+
+    write_file("river/outages.csv", "{good}2027-04-12T01:30:00Z,2027-04-12T01:30:00Z,A,160\n")
+    expect shows(program, "outages.csv: line 3: until") and row_of(program).starts_with("~5.22 ")
+    quit(program)
+    expect refusal_of("river --rehearse 2027-04-12T02:00:00Z")
+      .contains("outages.csv: line 3: until")
+  })
+}
+
+test "an outage isn't kept as the plan, even by a restart, so withdrawing it undoes the cut"
+    with scenarios {
+  with_river(() => {
+    var program = start()
+    saved = scenarios.read_file("river/kept-plan.json")
+    write_file("river/outages.csv", outages_header + row_at(this_minute(), ",Top,160"))
+    expect shows(program, "plan 40 ")
+    if each(false, true) {
+      quit(program)
+      program = start()
+      expect shows(program, "plan 40 ")
+    }
+
+    expect scenarios.read_file("river/kept-plan.json") == saved
+    write_file("river/outages.csv", outages_header)
+    expect shows(program, "plan 100 ") and not screen(program).contains("outages.csv")
+    quit(program)
   })
 }

@@ -6,6 +6,7 @@ import ./app { Offer }
 import ./flow_file
 import ./gauges { Gauge }
 import ./kept { Plans }
+import ./outages
 import ./river { Problem, River }
 import ./schedule { Schedule }
 import ./watch { Observed }
@@ -22,6 +23,7 @@ pub type Folder {
   plan: Feed = Feed { name: "plan.csv" },
   inflows: Feed = Feed { name: "inflows.csv" },
   readings: Feed = Feed { name: "readings.csv" },
+  outage_list: Feed = Feed { name: "outages.csv" },
   compared_with: Text = "",
   lock: io.Lock? = none,
   pub readonly is_in_doubt: Bool = false,
@@ -84,13 +86,13 @@ pub fn Folder.keep(edit self, plans: Plans) {
   @is_in_doubt = false
 }
 
-// Reads the inflows and the readings for the first time. Neither file has to be there.
+// Reads the inflows, the readings and the outages for the first time. None of them has to be there.
 pub fn Folder.first_observed(edit self) -> Observed {
   count = @chain.dams.size
   Observed {
     inflows: @new_inflows() else List.filled(count, Schedule.steady(0)),
     gauges: @new_gauges() else List.filled(count, Gauge.silent()),
-    losses: List.filled(count, Schedule.steady(0)),
+    losses: @new_losses() else List.filled(count, Schedule.steady(0)),
   }
 }
 
@@ -107,11 +109,16 @@ pub fn Folder.news(edit self, known: Observed) -> Observed? {
     none
   }
 
-  if inflows is none and measured is none { return none }
+  losses = @new_losses() catch e {
+    @outage_list.warning = e.message
+    none
+  }
+
+  if inflows is none and measured is none and losses is none { return none }
   Observed {
     inflows: inflows else known.inflows,
     gauges: measured else known.gauges,
-    losses: known.losses,
+    losses: losses else known.losses,
   }
 }
 
@@ -137,7 +144,9 @@ pub fn Folder.update_offer(edit self, edit offer: Offer?, loaded: Str) {
 }
 
 pub fn Folder.warnings(self) -> List<Text> {
-  [@plan.warning, @inflows.warning, @readings.warning].filter_map(warning => warning)
+  [@plan.warning, @inflows.warning, @readings.warning, @outage_list.warning].filter_map(
+    warning => warning
+  )
 }
 
 fn Folder.new_inflows(edit self) -> List<Schedule>? {
@@ -147,11 +156,16 @@ fn Folder.new_inflows(edit self) -> List<Schedule>? {
   }
 
   @inflows.accept(parsed.has_rows)
-  if parsed.has_rows and not bytes.ends_with("\n") {
-    @inflows.warning = "{@inflows.name}: its last row has no line ending, so it may be cut short"
-  }
-
+  if parsed.has_rows { @inflows.check_ending(bytes) }
   parsed.schedules
+}
+
+// This file may lose all its rows, since that's how the last outage is withdrawn.
+fn Folder.new_losses(edit self) -> List<Schedule>? {
+  bytes = try @outage_list.changed_contents(@path)
+  parsed = outages.parse(text_of(bytes), @chain) catch e { fail in_file(@outage_list.name, e) }
+  if parsed.has_rows { @outage_list.check_ending(bytes) }
+  parsed.losses
 }
 
 fn Folder.new_gauges(edit self) -> List<Gauge>? {
@@ -179,6 +193,12 @@ fn Feed.accept(edit self, has_rows: Bool) {
   }
 
   @has_rows = has_rows
+}
+
+fn Feed.check_ending(edit self, bytes: [u8]) {
+  if not bytes.ends_with("\n") {
+    @warning = "{@name}: its last row has no line ending, so it may be cut short"
+  }
 }
 
 // Returns the file's bytes, unless it's the same as when it was last read, or was never there.

@@ -8,6 +8,7 @@ table Input | file: Str      | header: Str                    | cells: Str {
   plan      | "plan.csv"     | "time,dam,flow"                | "Top,100"
   inflows   | "inflows.csv"  | "time,dam,flow"                | "Top,100"
   readings  | "readings.csv" | "time,dam,level,turbine,spill" | "Top,60,100,0"
+  outages   | "outages.csv"  | "from,until,dam,lost"          | ",Top,100"
 }
 
 fn Input.text(self) -> Text { "{@header}\n{row_at(0, @cells)}{row_at(1, @cells)}" }
@@ -132,4 +133,50 @@ test "at startup, only a row of inflows is warned of for having no line ending" 
   put("inflows.csv", text)
   expect files.first_observed().inflows[0].at(1) == count * 100 * fixtures.cumec
   expect files.warnings().size == count
+}
+
+test "wherever outages.csv is cut, it's only believed in silence if no row is cut" {
+  input = Input.outages
+  text = input.text().replace("\n", each("\n", "\r\n"))
+  left = text[..each(input.header.size..text.size)]
+  var files = good_folder()
+  known = files.first_observed()
+  put(input.file, left)
+  news = files.news(known)
+
+  is_whole = left.ends_with("\n") or left == input.header
+  expect files.warnings().size == if is_whole { 0 } else { 1 }
+  expect files.warnings().all(warning => warning.starts_with(input.file))
+
+  ends_in_number = left.trim_end() == left and left.lines().last()?.contains("Top,1") == true
+  expect (news is not none) == (is_whole or ends_in_number)
+}
+
+test "a header alone withdraws every outage, and a file that's emptied or missing doesn't" (
+  versions: [Version],
+) {
+  var files = good_folder(), has_outages = true
+  var known = files.first_observed()
+  with_rows = known
+  for version in versions {
+    put_version(:outages, version)
+    known = files.news(known) else known
+    is_good = version is not :emptied | :missing
+    if is_good { has_outages = version is :rows }
+    expect files.warnings().is_empty() == is_good
+    expect known
+      == if has_outages {
+        with_rows
+      } else {
+        Observed { ..with_rows, losses: fixtures.no_losses(2) }
+      }
+  }
+}
+
+test "news of another file leaves the outages as they were" {
+  var files = good_folder()
+  known = files.first_observed()
+  input = each(Input.inflows, :readings)
+  put(input.file, input.text() + row_at(2, input.cells))
+  expect known.losses[0].at(0) == 100 * fixtures.cumec and files.news(known)?.losses == known.losses
 }
