@@ -150,7 +150,8 @@ pub fn App.carry_out(edit self, request: Request) {
   spec before = old self
   spec now = before.river.present.minute
   spec limits = before.river.chain.dams[before.selected].limits
-  spec advised = before.outlooks[before.selected].advised
+  spec ahead = before.outlooks[before.selected]
+  spec advised = ahead.advised
   spec from = max(before.hour, now)
 
   // No request moves any water, or changes what was released.
@@ -192,16 +193,29 @@ pub fn App.carry_out(edit self, request: Request) {
       and @outlooks[before.selected].passages == advised.map(minute => minute.passage)
   }
 
-  // The rest of the chosen hour goes up or down, unless it's at the end of the dam's range.
+  // That goes for the plan itself, and not just the cut plan. With no advice, the plan stays uncut.
+  claim if request is :take_advice {
+    if ahead.moves().is_empty() {
+      @river.plans == before.river.plans
+    } else {
+      every at, minute in advised { @planned(before.selected, now + at) == minute.flow }
+    }
+  }
+
+  // The rest of the chosen hour goes up or down from the cut plan, within what's left of the dam's
+  // range. A minute that's at that end of it already keeps its plan.
   claim if request is :raise_hour | :lower_hour {
     @differs_only_in(before, from, before.hour + 60) and every minute in from..before.hour + 60 {
       (was, flow) = (before.planned(before.selected, minute), @planned(before.selected, minute))
-      limits.is_in_range(flow)
-        and if request is :raise_hour {
-          flow > was or flow == limits.capacity
-        } else {
-          flow < was or flow == limits.min_flow
-        }
+      cut = before.river.model().cut_plan(before.selected, minute)
+      left = before.river.model().left(before.selected, minute)
+      end = if request is :raise_hour { left } else { limits.min_flow }
+      if cut == end {
+        flow == was
+      } else {
+        limits.min_flow <= flow <= left
+          and (flow == end or if request is :raise_hour { flow > cut } else { flow < cut })
+      }
     }
   }
 
@@ -221,7 +235,9 @@ pub fn App.carry_out(edit self, request: Request) {
     :raise_hour => @notice = if @replan(@nudged(1)) { "" } else { "The turbines are flat out." }
     :lower_hour => @notice = if @replan(@nudged(-1)) { "" } else { "That's the minimum flow." }
     :take_advice => {
-      is_changed = @replan(outlook.advised_plan(@river, @outlooks, @selected))
+      // With no move to make, this would only write an outage's cuts into the plan.
+      is_changed = not @outlooks[@selected].moves().is_empty()
+        and @replan(outlook.advised_plan(@river, @outlooks, @selected))
       @notice = if is_changed { "{name} follows the advice." } else { "{name} has no advice." }
       proof outlook.advice_comes_true(before.river, before.outlooks, @selected, @river)
     }
@@ -230,15 +246,20 @@ pub fn App.carry_out(edit self, request: Request) {
   }
 }
 
-// Returns the selected dam's plan, with the chosen hour moved by `steps`, as far as the dam allows.
+// Returns the selected dam's plan, with the chosen hour moved by `steps` from the cut plan, as far
+// as what's left allows. A minute that can't move keeps its plan, which may be above the cut plan.
 fn App.nudged(self, steps: Int) -> Schedule {
   limits = @river.chain.dams[@selected].limits
   (from, until) = @chosen_minutes()
-  flows: List<Flow> = @outlooks[@selected].planned[from..until].map(flow => {
-    (flow + steps * step_for(limits.capacity)).clamp(limits.min_flow, limits.capacity)
+  plan = @river.plans[@selected]
+  ahead = @outlooks[@selected]
+  flows: List<Flow> = List.filled_by(until - from, offset => {
+    (cut, left) = (ahead.planned[from + offset], ahead.left[from + offset])
+    moved = (cut + steps * step_for(limits.capacity)).clamp(limits.min_flow, left)
+    if moved == cut { plan.at(@river.now() + from + offset) } else { moved }
   })
 
-  @river.plans[@selected].with_flows(@river.now() + from, flows)
+  plan.with_flows(@river.now() + from, flows)
 }
 
 // Returns a power of ten, in m³/s, that takes at least ten presses to cross a dam's range.

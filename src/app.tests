@@ -29,13 +29,54 @@ test "a plan stops at the turbines' capacity and at the minimum flow" {
   expect state.top_plan_at([0]) == [10] and state.notice == "That's the minimum flow."
 }
 
+test "each minute steps from its cut plan, and one that can't move keeps its plan" {
+  (request, flows) = each(
+    (Request.raise_hour, [110, 105, 100, 100, 100]),
+    (Request.lower_hour, [90, 90, 30, 10, 100]),
+  )
+  var river = steady_watch(inflow: 100, top: 100, foot: 100)
+  for offset, lost in [95, 160, 185, 200] { take_out(edit river, 0, 1 + offset, 2 + offset, lost) }
+  var state = app_for(river)
+  state.carry_out(request)
+  expect state.top_plan_at([0, 1, 2, 3, 4]) == flows
+}
+
+test "a cut that does no harm isn't advice to take" {
+  var river = steady_watch(inflow: 100, top: 100, foot: 100)
+  take_out(edit river, 0, 60, 120, 160)
+  var state = app_for(river)
+  state.carry_out(:take_advice)
+  expect state.notice == "Top has no advice." and state.river.plans == river.plans
+}
+
+test "advice that's taken plans exactly its flows, and undoing that leaves the outage" {
+  var river = steady_watch(inflow: 100, top: 100, foot: 100)
+  take_out(edit river, 1, 600, 1200, 110)
+  var state = app_for(river)
+  state.move_selection(1)
+  advised = state.outlooks[1].advised.map(minute => minute.flow)
+  state.carry_out(:take_advice)
+  expect state.river.plans[1].flows(0, outlook.look_ahead) == advised
+  state.carry_out(:undo)
+  expect state.river == river and state.outlooks[1].planned[600] == 40 * cumec
+}
+
+test "a plan that's loaded isn't refused or changed for an outage" {
+  var river = steady_watch(inflow: 100, top: 100, foot: 100)
+  take_out(edit river, 0, 0, 60, 160)
+  var state = app_for(river)
+  state.offer = Offer { steps: [[Step { from: 0, flow: 200 * cumec }], []], digest: "new" }
+  state.carry_out(:load_offer)
+  expect state.top_plan_at([0]) == [200] and state.outlooks[0].planned[0] == 40 * cumec
+}
+
 test "hours are those of the local clock" {
   india = zone.parse_posix("IST-5:30") else panic("that's a zone")
   state = App.new(steady_watch(inflow: 50, top: 50, foot: 50), units.start_of(0), india, none)
   expect state.chosen_minutes() == (0, 30) and state.time_in(30) == "Thu 06:00"
 }
 
-type Action = wait(u8) | dam(i8) | hour(i8) | ask(Request)
+type Action = wait(u8) | dam(i8) | hour(i8) | ask(Request) | outage(from: u8, lost: u8)
 
 test "no key alters released water or plans what a dam can't do" (actions: [Action]) {
   var state = app_for(steady_watch(inflow: 120, top: 190, foot: 20))
@@ -46,6 +87,12 @@ test "no key alters released water or plans what a dam can't do" (actions: [Acti
       :dam(by) => state.move_selection(by)
       :hour(by) => state.move_hour(by)
       :ask(request) => state.carry_out(request)
+      :outage(from, lost) => {
+        var observed = before.observed
+        observed.losses[state.selected].set_from(before.now() + from, Int(lost) * cumec)
+        state.observe(observed)
+        expect state.river.plans == before.plans
+      }
     }
 
     expect Watch.new(before.chain, state.river.plans, before.observed, before.now()).present
@@ -54,6 +101,12 @@ test "no key alters released water or plans what a dam can't do" (actions: [Acti
       expect state.outlooks[index].planned.all(flow => {
         site.limits.min_flow <= flow <= site.limits.capacity
       })
+
+      for at, lost in state.river.observed.losses[index].flows(state.river.now(), 300) {
+        most = max(site.limits.capacity - lost, site.limits.min_flow)
+        expect state.outlooks[index].passages[at].turbine <= most
+        expect state.outlooks[index].advised[at].flow <= most
+      }
     }
   }
 }

@@ -135,7 +135,7 @@ pub fn advised_plan(river: Watch, outlooks: [Outlook], index: Size) -> Schedule 
   river.plans[index].with_flows(river.now(), outlooks[index].advised.map(minute => minute.flow))
 }
 
-// Once a dam's plan has its advised flows, its projection is just what the advice foresaw.
+// Once a dam's cut plan has its advised flows, its projection is just what the advice foresaw.
 pub proof fn advice_comes_true(before: Watch, outlooks: [Outlook], index: Size, after: Watch) {
   spec now = before.present.minute
 
@@ -150,7 +150,7 @@ pub proof fn advice_comes_true(before: Watch, outlooks: [Outlook], index: Size, 
   }
 
   require every at, minute in outlooks[index].advised {
-    after.plans[index].flow_in(now + at) == minute.flow
+    after.model().cut_plan(index, now + at) == minute.flow
   }
 
   claim every at, minute in outlooks[index].advised {

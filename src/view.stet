@@ -183,7 +183,8 @@ fn chart_title(state: App) {
   site = state.river.chain.dams[state.selected]
   (from, until) = state.chosen_minutes()
   planned = state.outlooks[state.selected].planned[from..until]
-  allowed = words.setting_range([site.limits.min_flow, site.limits.capacity])
+  most = state.outlooks[state.selected].left[from..until].max() else panic("the hour isn't over")
+  allowed = words.setting_range([site.limits.min_flow, most])
   ui.canvas(height: :fixed(1), (edit frame) => {
     frame.put(0, 0, "─".repeat(frame.columns), faint)
     frame.put(1, 0, " {tui.truncate(site.name, 20)} ", strong)

@@ -927,3 +927,22 @@ test "an outage brings the sample's deadline forward, at that dam alone" {
 
   expect off_plan_lines(text).size == 1 and off_plan_lines(text)[0].starts_with("Kettle Falls")
 }
+
+test "the keys and the title keep to what's left, and the plan comes back without the outage" {
+  var state = Setup { outage_rows: [the_outage] }.open()
+  expect screen(edit state, right.repeat(3)).contains("Mon 03:00 plan 40  may be 10–40 ")
+  before = state.plans()
+  expect screen(edit state, "+").contains("flat out") and state.plans() == before
+  expect screen(edit state, "-").contains("Mon 03:00 plan 30  may be 10–40 ")
+
+  enter_outages(edit state, [])
+  expect screen(edit state).contains("Mon 03:00 plan 30  may be 10–200 ")
+  expect screen(edit state, right).contains("Mon 04:00 plan 100 ")
+  expect screen(edit state, "u").contains("Mon 04:00 plan 100 ")
+  expect screen(edit state, left).contains("Mon 03:00 plan 100 ")
+}
+
+test "in an hour that's partly cut, the title's range takes in all of its plan" {
+  var state = Setup { outage_rows: [outage("00:30", "", "A,160")] }.open()
+  expect screen(edit state).contains("Mon 00:10 plan 40–100  may be 10–200 ")
+}
