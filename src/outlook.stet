@@ -5,7 +5,7 @@ import ./model { Model, Outcome, same_arriving }
 import ./schedule { Schedule }
 import ./units { Flow, Litres, Minute }
 import ./valley { Conditions, are_given, matches_both }
-import ./watch { Watch, are_passages }
+import ./watch { Departure, Watch, are_passages }
 
 pub const look_ahead = 48 * 60
 
@@ -337,12 +337,13 @@ pub proof fn countdown_is_right(river: Watch, outlooks: [Outlook], index: Size, 
 // The first minute in which a reservoir spills, or else is too low.
 pub data Trouble { is_spill: Bool, due: Size }
 
-// Returns what would come of a dam that holds `stored` if it kept to `flow`, and the others kept to
-// their plans. What reaches it is as projected, since that depends only on the dams above.
-pub fn Outlook.trouble_at(self, limits: Limits, stored: Litres, flow: Flow) -> Trouble? {
+// Returns what would come of a dam that holds `stored` if it kept to its measured flow, and the
+// others to their plans. What reaches it is as projected, since that depends only on the dams
+// above.
+pub fn Outlook.trouble_at(self, limits: Limits, stored: Litres, flows: Departure) -> Trouble? {
   var held = stored
   for due, projected in @passages {
-    passage = limits.pass(held, projected.inflow, Gates { turbine: flow })
+    passage = limits.pass(held, projected.inflow, Gates { turbine: flows.flow_with(@left[due]) })
     if passage.spill > 0 { return Trouble { is_spill: true, due } }
     if passage.stored < limits.lower { return Trouble { is_spill: false, due } }
     held = passage.stored

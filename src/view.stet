@@ -163,7 +163,7 @@ fn off_plan_warning(state: App) -> Text? {
   for index, site in state.river.chain.dams {
     flows = state.river.departure(index) else continue
     stored = state.river.present.stretches[index].stored
-    trouble = state.outlooks[index].trouble_at(site.limits, stored, flows.measured)
+    trouble = state.outlooks[index].trouble_at(site.limits, stored, flows)
     found.push((site.name, flows, trouble))
   }
 

@@ -946,3 +946,43 @@ test "in an hour that's partly cut, the title's range takes in all of its plan" 
   var state = Setup { outage_rows: [outage("00:30", "", "A,160")] }.open()
   expect screen(edit state).contains("Mon 00:10 plan 40–100  may be 10–200 ")
 }
+
+test "a measured flow is cut by an outage that's ahead, for the time in its warning" {
+  var state = Setup { readings: ["00:10,A,7.28,80,"], outage_rows: [the_outage] }.open()
+  expect selected_row(edit state).contains("GENERATE in 0:14:00")
+  expect off_plan_lines(screen(edit state))
+    == ["A: gauged 80 m³/s, plan 100; would spill from Mon 04:43."]
+}
+
+test "an outage that explains stopped turbines turns OFF PLAN into a countdown" {
+  var state = Setup { readings: ["00:10,A,7.7,0,"] }.open()
+  expect selected_row(edit state).contains("OFF PLAN")
+  enter_outages(edit state, [outage("00:10", "", "A,200")])
+  expect selected_row(edit state).contains("SPILL in 0:55:00")
+  expect off_plan_lines(screen(edit state)).is_empty()
+}
+
+test "in an outage, a flow within a twentieth of the full capacity of the cut plan is on plan" {
+  readings: List<Text> = ["03:00,A,5,{each(30, 40, 50)},"]
+  var state = Setup { readings, outage_rows: [the_outage] }.open(180)
+  expect selected_row(edit state).contains("within limits")
+}
+
+test "a flow that's measured above what's left is off plan, and is cut only by a further loss" {
+  (later, ending) = each(
+    (outage("09:00", "", "A,160"), "."),
+    (outage("09:00", "", "A,161"), "; would spill from Mon 22:39."),
+  )
+  var state = Setup { readings: ["03:00,A,5,100,"], outage_rows: [the_outage] }.open(180)
+  expect selected_row(edit state).contains("OFF PLAN")
+  expect off_plan_lines(screen(edit state)) == ["A: gauged 100 m³/s, plan 40."]
+
+  enter_outages(edit state, [the_outage, later])
+  expect off_plan_lines(screen(edit state)) == ["A: gauged 100 m³/s, plan 40{ending}"]
+}
+
+test "a flow is compared with the cut plan of its own minute" {
+  (reading, now) = each(("01:59,A,,100,", 130), ("07:59,A,,40,", 490))
+  var state = Setup { readings: [reading], outage_rows: [the_outage] }.open(now)
+  expect selected_row(edit state).contains("within limits")
+}

@@ -124,28 +124,36 @@ pub fn Watch.is_level_in_doubt(self, index: Size) -> Bool {
   @observed.gauges[index].is_level_in_doubt(@now(), @chain.start)
 }
 
-// Whether a dam's latest flow is fresh, and more than a twentieth of its capacity from what was
-// planned for that minute.
+// Whether a dam's latest flow is fresh, and more than a twentieth of its full capacity from the
+// cut plan for that minute.
 pub spec fn Watch.is_off_plan(self, index: Size) -> Bool {
   index < @chain.dams.size
     and @observed.gauges[index].flow_in(@present.minute) is some(reading)
     and reading.gates is some(measured)
-    and 20 * (measured.turbine - @plans[index].flow_in(reading.minute)).abs()
+    and 20 * (measured.turbine - @model().cut_plan(index, reading.minute)).abs()
       > @chain.dams[index].limits.capacity
 }
 
-// A turbine flow that was measured, and the plan for that minute.
-pub data Departure { measured: Flow, planned: Flow }
+// A turbine flow that was measured, with the cut plan and the capacity that was left in that
+// minute.
+pub data Departure { measured: Flow, planned: Flow, left: Flow }
 
-// Returns the two flows of a dam that's off plan.
+// The flow that the dam would keep to in a minute that has `left`. A flow that was measured above
+// what was left is believed, so only a further loss cuts it.
+pub fn Departure.flow_with(self, left: Flow) -> Flow {
+  if left < @left { min(@measured, left) } else { @measured }
+}
+
+// Returns the flows of a dam that's off plan.
 pub fn Watch.departure(self, index: Size) -> Departure? {
   require index < @chain.dams.size
   claim (result is not none) == @is_off_plan(index)
 
   (taken, gates) = try @observed.gauges[index].gates_at(@now())
-  (measured, planned) = (gates.turbine, @plans[index].at(taken))
-  if 20 * (measured - planned).abs() <= @chain.dams[index].limits.capacity { return none }
-  Departure { measured, planned }
+  (limits, lost) = (@chain.dams[index].limits, @observed.losses[index].at(taken))
+  (measured, planned) = (gates.turbine, limits.cut(@plans[index].at(taken), lost))
+  if 20 * (measured - planned).abs() <= limits.capacity { return none }
+  Departure { measured, planned, left: limits.left(lost) }
 }
 
 // If the clock is set back, the river waits for it, since released water can't be taken back.
