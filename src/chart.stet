@@ -138,12 +138,24 @@ fn Plot.draw_flows(self, edit frame: Frame, top: Size, rows: Size, hour: Minute)
   }
 }
 
-// Marks local hours, the deadline of each move that's advised, and the chosen hour.
+// Marks local hours, outages, the deadline of each move that's advised, and the chosen hour.
 fn Plot.draw_axis(self, edit frame: Frame, state: App) {
   y = frame.rows - 1
   var marks: List<(Int, Text, Style)> = [(@column_of(max(state.hour, @now)), "↑", paint.chosen)]
   for move in state.outlooks[state.selected].moves() {
     marks.push((@column_of(@now + move.from), if move.is_more { "▲" } else { "▼" }, paint.advised))
+  }
+
+  var is_out = List.filled(frame.columns, false)
+  for due, left in state.outlooks[state.selected].left {
+    if left < @site.limits.capacity { is_out[@column_of(@now + due)] = true }
+  }
+
+  // An outage is underlined too, so that it still shows where a label or another mark covers it.
+  for x, is_marked in is_out {
+    if is_marked {
+      frame.put(x, y, paint.outage_mark, Style { ..paint.outage, underline: true })
+    }
   }
 
   hours_apart = if @width >= 110 { 3 } else if @width >= 54 { 6 } else { 12 }
@@ -156,10 +168,18 @@ fn Plot.draw_axis(self, edit frame: Frame, state: App) {
     (pattern, style) = if time.hour == 0 { ("╵%a", strong) } else { ("╵%H", faint) }
     text = state.local_zone.format(pattern, moment)
     (x, end) = (@column_of(minute), @column_of(minute) + text.char_count())
-    if end <= frame.columns and not marks.any(mark => x < mark.0 < end) {
-      frame.put(x, y, text, style)
+    if end > frame.columns or marks.any(mark => x < mark.0 < end) { continue }
+    if not covers_an_end(is_out, x, end) {
+      frame.put(x, y, text, Style { ..style, underline: is_out[x] })
     }
   }
 
-  for (x, text, style) in marks { frame.put(x, y, text, style) }
+  for (x, text, style) in marks {
+    frame.put(x, y, text, Style { ..style, underline: is_out[x] })
+  }
+}
+
+// Whether a label in the columns `from..until` would hide where an outage begins or ends.
+fn covers_an_end(is_out: [Bool], from: Int, until: Int) -> Bool {
+  is_out[from..until].has(true) and is_out[from - 1..min(until + 1, is_out.size)].has(false)
 }

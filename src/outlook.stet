@@ -185,6 +185,11 @@ pub fn after_advice(river: Watch, outlooks: [Outlook], index: Size) -> List<List
 
 pub fn Outlook.advised_passages(self) -> List<Passage> { @advised.map(minute => minute.passage) }
 
+// Returns the first minute in which some capacity is out.
+pub fn Outlook.first_reduced(self, limits: Limits) -> Size? {
+  @left.find_where(left => left < limits.capacity)
+}
+
 // Whether `move` is true of the advice in each of its minutes.
 spec fn Outlook.has_move(self, move: Move) -> Bool {
   move.from < move.until <= min(@advised.size, @planned.size)

@@ -93,10 +93,15 @@ pub fn countdown(state: App, alert: Alert) -> tui.Run {
   }
 }
 
+pub fn loses_capacity(state: App, index: Size) -> Bool {
+  state.outlooks[index].first_reduced(state.river.chain.dams[index].limits) is not none
+}
+
 fn draw_dam(edit frame: Frame, y: Int, state: App, index: Size, layout: Layout) {
   site = state.river.chain.dams[index]
   is_selected = index == state.selected
   if is_selected { frame.put(0, y, "▸", strong) }
+  if loses_capacity(state, index) { frame.put(1, y, paint.outage_mark, paint.outage) }
   frame.put(2, y, tui.truncate(site.name, name_width), Style { bold: true, reverse: is_selected })
 
   stored = state.river.present.stretches[index].stored
@@ -117,7 +122,7 @@ fn draw_dam(edit frame: Frame, y: Int, state: App, index: Size, layout: Layout) 
   frame.append(words.flow(state.outlooks[index].planned[0]).pad_start(6), faint)
 }
 
-// The water moves from left to right. It's red where it's more than the next dam can generate with.
+// The water moves from left to right. It's red where it's more than the next dam's full capacity.
 fn draw_reach(edit frame: Frame, top: Int, state: App, index: Size, layout: Layout) {
   below = state.river.present.stretches[index].below
   bottom = top + layout.wave_rows - 1

@@ -11,6 +11,10 @@ pub const advised = Style { color: :green }
 pub const warning = Style { color: :yellow, reverse: true }
 pub const chosen = Style { color: :magenta, reverse: true }
 
+// This marks turbines that are out, in a dam's row, its chart and its sentence.
+pub const outage_mark: Str = "×"
+pub const outage = Style { color: :yellow, bold: true }
+
 const rising: [Str; 9] = [" ", "▁", "▂", "▃", "▄", "▅", "▆", "▇", "█"]
 const widening: [Str; 9] = [" ", "▏", "▎", "▍", "▌", "▋", "▊", "▉", "█"]
 

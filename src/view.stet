@@ -115,6 +115,7 @@ fn countdowns(state: App) {
   ui.label("Widen to {full_width} columns for the river.", style: faint)
   for index, site in state.river.chain.dams {
     ui.row(gap: 1, () => {
+      if overview.loses_capacity(state, index) { ui.label(paint.outage_mark, style: paint.outage) }
       ui.label(site.name, style: tui.Style { reverse: index == state.selected }, width: :fill)
       if overview.headline(state, index) is some(run) { ui.styled_text([run], wraps: false) }
     })

@@ -986,3 +986,49 @@ test "a flow is compared with the cut plan of its own minute" {
   var state = Setup { readings: [reading], outage_rows: [the_outage] }.open(now)
   expect selected_row(edit state).contains("within limits")
 }
+
+test "a dam's row is marked while it loses capacity in the 48 hours, on a narrow screen too" {
+  (row, is_marked) = each(
+    (the_outage, true),
+    ("2027-04-12T00:00:00Z,2027-04-12T00:11:00Z,A,0.001", true),
+    ("2027-04-14T00:09:00Z,,A,1", true),
+    ("2027-04-12T00:00:00Z,2027-04-12T00:10:00Z,A,160", false),
+    ("2027-04-14T00:10:00Z,,A,160", false),
+    ("2027-04-12T02:00:00Z,,A,0", false),
+  )
+  var state = Setup { outage_rows: [row] }.open()
+  expect selected_row(edit state).starts_with(if is_marked { "▸×A " } else { "▸ A " })
+  expect screen(edit state, size: (70, 24)).lines()[2].starts_with("× A") == is_marked
+}
+
+test "a dam isn't marked for an outage above it" {
+  var state = below_an_outage()
+  expect not selected_row(edit state, down).contains("×")
+  expect not line_with(screen(edit state), "╵Tue").contains("×")
+}
+
+// The columns of the chart's axis that are marked as out.
+fn marked_columns(edit state: App) -> List<Int> {
+  cells = line_with(screen(edit state), "↑").char_list()
+  List.filled_by(cells.size, x => x).filter(x => cells[x] == '×')
+}
+
+test "the chart marks where an outage begins and ends, whatever labels are there" {
+  (from, minutes) = (each(120, 350, 360, 400, 450, 1430), each(1, 60, 360, 1000))
+  var state = Setup { inflows: [], plans: [[("00:00", 10)]] }.open(0)
+  ends = [from, from + minutes].map(due => "{units.start_of(state.river.now() + due)}")
+  enter_outages(edit state, ["{ends.join(",")},A,160"])
+  marked = marked_columns(edit state)
+  expect marked.first() == 9 + (360 + from) * 71 / 3240
+  expect marked.last() == 9 + (360 + from + minutes - 1) * 71 / 3240
+}
+
+test "a long outage leaves the hours on the chart" {
+  var state = Setup { outage_rows: [outage("02:00", "", "A,50")] }.open()
+  expect line_with(screen(edit state), "╵Tue").contains("×╵18×××××╵Tue×")
+}
+
+test "any size of screen can be drawn with an outage" (columns: u8, rows: u8) {
+  var state = Setup { outage_rows: [outage("00:00", "", "A,160")] }.open()
+  _ = screen(edit state, right.repeat(47), (columns, rows))
+}
