@@ -350,8 +350,20 @@ pub fn App.time_until(self, due: Size) -> Duration {
 }
 
 // Returns the local day and time of the minute that's `due` minutes ahead.
-pub fn App.time_in(self, due: Size) -> Text {
-  @local_zone.format("%a %H:%M", units.start_of(@river.now() + due))
+pub fn App.time_in(self, due: Size) -> Text { @time_of(@river.now() + due) }
+
+// Returns the local day and time of any minute. Over 48 hours from now, that's with its date.
+pub fn App.time_of(self, minute: Minute) -> Text {
+  moment = units.start_of(minute)
+  pattern = if (minute - @river.now()).abs() <= outlook.look_ahead {
+    "%a %H:%M"
+  } else if @local_zone.format("%Y", moment) == @local_zone.format("%Y", @clock) {
+    "%d %b %H:%M"
+  } else {
+    "%d %b %Y %H:%M"
+  }
+
+  @local_zone.format(pattern, moment)
 }
 
 // Returns `outlooks` and `after_advice`.

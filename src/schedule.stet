@@ -30,6 +30,12 @@ pub fn Schedule.flows(self, from: Minute, count: Size) -> List<Flow> {
   List.filled_by(count, offset => @at(from + offset))
 }
 
+// Returns when the step that `minute` is in began, and when the next one begins.
+pub fn Schedule.step_around(self, minute: Minute) -> (Minute?, Minute?) {
+  begun = @steps.partition_point(step => step.from <= minute)
+  (@steps.get(begun - 1)?.from, @steps.get(begun)?.from)
+}
+
 // Makes the flow `flow` at `from` and ever after.
 pub fn Schedule.set_from(edit self, from: Minute, flow: Flow) {
   claim every minute: Minute {

@@ -1,4 +1,4 @@
-// The selected dam's outlook and advice, in sentences.
+// The selected dam's outages, outlook and advice, in sentences.
 import extra/tui { Run, Style }
 import ./app { App }
 import ./dam { Limits, Passage }
@@ -30,6 +30,29 @@ pub fn lines(state: App) -> List<Run> {
   runs.push(outcome(state, lead, ahead.advised_passages(), limits))
   if harm_downstream(state) is some(text) { runs.push(Run { text, style: too_low }) }
   runs
+}
+
+// Returns the sentence about the present or next stretch of reduced capacity, if there is one. It
+// takes a second line if that's needed to fit in `width` columns.
+pub fn outage_lines(state: App, width: Size) -> List<Run> {
+  (now, ahead) = (state.river.now(), state.outlooks[state.selected])
+  due = ahead.first_reduced(state.river.chain.dams[state.selected].limits) else return []
+  (from, until) = state.river.observed.losses[state.selected].step_around(now + due)
+  start = state.time_of(from else panic("every outage has a start"))
+  end = until.map(minute => state.time_of(minute)) else "further notice"
+  stretch =
+    "{paint.outage_mark} {words.setting(ahead.left[due])} m³/s left from {start} until {end};"
+
+  whole_plan = state.river.plans[state.selected].flows(now, outlook.look_ahead)
+  cut = "plan cut by {words.volume(whole_plan.sum() - ahead.planned.sum())}."
+  sentence = "{stretch} {cut}"
+  texts: List<Text> = if tui.display_width(sentence) <= width {
+    [sentence]
+  } else {
+    [stretch, "  {cut}"]
+  }
+
+  texts.map(text => Run { text, style: paint.outage })
 }
 
 fn outcome(state: App, lead: Str, passages: [Passage], limits: Limits) -> Run {

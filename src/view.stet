@@ -38,9 +38,11 @@ pub fn show(edit state: App) -> Request? {
     chart_title(state)
     ui.canvas((edit frame) => chart.draw(edit frame, state))
 
-    // The height is fixed so that the chart doesn't jump as advice comes and goes.
-    ui.column(height: :fixed(4), () => {
-      for line in summary.lines(state) { ui.label(line.text, style: line.style) }
+    // There's always room for advice, so that the chart doesn't jump as that comes and goes. An
+    // outage takes rows from the chart only if it has to.
+    lines = summary.outage_lines(state, columns) + summary.lines(state)
+    ui.column(height: :fixed(max(lines.size, 4)), () => {
+      for line in lines { ui.label(line.text, style: line.style) }
     })
   })
 

@@ -1,4 +1,5 @@
 // A Session runs the view with no terminal.
+import zone
 import ./fixtures { app_for, no_losses, observing, row_at, steady_watch }
 import ./flow_file
 import ./gauges { Gauge }
@@ -1031,4 +1032,86 @@ test "a long outage leaves the hours on the chart" {
 test "any size of screen can be drawn with an outage" (columns: u8, rows: u8) {
   var state = Setup { outage_rows: [outage("00:00", "", "A,160")] }.open()
   _ = screen(edit state, right.repeat(47), (columns, rows))
+}
+
+fn outage_sentence(edit state: App, keys: Str = "") -> Text? {
+  screen(edit state, keys)
+    .lines()
+    .first_where(line => line.contains(" left from "))
+    .map(line => "{line.trim()}")
+}
+
+test "a sentence gives the next stretch of reduced capacity, then the present one, and then goes" {
+  var state = Setup { outage_rows: [the_outage] }.open()
+  expect outage_sentence(edit state)
+    == "× 40 m³/s left from Mon 02:00 until Mon 08:00; plan cut by 1.30 hm³."
+  wait_until(edit state, 7h + 59m)
+  expect outage_sentence(edit state)
+    == "× 40 m³/s left from Mon 02:00 until Mon 08:00; plan cut by 3,600 m³."
+  wait_until(edit state, 8h)
+  expect outage_sentence(edit state) is none and not selected_row(edit state).contains("×")
+  expect marked_columns(edit state).is_empty()
+}
+
+test "the stretch ends where what's left next changes, and the volume is for the 48 hours" {
+  var state = overlapping_outages()
+  expect outage_sentence(edit state)
+    == "× 80 m³/s left from Mon 02:00 until Mon 04:00; plan cut by 0.94 hm³."
+  wait_until(edit state, 4h)
+  expect outage_sentence(edit state)
+    == "× 10 m³/s left from Mon 04:00 until Mon 06:00; plan cut by 0.79 hm³."
+}
+
+test "rows that leave the same are one stretch" {
+  outage_rows: List<Text> = [
+    outage("04:00", "08:00", "A,300"),
+    outage("02:00", each("04:00", "05:00"), "A,190"),
+  ]
+  var state = Setup { outage_rows }.open()
+  expect outage_sentence(edit state)?.starts_with("× 10 m³/s left from Mon 02:00 until Mon 08:00;")
+    == true
+}
+
+test "a time that's over 48 hours away has its date, or is further notice" {
+  (times, said) = each(
+    ("2027-04-12T00:10:00Z,2027-04-14T00:10:00Z", "Mon 00:10 until Wed 00:10"),
+    ("2027-04-12T00:10:00Z,2027-04-14T00:11:00Z", "Mon 00:10 until 14 Apr 00:11"),
+    ("2027-04-05T09:00:00Z,", "05 Apr 09:00 until further notice"),
+    ("2027-04-12T00:10:00Z,2028-04-12T08:00:00Z", "Mon 00:10 until 12 Apr 2028 08:00"),
+  )
+  var state = Setup { outage_rows: ["{times},A,50"] }.open()
+  expect outage_sentence(edit state) == "× 150 m³/s left from {said}; plan cut by 0 m³."
+}
+
+test "a dam with no turbines has the minimum flow left" {
+  var state =
+    Setup { readings: ["00:10,A,7.7,0,"], outage_rows: [outage("00:10", "", "A,200")] }.open()
+  expect outage_sentence(edit state)
+    == "× 10 m³/s left from Mon 00:10 until further notice; plan cut by 15.55 hm³."
+}
+
+test "the sentence is whole for the earliest and latest times, in any zone" {
+  row = "0000-01-01T00:00:00Z,9999-12-31T23:59:00Z,A,160.001"
+  local = zone.parse_posix(each("UTC0", "AAA-14", "BBB12")) else panic("that's a zone")
+  followed = Setup { outage_rows: [row] }.open().river
+  var state = App.new(followed, units.start_of(followed.now()), local, none)
+  expect outage_sentence(edit state)?.ends_with(":59;") == true
+  expect line_with(screen(edit state), "plan cut").trim() == "plan cut by 10.37 hm³."
+}
+
+test "the sentence is just for the selected dam" {
+  var state = below_an_outage()
+  expect outage_sentence(edit state) is not none and outage_sentence(edit state, down) is none
+}
+
+test "at 80 by 24, the sample with an outage has its dams, its chart, every sentence and its warning" {
+  var state = sample_with_outage()
+  state.move_selection(1)
+  text = screen(edit state)
+  expect text.lines().count(line => line.contains("▕")) == 4
+  expect outage_sentence(edit state)?.starts_with("× 140 m³/s left from Mon 14:00 until Mon 22:00;")
+    == true
+  for line in summary.lines(state) { expect text.contains(line.text) }
+  expect not marked_columns(edit state).is_empty()
+  expect off_plan_lines(text).size == 1 and text.contains("q quit")
 }
