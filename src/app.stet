@@ -273,6 +273,15 @@ fn step_for(capacity: Flow) -> Int {
 
 // Returns whether that changed the selected dam's plan.
 fn App.replan(edit self, proposed: Schedule) -> Bool {
+  claim follows(@river, old @river, (old @river.plans).with_item_at(old @selected, proposed))
+  claim @selected == old @selected and @offer == old @offer
+  claim @history
+    == if @river.plans == old @river.plans {
+      old @history
+    } else {
+      old @history + [(old self).plans_ahead()]
+    }
+
   var plans = copy @river.plans
   plans[@selected] = proposed
   @change_plans(plans)

@@ -201,6 +201,25 @@ pub spec fn Model.found(self, count: Int, minute: Int) -> Int {
   @found(count - 1, minute) + @stored(count - 1, minute) - @estimate(count - 1, minute)
 }
 
+// If a dam's plan keeps to its minimum flow, and so does any fresh reading with what the plan has
+// dropped since, then it lets out that much or all that it has, whatever is out.
+pub proof fn outages_spare_the_minimum_flow(model: Model, index: Int, minute: Int) {
+  require model.covers(index, minute)
+
+  spec least = model.chain.dams[index].limits.min_flow
+  spec plan = model.plans[index]
+
+  require plan.flow_in(minute) >= least
+  require if not model.is_projected(minute)
+      and model.gauges[index].flow_in(minute) is some(reading)
+      and reading.gates is some(measured) {
+    measured.turbine + min(plan.flow_in(minute) - plan.flow_in(reading.minute), 0) >= least
+  }
+
+  spec passage = model.outcome(index, minute)
+  claim passage.turbine >= least or passage.stored + passage.spill == 0
+}
+
 // Whether the two are given the same for their first `count` dams, up to the start of `until`.
 pub spec fn Model.agrees_with(self, other: Model, count: Int, until: Int) -> Bool {
   @is_complete()

@@ -183,6 +183,31 @@ pub fn after_advice(river: Watch, outlooks: [Outlook], index: Size) -> List<List
   project(river, plans)
 }
 
+// Nothing that's foreseen uses capacity that's out: not the projection, the advice, or what would
+// come of any dam's advice.
+pub proof fn nothing_uses_what_is_out(
+  river: Watch,
+  outlooks: [Outlook],
+  advising: Size,
+  index: Size,
+  at: Size,
+) {
+  require are_current(outlooks, river) and advising < outlooks.size and index < outlooks.size
+  require at < look_ahead
+
+  spec limits = river.chain.dams[index].limits
+  spec lost = river.observed.losses[index].flow_in(river.present.minute + at)
+
+  require lost > 0
+
+  spec most = max(limits.capacity - lost, limits.min_flow)
+  claim outlooks[index].passages[at].turbine <= most
+  claim outlooks[index].advised[at].flow <= most
+  claim if after_advice(river, outlooks, advising) returns after {
+    after[index][at].turbine <= most
+  }
+}
+
 pub fn Outlook.advised_passages(self) -> List<Passage> { @advised.map(minute => minute.passage) }
 
 // Returns the first minute in which some capacity is out.

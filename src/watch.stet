@@ -78,9 +78,10 @@ pub spec fn same_plans_before(a: [Schedule], b: [Schedule], now: Int) -> Bool {
 }
 
 // A restart makes a new Watch from the kept plans. It finds the same water as the one before had at
-// that minute, even if the plans have been changed since.
+// that minute, even if the plans or the outages that lay ahead have been changed since.
 pub proof fn restart_finds_the_same_water(a: Watch, b: Watch) {
-  require a.chain == b.chain and a.observed == b.observed and a.present.minute == b.present.minute
+  require a.chain == b.chain and a.present.minute == b.present.minute
+  require b.observed.differs_only_in_outages_from(a.observed, a.present.minute)
   require same_plans_before(a.plans, b.plans, a.present.minute)
 
   claim a.present == b.present and a.past == b.past
@@ -170,6 +171,11 @@ pub fn Watch.observe(edit self, take observed: Observed) {
   require observed.is_of(@chain)
   claim @observed == observed and @plans == old @plans and @present.minute == old @present.minute
 
+  // An outage that lies wholly ahead moves no water, whether it's entered, changed or withdrawn.
+  claim if @observed.differs_only_in_outages_from(old @observed, @present.minute) {
+    @present == old @present and @past == old @past
+  }
+
   if observed.agrees_through(@observed, @settled.minute) {
     proof matches_both(@settled, @model(), observed.model(@chain, @plans), @settled.minute)
   } else {
@@ -178,6 +184,13 @@ pub fn Watch.observe(edit self, take observed: Observed) {
 
   @observed = observed
   (@present, @past) = replay(edit @settled, @chain, @plans, @observed, @present.minute)
+
+  proof {
+    if @observed.differs_only_in_outages_from(old @observed, @present.minute) {
+      restart_finds_the_same_water(old self, self)
+      same_releases((old self).model(), @model(), @present.minute)
+    }
+  }
 }
 
 // Follows `proposed` at one dam from now on. This is the only way that a plan changes.
@@ -197,13 +210,16 @@ pub fn Watch.change_plan(edit self, index: Size, proposed: Schedule) {
   proof {
     (before, after) = ((old self).model(), @model())
     matches_both(@settled, before, after, @present.minute)
-    prove every each in 0..@plans.size {
-      every minute in @chain.start..@present.minute {
-        before.outcome(each, minute) == after.outcome(each, minute)
-      }
-    } by {
-      same_outcome(before, after, @plans.size, @present.minute, each, minute)
-    }
+    same_releases(before, after, @present.minute)
+  }
+}
+
+proof fn same_releases(a: Model, b: Model, until: Int) {
+  require a.agrees_with(b, a.chain.dams.size, until)
+  claim every index in 0..a.chain.dams.size {
+    every minute in a.chain.start..until { a.outcome(index, minute) == b.outcome(index, minute) }
+  } by {
+    same_outcome(a, b, a.chain.dams.size, until, index, minute)
   }
 }
 
