@@ -1,5 +1,5 @@
 #!/usr/bin/env python3
-"""Follows twelve dams with a year of readings behind them, live, in the built program."""
+"""Follows twelve dams with a year of readings and outages behind them, live, in the built program."""
 import datetime
 import fcntl
 import json
@@ -45,6 +45,10 @@ def write_river():
     write_rows("plan.csv", "time,dam,flow", range(0, MINUTES + 2880, 60), flow_at)
     write_rows("readings.csv", "time,dam,level,turbine,spill", range(0, MINUTES, 15),
                lambda minute: f"50,{flow_at(minute)},0")
+    with open("river/outages.csv", "w") as file:
+        file.write("from,until,dam,lost\n")
+        for minute in reversed(range(0, MINUTES - 1440, 60)):
+            file.writelines(f"{time_at(minute)},{time_at(minute + 150)},{dam},400\n" for dam in DAMS)
 
 
 def wait_for(terminal, text):
@@ -67,6 +71,9 @@ try:
     with open("river/readings.csv", "a") as file:
         file.write(f"{time_at(MINUTES)},Dam 1,57.89,,\n")
     wait_for(terminal, " 57.")
+    with open("river/outages.csv", "a") as file:
+        file.write(f"{time_at(0)},,Dam 0,1000\n")
+    wait_for(terminal, "further")
     os.write(terminal, b"q")
     wait_for(terminal, "\x1b[?1049l")  # This leaves the full screen.
     assert program.wait(60) == 0
