@@ -27,7 +27,8 @@
    shape.
 10. No outage changes the plan in force, and one that lies wholly ahead alters no water that's
     already released.
-11. No outage cuts the river below its minimum flow.
+11. No outage cuts the river below its minimum flow. (An empty reservoir still lets out only what
+    comes in, and a flow that's gauged under the minimum is still believed.)
 
 ## Other rules
 - Actual levels and flows come from readings.csv, which a gauge system appends to.
@@ -50,13 +51,12 @@
 - A dam spills whatever would raise it past its upper limit. One that a gauge finds over the limit
   rises no further, and is advised to generate its way back.
 - The projection follows a plan even under the lower limit, down to the shape's lowest point.
-- Turbines can change flow at once, and the minimum flow goes through them, or through a bypass that
-  counts as turbine flow.
-- A dam follows its cut plan: the plan or what outages leave of its capacity, whichever is less.
-  Deadlines, moves, `OFF PLAN`, `+` and `-` all go by that. It applies to the past too, including
-  what's in transit at the river's `start`.
+- Turbines can change flow at once, and the minimum flow goes through them or their bypass.
+- An outage from before the river's `start` cuts what's already in transit then.
 - An outage that takes nothing away, such as a loss of 0, has no mark and no sentence. Nor has one
-  that begins after the 48 hours. The chart doesn't mark hours that are over.
+  that begins after the 48 hours. The chart doesn't mark hours that are over. A narrow screen has
+  the mark too.
+- The sentence about an outage takes a row from the chart if the dam has four other sentences.
 - A stretch of reduced capacity runs from one change in what's left to the next, whichever rows make
   it up. Its start has a date if it's over 48 hours ago, and a date in another year has the year.
 - If what's left changes within the chosen hour, the title's range ends at the most that's left.

@@ -28,10 +28,19 @@ A level outside a dam's shape can't be told from a glitch, so its row is skipped
 The dam says `CHECK LEVEL` while that's its latest measured level and is under an hour old. **A
 shape has to reach past both limits** for the levels of a flood or a drought to be believed.
 
+When turbines are out, what's left is the capacity less the losses, but never under the minimum
+flow, which a bypass then carries. That counts as turbine flow, in readings too. The dam follows its
+**cut plan:** the plan or what's left, whichever is less. The screen gives that, and advice is
+measured against it, so a cut that does no harm gets no countdown. The plan itself isn't changed,
+and comes back if the outage is shortened or withdrawn. `×` marks a dam that loses capacity in the
+48 hours, and those hours under its chart. A sentence gives the present or next stretch of reduced
+capacity, and all that outages cut from the plan in the 48 hours.
+
 A dam is off plan while its latest measured turbine flow is under an hour old, and differs from the
-plan for that minute by more than a twentieth of its capacity. Nobody can know how long that will
-last, so **the projection, the countdown and the advice still start from the plan.** A warning line
-gives both flows, and when the dam would first spill or be too low if it kept to the measured one.
+cut plan for that minute by more than a twentieth of its full capacity. Nobody can know how long
+that will last, so **the projection, the countdown and the advice still start from the cut plan.** A
+warning line gives both flows, and when the dam would first spill or be too low if it kept to the
+measured one. That's cut too, in minutes that have less left than the reading's minute had.
 
 | Key | |
 |-|-|
@@ -43,9 +52,13 @@ gives both flows, and when the dam would first spill or be too low if it kept to
 | space, < > | pause a rehearsal, or change its speed |
 | q | quit |
 
+`+` and `-` step from each minute's cut plan, and `+` stops at what's left. A minute that can't move
+keeps its plan. **Taking advice writes the dam's cuts for those 48 hours into its plan,** since they
+are part of the advised flows. `u` never undoes an outage.
+
 ## A river's folder
-sample/ has one of each input. Levels are in metres, flows in m³/s, volumes in hm³ (millions of m³)
-and times in RFC 3339.
+sample/ has one of each input but outages.csv. Levels are in metres, flows in m³/s, volumes in hm³
+(millions of m³) and times in RFC 3339.
 
 - **river.json** lists the dams from the top down. A `shape` is pairs of level and volume. A release
   reaches the next dam as a wave whose crest takes `travel_minutes`, and which stretches
@@ -54,24 +67,29 @@ and times in RFC 3339.
 - **inflows.csv** (optional) has the same columns, for rivers and rain that join at each reservoir.
 - **readings.csv** (optional) has `time,dam,level,turbine,spill`, and the last three may be blank.
   Append to it as the gauges report.
+- **outages.csv** (optional) has `from,until,dam,lost`: the capacity that a dam loses from `from`
+  until just before `until`, which has to be in a later minute. A blank `until` means until further
+  notice. Rows come in any order, and overlapping losses add up. **End an outage by filling in its
+  `until`.** Removing its row says that it never happened.
 - **kept-plan.json** is written by the program, and holds the plan in force. Remove it to start
   again from plan.csv. If a save fails, the change isn't made, but it may have reached this file.
   So the real plan is written again each second until that works, and once more on quitting. If it
   still fails then, the program says so and exits with 1.
 
-Each CSV file begins with its header, and is watched while it runs. Keep the old rows of inflows.csv
-and readings.csv, since the past is worked out from them, or else move the river's `start` and
-`start_level`s forward.
+Each CSV file begins with its header, and is watched while it runs. Keep the old rows of inflows.csv,
+readings.csv and outages.csv, since the past is worked out from them, or else move the river's
+`start` and `start_level`s forward.
 
 While it runs, an inflows.csv or readings.csv that had rows and is cut back to its header is bad.
 Its last good version stands, with a warning, until it has a row again. At startup a header alone is
-good. A last row of inflows.csv with no line ending is believed, with a warning, since its number
-may be cut. **A file that has lost only some of its rows is believed,** with no warning.
+good, and in outages.csv it always is, since that withdraws the last outage. A last row of
+inflows.csv or outages.csv with no line ending is believed, with a warning, since its number may be
+cut. **A file that has lost only some of its rows is believed,** with no warning.
 
 ## What's proved
 The proofs begin with what was read from the files, and end before the drawing. They're about calls
 that return: overflow is checked at run time. "The model" is src/model.stet, which says what each
-dam does in each minute from the plans, inflows and readings alone.
+dam does in each minute from the plans, inflows, readings and outages alone.
 
 **The water**
 - Every litre is stored, in transit or passed downstream. After the start, the only water that comes
@@ -82,24 +100,31 @@ dam does in each minute from the plans, inflows and readings alone.
   further past it.
 - The present river, the last six hours and the projections are what the model gives, whatever order
   the readings came in. That includes which reading is believed in each minute.
+- In an outage, no projection or advice has more going through a dam's turbines than what's left.
+  Adding up the rows of outages.csv into each minute's loss is only tested.
+- Whatever is out, a dam lets out at least its minimum flow, or else all the water that it has. That
+  holds if its plan keeps to the minimum, and so does any fresh reading, less what the plan has
+  dropped since. (An outage can still help to empty the reservoir below.)
 
 **What's released stays released**
 - While the program runs, nothing changes the plan for a minute that's over. No key and no passing
-  of time changes what a dam released in such a minute, however long ago. New or changed inflows and
-  readings can, since they say what really happened.
-- Given the same river, inflows and readings, and the same plans for the minutes that are over, a
-  restart has the same water at the same minute: levels, waves, totals and the last six hours. It
-  believes the clock, so one that was set back between two runs reopens the minutes in between. It
-  believes kept-plan.json too, even if that holds a change whose save failed.
+  of time changes what a dam released in such a minute, however long ago. New or changed inflows,
+  readings and outages can, since they say what really happened.
+- No outage changes a plan. Entering, changing or withdrawing one moves no water, so long as the
+  losses are the same for the minutes that are over.
+- Given the same river, inflows and readings, and the same plans and losses for the minutes that are
+  over, a restart has the same water at the same minute: levels, waves, totals and the last six
+  hours. It believes the clock, so one that was set back between two runs reopens the minutes in
+  between. It believes kept-plan.json too, even if that holds a change whose save failed.
 - When it's live, a changed plan comes into force only once it has been saved to kept-plan.json.
   What's saved is accepted when it's read back, and gives each dam the same flow in every minute.
   That the disk keeps it through a crash is only tested, and so is taking back a save that failed.
 
-**Advice and the countdown**
-- Each dam's advice is for its own limits, present level, plan and projected inflow, and is never
-  left over from before one of those changed. It takes every dam to be on its plan from now on,
-  whatever flow was last measured.
-- Advised flows are never above the turbines' capacity or below the minimum flow. (An empty
+**Advice and the countdown,** where "the plan" is the cut plan
+- Each dam's advice is for its own limits, present level, plan, outages and projected inflow, and is
+  never left over from before one of those changed. It takes every dam to be on its plan from now
+  on, whatever flow was last measured.
+- Advised flows are never above what's left of the capacity or below the minimum flow. (An empty
   reservoir still lets out only what comes in. One dam's advice can empty the next, and the warning
   about that is only tested.)
 - In any minute in which the advice is above the minimum flow, it leaves the reservoir at or above
@@ -108,30 +133,32 @@ dam does in each minute from the plans, inflows and readings alone.
   level that comes before that. There's none only if the 48 hours have none of those. For a
   reservoir that's too low or spilling already, it ends at that first difference whenever there is
   one.
-- If any way of running a dam's turbines avoids a spill and stays within its limits for the 48
-  hours, the advice does. Any countdown is then to generating or holding back. The advice keeps to
-  the plan until it ends, and no such way keeps to the plan for a minute more. That's proved of each
-  outlook by itself. That it still holds once the clock has run to the deadline is only tested.
+- If any way of running the turbines that a dam has left avoids a spill and stays within its limits
+  for the 48 hours, the advice does. Any countdown is then to generating or holding back. The advice
+  keeps to the plan until it ends, and no such way keeps to the plan for a minute more. That's
+  proved of each outlook by itself. That it still holds once the clock has run to the deadline is
+  only tested.
 - A dam's row is given its countdown if it has one, and "within limits" exactly when it has none,
   its present level is within them, it isn't off plan, and its latest level isn't a fresh one that
   was found to be outside its shape. Finding those in readings.csv is only tested.
 
 **The keys**
 - `a` plans exactly the advised flows, for that dam and those 48 hours alone. The dam's projection
-  is then just what the advice foresaw.
-- `+` and `-` change only what's left of the chosen hour at the selected dam. They raise or lower
-  each minute's flow, or leave it at that end of the dam's range. The size of a step is only tested.
+  is then just what the advice foresaw. If the advice is just the cut plan, `a` changes no plan.
+- `+` and `-` change only the rest of the chosen hour at the selected dam. They raise or lower each
+  minute's flow from its cut plan, between the minimum flow and what's left. A minute that's at that
+  end already keeps its plan. The size of a step is only tested.
 - `l` follows the offered rows from now on, and `u` brings back the plans from before the last
-  change, from now on.
+  change, from now on. No key changes an outage.
 - Any flow that `a`, `+`, `-` or `l` changes is within its dam's range, and so is all of a plan
   that's read from plan.csv. A kept plan isn't checked against a changed river.json, so it can be
   out of range, and `u` can bring it back.
 
 **The rest is only tested.** That includes turning the files' text into levels, flows and times,
 noticing that a file has changed, which key asks for what, and all wording and drawing, such as the
-countdown's digits, the sentences under the chart with their flows, the line about dams that are
-scrolled away, and the warning about a dam that's off plan, with its time. Where harm can't be
-avoided, a test compares the advice with every possible schedule on a small reservoir that doesn't
-start over its limit. It finds none that stays closer to the lower limit, or as close with less
-spill. A simulation kills the program, cuts the power and fails the disk while a plan is
-being changed.
+countdown's digits, the marks for outages, the sentences under the chart with their flows, the line
+about dams that are scrolled away, and the warning about a dam that's off plan, with its time. Where
+harm can't be avoided, a test compares the advice with every possible schedule on a small reservoir
+that doesn't start over its limit, with outages and without. It finds none that stays closer to the
+lower limit, or as close with less spill. A simulation kills the program, cuts the power and fails
+the disk while a plan is being changed.
