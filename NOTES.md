@@ -1,11 +1,9 @@
 # Notes
 
 ## Open questions
-- Should `a` keep the plan in minutes that an outage cuts and the advice leaves alone? It plans
-  exactly the advised flows, so those minutes stay cut if the outage is then withdrawn, until `u`.
-  At a dam with no advice, it changes nothing.
-- Should a measured flow move with the cut plan even under the minimum flow? Gauged at 80 on a plan
-  of 100 that's then cut to 10, it would fall to 0. Rule 11 wins, so it stops at the minimum flow.
+- What should `[` and `]` do with an hour that has begun? Swapping it whole can alter released water
+  (rule 2), and swapping just its rest would split the hour that's being carried. So the swap is
+  refused, unless the minutes that are over have the same plan in both hours.
 
 ## Rules that must always hold
 1. Every litre that's released is in transit, stored or passed downstream.
@@ -29,6 +27,9 @@
     already released.
 11. No outage cuts the river below its minimum flow. (An empty reservoir still lets out only what
     comes in, and a flow that's gauged under the minimum is still believed.)
+12. A swap changes when a dam's plan lets water go, and never how much in all.
+13. A swap leaves every other hour and every other dam's plan alone.
+14. Taking advice never writes an outage's cut into the plan.
 
 ## Other rules
 - Actual levels and flows come from readings.csv, which a gauge system appends to.
@@ -66,6 +67,13 @@
 - A plan.csv with a flow outside a dam's range is refused whole. Loading one replaces a dam's plan
   from its first row in the file, or from now if that's later.
 - Undoing a load puts plan.csv back on offer.
+- `]` and `[` swap the plan, and not the cut plan, of the chosen hour and the one after or before,
+  and the choice goes along. If the two are alike, it still does, with nothing to undo.
+- A swap with an hour that can't be chosen is refused, even if the two are alike. A refused swap has
+  a notice, and leaves the plan and the choice.
+- Undoing a swap leaves the choice where it is. Like any undo it works from now on, so once some of
+  the swapped water is released, it can change how much goes in all.
+- `a` leaves a minute's plan alone where the advice is just the cut plan.
 - Of two rows for one dam and minute, the later counts.
 - A measured level replaces the estimate, and the difference is shown as "gauged". It isn't
   projected forward as an inflow. One from before the river's `start` is ignored, even if it's
@@ -74,8 +82,8 @@
   level that's believed clears it within the hour. The row is skipped whole, so its flow neither
   puts the dam off plan nor back on it.
 - A measured flow stands until the next, or for an hour, and moves as the cut plan does meanwhile,
-  even above what's left. A blank spill is worked out. The projection always starts from the cut
-  plan.
+  even above what's left. One that an outage would take under the minimum flow stops at the minimum.
+  A blank spill is worked out. The projection always starts from the cut plan.
 - A bad row of readings is skipped with a warning, and so is a last line with no line ending. If a
   file goes bad or missing while running, its last good version stands, with a warning.
 - A CSV file that's empty or lacks a column is bad. At startup, a bad inflows.csv or outages.csv is
@@ -86,7 +94,7 @@
 - One copy of the program follows a folder live. Others may rehearse it.
 - If the clock is set back while running, the river waits for it.
 - river.json is read only at startup, and applies to the whole past. The kept plan isn't checked
-  against new limits, but the advice brings it within them. One that's above the capacity is cut
-  only during an outage.
+  against new limits, but the advice brings the cut plan within them. One that's above the capacity
+  is cut only during an outage. A swap moves its flows as they are.
 - Flows go up to 1,000,000 m³/s, volumes to 10,000,000 hm³, levels from -1,000 to 10,000 m, and
   travel times to 30 days, so that the arithmetic fits.
