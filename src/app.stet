@@ -185,20 +185,36 @@ pub fn App.carry_out(edit self, request: Request) {
       and @history == before.history.first_items(max(before.history.size - 1, 0))
   }
 
-  // Taking advice plans exactly the advised flows, and the dam is then projected to do as was
-  // foreseen.
+  // Once advice is taken, the cut plan is exactly the advised flows, and the dam is projected to do
+  // as was foreseen.
   claim if request is :take_advice {
     @differs_only_in(before, now, now + outlook.look_ahead)
       and @outlooks[before.selected].planned == advised.map(minute => minute.flow)
       and @outlooks[before.selected].passages == advised.map(minute => minute.passage)
   }
 
-  // That goes for the plan itself, and not just the cut plan. With no advice, the plan stays uncut.
+  // The plan itself changes only where the advice isn't the cut plan.
   claim if request is :take_advice {
     if ahead.moves().is_empty() {
       @river.plans == before.river.plans
     } else {
-      every at, minute in advised { @planned(before.selected, now + at) == minute.flow }
+      every at, minute in advised {
+        @planned(before.selected, now + at)
+          == if minute.flow == ahead.planned[at] {
+            before.planned(before.selected, now + at)
+          } else {
+            minute.flow
+          }
+      }
+    }
+  }
+
+  // Taking advice never lowers a plan to what an outage leaves.
+  claim if request is :take_advice {
+    every minute: Minute {
+      flow = @planned(before.selected, minute)
+      left = before.river.model().left(before.selected, minute)
+      not (flow == left < min(before.planned(before.selected, minute), limits.capacity))
     }
   }
 
@@ -235,7 +251,6 @@ pub fn App.carry_out(edit self, request: Request) {
     :raise_hour => @notice = if @replan(@nudged(1)) { "" } else { "The turbines are flat out." }
     :lower_hour => @notice = if @replan(@nudged(-1)) { "" } else { "That's the minimum flow." }
     :take_advice => {
-      // With no move to make, this would only write an outage's cuts into the plan.
       is_changed = not @outlooks[@selected].moves().is_empty()
         and @replan(outlook.advised_plan(@river, @outlooks, @selected))
       @notice = if is_changed { "{name} follows the advice." } else { "{name} has no advice." }

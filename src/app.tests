@@ -49,16 +49,30 @@ test "a cut that does no harm isn't advice to take" {
   expect state.notice == "Top has no advice." and state.river.plans == river.plans
 }
 
-test "advice that's taken plans exactly its flows, and undoing that leaves the outage" {
+test "advice that's taken becomes the cut plan, and undoing that leaves the outage" {
   var river = steady_watch(inflow: 100, top: 100, foot: 100)
   take_out(edit river, 1, 600, 1200, 110)
   var state = app_for(river)
   state.move_selection(1)
   advised = state.outlooks[1].advised.map(minute => minute.flow)
   state.carry_out(:take_advice)
-  expect state.river.plans[1].flows(0, outlook.look_ahead) == advised
+  expect state.outlooks[1].planned == advised
+  for minute, flow in state.river.plans[1].flows(0, outlook.look_ahead) {
+    expect flow == if 600 <= minute < 1200 { 100 * cumec } else { advised[minute] }
+  }
+
   state.carry_out(:undo)
   expect state.river == river and state.outlooks[1].planned[600] == 40 * cumec
+}
+
+test "in an outage, advice to go under the cut plan or up to what's left is still planned" {
+  (top, foot, flow) = each((20, 100, 20), (60, 20, 60))
+  var river = steady_watch(inflow: top, top, foot)
+  take_out(edit river, 1, 0, outlook.look_ahead, 90)
+  var state = app_for(river)
+  state.move_selection(1)
+  state.carry_out(:take_advice)
+  expect [0, 2000].map(minute => state.river.plans[1].at(minute) / cumec) == [foot, flow]
 }
 
 test "a plan that's loaded isn't refused or changed for an outage" {

@@ -124,15 +124,24 @@ fn project(river: Watch, plans: [Schedule]) -> List<List<Passage>> {
   by_dam
 }
 
-// Returns the plan of the dam at `index`, with its advice in place.
+// Returns the plan of the dam at `index`, with its advice in place. Where that's just the cut plan,
+// the plan stays, so that it comes back when the turbines do.
 pub fn advised_plan(river: Watch, outlooks: [Outlook], index: Size) -> Schedule {
   claim every minute: Minute {
-    result.at(minute)
-      == (outlooks[index].advised.get(minute - river.present.minute)?.flow
-        else river.plans[index].at(minute))
+    at = minute - river.present.minute
+    result.at(minute) == match outlooks[index].advised.get(at) {
+      some(advised) if outlooks[index].planned.get(at) != advised.flow => advised.flow
+      else => river.plans[index].at(minute)
+    }
   }
 
-  river.plans[index].with_flows(river.now(), outlooks[index].advised.map(minute => minute.flow))
+  (plan, ahead) = (river.plans[index], outlooks[index])
+  flows: List<Flow> = List.filled_by(ahead.advised.size, at => {
+    flow = ahead.advised[at].flow
+    if flow == ahead.planned[at] { plan.at(river.now() + at) } else { flow }
+  })
+
+  plan.with_flows(river.now(), flows)
 }
 
 // Once a dam's cut plan has its advised flows, its projection is just what the advice foresaw.

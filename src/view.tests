@@ -1115,3 +1115,14 @@ test "at 80 by 24, the sample with an outage has its dams, its chart, every sent
   expect not marked_columns(edit state).is_empty()
   expect off_plan_lines(text).size == 1 and text.contains("q quit")
 }
+
+test "advice that's taken after a trip leaves the plan to come back with the turbines" {
+  var state = Setup { outage_rows: [outage("02:00", "", "A,200")] }.open()
+  expect outage_sentence(edit state)?.ends_with("plan cut by 14.96 hm³.") == true
+  expect outage_sentence(edit state, "a")?.ends_with("plan cut by 14.96 hm³.") == true
+  expect figures(edit state) == "~5.00 100 100 200 SPILL in 13:07:00"
+
+  enter_outages(edit state, [outage("02:00", "04:00", "A,200")])
+  expect selected_row(edit state).contains("within limits")
+  expect screen(edit state, right.repeat(4)).contains("Mon 04:00 plan 100 ")
+}
