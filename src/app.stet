@@ -21,7 +21,14 @@ pub table Speed | times: Int {
 pub data Rehearsal { speed: Speed = :slow, is_paused: Bool = false }
 
 // A change to the plans that the scheduler has asked for.
-pub type Request = raise_hour | lower_hour | take_advice | load_offer | undo
+pub type Request =
+  | raise_hour
+  | lower_hour
+  | swap_earlier
+  | swap_later
+  | take_advice
+  | load_offer
+  | undo
 
 // A version of plan.csv that hasn't been loaded, with the steps of each dam.
 pub data Offer { steps: List<List<Step>>, digest: Text }
@@ -54,7 +61,7 @@ pub type App {
   claim @after_advice == outlook.after_advice(@river, @outlooks, @selected)
 
   // The plans change only by request, and what's observed only by news.
-  claim every method except [carry_out, replan, change_plans, load_offer, undo, follow] {
+  claim every method except [carry_out, swap_hour, replan, change_plans, load_offer, undo, follow] {
     @river.plans == old @river.plans and @history == old @history
   }
   claim every method except [observe] { @river.observed == old @river.observed }
@@ -111,10 +118,15 @@ pub fn App.move_selection(edit self, by: Int) {
   @after_advice = outlook.after_advice(@river, @outlooks, @selected)
 }
 
-// The chosen hour stays between the present one and the end of the outlook.
 pub fn App.move_hour(edit self, by: Int) {
+  (first, last) = @hour_range()
+  @hour = (@hour + 60 * by).clamp(first, last)
+}
+
+// Returns the first and last hours that can be chosen: the present one, and the outlook's last.
+fn App.hour_range(self) -> (Minute, Minute) {
   first = hour_of(@river.now(), @local_zone)
-  @hour = (@hour + 60 * by).clamp(first, first + outlook.look_ahead - 60)
+  (first, first + outlook.look_ahead - 60)
 }
 
 // Returns what's left of the chosen hour, in minutes from now.
@@ -159,9 +171,10 @@ pub fn App.carry_out(edit self, request: Request) {
   claim @river.chain == before.river.chain and @river.observed == before.river.observed
   claim watch.same_plans_before(before.river.plans, @river.plans, now)
 
-  // Any flow that's new is one that the dam can keep to. An undo only brings back old ones.
+  // Any flow that's new is one that the dam can keep to. An undo only brings back old ones, and a
+  // swap only moves them.
   claim @has_fit_offer()
-  claim if request is not :undo {
+  claim if request is not :undo | :swap_earlier | :swap_later {
     every index, site in @river.chain.dams {
       every minute: Minute {
         @planned(index, minute) == before.planned(index, minute)
@@ -250,6 +263,8 @@ pub fn App.carry_out(edit self, request: Request) {
   match request {
     :raise_hour => @notice = if @replan(@nudged(1)) { "" } else { "The turbines are flat out." }
     :lower_hour => @notice = if @replan(@nudged(-1)) { "" } else { "That's the minimum flow." }
+    :swap_earlier => @swap_hour(@hour - 60)
+    :swap_later => @swap_hour(@hour + 60)
     :take_advice => {
       is_changed = not @outlooks[@selected].moves().is_empty()
         and @replan(outlook.advised_plan(@river, @outlooks, @selected))
@@ -284,6 +299,34 @@ fn step_for(capacity: Flow) -> Int {
   var step = units.flow_of(0.001)
   while step * 100 <= capacity { step *= 10 }
   step
+}
+
+// Swaps the selected dam's plans for the chosen hour and `other`, which is next to it, and chooses
+// that one.
+fn App.swap_hour(edit self, other: Minute) {
+  if @obstacle_to_swap(other) is some(reason) {
+    @notice = "Not moved, since {reason}."
+    return
+  }
+
+  _ = @replan(@river.plans[@selected].with_swap(min(@hour, other), 60))
+  @hour = other
+  @notice = ""
+}
+
+fn App.obstacle_to_swap(self, other: Minute) -> Text? {
+  (first, last) = @hour_range()
+  if other < first { return "the hour before is over" }
+  if other > last { return "no later hour can be chosen" }
+
+  // The minutes that are over can't change, so swapping unlike ones would add water or lose it.
+  (plan, from) = (@river.plans[@selected], min(@hour, other))
+  over = max(@river.now() - from, 0)
+  if plan.flows(from, over) != plan.flows(from + 60, over) {
+    return "that would change water that's already released"
+  }
+
+  none
 }
 
 // Returns whether that changed the selected dam's plan.

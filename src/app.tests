@@ -212,3 +212,35 @@ test "what's kept for undo doesn't depend on the past" (hours: u8, requests: [Re
 
   expect histories[0] == histories[1]
 }
+
+test "a swap is of the local clock's hours, at the selected dam, whatever a kept plan's flows" {
+  india = zone.parse_posix("IST-5:30") else panic("that's a zone")
+  var river = steady_watch(inflow: 50, top: 50, foot: 50)
+  peak: List<Flow> = List.filled(60, each(5, 150, 151) * cumec)
+  river.change_plan(1, river.plans[1].with_flows(30, peak))
+  var state = App.new(river, units.start_of(0), india, none)
+  state.move_selection(1)
+  state.move_hour(1)
+  state.carry_out(:swap_later)
+  expect state.river.plans == [river.plans[0], Schedule.steady(50 * cumec).with_flows(90, peak)]
+}
+
+test "no run of swaps changes how much is still to go, or another dam's plan" (
+  steps: [(u8, u8)],
+  now: u8,
+  are_later: [Bool],
+) {
+  var river = steady_watch(inflow: 100, top: 100, foot: 100)
+  changes = steps.sorted().map(((from, flow)) => Step { from, flow: (10 + flow / 2) * cumec })
+  river.change_plan(0, river.plans[0].with_steps(changes))
+  river.advance_to(now / 2)
+  take_out(edit river, 0, 100, 200, 160)
+  var state = app_for(river)
+  state.move_hour(1)
+  for is_later in are_later.first_items(4) {
+    state.carry_out(if is_later { :swap_later } else { :swap_earlier })
+    expect state.river.plans[0].flows(river.now(), 600).sum()
+      == river.plans[0].flows(river.now(), 600).sum()
+    expect state.river.plans[1] == river.plans[1]
+  }
+}

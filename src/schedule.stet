@@ -92,6 +92,11 @@ pub fn Schedule.with_flows(self, from: Minute, flows: [Flow]) -> Schedule {
   changed
 }
 
+// Returns this schedule with the `count` minutes that begin at `from` swapped for the next `count`.
+pub fn Schedule.with_swap(self, from: Minute, count: Size) -> Schedule {
+  @with_flows(from, @flows(from + count, count) + @flows(from, count))
+}
+
 // Returns this schedule until the first of `steps`, and then those, which are in order of time.
 pub fn Schedule.with_steps(self, steps: [Step]) -> Schedule {
   claim every minute: Minute {

@@ -19,6 +19,8 @@ const request_keys: List<(Char, Request)> = [
   ('+', :raise_hour),
   ('=', :raise_hour),
   ('-', :lower_hour),
+  ('[', :swap_earlier),
+  (']', :swap_later),
   ('a', :take_advice),
   ('l', :load_offer),
   ('u', :undo),

@@ -1126,3 +1126,106 @@ test "advice that's taken after a trip leaves the plan to come back with the tur
   expect selected_row(edit state).contains("within limits")
   expect screen(edit state, right.repeat(4)).contains("Mon 04:00 plan 100 ")
 }
+
+// A plan of 100, but for `flow` from one time of day until another.
+fn peak(from: Str, until: Str, flow: Int = 200) -> List<(Text, Int)> {
+  [("00:00", 100), (from, flow), (until, 100)]
+}
+
+// What the chart's title gives after these keys: the chosen hour, and its cut plan.
+fn chosen(edit state: App, keys: Str = "") -> Text {
+  line_with(screen(edit state, keys), " may be ").split_text("  ").list()[1]
+}
+
+test "] moves the chosen hour's plan an hour later, and the water follows" {
+  var state = Setup { plans: [peak("03:00", "04:00")] }.open()
+  expect chosen(edit state, "{right.repeat(3)}]") == "Mon 04:00 plan 200"
+  expect chosen(edit state, left) == "Mon 03:00 plan 100"
+  wait_until(edit state, 4h)
+  expect figures(edit state).starts_with("~5.00 ")
+  wait_until(edit state, 5h)
+  expect figures(edit state).starts_with("~4.64 ")
+}
+
+test "pressing again carries the same hour further, and each swap is undone by itself" {
+  var state = Setup { plans: [peak("03:00", "04:00")] }.open()
+  expect chosen(edit state, "{right.repeat(3)}]]") == "Mon 05:00 plan 200"
+  expect chosen(edit state, "u") == "Mon 05:00 plan 100"
+  expect chosen(edit state, left) == "Mon 04:00 plan 200"
+  expect chosen(edit state, "u{left}") == "Mon 03:00 plan 200"
+  expect chosen(edit state, "[") == "Mon 02:00 plan 200"
+  expect state.plans() == Setup { plans: [peak("02:00", "03:00")] }.open().plans()
+}
+
+test "a change of flow within the hour moves with it" {
+  var state = Setup { plans: [peak("03:20", "03:40", 150)] }.open()
+  expect chosen(edit state, "{right.repeat(3)}]") == "Mon 04:00 plan 100–150"
+  for (minute, flow) in [(200, 100), (259, 100), (260, 150), (279, 150), (280, 100)] {
+    wait_until(edit state, 1m * minute)
+    expect figures(edit state).ends_with(" {flow} within limits")
+  }
+}
+
+test "moving generation earlier can clear a countdown" {
+  var state = Setup {
+    start_level: 7.82,
+    inflows: ["00:00,A,100", "04:00,A,200", "05:00,A,100"],
+    plans: [peak("05:00", "06:00")],
+  }.open()
+
+  expect selected_row(edit state).contains("GENERATE in 4:20:00")
+  expect selected_row(edit state, "{right.repeat(5)}[").contains("within limits")
+}
+
+test "a swap moves the plan and not its cut, and an outage cuts whatever lands on it" {
+  var state = Setup { plans: [peak("07:00", "08:00")], outage_rows: [the_outage] }.open()
+  expect outage_sentence(edit state)?.ends_with("plan cut by 1.66 hm³.") == true
+  expect chosen(edit state, "{right.repeat(7)}]") == "Mon 08:00 plan 200"
+  expect outage_sentence(edit state)?.ends_with("plan cut by 1.30 hm³.") == true
+  expect chosen(edit state, left) == "Mon 07:00 plan 40"
+  enter_outages(edit state, [])
+  expect chosen(edit state) == "Mon 07:00 plan 100"
+}
+
+test "if the two hours are alike, the choice moves and there's nothing to undo" {
+  (keys, title) = each(
+    ("{right.repeat(3)}]", "Mon 04:00 plan 100"),
+    ("]", "Mon 01:00 plan 100"),
+    ("{right}[", "Mon 00:10 plan 100"),
+  )
+  var state = Setup {}.open()
+  expect chosen(edit state, keys) == title and state.notice == ""
+  expect screen(edit state, "u").contains("There's nothing to undo.")
+}
+
+test "the last hour that can be chosen moves no later" {
+  var followed = Setup {}.open().river
+  flows = List.filled(60, units.flow_of(200))
+  followed.change_plan(0, followed.plans[0].with_flows(followed.chain.start + 47 * 60, flows))
+  var state = app_for(followed)
+  expect screen(edit state, "{right.repeat(47)}]")
+    .contains("Not moved, since no later hour can be chosen.")
+  expect chosen(edit state) == "Tue 23:00 plan 200" and state.river == followed
+  expect chosen(edit state, "[]") == "Tue 23:00 plan 200" and state.notice == ""
+}
+
+test "a swap that would reach into the past is refused, and says why" {
+  (keys, title, reason) = each(
+    ("[", "Mon 00:10 plan 100", "the hour before is over"),
+    ("]", "Mon 00:10 plan 100", "that would change water that's already released"),
+    ("{right}[", "Mon 01:00 plan 100–200", "that would change water that's already released"),
+  )
+  var state = Setup { plans: [peak("01:09", "02:00")] }.open()
+  before = state.plans()
+  expect screen(edit state, keys).contains("Not moved, since {reason}.")
+  expect chosen(edit state) == title and state.plans() == before
+}
+
+test "the present hour can be swapped while that changes no minute that's over" {
+  (from, minute) = each(("00", 0), ("10", 10))
+  var state = Setup { plans: [peak("01:{from}", "01:40")] }.open(minute)
+  expect chosen(edit state, "{right}[") == "Mon 00:{from} plan 100–200"
+  expect state.plans() == Setup { plans: [peak("00:{from}", "00:40")] }.open().plans()
+  expect chosen(edit state, "]") == "Mon 01:00 plan 100–200"
+  expect state.plans() == Setup { plans: [peak("01:{from}", "01:40")] }.open().plans()
+}
