@@ -96,7 +96,7 @@ fn status(edit state: App) {
   }
 
   pace = if state.rehearsal is none { "" } else { "space pause  <> speed  " }
-  ui.label("↑↓ dam  ←→ hour  +- flow  a take advice  u undo  {pace}q quit", style: faint)
+  ui.label("↑↓ dam  ←→ hr  +- flow  [] move  a advice  u undo  {pace}q quit", style: faint)
 }
 
 fn title(state: App) {

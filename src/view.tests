@@ -1229,3 +1229,12 @@ test "the present hour can be swapped while that changes no minute that's over" 
   expect chosen(edit state, "]") == "Mon 01:00 plan 100–200"
   expect state.plans() == Setup { plans: [peak("01:{from}", "01:40")] }.open().plans()
 }
+
+test "the line of keys has them all in 80 columns" {
+  var state = Setup {}.open()
+  expect screen(edit state).lines()[23]
+    == "↑↓ dam  ←→ hr  +- flow  [] move  a advice  u undo  space pause  <> speed  q quit"
+  state.rehearsal = none
+  expect screen(edit state).lines()[23].trim()
+    == "↑↓ dam  ←→ hr  +- flow  [] move  a advice  u undo  q quit"
+}

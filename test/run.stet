@@ -30,6 +30,7 @@ fn main() {
   terminal = Exec.stream(child, :input) else panic("it has no terminal")
   var screen = tui.Pane.new(80, 24, 0)
   wait_for(terminal, edit screen, "Alder Gorge")
+  wait_for(terminal, edit screen, "<> speed  q quit")  // This ends in the screen's last cell.
   terminal.add(" ".bytes)
   wait_for(terminal, edit screen, "paused")
   terminal.add("q".bytes)
