@@ -1,4 +1,5 @@
 // These tests run the real main on a simulated machine, with a river's folder on its disk.
+import time
 import extra/tui
 import server/scenarios { HostProcess, becomes_true, run_command, start_command, write_file }
 import ./fixtures { river_json, row_at }
@@ -476,6 +477,57 @@ test "an outage isn't kept as the plan, even by a restart, so withdrawing it und
     expect scenarios.read_file("river/kept-plan.json") == saved
     write_file("river/outages.csv", outages_header)
     expect shows(program, "plan 100 ") and not screen(program).contains("outages.csv")
+    quit(program)
+  })
+}
+
+// Follows that dam live from a time of day, with a plan of 200 from 03:00 to 04:00.
+fn with_live_peak(time_of_day: Duration, story: fn(HostProcess)) {
+  with_one_dam(() => {
+    rows =
+      ["00:00:00Z,A,100", "03:00:00Z,A,200", "04:00:00Z,A,100"].map(row => "2027-04-12T{row}\n")
+    write_file("river/plan.csv", "time,dam,flow\n{rows.join("")}")
+    midnight = time.parse("2027-04-12T00:00:00Z") else panic("that's a time")
+    scenarios.move_clock(midnight + time_of_day - Clock.now())
+    program = start_command("river", has_terminal: true)
+    expect shows(program, "live")
+    story(program)
+  })
+}
+
+const right = "\x1b[C"
+
+test "a swap is still there after a restart" with scenarios {
+  with_live_peak(10m, program => {
+    program.type_text("{right.repeat(3)}]")
+    expect shows(program, "Mon 04:00 plan 200 ")
+    quit(program)
+
+    again = start_command("river", has_terminal: true)
+    again.type_text(right.repeat(3))
+    expect shows(again, "Mon 03:00 plan 100 ")
+    again.type_text(right)
+    expect shows(again, "Mon 04:00 plan 200 ")
+    quit(again)
+  })
+}
+
+test "a swap that can't be saved leaves the plan and the choice" with scenarios {
+  with_live_peak(10m, program => {
+    scenarios.set_disk_fault(:full)
+    program.type_text("{right.repeat(3)}]")
+    expect shows(program, "Not changed") and shows(program, "Mon 03:00 plan 200 ")
+    scenarios.set_disk_fault(:ok)
+    quit(program)
+  })
+}
+
+test "a swap is refused as soon as the hour's first minute is over" with scenarios {
+  with_live_peak(3h + 30s, program => {
+    expect shows(program, "Mon 03:00 plan 200 ")
+    scenarios.move_clock(30s)
+    program.type_text("]")
+    expect shows(program, "already released") and shows(program, "Mon 03:01 plan 200 ")
     quit(program)
   })
 }

@@ -66,6 +66,8 @@ program = subprocess.Popen([os.environ["PROGRAM"], "river"], stdin=far_end, stdo
                            stderr=far_end, start_new_session=True)
 try:
     wait_for(terminal, "HOLD BACK")
+    os.write(terminal, b"\x1b[C]u")
+    wait_for(terminal, "Undone")
     os.write(terminal, b"a")
     wait_for(terminal, "follows the advice")
     with open("river/readings.csv", "a") as file:
