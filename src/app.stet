@@ -153,6 +153,16 @@ spec fn App.differs_only_in(self, earlier: App, from: Int, until: Int) -> Bool {
   }
 }
 
+// Whether the hour from `other` can be chosen, and swapping it with the chosen one would change no
+// minute that's over.
+spec fn App.can_swap_with(self, other: Int) -> Bool {
+  present = hour_of(@river.present.minute, @local_zone)
+  present <= other <= present + 47 * 60
+    and every minute in min(@hour, other)..@river.present.minute {
+      @planned(@selected, minute) == @planned(@selected, minute + 60)
+    }
+}
+
 pub spec fn App.has_fit_offer(self) -> Bool {
   if @offer is some(offer) { flow_file.are_in_range(offer.steps, @river.chain) } else { true }
 }
@@ -248,6 +258,26 @@ pub fn App.carry_out(edit self, request: Request) {
     }
   }
 
+  // A swap is made whenever it can be, and the choice goes along. Otherwise there's a notice.
+  spec is_swap = request is :swap_earlier | :swap_later
+  spec other = before.hour + if request is :swap_later { 60 } else { -60 }
+  spec earlier = min(before.hour, other)
+  claim if is_swap {
+    if before.can_swap_with(other) {
+      @river.plans[before.selected].is_swap_of(before.river.plans[before.selected], earlier, 60)
+        and @hour == other
+    } else {
+      @river.plans == before.river.plans and @hour == before.hour and not @notice.is_empty()
+    }
+  }
+
+  // A swap touches no other hour or dam, and changes when the water goes but never how much.
+  claim if is_swap { @differs_only_in(before, earlier, earlier + 120) }
+  claim if is_swap {
+    @river.plans[before.selected].volume(earlier, earlier + 120)
+      == before.river.plans[before.selected].volume(earlier, earlier + 120)
+  }
+
   // From now on, each dam follows its rows of the offer.
   claim if request is :load_offer {
     every index in 0..@river.plans.size {
@@ -310,6 +340,12 @@ fn App.swap_hour(edit self, other: Minute) {
   }
 
   _ = @replan(@river.plans[@selected].with_swap(min(@hour, other), 60))
+  proof schedule.swap_keeps_volume(
+    @river.plans[@selected],
+    (old @river.plans)[@selected],
+    min(@hour, other),
+    60,
+  )
   @hour = other
   @notice = ""
 }

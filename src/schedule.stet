@@ -94,7 +94,45 @@ pub fn Schedule.with_flows(self, from: Minute, flows: [Flow]) -> Schedule {
 
 // Returns this schedule with the `count` minutes that begin at `from` swapped for the next `count`.
 pub fn Schedule.with_swap(self, from: Minute, count: Size) -> Schedule {
+  claim result.is_swap_of(self, from, count)
+
   @with_flows(from, @flows(from + count, count) + @flows(from, count))
+}
+
+pub spec fn Schedule.is_swap_of(self, other: Schedule, from: Int, count: Int) -> Bool {
+  every minute: Minute {
+    @flow_in(minute)
+      == if from <= minute < from + count {
+        other.flow_in(minute + count)
+      } else if from + count <= minute < from + 2 * count {
+        other.flow_in(minute - count)
+      } else {
+        other.flow_in(minute)
+      }
+  }
+}
+
+// All the water of the minutes `from..until`.
+pub spec fn Schedule.volume(self, from: Int, until: Int) -> Int {
+  range_list(from, until).sum(minute => @flow_in(minute))
+}
+
+pub proof fn swap_keeps_volume(after: Schedule, before: Schedule, from: Minute, count: Size) {
+  require after.is_swap_of(before, from, count) and from + 2 * count <= Int.max_value()
+  claim after.volume(from, from + 2 * count) == before.volume(from, from + 2 * count)
+
+  // Each half has the water that the other had.
+  prove every done in 0..count + 1 {
+    after.volume(from, from + done) == before.volume(from + count, from + count + done)
+      and after.volume(from + count, from + count + done) == before.volume(from, from + done)
+  }
+
+  prove every done in 0..count + 1 {
+    after.volume(from, from + count + done)
+        == after.volume(from, from + count) + after.volume(from + count, from + count + done)
+      and before.volume(from, from + count + done)
+        == before.volume(from, from + count) + before.volume(from + count, from + count + done)
+  }
 }
 
 // Returns this schedule until the first of `steps`, and then those, which are in order of time.
