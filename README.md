@@ -46,6 +46,7 @@ measured one. That's cut too, in minutes that have less left than the reading's 
 |-|-|
 | ↑ ↓ | choose a dam |
 | ← →, then + - | choose an hour, and raise or lower its planned flow |
+| [ ] | move that hour's plan an hour earlier or later |
 | a | take the dam's advice into its plan |
 | l | load a changed plan.csv, from now on |
 | u | undo the last change, from now on |
@@ -53,8 +54,13 @@ measured one. That's cut too, in minutes that have less left than the reading's 
 | q | quit |
 
 `+` and `-` step from each minute's cut plan, and `+` stops at what's left. A minute that can't move
-keeps its plan. **Taking advice writes the dam's cuts for those 48 hours into its plan,** since they
-are part of the advised flows. `u` never undoes an outage.
+keeps its plan. So does one whose advice is just the cut plan, so `a` never writes an outage's cut
+into the plan. `u` never undoes an outage.
+
+`]` swaps the chosen hour's plan with the next hour's, minute for minute, and `[` with the one
+before. The choice goes along, so pressing again carries the same hour further. Outages stay where
+they are, and cut whatever lands on them. A swap is refused, with a notice, if the other hour can't
+be chosen, or if it would change a minute that's over.
 
 ## A river's folder
 sample/ has one of each input but outages.csv. Levels are in metres, flows in m³/s, volumes in hm³
@@ -143,16 +149,22 @@ dam does in each minute from the plans, inflows, readings and outages alone.
   was found to be outside its shape. Finding those in readings.csv is only tested.
 
 **The keys**
-- `a` plans exactly the advised flows, for that dam and those 48 hours alone. The dam's projection
-  is then just what the advice foresaw. If the advice is just the cut plan, `a` changes no plan.
+- After `a`, the dam's cut plan is exactly the advised flows, and its projection is just what the
+  advice foresaw. Its plan changes only in minutes whose advice isn't the cut plan, and is never
+  lowered to what an outage leaves. No other dam's plan changes, nor any beyond the 48 hours.
 - `+` and `-` change only the rest of the chosen hour at the selected dam. They raise or lower each
   minute's flow from its cut plan, between the minimum flow and what's left. A minute that's at that
   end already keeps its plan. The size of a step is only tested.
+- `[` and `]` swap the selected dam's plans for two hours, minute for minute, and the choice goes
+  along. The plan for those hours lets go the same water in all, and no other hour or dam's plan
+  changes. The swap is made whenever the other hour can be chosen and no minute that's over would
+  change. Otherwise the plans and the choice stay, and there's a notice. Finding where the local
+  clock's hours begin is only tested, and so is that two alike hours leave nothing to undo.
 - `l` follows the offered rows from now on, and `u` brings back the plans from before the last
   change, from now on. No key changes an outage.
 - Any flow that `a`, `+`, `-` or `l` changes is within its dam's range, and so is all of a plan
   that's read from plan.csv. A kept plan isn't checked against a changed river.json, so it can be
-  out of range, and `u` can bring it back.
+  out of range. A swap can move such a flow, and `u` can bring it back.
 
 **The rest is only tested.** That includes turning the files' text into levels, flows and times,
 noticing that a file has changed, which key asks for what, and all wording and drawing, such as the
