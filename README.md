@@ -93,9 +93,11 @@ inflows.csv or outages.csv with no line ending is believed, with a warning, sinc
 cut. **A file that has lost only some of its rows is believed,** with no warning.
 
 ## What's proved
-The proofs begin with what was read from the files, and end before the drawing. They're about calls
-that return: overflow is checked at run time. "The model" is src/model.stet, which says what each
-dam does in each minute from the plans, inflows, readings and outages alone.
+The proofs cover what's worked out from the plans, inflows, readings and outages. Reading those from
+the files, keeping up with the files and the clock, and drawing the screen are only tested. A
+reading that's skipped as bad counts for nothing below, unless it gives `CHECK LEVEL`. The proofs
+don't rule out a crash, and overflow is checked at run time. "The model" is src/model.stet, which
+says what each dam does in each minute.
 
 **The water**
 - Every litre is stored, in transit or passed downstream. After the start, the only water that comes
@@ -108,9 +110,9 @@ dam does in each minute from the plans, inflows, readings and outages alone.
   the readings came in. That includes which reading is believed in each minute.
 - In an outage, no projection or advice has more going through a dam's turbines than what's left.
   Adding up the rows of outages.csv into each minute's loss is only tested.
-- Whatever is out, a dam lets out at least its minimum flow, or else all the water that it has. That
-  holds if its plan keeps to the minimum, and so does any fresh reading, less what the plan has
-  dropped since. (An outage can still help to empty the reservoir below.)
+- Whatever is out, a dam lets out at least its minimum flow, unless it runs dry, or its plan or its
+  measured flow is under the minimum. A measured flow can also fall under it when the plan drops.
+  (An outage can still help to empty the reservoir below.)
 
 **What's released stays released**
 - While the program runs, nothing changes the plan for a minute that's over. No key and no passing
@@ -129,7 +131,7 @@ dam does in each minute from the plans, inflows, readings and outages alone.
 **Advice and the countdown,** where "the plan" is the cut plan
 - Each dam's advice is for its own limits, present level, plan, outages and projected inflow, and is
   never left over from before one of those changed. It takes every dam to be on its plan from now
-  on, whatever flow was last measured.
+  on, whatever flow or spill was last measured.
 - Advised flows are never above what's left of the capacity or below the minimum flow. (An empty
   reservoir still lets out only what comes in. One dam's advice can empty the next, and the warning
   about that is only tested.)
@@ -144,11 +146,15 @@ dam does in each minute from the plans, inflows, readings and outages alone.
   keeps to the plan until it ends, and no such way keeps to the plan for a minute more. That's
   proved of each outlook by itself. That it still holds once the clock has run to the deadline is
   only tested.
-- A dam's row is given its countdown if it has one, and "within limits" exactly when it has none,
-  its present level is within them, it isn't off plan, and its latest level isn't a fresh one that
-  was found to be outside its shape. Finding those in readings.csv is only tested.
+- A dam's row is given its countdown if it has one. Otherwise it says "within limits", unless its
+  present level is outside them, it's off plan, or its latest level is fresh and was found to be
+  outside its shape. Which notice it then gets is only tested. **"Within limits" doesn't rule out a
+  gauged spill,** and finding levels outside the shape misses some (see REVIEWS.md).
 
 **The keys**
+
+What's proved is the change that each key asks for. That pressing the key puts that change in force
+is only tested. When it's live, a change that can't be saved isn't made.
 - After `a`, the dam's cut plan is exactly the advised flows, and its projection is just what the
   advice foresaw. Its plan changes only in minutes whose advice isn't the cut plan, and is never
   lowered to what an outage leaves. No other dam's plan changes, nor any beyond the 48 hours.
@@ -156,21 +162,23 @@ dam does in each minute from the plans, inflows, readings and outages alone.
   minute's flow from its cut plan, between the minimum flow and what's left. A minute that's at that
   end already keeps its plan. The size of a step is only tested.
 - `[` and `]` swap the selected dam's plans for two hours, minute for minute, and the choice goes
-  along. The plan for those hours lets go the same water in all, and no other hour or dam's plan
-  changes. The swap is made whenever the other hour can be chosen and no minute that's over would
-  change. Otherwise the plans and the choice stay, and there's a notice. Finding where the local
-  clock's hours begin is only tested, and so is that two alike hours leave nothing to undo.
+  along. No other hour or dam's plan changes. The plan keeps its total, though an outage may then
+  cut more of it or less.
+- A swap is made whenever the other hour can be chosen and no minute that's over would change.
+  Otherwise the plans and the choice stay, and there's a notice. Finding where the local clock's
+  hours begin is only tested, and so is that two alike hours leave nothing to undo.
 - `l` follows the offered rows from now on, and `u` brings back the plans from before the last
-  change, from now on. No key changes an outage.
+  change, from now on. So undoing a swap once its hours have begun can change the total.
+- No key changes an outage.
 - Any flow that `a`, `+`, `-` or `l` changes is within its dam's range, and so is all of a plan
   that's read from plan.csv. A kept plan isn't checked against a changed river.json, so it can be
   out of range. A swap can move such a flow, and `u` can bring it back.
 
-**The rest is only tested.** That includes turning the files' text into levels, flows and times,
-noticing that a file has changed, which key asks for what, and all wording and drawing, such as the
-countdown's digits, the marks for outages, the sentences under the chart with their flows, the line
-about dams that are scrolled away, and the warning about a dam that's off plan, with its time. Where
-harm can't be avoided, a test compares the advice with every possible schedule on a small reservoir
-that doesn't start over its limit, with outages and without. It finds none that stays closer to the
-lower limit, or as close with less spill. A simulation kills the program, cuts the power and fails
-the disk while a plan is being changed.
+**The rest is only tested.** That includes all wording and drawing, such as the countdown's digits,
+the marks for outages, the sentences under the chart with their flows, the line about dams that are
+scrolled away, and the warning about a dam that's off plan, with its time.
+
+Where harm can't be avoided, a test compares the advice with every possible schedule on a small
+reservoir that doesn't start over its limit, with outages and without. It finds none that stays
+closer to the lower limit, or as close with less spill. A simulation kills the program, cuts the
+power and fails the disk while a plan is being changed.
