@@ -61,3 +61,75 @@ These look deliberate, or no rule covers them. I saw each, and each could hurt a
 - **An outage that's entered twice counts twice,** with no warning. Two like rows of 80 leave 40.
 - **At 80 columns the books are cut short** after a year at 1,000 m³/s, and end in "31533.04 pas…".
   With three dams, an outage and five warnings, the chart is blank at 80 by 24.
+
+## 2027-01-09, a second look
+I drove the same program in a terminal, where the review above hadn't looked, and found three more
+bugs. The code hasn't changed, so that review's bugs are still open. Its dam A and its clock are
+used here too.
+
+**Tried:** 300 random rivers of up to 25 dams, with values at the ends of their ranges, odd names,
+60 random keys each, and zones that shift by half an hour or a day (no crash); spaced and repeated
+column names, rows of the wrong length, and other ways to write numbers and times; pasted text,
+other terminals' keys and arrows that arrive in two parts; signals and a closed terminal; a folder
+that's linked to or replaced; six warnings at once at 80 by 24; most of the gaps that README.md and
+NOTES.md name; and long reaches. Twelve dams that are two days apart, with a spread of a day and a
+year behind them, take 21 s to start, and 18 s to show a reading that's seven hours late. I didn't
+try setting the clock back.
+
+### Bugs, worst first
+1. **A reservoir whose lower limit is its shape's lowest point runs dry "within limits".**
+   - Input: a lower limit of 0 m, as a table of usable storage would give, a start level of 0.3 m, a
+     plan of 10 and an inflow of 2. Look at 00:10 and at 12:00.
+   - Right: a countdown or a warning, or else a refusal of river.json. The reservoir is empty from
+     about 10:25, and the river then gets 2 m³/s of its minimum of 10. With a lower limit of 0.001 m,
+     the row says `UNDER LIMIT in 10:12:00`, and later `UNDER LIMIT NOW`. (NOTES.md counts a level at
+     a limit as within it. README.md asks for a shape that reaches past the limits, but only so that
+     readings are believed.)
+   - Seen: "within limits" and "As planned, it stays within its limits" both times, with no warning.
+     At 12:00 the level is ~0.00 and Out is 2.
+2. **Once the folder is replaced, two copies follow it live, and a saved change is lost.**
+   - Input: follow `river` live. Run `cp -a river new; mv river old; mv new river`, as a restore
+     might, and start a second live copy on `river`. Press → and `+` in the second, and then → twice
+     and `-` in the first. Quit both, and start again.
+   - Right: the second copy is refused, or the first stops saving and says so. NOTES.md says "One
+     copy of the program follows a folder live."
+   - Seen: both say "live" and take their keys, with no warning. The second shows 110 for the next
+     hour until it quits, and after the restart that hour has 100.
+3. **A level outside the shape says "within limits" if its flows have a cell too few or too many.**
+   This is like bug 3 above, but here the level itself is well written.
+   - Input: a reading at 00:05 of `A,10.5,100` (no spill), `A,10.5,1,200,0` (a flow of 1,200) or
+     `A,10.5,"100,0`.
+   - Right: `CHECK LEVEL`, as `A,10.5,100,x` gives. NOTES.md says that it does so "even if the row's
+     flows are bad too".
+   - Seen: "within limits" beside ~5.00. There's a warning that a row was skipped.
+
+### For the owner to decide
+These look deliberate, or no rule covers them. I saw each, and each could hurt a user.
+- **Advice can make a reservoir too low that the plan wouldn't.** Take a minimum flow and a plan of
+  50, an inflow of 10, and a level of 9 at 00:05. As planned it's never too low. The row says
+  `GENERATE NOW`, and after `a`, `UNDER LIMIT in 43:07:00`, which nothing can then avert. A sentence
+  does foretell that. Which comes first, getting back under the upper limit or sparing the lower?
+- **A dam that follows its plan a minute early is taken to stop the river.** The plan and the inflow
+  drop from 200 to 100 at 03:00, and the last reading is `A,5,100,0` at 02:59. At 03:55 Out is 0,
+  the level is 5.34 with no `~`, and 0.05 hm³ is in transit, where 100 m³/s would give 0.36. In the
+  same way, a dam that's gauged back at 100 five minutes before a full outage ends has an Out of 190
+  after it. Both say `OFF PLAN`. Should a flow that already matches the new plan stay where it is?
+- **A distant countdown hides a spill at a dam that's scrolled away.** With eight dams at 80 by 24,
+  the line says "5 more, and the soonest is G: GENERATE in 40:40:00" while H spills 2,900 m³/s.
+  Nothing on the screen tells of H. Should the line give both?
+- **An arrow key that arrives in two parts swaps the plan.** With 200 from 03:00 to 04:00 and that
+  hour chosen, send → as Esc and then `[C` 80 ms later, as a bad link might. It acts as `[`, and the
+  200 moves to 02:00. When it's live that's saved, with no notice. A gap of 40 ms does no harm.
+- **A reading that's dated ahead waits with no warning, even live.** A level of 9 that's stamped two
+  hours ahead, as by a gauge that writes local time with a Z, leaves the row "within limits".
+- **Rotating readings.csv clears an alarm.** With A gauged at 9, replace the file by a header and one
+  row for another dam. `GENERATE NOW` becomes "within limits" at ~5.00, with no warning. README.md
+  names this gap. Should a file that shrinks get a warning?
+- **`u` after an `l` that changed no flow undoes the change before it.** Press `+` at dam B, load a
+  plan.csv that has just A's present plan, and press `u`. The file is back on offer, as if the load
+  were undone, but B has lost its `+`.
+- **A kept plan above a lowered capacity is projected as if it could run.** With a plan and an inflow
+  of 200, restart with a capacity of 120. The row says `HOLD BACK NOW` and "As planned, it stays
+  within its limits", though the dam must spill 10.82 hm³. Only the advice's sentence gives that.
+- **A file that's rewritten in place with the same size and time isn't read again.** An inflow of 100
+  that's corrected to 900 in that way is missed, with no warning.
