@@ -531,3 +531,49 @@ test "a swap is refused as soon as the hour's first minute is over" with scenari
     quit(program)
   })
 }
+
+// Each row begins with its time of day.
+fn write_readings(rows: [Text]) {
+  lines = rows.map(row => "2027-04-12T{row[..5]}:00Z{row[5..]}\n")
+  write_file("river/readings.csv", readings_header + lines.join(""))
+}
+
+test "a reading with more than three decimals is rounded, and believed" with scenarios {
+  with_one_dam(() => {
+    write_readings(["00:05,A,8.5123,100.0001,0"])
+    program = paused_at("00:10")
+    expect row_of(program) == "8.51 100 100 100 GENERATE NOW"
+    expect not screen(program).contains("readings.csv")
+
+    write_readings(["00:05,A,10.5123,100,0"])
+    expect shows(program, "CHECK LEVEL")
+    quit(program)
+  })
+}
+
+test "a level that's lost with its row is to be checked, for an hour or until a good one comes"
+    with scenarios {
+  with_one_dam(() => {
+    cells = each("9,-0.1,0", "9,,300", "NaN,100,0", "10.5,100", "10.5,1,200,0", `10.5,"100,0`)
+    write_readings(["00:05,A,{cells}"])
+    program = paused_at("00:10")
+    expect row_of(program) == "~5.00 100 100 100 CHECK LEVEL" and shows(program, "1 row skipped")
+
+    later = paused_at("01:05")
+    expect row_of(later).ends_with("within limits")
+    quit(later)
+
+    write_readings(["00:05,A,{cells}", "00:08,A,5,100,0"])
+    expect shows(program, "within limits")
+    quit(program)
+  })
+}
+
+test "a skipped row with no level gets just the warning" with scenarios {
+  with_one_dam(() => {
+    write_readings(["00:05,A,,x,0"])
+    program = paused_at("00:10")
+    expect row_of(program).ends_with("within limits") and shows(program, "1 row skipped")
+    quit(program)
+  })
+}
