@@ -712,7 +712,7 @@ test "of the dams that are scrolled away, the uppermost with the most pressing n
 }
 
 // What a gauge may give as a level, for a dam with the `short_shape`.
-table Sounding | cell: Str | is_outside: Bool {
+table Sounding | cell: Str | is_bad: Bool {
   blank        | ""        | false
   middling     | "5"       | false
   at_top       | "8"       | false
@@ -721,6 +721,9 @@ table Sounding | cell: Str | is_outside: Bool {
   just_below   | "1.999"   | true
   far_above    | "99999"   | true
   far_below    | "-9999"   | true
+  rounded_in   | "8.0004"  | false
+  rounded_out  | "8.0005"  | true
+  no_number    | "NaN"     | true
 }
 
 // The rest of the row, which may be bad itself.
@@ -729,22 +732,26 @@ table Rest     | cells: Str | is_good: Bool {
   on_plan      | "100,0"    | true
   only_a_spill | ",0"       | false
   garbled      | "x,"       | false
+  too_few      | "100"      | false
+  too_many     | "1,200,0"  | false
+  open_quote   | `"100,0`   | false
 }
 
 data Sounded { slot: Slot, level: Sounding, rest: Rest }
 
-test "the screen asks for a check just while the latest level is fresh and outside the shape" (
+test "the screen asks for a check just while the latest level is fresh and was skipped" (
   drawn: [Sounded; 4],
 ) {
   set_time_limit(120s)
   readings = drawn.map(each => "{clock_text(10 * each.slot)},A,{each.level.cell},{each.rest.cells}")
-  levels =
-    drawn.filter(each => each.level.is_outside or (each.level is not :blank and each.rest.is_good))
+  levels = drawn.filter(each => each.level is not :blank)
   var state = Setup { shape: short_shape, readings }.open(0)
   for now in [0, 29, 30, 59, 60, 90, 119, 150] {
     wait_until(edit state, 1m * now)
     latest = levels.filter(each => 10 * each.slot <= now).sorted_by(each => each.slot).last()
-    is_in_doubt = latest is some(found) and found.level.is_outside and now - 10 * found.slot < 60
+    is_in_doubt = latest is some(found)
+      and (found.level.is_bad or not found.rest.is_good)
+      and now - 10 * found.slot < 60
     text = screen(edit state)
     expect line_with(text, "▸")
       .trim()
