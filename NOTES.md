@@ -21,8 +21,8 @@
 6. Making room for a flood never takes a reservoir under its lower limit.
 7. The screen never calls a reservoir within its limits while its present level is outside them.
 8. No notice about the present, `SPILL NOW` included, hides a deadline.
-9. No row says "within limits" while a fresh reading has that dam off plan, or its level outside its
-   shape.
+9. No row says "within limits" while a fresh reading has that dam off plan, or its latest level is
+   fresh and was skipped.
 10. No outage changes the plan in force, and one that lies wholly ahead alters no water that's
     already released.
 11. No outage cuts the river below its minimum flow. (An empty reservoir still lets out only what
@@ -76,11 +76,14 @@
 - `a` leaves a minute's plan alone where the advice is just the cut plan.
 - Of two rows for one dam and minute, the later counts.
 - A measured level replaces the estimate, and the difference is shown as "gauged". It isn't
-  projected forward as an inflow. One from before the river's `start` is ignored, even if it's
-  outside the shape.
-- A level outside the shape gives `CHECK LEVEL` even if the row's flows are bad too. Only a later
-  level that's believed clears it within the hour. The row is skipped whole, so its flow neither
-  puts the dam off plan nor back on it.
+  projected forward as an inflow. One from before the river's `start` is ignored, even if its
+  row is skipped.
+- Only a later level that's believed clears `CHECK LEVEL` within the hour. A bad row is skipped
+  whole, so its flow neither puts the dam off plan nor back on it.
+- In a skipped row, the cells are counted from the left, and a quote that's left open takes in no
+  commas, so the time, dam and level are still found after it.
+- In rounding a reading, a tie goes away from 0. Its range is checked afterwards, so a flow of
+  -0.0004 is 0. A number with an exponent, such as 1e-05, is bad.
 - A measured flow stands until the next, or for an hour, and moves as the cut plan does meanwhile,
   even above what's left. One that an outage would take under the minimum flow stops at the minimum.
   A blank spill is worked out. The projection always starts from the cut plan.

@@ -24,9 +24,10 @@ come `CHECK LEVEL` and then `OFF PLAN`, and otherwise it says "within limits". A
 has a deadline shows that, and the `â–²` and the sentences show the spill. A narrow screen has just
 the countdowns and those notices, for as many dams as fit.
 
-A level outside a dam's shape can't be told from a glitch, so its row is skipped, with a warning.
-The dam says `CHECK LEVEL` while that's its latest measured level and is under an hour old. **A
-shape has to reach past both limits** for the levels of a flood or a drought to be believed.
+A bad row of readings is skipped, with a warning. So is one whose level is outside the dam's shape,
+since that can't be told from a glitch. If the row's time and dam can be read and its level isn't
+blank or missing, the dam says `CHECK LEVEL` while that's its latest level and is under an hour old.
+**A shape has to reach past both limits** for the levels of a flood or a drought to be believed.
 
 When turbines are out, what's left is the capacity less the losses, but never under the minimum
 flow, which a bypass then carries. That counts as turbine flow, in readings too. The dam follows its
@@ -72,7 +73,8 @@ sample/ has one of each input but outages.csv. Levels are in metres, flows in mÂ
 - **plan.csv** has `time,dam,flow`: a turbine flow that holds until that dam's next row.
 - **inflows.csv** (optional) has the same columns, for rivers and rain that join at each reservoir.
 - **readings.csv** (optional) has `time,dam,level,turbine,spill`, and the last three may be blank.
-  Append to it as the gauges report.
+  Append to it as the gauges report. Its numbers are rounded to three decimals, and a last line
+  waits for its line ending.
 - **outages.csv** (optional) has `from,until,dam,lost`: the capacity that a dam loses from `from`
   until just before `until`, which has to be in a later minute. A blank `until` means until further
   notice. Rows come in any order, and overlapping losses add up. **End an outage by filling in its
@@ -147,9 +149,9 @@ says what each dam does in each minute.
   proved of each outlook by itself. That it still holds once the clock has run to the deadline is
   only tested.
 - A dam's row is given its countdown if it has one. Otherwise it says "within limits", unless its
-  present level is outside them, it's off plan, or its latest level is fresh and was found to be
-  outside its shape. Which notice it then gets is only tested. **"Within limits" doesn't rule out a
-  gauged spill,** and finding levels outside the shape misses some (see REVIEWS.md).
+  present level is outside them, it's off plan, or its latest level is fresh and was found in a
+  skipped row. Finding those, and which notice it then gets, are only tested. **"Within limits"
+  doesn't rule out a gauged spill.**
 
 **The keys**
 

@@ -1,9 +1,10 @@
 // The levels and flows that were really measured, from readings.csv.
 import csv
+import ./cells { Rounded }
 import ./dam { Gates }
 import ./header
 import ./river { Problem, River }
-import ./units { Cumecs, Litres, Metres, Minute, Thousandths }
+import ./units { Cumecs, Flow, Litres, Minute }
 
 // How many minutes a reading stays fresh for. A measured flow is believed for that long.
 const fresh_for = 60
@@ -11,7 +12,7 @@ const fresh_for = 60
 pub data Reading { minute: Minute, stored: Litres?, gates: Gates? }
 
 // One dam's readings, in order of time. Of two in one minute, the later counts. `strays` has the
-// minutes whose last level was skipped for being outside the dam's shape.
+// minutes whose last level was skipped, with the rest of its row.
 pub type Gauge { readings: List<Reading> = [], strays: List<Minute> = [] }
   claim every i in 0..@readings.size {
     every j in 0..i { @readings[j].minute <= @readings[i].minute }
@@ -59,7 +60,7 @@ pub fn Gauge.has_fresh_level(self, minute: Minute, start: Minute) -> Bool {
   @recent(minute, fresh_for).any(reading => reading.stored is not none and reading.minute >= start)
 }
 
-// Whether the latest level is fresh, and outside the shape. It may be a glitch, or a flood.
+// Whether the latest level is fresh, and was skipped. It may be a glitch, or a flood.
 pub fn Gauge.is_level_in_doubt(self, minute: Minute, start: Minute) -> Bool {
   claim result == any stray in @strays {
     start <= stray and minute - fresh_for < stray <= minute and every reading in @readings {
@@ -105,13 +106,12 @@ fn Gauge.recent(self, minute: Minute, count: Size) -> [Reading] {
 // unless it's still being written.
 pub data Readings { gauges: List<Gauge>, skipped: List<Text>, has_rows: Bool }
 
-data Row is csv.Csv { time: Moment, dam: Text, level: Metres?, turbine: Cumecs?, spill: Cumecs? }
+data Row is csv.Csv { time: Moment, dam: Text, level: Rounded?, turbine: Rounded?, spill: Rounded? }
 
-// Just the level of a row, however far out it is and whatever the other cells hold.
-data LevelRow is csv.Csv { time: Moment, dam: Text, level: Thousandths }
+// Just enough of a skipped row to say whether a level was lost with it.
+data LevelRow is csv.Csv { time: Moment, dam: Text, level: Text? }
 
-// `stray` has the dam's position and the minute, if the row's level is outside that dam's shape.
-data BadRow { message: Text, stray: (Size, Minute)? = none }
+const trimmed = csv.RecordOptions { trim_cells: true }
 
 // A gauge's glitch mustn't blind the screen to every other gauge, so a bad row is skipped. This
 // fails only for a bad header.
@@ -124,7 +124,7 @@ pub fn parse(text: [u8], chain: River) -> Readings {
     number += 1
     (index, reading) = read_line(edit rows, line, chain) catch e {
       skipped.push("line {number}: {e.message}")
-      if e.stray is some((at, minute)) { strays[at].add(minute) }
+      if stray_in(line, rows.names, chain) is some((at, minute)) { strays[at].add(minute) }
       continue
     } else continue
 
@@ -155,43 +155,49 @@ fn read_line(edit rows: csv.LineReader, line: [u8], chain: River) -> (Size, Read
   if rows.is_mid_row() { outcome = rows.end() }
   match outcome {
     :need_input => return none
-    :invalid(kind) => fail BadRow { message: "{kind.message()}" }
+    :invalid(kind) => fail Problem { message: "{kind.message()}" }
     :row => {}
   }
 
-  read_row(rows, chain) catch e {
-    fail BadRow { message: e.message, stray: stray_in(rows, chain) }
-  }
-}
-
-fn read_row(rows: csv.LineReader, chain: River) -> (Size, Reading) {
-  row = rows.decode<Row>(csv.RecordOptions { trim_cells: true }) catch e {
-    fail Problem { message: "{e.column}: {e.message}" }
-  }
-
+  row = rows.decode<Row>(trimmed) catch e { fail Problem { message: "{e.column}: {e.message}" } }
   index = chain.position_of(row.dam)
   (index, row.to_reading(chain.dams[index]))
 }
 
-fn stray_in(rows: csv.LineReader, chain: River) -> (Size, Minute)? {
-  row = rows.decode<LevelRow>(csv.RecordOptions { trim_cells: true }) catch _ { return none }
+// Returns the dam's position and the minute of a skipped line, if those can be read and it has
+// anything for a level. What can be saved of it is made into a table, to be read as any row is.
+fn stray_in(line: [u8], names: [Text], chain: River) -> (Size, Minute)? {
+  var mended = csv.Writer.for_programs(',')
+  mended.write_row(names)
+  mended.write_row(cells.salvage(line.utf8_lossy(), names.size))
+  found = csv.decode<LevelRow>(mended.take_text(), ',', trimmed) catch _ { return none }
+  row = try found.first()
+  if row.level is none { return none }
+
   index = chain.position_of(row.dam) catch _ { return none }
-  if chain.dams[index].shape.covers(row.level) { none } else { (index, units.minute_of(row.time)) }
+  (index, units.minute_of(row.time))
 }
 
 fn Row.to_reading(self, site: river.Dam) -> Reading {
   var reading = Reading { minute: units.minute_of(@time), stored: none, gates: none }
   if @level is some(level) {
-    reading.stored = site.shape.volume_at(level)
+    reading.stored = site.shape.volume_at(level.value)
       else fail Problem { message: "the level is outside the shape of {site.name}" }
   }
 
   if @turbine is some(turbine) {
-    spill = @spill.map(rate => units.flow_of(rate))
-    reading.gates = Gates { turbine: units.flow_of(turbine), spill }
+    reading.gates = Gates {
+      turbine: measured_flow("turbine", turbine),
+      spill: @spill.map(rate => measured_flow("spill", rate)),
+    }
   } else if @spill is not none {
     fail Problem { message: "a spill needs a turbine flow beside it" }
   }
 
   reading
+}
+
+fn measured_flow(column: Str, rate: Rounded) -> Flow {
+  cumecs = Cumecs.of(rate.value) else fail Problem { message: "{column}: must be 0 to 1000000" }
+  units.flow_of(cumecs)
 }

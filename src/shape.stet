@@ -17,12 +17,12 @@ pub fn Shape.through(points: [Point]) -> Shape? {
   if points.size >= 2 and is_rising(points) { Shape { points } } else { none }
 }
 
-pub fn Shape.covers(self, level: Thousandths) -> Bool {
+fn Shape.covers(self, level: Thousandths) -> Bool {
   @points[0].level <= level <= @points[@points.size - 1].level
 }
 
 // Returns the water above the lowest point, or none if the shape doesn't cover `level`.
-pub fn Shape.volume_at(self, level: Metres) -> Litres? {
+pub fn Shape.volume_at(self, level: Thousandths) -> Litres? {
   if not @covers(level) { return none }
 
   (low, high) = @segment(point => point.level < level)
