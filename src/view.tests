@@ -1245,3 +1245,31 @@ test "the line of keys has them all in 80 columns" {
   expect screen(edit state).lines()[23].trim()
     == "↑↓ dam  ←→ hr  +- flow  [] move  a advice  u undo  q quit"
 }
+
+test "a dam that's gauged as spilling says so, and a sentence gives the spill" {
+  readings = List.filled_by(25, step => "{clock_text(5 * step)},A,8,100,300")
+  var state = Setup { start_level: 8.0, readings }.open(120)
+  expect figures(edit state) == "8.00 100 400 100 SPILL NOW"
+  expect screen(edit state).contains("spilling 300 m³/s")
+  expect not screen(edit state).contains("stays within its limits")
+}
+
+test "a gauged spill lasts for an hour, or until a reading of flows has none" {
+  (later, ends) = each(("01:10,A,,,", 70), ("00:20,A,7,100,0", 20), ("00:20,A,,100,", 20))
+  var state = Setup { readings: ["00:10,A,7,100,30", "00:15,A,7,,", later] }.open(9)
+  for (minute, is_spilling) in [(9, false), (10, true), (ends - 1, true), (ends, false)] {
+    wait_until(edit state, 1m * minute)
+    expect figures(edit state).ends_with(if is_spilling { "SPILL NOW" } else { "within limits" })
+    expect screen(edit state).contains("spilling 30 m³/s") == is_spilling
+    expect screen(edit state).contains("stays within its limits") != is_spilling
+  }
+}
+
+test "a gauged spill leaves the countdown, the projection and the advice to the cut plan" {
+  var state = Setup { plans: [[("00:00", 50)]], readings: ["00:10,A,7,50,30"] }.open()
+  expect selected_row(edit state).contains("GENERATE in 5:33:00")
+  text = screen(edit state)
+  expect text.contains("spilling 30 m³/s")
+  expect text.contains("As planned, it spills 7.64 hm³ from Mon 05:43.")
+  expect text.contains("By Mon 05:43, generate up to 100 m³/s: 7.64 hm³ more")
+}
