@@ -33,6 +33,11 @@ pub spec fn Gauge.flow_in(self, minute: Int) -> Reading? {
   )
 }
 
+// The spill in that reading, or 0 if there's none.
+pub spec fn Gauge.spill_in(self, minute: Int) -> Flow {
+  if @flow_in(minute) is some(reading) and reading.gates is some(gates) { gates.spill else 0 } else { 0 }
+}
+
 pub fn Gauge.silent() -> Gauge { Gauge {} }
 
 fn Gauge.of(take readings: List<Reading>, strays: [Minute]) -> Gauge {

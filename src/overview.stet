@@ -54,6 +54,7 @@ pub fn headline(state: App, index: Size) -> tui.Run? {
   claim (result is none)
     == (deadline is none
       and limits.lower <= stored <= limits.upper
+      and gauge.spill_in(state.river.present.minute) == 0
       and not gauge.is_level_in_doubt(state.river.present.minute, state.river.chain.start)
       and not state.river.is_off_plan(index))
 

@@ -779,11 +779,13 @@ test "a dam that's spilling with nothing to be done says so" {
 }
 
 // Returns the line about scrolled-away dams when H is spilling, and G has this plan and reading.
+// That's tried with a spill that's projected, and with one that's only gauged.
 fn above_a_spill(plan: List<(Text, Int)>, reading: Str) -> Text {
+  (flow, inflow, cells) = each((200, 300, "8,,"), (100, 0, "5,100,30"))
   var state = Setup {
-    plans: List.filled(6, balanced) + [plan, [("00:00", 200)]],
-    inflows: ["00:00,A,100", "00:00,H,300"],
-    readings: ["00:10,H,8,,", "00:10,G,{reading},"],
+    plans: List.filled(6, balanced) + [plan, [("00:00", flow)]],
+    inflows: ["00:00,A,100", "00:00,H,{inflow}"],
+    readings: ["00:10,H,{cells}", "00:10,G,{reading},"],
   }.open()
 
   line_with(screen(edit state), " more").trim()
@@ -803,11 +805,14 @@ test "a spill that's scrolled away still comes before the other notices" {
 // Each notice about the present, and what brings it about: a reading, and an inflow of the dam's
 // own that begins with it. With a `steady` plan, there's nothing to be done.
 table Present | words: Str        | reading: Str | inflow: Int | steady: Int {
-  spilling    | "SPILL NOW"       | "8,"         | 300         | 200
-  low         | "UNDER LIMIT NOW" | "1.5,"       | 0           | 10
-  over        | "OVER LIMIT NOW"  | "8.5,"       | 0           | 200
-  in_doubt    | "CHECK LEVEL"     | "11,"        | 0           | 100
-  off_plan    | "OFF PLAN"        | ",0"         | 0           | 100
+  spilling    | "SPILL NOW"       | "8,,"        | 300         | 200
+  gauged      | "SPILL NOW"       | "5,100,30"   | 0           | 100
+  gauged_low  | "SPILL NOW"       | "1.5,10,30"  | 0           | 10
+  gauged_over | "SPILL NOW"       | "8.5,0,30"   | 0           | 200
+  low         | "UNDER LIMIT NOW" | "1.5,,"      | 0           | 10
+  over        | "OVER LIMIT NOW"  | "8.5,,"      | 0           | 200
+  in_doubt    | "CHECK LEVEL"     | "11,,"       | 0           | 100
+  off_plan    | "OFF PLAN"        | ",0,"        | 0           | 100
 }
 
 // A plan that leaves a dam with nothing to do, or else with a deadline.
@@ -826,7 +831,7 @@ test "no notice about the present hides a deadline, its own dam's or another's" 
     plans: List.filled(3, balanced)
       + [if has_other { draws_down } else { balanced }, present.plan(has_own)],
     inflows: ["00:00,A,100", "00:10,E,{present.inflow}"],
-    readings: ["00:10,D,2.05,,", "00:10,E,{present.reading},"],
+    readings: ["00:10,D,2.05,,", "00:10,E,{present.reading}"],
   }.open()
 
   moves = [3, 4].map(index => state.outlooks[index].moves().first())
@@ -1272,4 +1277,24 @@ test "a gauged spill leaves the countdown, the projection and the advice to the 
   expect text.contains("spilling 30 m³/s")
   expect text.contains("As planned, it spills 7.64 hm³ from Mon 05:43.")
   expect text.contains("By Mon 05:43, generate up to 100 m³/s: 7.64 hm³ more")
+}
+
+test "a gauged spill comes before later harm that can't be averted, but not a deadline beyond that" {
+  (last_inflow, said) = each((10, "SPILL NOW"), (100, "GENERATE in "))
+  inflows: List<Text> = ["00:00,A,0", "10:00,A,{last_inflow}"]
+  dry = Setup { plans: [never_stops_filling], inflows, readings: ["00:10,A,2.1,10,0"] }
+  var state = dry.open()
+  expect selected_row(edit state).contains("UNDER LIMIT in 2:46:00")
+  state = Setup { ..dry, readings: ["00:10,A,2.1,10,30"] }.open()
+  expect selected_row(edit state).contains(said)
+}
+
+test "no sentence denies a gauged spill, whatever the level and the plan" {
+  level = each("1.998", "5", "8.002", "8.5")
+  plan = each(balanced, flat_out, refilling, never_stops_filling)
+  var state = Setup { plans: [plan], readings: ["00:10,A,{level},100,1000000"] }.open()
+  text = screen(edit state)
+  expect summary.lines(state).all(line => text.contains(line.text))
+  expect text.contains("spilling 1000000 m³/s")
+  expect ["within", "spills nothing", "would help"].all(denial => not text.contains(denial))
 }
