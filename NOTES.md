@@ -21,8 +21,8 @@
 6. Making room for a flood never takes a reservoir under its lower limit.
 7. The screen never calls a reservoir within its limits while its present level is outside them.
 8. No notice about the present, `SPILL NOW` included, hides a deadline.
-9. No row says "within limits" while a fresh reading has that dam off plan, or its latest level is
-   fresh and was skipped.
+9. No row says "within limits" while a fresh reading has that dam off plan or spilling, or its
+   latest level is fresh and was skipped.
 10. No outage changes the plan in force, and one that lies wholly ahead alters no water that's
     already released.
 11. No outage cuts the river below its minimum flow. (An empty reservoir still lets out only what
@@ -44,7 +44,8 @@
   gives their most pressing notice, at the uppermost of equals: `SPILL NOW`, then a level that stays
   too low, then any other that's outside its limits, then `CHECK LEVEL`, and then `OFF PLAN`.
 - On a dam's row, `SPILL NOW` and `UNDER LIMIT NOW` give way to its deadline to generate or hold
-  back, but not to later harm that can't be averted.
+  back, but not to later harm that can't be averted. A dam that's too low and gauged as spilling
+  says `SPILL NOW`.
 - Of several dams that are off plan, the warning is about the one whose trouble would come soonest.
   In a tie, or if none has any, it's about the uppermost.
 - Time moves in whole minutes. A minute's water counts as released when the minute ends.
@@ -57,7 +58,8 @@
 - An outage that takes nothing away, such as a loss of 0, has no mark and no sentence. Nor has one
   that begins after the 48 hours. The chart doesn't mark hours that are over. A narrow screen has
   the mark too.
-- The sentence about an outage takes a row from the chart if the dam has four other sentences.
+- The sentences about an outage and a gauged spill take rows from the chart if the dam then has more
+  than four.
 - A stretch of reduced capacity runs from one change in what's left to the next, whichever rows make
   it up. Its start has a date if it's over 48 hours ago, and a date in another year has the year.
 - If what's left changes within the chosen hour, the title's range ends at the most that's left.

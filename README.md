@@ -21,8 +21,12 @@ is charted below, with its advice. The screen wants 80 by 24 or more.
 A dam with no countdown says `SPILL NOW` while it's spilling, or `OVER LIMIT NOW` or
 `UNDER LIMIT NOW` while its present level, measured or estimated, is outside its limits. After those
 come `CHECK LEVEL` and then `OFF PLAN`, and otherwise it says "within limits". A spilling dam that
-has a deadline shows that, and the `▲` and the sentences show the spill. A narrow screen has just
-the countdowns and those notices, for as many dams as fit.
+has a deadline shows that, and the sentences give the spill. A narrow screen has just the
+countdowns and those notices, for as many dams as fit.
+
+A dam is spilling if its projection spills in this minute, or while its latest reading of flows is
+under an hour old and has a spill above 0. The projection and the advice still start from the cut
+plan, so a spill that's only gauged has no `▲`.
 
 A bad row of readings is skipped, with a warning. So is one whose level is outside the dam's shape,
 since that can't be told from a glitch. If the row's time and dam can be read and its level isn't
@@ -142,16 +146,16 @@ says what each dam does in each minute.
 - The countdown ends at the first minute in which advice and plan differ, or at a spill or a low
   level that comes before that. There's none only if the 48 hours have none of those. For a
   reservoir that's too low or spilling already, it ends at that first difference whenever there is
-  one.
+  one. A dam that's gauged as spilling has that countdown, or else a spill that's due now.
 - If any way of running the turbines that a dam has left avoids a spill and stays within its limits
-  for the 48 hours, the advice does. Any countdown is then to generating or holding back. The advice
-  keeps to the plan until it ends, and no such way keeps to the plan for a minute more. That's
-  proved of each outlook by itself. That it still holds once the clock has run to the deadline is
-  only tested.
+  for the 48 hours, the advice does. Apart from a gauged spill, any countdown is then to generating
+  or holding back. The advice keeps to the plan until it ends, and no such way keeps to the plan for
+  a minute more. That's proved of each outlook by itself. That it still holds once the clock has run
+  to the deadline is only tested.
 - A dam's row is given its countdown if it has one. Otherwise it says "within limits", unless its
-  present level is outside them, it's off plan, or its latest level is fresh and was found in a
-  skipped row. Finding those, and which notice it then gets, are only tested. **"Within limits"
-  doesn't rule out a gauged spill.**
+  present level is outside them, it's off plan, it's gauged as spilling, or its latest level is
+  fresh and was found in a skipped row. Finding those levels, and which notice a dam with no
+  countdown gets, are only tested.
 
 **The keys**
 

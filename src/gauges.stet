@@ -35,7 +35,11 @@ pub spec fn Gauge.flow_in(self, minute: Int) -> Reading? {
 
 // The spill in that reading, or 0 if there's none.
 pub spec fn Gauge.spill_in(self, minute: Int) -> Flow {
-  if @flow_in(minute) is some(reading) and reading.gates is some(gates) { gates.spill else 0 } else { 0 }
+  if @flow_in(minute) is some(reading) and reading.gates is some(gates) {
+    gates.spill else 0
+  } else {
+    0
+  }
 }
 
 pub fn Gauge.silent() -> Gauge { Gauge {} }
@@ -89,6 +93,14 @@ pub fn Gauge.gates_at(self, minute: Minute) -> (Minute, Gates)? {
 
   latest = try @recent(minute, fresh_for).last_where(reading => reading.gates is not none)
   (latest.minute, try latest.gates)
+}
+
+// Returns the spill in the latest reading of flows, or 0 if that has none or isn't fresh.
+pub fn Gauge.spill_at(self, minute: Minute) -> Flow {
+  claim result == @spill_in(minute)
+
+  (_, gates) = @gates_at(minute) else return 0
+  gates.spill else 0
 }
 
 // Returns whether the two have the same readings up to the end of `minute`.

@@ -11,12 +11,14 @@ pub const look_ahead = 48 * 60
 
 // Each list has an item for each minute. `left` is the capacity that outages leave, and `planned`
 // is the plan as they cut it. `passages` is what happens if every dam keeps to its cut plan, and
-// `advised` is what happens if this one takes its advice and the others don't.
+// `advised` is what happens if this one takes its advice and the others don't. Neither
+// goes on with `gauged_spill`, which is what the dam is measured to be spilling now.
 pub data Outlook {
   left: List<Flow>,
   planned: List<Flow>,
   passages: List<Passage>,
   advised: List<Advised>,
+  gauged_spill: Flow = 0,
 }
 
 // The first two are things to do, and the others are things that will happen.
@@ -53,6 +55,7 @@ spec fn Outlook.is_of(self, river: Watch, index: Int) -> Bool {
   now = river.present.minute
   0 <= index < river.chain.dams.size
     and now + look_ahead <= Int.max_value()
+    and @gauged_spill == river.observed.gauges[index].spill_in(now)
     and @planned.size == look_ahead
     and @passages.size == look_ahead
     and (every at, flow in @left { flow == river.model().left(index, now + at) })
@@ -88,7 +91,8 @@ pub fn of_each_dam(river: Watch) -> List<Outlook> {
 
     inflows = passages.map(passage => passage.inflow)
     advised = advice.advise(stretch.limits, stretch.stored, inflows, left, planned)
-    outlooks.push(Outlook { left, planned, passages, advised })
+    gauged_spill = river.observed.gauges[index].spill_at(river.now())
+    outlooks.push(Outlook { left, planned, passages, advised, gauged_spill })
   }
 
   outlooks
@@ -283,7 +287,7 @@ spec fn Outlook.starts_low(self, limits: Limits) -> Bool {
 }
 
 spec fn Outlook.starts_spilling(self) -> Bool {
-  @advised.first() is some(minute) and minute.passage.spill > 0
+  @advised.first() is some(minute) and (minute.passage.spill > 0 or @gauged_spill > 0)
 }
 
 // Returns what to count down to: the first deadline, or trouble before it that advice can't avert.
@@ -297,13 +301,18 @@ pub fn Outlook.alert(self, limits: Limits) -> Alert? {
     every at, minute in @advised { minute.flow == @planned[at] }
   }
 
-  claim if @starts_low(limits) {
+  claim if @starts_low(limits) and @gauged_spill == 0 {
     result is some(found)
       and (found.kind is :generate | :hold_back or found == Alert { kind: :run_low, due: 0 })
   }
 
   claim if @starts_spilling() {
     result is some(found) and (found.kind is :generate | :hold_back or found.due == 0)
+  }
+
+  claim if @gauged_spill > 0 and not @advised.is_empty() {
+    result is some(found)
+      and (found.kind is :generate | :hold_back or found == Alert { kind: :spill, due: 0 })
   }
 
   claim every at in 0..(result?.due else @advised.size) {
@@ -315,14 +324,15 @@ pub fn Outlook.alert(self, limits: Limits) -> Alert? {
     found.due < @advised.size and match found.kind {
       :generate => @advised[found.due].flow > @planned[found.due]
       :hold_back => @advised[found.due].flow < @planned[found.due]
-      :spill =>
-        @advised[found.due].flow == @planned[found.due] and @advised[found.due].passage.spill > 0
+      :spill => @advised[found.due].flow == @planned[found.due]
+        and (@advised[found.due].passage.spill > 0 or (found.due == 0 and @gauged_spill > 0))
       :run_low => @advised[found.due].flow == @planned[found.due]
         and @advised[found.due].passage.stored < limits.lower
     }
   }
 
-  under_way = harm_in((try @advised.first()).passage, limits)
+  first = try @advised.first()
+  under_way: Kind? = if @gauged_spill > 0 { :spill } else { harm_in(first.passage, limits) }
   for due, minute in @advised {
     if minute.flow > @planned[due] { return Alert { kind: :generate, due } }
     if minute.flow < @planned[due] { return Alert { kind: :hold_back, due } }
@@ -348,7 +358,8 @@ pub spec fn Outlook.is_on_plan(self, stored: Int, path: [Int], count: Int) -> Bo
 
 // `path` is any way of running a dam that stays within its limits, with the turbines that are left.
 // If there is one, the countdown is to something to do. Keeping to the cut plan until it ends still
-// leaves a way, which is the advice, and keeping to that for a minute more leaves none.
+// leaves a way, which is the advice, and keeping to that for a minute more leaves none. With
+// nothing to do, a gauged spill is all that can be reported.
 pub proof fn countdown_is_right(river: Watch, outlooks: [Outlook], index: Size, path: [Int]) {
   require are_current(outlooks, river) and index < outlooks.size
 
@@ -358,7 +369,9 @@ pub proof fn countdown_is_right(river: Watch, outlooks: [Outlook], index: Size, 
 
   require advice.is_safe_from_start(limits, stored, ahead.inflows(), ahead.left, path)
 
-  spec deadline = ahead.alert(limits)
+  spec shown = ahead.alert(limits)
+  spec is_just_gauged = ahead.gauged_spill > 0 and shown == Alert { kind: :spill, due: 0 }
+  spec deadline = if is_just_gauged { none } else { shown }
   claim every minute in ahead.advised { advice.is_harmless(limits, minute.passage) }
   claim every at in 0..(deadline?.due else look_ahead) {
     ahead.advised[at].flow == ahead.planned[at]

@@ -10,10 +10,18 @@ import ./words
 pub fn lines(state: App) -> List<Run> {
   ahead = state.outlooks[state.selected]
   limits = state.river.chain.dams[state.selected].limits
-  var runs: List<Run> = [outcome(state, "As planned", ahead.passages, limits)]
+  var runs = List<Run>()
+  if ahead.gauged_spill > 0 {
+    flow = words.setting(ahead.gauged_spill)
+    text = "It's gauged as spilling {flow} m³/s, which the projection leaves out."
+    runs.push(Run { text, style: too_high })
+  }
+
+  runs.push(outcome(state, "As planned", ahead.passages, limits))
   moves = ahead.moves()
   if moves.is_empty() {
-    if ahead.alert(limits) is not none {
+    trouble = outlook.first_low(ahead.passages, limits) else outlook.first_spill(ahead.passages)
+    if trouble is not none {
       runs.push(Run { text: "No change to this dam's own plan would help." })
     }
 
@@ -69,11 +77,14 @@ fn outcome(state: App, lead: Str, passages: [Passage], limits: Limits) -> Run {
 
   // A reservoir can be outside its limits now, and yet have no trouble ahead.
   if troubles.is_empty() {
+    is_spilling = state.outlooks[state.selected].gauged_spill > 0
     troubles.push(match state.river.breach(state.selected) {
+      some(:over) if is_spilling => "starts over its upper limit, and is spilling now"
       some(:over) => "starts over its upper limit, but spills nothing"
       some(:under) => "starts under its lower limit, but recovers at once"
       none if state.river.is_level_in_doubt(state.selected) =>
         "shows no trouble, but its level needs checking"
+      none if is_spilling => "shows no later trouble, but is spilling now"
       none => "stays within its limits"
     })
   }
