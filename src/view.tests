@@ -1298,3 +1298,26 @@ test "no sentence denies a gauged spill, whatever the level and the plan" {
   expect text.contains("spilling 1000000 m³/s")
   expect ["within", "spills nothing", "would help"].all(denial => not text.contains(denial))
 }
+
+test "a dam that follows a drop in its plan a minute early keeps to the new flow" {
+  var state = Setup {
+    plans: [[("00:00", 200), ("03:00", 100)]],
+    inflows: ["00:00,A,200", "03:00,A,100"],
+    readings: ["02:59,A,5,100,0"],
+  }.open(235)
+
+  expect figures(edit state) == "5.01 100 100 100 OFF PLAN"
+}
+
+test "so does one whose turbines are back a little before their outage ends" {
+  outage_rows: List<Text> = [outage("01:00", "03:00", "A,200")]
+  var state = Setup { readings: ["02:55,A,5,100,0"], outage_rows }.open(190)
+  expect figures(edit state) == "5.00 100 100 100 OFF PLAN"
+}
+
+test "a measured flow rises with the plan, but not past it" {
+  (measured, released) = each((150, 150), (97, 147), (0, 50))
+  var state =
+    Setup { plans: [[("00:00", 100), ("00:30", 150)]], readings: ["00:10,A,,{measured},"] }.open(40)
+  expect figures(edit state).contains(" 100 {released} 150 ")
+}
