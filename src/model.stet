@@ -201,6 +201,20 @@ pub spec fn Model.found(self, count: Int, minute: Int) -> Int {
   @found(count - 1, minute) + @stored(count - 1, minute) - @estimate(count - 1, minute)
 }
 
+// While a measured flow is fresh, what goes through the turbines is between that and the cut plan,
+// unless the reservoir runs dry.
+pub proof fn no_flow_is_made_up(model: Model, index: Int, minute: Int) {
+  require model.covers(index, minute)
+
+  spec passage = model.outcome(index, minute)
+  spec planned = model.cut_plan(index, minute)
+  claim if model.gauges[index].flow_in(minute) is some(reading)
+      and reading.gates is some(measured) {
+    passage.turbine <= max(measured.turbine, planned)
+      and (passage.turbine >= min(measured.turbine, planned) or passage.stored + passage.spill == 0)
+  }
+}
+
 // If a dam's plan keeps to its minimum flow, and so does any fresh reading with what the plan has
 // dropped since, then it lets out that much or all that it has, whatever is out.
 pub proof fn outages_spare_the_minimum_flow(model: Model, index: Int, minute: Int) {
