@@ -30,6 +30,8 @@
 12. A swap changes when a dam's plan lets water go, and never how much in all.
 13. A swap leaves every other hour and every other dam's plan alone.
 14. Taking advice never writes an outage's cut into the plan.
+15. Between readings, a dam's turbine flow lies between its measured flow and its cut plan, unless
+    it runs dry.
 
 ## Other rules
 - Actual levels and flows come from readings.csv, which a gauge system appends to.
@@ -86,9 +88,8 @@
   commas, so the time, dam and level are still found after it.
 - In rounding a reading, a tie goes away from 0. Its range is checked afterwards, so a flow of
   -0.0004 is 0. A number with an exponent, such as 1e-05, is bad.
-- A measured flow stands until the next, or for an hour, and moves as the cut plan does meanwhile,
-  even above what's left. One that an outage would take under the minimum flow stops at the minimum.
-  A blank spill is worked out. The projection always starts from the cut plan.
+- A measured flow is believed even above what's left. A kept plan that's above the capacity doesn't
+  move it past the capacity. A blank spill is worked out.
 - A bad row of readings is skipped with a warning, and so is a last line with no line ending. If a
   file goes bad or missing while running, its last good version stands, with a warning.
 - A CSV file that's empty or lacks a column is bad. At startup, a bad inflows.csv or outages.csv is

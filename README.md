@@ -41,6 +41,9 @@ and comes back if the outage is shortened or withdrawn. `×` marks a dam that lo
 48 hours, and those hours under its chart. A sentence gives the present or next stretch of reduced
 capacity, and all that outages cut from the plan in the 48 hours.
 
+A measured flow stands until the next, or for an hour. Meanwhile it moves as the cut plan does, but
+never leaves the range between the measured flow and that minute's cut plan.
+
 A dam is off plan while its latest measured turbine flow is under an hour old, and differs from the
 cut plan for that minute by more than a twentieth of its full capacity. Nobody can know how long
 that will last, so **the projection, the countdown and the advice still start from the cut plan.** A
@@ -117,8 +120,9 @@ says what each dam does in each minute.
 - In an outage, no projection or advice has more going through a dam's turbines than what's left.
   Adding up the rows of outages.csv into each minute's loss is only tested.
 - Whatever is out, a dam lets out at least its minimum flow, unless it runs dry, or its plan or its
-  measured flow is under the minimum. A measured flow can also fall under it when the plan drops.
-  (An outage can still help to empty the reservoir below.)
+  measured flow is under the minimum. (An outage can still help to empty the reservoir below.)
+- While a measured flow is fresh, a dam's turbine flow lies between that and its cut plan, unless it
+  runs dry.
 
 **What's released stays released**
 - While the program runs, nothing changes the plan for a minute that's over. No key and no passing

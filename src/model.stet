@@ -69,20 +69,18 @@ pub spec fn Model.cut_plan(self, index: Int, minute: Int) -> Int {
 }
 
 // What a dam is taken to let out: its cut plan, or a fresh measurement moved as that has since.
-// Capacity that's lost after the measurement takes it no lower than the minimum flow.
+// That stays between the measurement and the cut plan, and isn't moved past the capacity.
 pub spec fn Model.setting(self, index: Int, minute: Int) -> Setting {
   if not @covers(index, minute) { return Setting { turbine: 0, spill: none } }
 
   if not @is_projected(minute)
       and @gauges[index].flow_in(minute) is some(reading)
       and reading.gates is some(measured) {
-    limits = @chain.dams[index].limits
-    offset = measured.turbine - @cut_plan(index, reading.minute)
-    as_before =
-      cut_flow(limits, @plans[index].flow_in(minute), @losses[index].flow_in(reading.minute))
-    moved = max(@cut_plan(index, minute) + offset, min(as_before + offset, limits.min_flow))
-    most = max(limits.capacity, measured.turbine)
-    return Setting { turbine: max(0, min(moved, most)), spill: measured.spill }
+    planned = @cut_plan(index, minute)
+    moved = measured.turbine + planned - @cut_plan(index, reading.minute)
+    least = min(measured.turbine, planned)
+    most = max(measured.turbine, min(planned, @chain.dams[index].limits.capacity))
+    return Setting { turbine: max(least, min(moved, most)), spill: measured.spill }
   }
 
   Setting { turbine: @cut_plan(index, minute), spill: none }
@@ -215,8 +213,8 @@ pub proof fn no_flow_is_made_up(model: Model, index: Int, minute: Int) {
   }
 }
 
-// If a dam's plan keeps to its minimum flow, and so does any fresh reading with what the plan has
-// dropped since, then it lets out that much or all that it has, whatever is out.
+// If a dam's plan keeps to its minimum flow, and so does any fresh reading, then it lets out that
+// much or all that it has, whatever is out.
 pub proof fn outages_spare_the_minimum_flow(model: Model, index: Int, minute: Int) {
   require model.covers(index, minute)
 
@@ -227,7 +225,7 @@ pub proof fn outages_spare_the_minimum_flow(model: Model, index: Int, minute: In
   require if not model.is_projected(minute)
       and model.gauges[index].flow_in(minute) is some(reading)
       and reading.gates is some(measured) {
-    measured.turbine + min(plan.flow_in(minute) - plan.flow_in(reading.minute), 0) >= least
+    measured.turbine >= least
   }
 
   spec passage = model.outcome(index, minute)

@@ -319,6 +319,7 @@ fn follow(
 
 // Between readings, the turbines are taken to move as the cut plan does, from where they were
 // measured. Otherwise a dam that acted on time would seem to spill until its gauge next reported.
+// They may have moved early, so they aren't taken past the cut plan, or away from it.
 fn likely_gates(
   gauge: Gauge,
   plan: Schedule,
@@ -326,16 +327,13 @@ fn likely_gates(
   limits: Limits,
   minute: Minute,
 ) -> Gates {
-  planned = plan.at(minute)
-  cut = limits.cut(planned, losses.at(minute))
+  cut = limits.cut(plan.at(minute), losses.at(minute))
   (taken, measured) = gauge.gates_at(minute) else return Gates { turbine: cut }
-  lost_then = losses.at(taken)
-  offset = measured.turbine - limits.cut(plan.at(taken), lost_then)
+  moved = measured.turbine + cut - limits.cut(plan.at(taken), losses.at(taken))
+  likely = moved.clamp(min(measured.turbine, cut), max(measured.turbine, cut))
 
-  // At a dam that was gauged under its plan, a new outage would otherwise cut the minimum flow.
-  least = min(limits.cut(planned, lost_then) + offset, limits.min_flow)
-  moved = max(cut + offset, least)
-  Gates { ..measured, turbine: moved.clamp(0, max(limits.capacity, measured.turbine)) }
+  // A kept plan can be above the capacity.
+  Gates { ..measured, turbine: min(likely, max(limits.capacity, measured.turbine)) }
 }
 
 fn believe_levels(edit state: Valley, observed: Observed) {

@@ -15,9 +15,17 @@ test "a measured flow is what travels, until it's an hour old" {
   expect watch.held() == [49 * metre, 7 * metre]
 }
 
-test "between readings, a measured flow moves with the plan, as far as turbines can" {
-  (measured, planned, released) =
-    each((90, 150, 140), (190, 150, 200), (20, 10, 0), (205, 150, 205))
+test "between readings, a measured flow moves with the plan, but not past it or away from it" {
+  (measured, planned, released) = each(
+    (90, 150, 140),
+    (120, 150, 150),
+    (190, 150, 190),
+    (205, 150, 205),
+    (120, 60, 80),
+    (20, 10, 10),
+    (20, 50, 20),
+    (100, 250, 200),  // Only a kept plan can be above the capacity.
+  )
   var watch = steady_watch(inflow: 100, top: 100, foot: 100)
   watch.observe(observing(100, row_at(0, "Top,,{measured},")))
   watch.advance_to(1)
@@ -101,9 +109,9 @@ fn flows_after_reading(measured: Int, losses: [Int]) -> List<Int> {
 }
 
 test "a measured flow is believed even above what's left, and moves as the cut plan does" {
-  expect flows_after_reading(90, [0, 160, 0]) == [90, 30, 90]
+  expect flows_after_reading(90, [0, 160, 0]) == [90, 40, 90]
   expect flows_after_reading(120, [0, 160, 0]) == [120, 60, 120]
-  expect flows_after_reading(100, [160, 160, 0]) == [100, 100, 160]
+  expect flows_after_reading(100, [160, 160, 0]) == [100, 100, 100]
 }
 
 test "an outage doesn't take a measured flow under the minimum, or raise one that's under it" {
