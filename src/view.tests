@@ -149,15 +149,16 @@ test "rivers at the ends of every range can be shown and replanned" {
   expect state.outlooks.all(ahead => ahead.moves().is_empty())
 }
 
-// Dams called A, B and so on, with limits of 2 and 8 m, on a Monday. A metre holds 1 hm³, and water
-// takes no time from one to the next. Each dam has the times and flows of a plan, and a row of
-// readings or inflows begins with its time of day. Rows of outages are whole.
+// Dams called A, B and so on, with an upper limit of 8 m, on a Monday. A metre holds 1 hm³, and
+// water takes no time from one to the next. Each dam has the times and flows of a plan, and a row
+// of readings or inflows begins with its time of day. Rows of outages are whole.
 data Setup {
   plans: List<List<(Text, Int)>> = [balanced],
   readings: List<Text> = [],
   inflows: List<Text> = ["00:00,A,100"],
   outage_rows: List<Text> = [],
   shape: Text = "[[0, 0], [10, 10]]",
+  lower_level: F64 = 2.0,
   start_level: F64 = 5.0,
 }
 
@@ -176,8 +177,9 @@ fn Setup.open(self, minute: Size = 10) -> App {
   var entries = List<Text>(), plan = List<Text>()
   for index, steps in @plans {
     entries.push("""
-      \{"name": "{letter(index)}", "shape": {@shape}, "lower_level": 2, "upper_level": 8,
-        "start_level": {@start_level}, "turbine_capacity": 200, "min_flow": 10, "travel_minutes": 0}
+      \{"name": "{letter(index)}", "shape": {@shape}, "lower_level": {@lower_level},
+        "upper_level": 8, "start_level": {@start_level},
+        "turbine_capacity": 200, "min_flow": 10, "travel_minutes": 0}
       """)
     for (from, flow) in steps { plan.push("{from},{letter(index)},{flow}") }
   }
@@ -1320,4 +1322,26 @@ test "a measured flow rises with the plan, but not past it" {
   var state =
     Setup { plans: [[("00:00", 100), ("00:30", 150)]], readings: ["00:10,A,,{measured},"] }.open(40)
   expect figures(edit state).contains(" 100 {released} 150 ")
+}
+
+// A reservoir that's nearly empty, and whose lower limit is its shape's lowest point.
+fn running_dry(plan: Int, inflow: Int) -> App {
+  inflows: List<Text> = ["00:00,A,{inflow}"]
+  Setup { lower_level: 0.0, start_level: 0.25, plans: [[("00:00", plan)]], inflows }.open()
+}
+
+test "an empty reservoir is under its lower limit, even if that's its lowest point" {
+  var state = running_dry(plan: 10, inflow: 2)
+  expect selected_row(edit state).contains("UNDER LIMIT in 8:30:00")
+  wait_until(edit state, 12h)
+  expect figures(edit state) == "~0.00 2 2 10 UNDER LIMIT NOW"
+  expect screen(edit state).contains("As planned, it is too low from Mon 12:00.")
+}
+
+test "advice holds back before a reservoir is empty" {
+  var state = running_dry(plan: 100, inflow: 50)
+  expect selected_row(edit state).contains("HOLD BACK in 1:13:00")
+  expect screen(edit state).contains("As planned, it is too low from Mon 01:23.")
+  expect selected_row(edit state, "a").contains("within limits")
+  expect state.outlooks[0].passages.all(passage => passage.stored > 0)
 }
