@@ -133,6 +133,13 @@ pub spec fn is_harmless(limits: Limits, passage: Passage) -> Bool {
   passage.spill == 0 and limits.lower <= passage.stored <= limits.upper
 }
 
+// Whatever the limits, a minute that's called harmless leaves water in the reservoir, and gives the
+// river all that the turbines were asked for.
+pub proof fn running_dry_is_harm(limits: Limits, stored: Int, gates: Gates, passage: Passage) {
+  require limits.allows(stored, gates, passage) and is_harmless(limits, passage)
+  claim passage.stored > 0 and passage.turbine == gates.turbine
+}
+
 // `path` has what's stored at the end of each minute. It's safe if, from the end of minute `from`
 // on, it stays within the limits by way of the turbines that are left, and nothing else.
 spec fn is_safe(limits: Limits, inflows: [Litres], left: [Flow], from: Int, path: [Int]) -> Bool {

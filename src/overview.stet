@@ -58,6 +58,9 @@ pub fn headline(state: App, index: Size) -> tui.Run? {
       and not gauge.is_level_in_doubt(state.river.present.minute, state.river.chain.start)
       and not state.river.is_off_plan(index))
 
+  // A reservoir that's empty is never passed over, wherever its lower limit is.
+  claim if stored == 0 { result is not none }
+
   // Nothing takes the place of a countdown.
   claim if deadline is some(alert) { result == countdown(state, alert) }
 
