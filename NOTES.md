@@ -19,7 +19,8 @@
 5. The countdown is right: acting at its end still works, with the turbines that are left, and
    acting any later doesn't.
 6. Making room for a flood never takes a reservoir under its lower limit.
-7. The screen never calls a reservoir within its limits while its present level is outside them.
+7. The screen never calls a reservoir within its limits while its present level is outside them, or
+   while it's empty.
 8. No notice about the present, `SPILL NOW` included, hides a deadline.
 9. No row says "within limits" while a fresh reading has that dam off plan or spilling, or its
    latest level is fresh and was skipped.
@@ -40,8 +41,9 @@
 - Advice is for one dam at a time, with the others on their plans. The screen warns when taking it
   would make things worse below: a sooner or larger spill, a level further outside a limit, or less
   than the minimum flow. It names the uppermost such dam.
-- A level exactly at a limit is within it. The level is judged to the litre, not as it's rounded
-  for the screen.
+- A level exactly at a limit is within it, unless the reservoir is empty. The level is judged to the
+  litre, not as it's rounded for the screen. So with a lower limit at the shape's lowest point, the
+  advice keeps one litre back.
 - The line about dams that are scrolled away gives their soonest countdown. If they have none, it
   gives their most pressing notice, at the uppermost of equals: `SPILL NOW`, then a level that stays
   too low, then any other that's outside its limits, then `CHECK LEVEL`, and then `OFF PLAN`.

@@ -22,7 +22,8 @@ A dam with no countdown says `SPILL NOW` while it's spilling, or `OVER LIMIT NOW
 `UNDER LIMIT NOW` while its present level, measured or estimated, is outside its limits. After those
 come `CHECK LEVEL` and then `OFF PLAN`, and otherwise it says "within limits". A spilling dam that
 has a deadline shows that, and the sentences give the spill. A narrow screen has just the
-countdowns and those notices, for as many dams as fit.
+countdowns and those notices, for as many dams as fit. An empty reservoir counts as under its lower
+limit, even if that limit is its shape's lowest point.
 
 A dam is spilling if its projection spills in this minute, or while its latest reading of flows is
 under an hour old and has a spill above 0. The projection and the advice still start from the cut
@@ -146,7 +147,7 @@ says what each dam does in each minute.
   reservoir still lets out only what comes in. One dam's advice can empty the next, and the warning
   about that is only tested.)
 - In any minute in which the advice is above the minimum flow, it leaves the reservoir at or above
-  its lower limit.
+  its lower limit, and so not empty.
 - The countdown ends at the first minute in which advice and plan differ, or at a spill or a low
   level that comes before that. There's none only if the 48 hours have none of those. For a
   reservoir that's too low or spilling already, it ends at that first difference whenever there is
@@ -157,9 +158,9 @@ says what each dam does in each minute.
   a minute more. That's proved of each outlook by itself. That it still holds once the clock has run
   to the deadline is only tested.
 - A dam's row is given its countdown if it has one. Otherwise it says "within limits", unless its
-  present level is outside them, it's off plan, it's gauged as spilling, or its latest level is
-  fresh and was found in a skipped row. Finding those levels, and which notice a dam with no
-  countdown gets, are only tested.
+  present level is outside them, it's empty, it's off plan, it's gauged as spilling, or its latest
+  level is fresh and was found in a skipped row. Finding those levels, and which notice a dam with
+  no countdown gets, are only tested.
 
 **The keys**
 

@@ -2,9 +2,9 @@
 import ./units { Flow, Litres }
 
 // `lower` and `upper` are what the reservoir holds at its two limits, and `capacity` is the most
-// that the turbines can take.
+// that the turbines can take. An empty reservoir is always under its lower limit.
 pub data Limits { lower: Litres, upper: Litres, min_flow: Flow, capacity: Flow }
-  where lower < upper and min_flow <= capacity
+  where 0 < lower <= upper and min_flow <= capacity
 
 // The way in which a reservoir is outside its limits.
 pub type Breach = over | under

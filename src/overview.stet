@@ -186,7 +186,7 @@ fn draw_level(edit frame: Frame, x: Int, top: Int, height: Size, limits: Limits,
   }
 }
 
-// This is 0 at the lower limit and 1 at the upper.
+// This is 0 at the lower limit and 1 at the upper. Both are a litre in the smallest reservoir.
 fn fullness(limits: Limits, stored: Int) -> F64 {
-  F64(stored - limits.lower) / F64(limits.upper - limits.lower)
+  F64(stored - limits.lower) / F64(max(limits.upper - limits.lower, 1))
 }

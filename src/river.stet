@@ -63,10 +63,12 @@ fn DamEntry.to_dam(self, is_last: Bool) -> Dam {
   travel = @travel_minutes else 0
   if @spread_minutes > travel { fail @problem("spread_minutes is above travel_minutes") }
 
+  // A limit at the shape's lowest point keeps a litre back, so that running dry is going under it.
+  limits = Limits { lower: max(lower, 1), upper, min_flow, capacity }
   Dam {
     name: @name,
     shape: basin,
-    limits: Limits { lower, upper, min_flow, capacity },
+    limits,
     course: Course { travel, spread: @spread_minutes },
     opening,
   }

@@ -694,7 +694,7 @@ test "a level outside the shape is to be checked, until a good one is read" {
 test "a countdown comes before CHECK LEVEL, and its advice doesn't promise to stay within limits" {
   var state =
     Setup { shape: short_shape, plans: [[("00:00", 150)]], readings: ["00:10,A,9,,"] }.open()
-  expect selected_row(edit state).contains("HOLD BACK in 16:30:00")
+  expect selected_row(edit state).contains("HOLD BACK in 16:29:00")
   expect line_with(screen(edit state), "Then").trim()
     == "Then, it shows no trouble, but its level needs checking."
 }
@@ -718,6 +718,7 @@ table Sounding | cell: Str | is_bad: Bool {
   blank        | ""        | false
   middling     | "5"       | false
   at_top       | "8"       | false
+  near_bottom  | "2.001"   | false
   at_bottom    | "2"       | false
   just_above   | "8.001"   | true
   just_below   | "1.999"   | true
@@ -750,15 +751,17 @@ test "the screen asks for a check just while the latest level is fresh and was s
   var state = Setup { shape: short_shape, readings }.open(0)
   for now in [0, 29, 30, 59, 60, 90, 119, 150] {
     wait_until(edit state, 1m * now)
-    latest = levels.filter(each => 10 * each.slot <= now).sorted_by(each => each.slot).last()
+    so_far = levels.filter(each => 10 * each.slot <= now).sorted_by(each => each.slot)
+    latest = so_far.last()
     is_in_doubt = latest is some(found)
       and (found.level.is_bad or not found.rest.is_good)
       and now - 10 * found.slot < 60
+    is_empty =
+      so_far.last_where(each => not each.level.is_bad and each.rest.is_good)?.level == :at_bottom
+    notice = if is_in_doubt { "CHECK LEVEL" } else { "within limits" }
     text = screen(edit state)
-    expect line_with(text, "▸")
-      .trim()
-      .ends_with(if is_in_doubt { "CHECK LEVEL" } else { "within limits" })
-    expect text.contains("stays within its limits") != is_in_doubt
+    expect line_with(text, "▸").trim().ends_with(if is_empty { "HOLD BACK NOW" } else { notice })
+    expect text.contains("stays within its limits") != (is_in_doubt or is_empty)
   }
 }
 
@@ -1344,4 +1347,11 @@ test "advice holds back before a reservoir is empty" {
   expect screen(edit state).contains("As planned, it is too low from Mon 01:23.")
   expect selected_row(edit state, "a").contains("within limits")
   expect state.outlooks[0].passages.all(passage => passage.stored > 0)
+}
+
+test "a reservoir that holds just a litre can still be followed" {
+  (level, said) = each(("0", "HOLD BACK NOW"), ("8", "within limits"))
+  readings: List<Text> = ["00:10,A,{level},,"]
+  var state = Setup { shape: "[[0, 0], [8000, 0.000001]]", lower_level: 0.0, readings }.open()
+  expect selected_row(edit state).contains(said)
 }
