@@ -1,4 +1,5 @@
 // These tests run the real main on a simulated machine, with a river's folder on its disk.
+import io
 import time
 import extra/tui
 import server/scenarios { HostProcess, becomes_true, run_command, start_command, write_file }
@@ -575,5 +576,39 @@ test "a skipped row with no level gets just the warning" with scenarios {
     program = paused_at("00:10")
     expect row_of(program).ends_with("within limits") and shows(program, "1 row skipped")
     quit(program)
+  })
+}
+
+// Does `cp -a river new; mv river OLD; mv new river`, as a restore might.
+fn replace_folder(old_path: Path) {
+  scenarios.main_host().run_function(() => {
+    io.make_folders("new")
+    for name in ["river.json", "plan.csv", "inflows.csv", "kept-plan.json"] {
+      io.copy_file("river/{name}", "new/{name}")
+    }
+
+    io.rename("river", old_path)
+    io.rename("new", "river")
+  })
+}
+
+test "once its folder is replaced, a copy refuses changes, and another's are kept" with scenarios {
+  with_river(() => {
+    first = start()
+    replace_folder("old")
+    second = start()
+    second.type_text("{right}+")
+    expect shows(second, "plan 110 ")
+    first.type_text("{right.repeat(2)}-")
+    expect shows(first, "Not changed") and shows(first, "replaced") and shows(first, "plan 100 ")
+    quit(first)
+    quit(second)
+
+    again = start()
+    again.type_text(right)
+    expect shows(again, "plan 110 ")
+    again.type_text(right)
+    expect shows(again, "plan 100 ")
+    quit(again)
   })
 }
