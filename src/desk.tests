@@ -1,5 +1,6 @@
 // These tests run the real main on a simulated machine, with a river's folder on its disk.
 import io
+import sim
 import time
 import extra/tui
 import server/scenarios { HostProcess, becomes_true, run_command, start_command, write_file }
@@ -609,6 +610,50 @@ test "once its folder is replaced, a copy refuses changes, and another's are kep
     expect shows(again, "plan 110 ")
     again.type_text(right)
     expect shows(again, "plan 100 ")
+    quit(again)
+  })
+}
+
+test "a save that's held up while its folder is replaced doesn't land on another copy's"
+    with scenarios {
+  with_river(() => {
+    first = start()
+    operation = each(1..=30)
+    (_, other) = sim.pause_at_file_operation(
+      operation,
+      1m,
+      () => {
+        first.type_text("{right.repeat(2)}-")
+        expect becomes_true(
+          2m,
+          () => ["plan 90 ", "Not changed"].any(text => screen(first).contains(text)),
+        )
+      },
+      _ => {
+        replace_folder("old")
+        second = start()
+        second.type_text("{right}+")
+        expect shows(second, "plan 110 ")
+        second
+      },
+    )
+
+    if operation == 30 { expect other is none }  // So no operation was left out.
+    is_accepted = screen(first).contains("plan 90 ")
+    first.type_text("q")
+    has_warned = first.wait_for_exit(1s) == 1
+    expect has_warned == first.terminal_output().contains("may hold a change that wasn't made")
+    if other is some(second) { quit(second) }
+
+    again = start()
+    again.type_text(right)
+    expect shows(again, if other is none { "plan 100 " } else { "plan 110 " })
+    again.type_text(right)
+    scenarios.wait(1s)
+    if not has_warned {
+      expect shows(again, if is_accepted { "plan 90 " } else { "plan 100 " })
+    }
+
     quit(again)
   })
 }
