@@ -33,6 +33,7 @@
 14. Taking advice never writes an outage's cut into the plan.
 15. Between readings, a dam's turbine flow lies between its measured flow and its cut plan, unless
     it runs dry.
+16. No copy of the program writes over a change that another saved while both were running.
 
 ## Other rules
 - Actual levels and flows come from readings.csv, which a gauge system appends to.
@@ -99,7 +100,8 @@
 - In telling whether a file has only its header, a reading that's skipped as bad counts as a row. A
   blank line doesn't, and nor does a reading with no line ending yet.
 - A change of plan that can't be saved isn't made. Undo doesn't reach back past a restart.
-- One copy of the program follows a folder live. Others may rehearse it.
+- A copy whose folder was replaced still reads the files at that path, and shows its own plan. It
+  takes changes again if its own folder is put back.
 - If the clock is set back while running, the river waits for it.
 - river.json is read only at startup, and applies to the whole past. The kept plan isn't checked
   against new limits, but the advice brings the cut plan within them. One that's above the capacity

@@ -92,6 +92,10 @@ sample/ has one of each input but outages.csv. Levels are in metres, flows in mÂ
   So the real plan is written again each second until that works, and once more on quitting. If it
   still fails then, the program says so and exits with 1.
 
+One copy of the program follows a folder live, and others may only rehearse it. If the folder is
+replaced or moved meanwhile, that copy warns of it and refuses changes. Restart it to follow the
+folder that's there now, with the plan that's kept in it.
+
 Each CSV file begins with its header, and is watched while it runs. Keep the old rows of inflows.csv,
 readings.csv and outages.csv, since the past is worked out from them, or else move the river's
 `start` and `start_level`s forward.
@@ -138,6 +142,8 @@ says what each dam does in each minute.
 - When it's live, a changed plan comes into force only once it has been saved to kept-plan.json.
   What's saved is accepted when it's read back, and gives each dam the same flow in every minute.
   That the disk keeps it through a crash is only tested, and so is taking back a save that failed.
+- A save goes only to the folder that this copy opened when it went live. That its lock keeps other
+  copies out of that folder is only tested, and so is refusing changes once it's been replaced.
 
 **Advice and the countdown,** where "the plan" is the cut plan
 - Each dam's advice is for its own limits, present level, plan, outages and projected inflow, and is

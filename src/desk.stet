@@ -132,7 +132,12 @@ fn Desk.follow_files(edit self) {
   edit files = @files else return
   if files.news(@state.river.observed) is some(observed) { @state.observe(observed) }
   @state.warnings = files.warnings()
-  @settle_record() catch e { @state.warnings.push("Can't save: {e.message}") }
+  {
+    files.check_charge()
+    @settle_record()
+  } catch e {
+    @state.warnings.push("Can't save: {e.message}")
+  }
 }
 
 // A save that failed may still have replaced the record, and a restart would then put a change in

@@ -597,11 +597,13 @@ test "once its folder is replaced, a copy refuses changes, and another's are kep
   with_river(() => {
     first = start()
     replace_folder("old")
+    expect shows(first, "Can't save: the folder was replaced")
     second = start()
     second.type_text("{right}+")
     expect shows(second, "plan 110 ")
     first.type_text("{right.repeat(2)}-")
-    expect shows(first, "Not changed") and shows(first, "replaced") and shows(first, "plan 100 ")
+    expect shows(first, "Not changed, since it can't be saved: the folder was replaced")
+    expect shows(first, "plan 100 ")
     quit(first)
     quit(second)
 

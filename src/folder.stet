@@ -15,6 +15,9 @@ import ./watch { Observed }
 // `has_rows` is of its last good version.
 type Feed { name: Text, seen: io.Stat? = none, warning: Text? = none, has_rows: Bool = false }
 
+// The folder that was locked, which stays the same whatever later takes its name.
+type Charge { folder: io.Folder, lock: io.Lock }
+
 // `compared_with` is the digest that plan.csv was last compared with. `is_in_doubt` is set by a
 // save that failed, since that may still have replaced the file.
 pub type Folder {
@@ -25,7 +28,7 @@ pub type Folder {
   readings: Feed = Feed { name: "readings.csv" },
   outage_list: Feed = Feed { name: "outages.csv" },
   compared_with: Text = "",
-  lock: io.Lock? = none,
+  charge: Charge? = none,
   pub readonly is_in_doubt: Bool = false,
 }
 
@@ -36,9 +39,26 @@ pub fn Folder.open(path: Path) -> Folder {
 
 // Keeps other copies of the program from saving their plans over this one's.
 pub fn Folder.take_charge(edit self) {
-  @lock = io.lock("{@path}/", wait: 1s) catch e {
+  {
+    folder = io.Folder.open_to_edit(@path)
+    lock = folder.lock(wait: 1s)
+    @charge = Charge { folder, lock }
+  } catch e {
     if e.reason is not :busy { fail Problem { message: "{e.unquoted()}" } }
     fail Problem { message: "that river is already being followed, so it can only be rehearsed" }
+  }
+}
+
+// Fails if the path no longer leads to the folder that was locked. Another copy may be following
+// the one that's there now.
+pub fn Folder.check_charge(self) {
+  charge = @charge else return
+  (held, named) = (charge.folder.stat(), io.stat(@path)) catch e {
+    fail Problem { message: "{e.unquoted()}" }
+  }
+
+  if not (held is some(ours) and named is some(there) and ours.is_same_file(there)) {
+    fail Problem { message: "the folder was replaced or moved. Restart." }
   }
 }
 
@@ -71,18 +91,30 @@ fn Folder.plans_from_csv(self) -> Plans {
 
 pub fn Folder.keep(edit self, plans: Plans) {
   claim if succeeds {
-    any io.save(path, bytes, _) returned _ {
-      path == @kept_path() and kept.holds(bytes, plans, @chain)
+    any io.Folder.save(_, name, bytes, _, _) returned _ {
+      name == kept.file_name and kept.holds(bytes, plans, @chain)
     }
   }
 
-  claim @is_in_doubt == fails
+  // It writes only in the folder that it has locked.
+  claim never uses files except [files.read, io.Folder.save]
+  claim before io.Folder.save(folder, _, _, _, _) {
+    (old @charge) is some(charge) and identical(folder, charge.folder)
+  }
 
+  claim @is_in_doubt == (fails and (old @is_in_doubt or io.Folder.save called))
+
+  @check_charge()
+
+  // The folder can be replaced at any moment, so this goes by what was locked, and not by the path.
   @is_in_doubt = true
-  io.save(@kept_path(), kept.encode(plans, @chain)) catch e {
+  charge = @charge else panic("only a copy that's in charge saves")
+  charge.folder.save(kept.file_name, kept.encode(plans, @chain)) catch e {
     fail Problem { message: "{e.unquoted()}" }
   }
 
+  // A restart would miss a save in a folder that has lost the name.
+  @check_charge()
   @is_in_doubt = false
 }
 
