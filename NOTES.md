@@ -1,9 +1,8 @@
 # Notes
 
 ## Open questions
-- What should `[` and `]` do with an hour that has begun? Swapping it whole can alter released water
-  (rule 2), and swapping just its rest would split the hour that's being carried. So the swap is
-  refused, unless the minutes that are over have the same plan in both hours.
+- Should a reading with an exponent, such as 1e-05, be rounded and believed too? It's skipped as
+  bad, and so gives `CHECK LEVEL` if its row has a level.
 
 ## Rules that must always hold
 1. Every litre that's released is in transit, stored or passed downstream.
@@ -37,7 +36,8 @@
 
 ## Other rules
 - Actual levels and flows come from readings.csv, which a gauge system appends to.
-- The minimum flow comes first, then the lower limit, then avoiding a spill.
+- The minimum flow comes first, then the lower limit, then avoiding a spill. README.md has the
+  exception, for a reservoir that's over its upper limit.
 - Advice keeps no margin. It's the very last moment, and runs a reservoir right up to its limit.
 - Advice is for one dam at a time, with the others on their plans. The screen warns when taking it
   would make things worse below: a sooner or larger spill, a level further outside a limit, or less
@@ -90,7 +90,7 @@
 - In a skipped row, the cells are counted from the left, and a quote that's left open takes in no
   commas, so the time, dam and level are still found after it.
 - In rounding a reading, a tie goes away from 0. Its range is checked afterwards, so a flow of
-  -0.0004 is 0. A number with an exponent, such as 1e-05, is bad.
+  -0.0004 is 0.
 - A measured flow is believed even above what's left. A kept plan that's above the capacity doesn't
   move it past the capacity. A blank spill is worked out.
 - A bad row of readings is skipped with a warning, and so is a last line with no line ending. If a

@@ -71,6 +71,15 @@ before. The choice goes along, so pressing again carries the same hour further. 
 they are, and cut whatever lands on them. A swap is refused, with a notice, if the other hour can't
 be chosen, or if it would change a minute that's over.
 
+## Limits
+- **A swap that would change a minute that's over is refused.** So once an hour has begun, it can be
+  swapped only if its minutes that are over have the same plan in both hours.
+- **A reading is set against the plan for its own minute,** even if that plan was changed later in
+  the minute. So a change in the minute of a reading doesn't move the measured flow, and can put the
+  dam off plan, until the next reading or for an hour.
+- **Getting back under the upper limit comes before sparing the lower limit later on.** So advice
+  for a reservoir that's over its limit can leave it too low later, where the plan wouldn't.
+
 ## A river's folder
 sample/ has one of each input but outages.csv. Levels are in metres, flows in m³/s, volumes in hm³
 (millions of m³) and times in RFC 3339.
