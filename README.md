@@ -151,8 +151,8 @@ says what each dam does in each minute.
 - When it's live, a changed plan comes into force only once it has been saved to kept-plan.json.
   What's saved is accepted when it's read back, and gives each dam the same flow in every minute.
   That the disk keeps it through a crash is only tested, and so is taking back a save that failed.
-- A save goes only to the folder that this copy opened when it went live. That its lock keeps other
-  copies out of that folder is only tested, and so is refusing changes once it's been replaced.
+- That save writes only in the folder that this copy holds open. That its lock keeps other copies
+  out of that folder is only tested, and so is refusing changes once the folder has been replaced.
 
 **Advice and the countdown,** where "the plan" is the cut plan
 - Each dam's advice is for its own limits, present level, plan, outages and projected inflow, and is
