@@ -72,13 +72,36 @@ they are, and cut whatever lands on them. A swap is refused, with a notice, if t
 be chosen, or if it would change a minute that's over.
 
 ## Limits
-- **A swap that would change a minute that's over is refused.** So once an hour has begun, it can be
+**The screen and the advice**
+- A distant countdown hides a spill at a dam that's scrolled away, since one line stands for them all.
+- Getting back under the upper limit comes before sparing the lower limit later on. So advice for a
+  reservoir that's over its limit can leave it too low later, where the plan wouldn't.
+- A kept plan that's above a lowered capacity is projected as if it could run. The row says
+  `HOLD BACK`, but only the sentences about the advice give any spill that follows.
+- The hour that repeats in autumn has the same name both times.
+- At 80 by 24, several warnings can crowd out the chart, and very large totals are cut short.
+- With a year of readings or very long reaches, starting or showing a late reading can take seconds.
+
+**The keys**
+- An arrow key that arrives in two parts, as over a slow link, acts as `[`. That swaps the plan with
+  no notice, and when it's live the swap is saved.
+- A swap that would change a minute that's over is refused. So once an hour has begun, it can be
   swapped only if its minutes that are over have the same plan in both hours.
-- **A reading is set against the plan for its own minute,** even if that plan was changed later in
-  the minute. So a change in the minute of a reading doesn't move the measured flow, and can put the
-  dam off plan, until the next reading or for an hour.
-- **Getting back under the upper limit comes before sparing the lower limit later on.** So advice
-  for a reservoir that's over its limit can leave it too low later, where the plan wouldn't.
+- Undoing a swap once its hours have begun can change how much water goes in all, with no warning.
+- `u` after an `l` that changed no flow undoes the change before it.
+
+**The files**
+- A reading with an exponent, such as 1e-05, is skipped.
+- A reading that's dated ahead waits for its time, with no warning.
+- A reading is set against the plan for its own minute, even if that plan was changed later in the
+  minute. So a change in the minute of a reading doesn't move the measured flow, and can put the dam
+  off plan, until the next reading or for an hour.
+- An outage that's entered twice counts twice, with no warning.
+- A plan.csv that's cut short gets no warning, so a last flow of 150 can be loaded as 15.
+- A file that has lost only some of its rows is believed, so rotating readings.csv can clear an alarm.
+- A file that's rewritten in place with the same size and time isn't read again.
+- An optional file that's a broken link counts as no file. A link to outside the folder is refused.
+- A change that's saved between copying a folder and replacing it stays in the old folder.
 
 ## A river's folder
 sample/ has one of each input but outages.csv. Levels are in metres, flows in m³/s, volumes in hm³
@@ -113,7 +136,7 @@ While it runs, an inflows.csv or readings.csv that had rows and is cut back to i
 Its last good version stands, with a warning, until it has a row again. At startup a header alone is
 good, and in outages.csv it always is, since that withdraws the last outage. A last row of
 inflows.csv or outages.csv with no line ending is believed, with a warning, since its number may be
-cut. **A file that has lost only some of its rows is believed,** with no warning.
+cut.
 
 ## What's proved
 The proofs cover what's worked out from the plans, inflows, readings and outages. Reading those from
