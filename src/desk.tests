@@ -6,6 +6,8 @@ import extra/tui
 import server/scenarios { HostProcess, becomes_true, run_command, start_command, write_file }
 import ./fixtures { river_json, row_at }
 import ./main
+import ./monday { Setup, flows_csv, midnight, peak, readings_csv }
+import ./screens { figures, line_with, right }
 
 const readings_header = "time,dam,level,turbine,spill\n"
 
@@ -121,9 +123,7 @@ test "a folder that can't be followed is refused, with the reason" with scenario
 }
 
 // The screen's line of totals, which would show any change to the water that was released.
-fn books(program: HostProcess) -> Text {
-  screen(program).lines().first_where(line => line.starts_with("hm³")) else panic("it's shown")
-}
+fn books(program: HostProcess) -> Text { line_with(screen(program), "hm³: ") }
 
 test "after a power cut, the plan and the water are as they were" with scenarios {
   with_river(() => {
@@ -369,23 +369,17 @@ test "a flood reading above the shape is skipped, and the row says to check the 
   })
 }
 
-// One dam, with 100 m³/s flowing through from midnight.
-fn with_one_dam(story: fn()) {
-  steady = "time,dam,flow\n2027-04-12T00:00:00Z,A,100\n"
-  scenarios.run(main.main, autostart: false, files: [("river/plan.csv", steady)], () => {
-    write_file(
-      "river/river.json",
-      """
-        \{"name": "", "start": "2027-04-12T00:00:00Z", "dams": [
-          \{"name": "A", "shape": [[0, 0], [10, 10]], "lower_level": 2, "upper_level": 8,
-            "start_level": 5, "turbine_capacity": 200, "min_flow": 10}
-        ]}
-        """,
-    )
-    write_file("river/inflows.csv", steady)
+// Writes the river, the plan and the inflows of `setup`. By default that's one dam, with 100 m³/s
+// flowing through from midnight.
+fn with_monday(setup: Setup, story: fn()) {
+  scenarios.run(main.main, autostart: false, files: [("river/plan.csv", setup.plan_csv())], () => {
+    write_file("river/river.json", setup.river_json())
+    write_file("river/inflows.csv", flows_csv(setup.inflows))
     story()
   })
 }
+
+fn write_readings(rows: [Text]) { write_file("river/readings.csv", readings_csv(rows)) }
 
 fn paused_at(time_of_day: Str) -> HostProcess {
   program = start_command("river --rehearse 2027-04-12T{time_of_day}:00Z", has_terminal: true)
@@ -396,31 +390,27 @@ fn paused_at(time_of_day: Str) -> HostProcess {
 
 // Rehearses that dam, paused at 00:10. It was just gauged over its limit.
 fn with_gauged_flood(story: fn(HostProcess)) {
-  with_one_dam(() => {
-    write_file("river/readings.csv", "{readings_header}2027-04-12T00:10:00Z,A,8.5,,\n")
+  with_monday(Setup {}, () => {
+    write_readings(["00:10,A,8.5,,"])
     program = paused_at("00:10")
     story(program)
     quit(program)
   })
 }
 
-// The level of the selected dam, and all that comes after its bar.
-fn row_of(program: HostProcess) -> Text {
-  row = screen(program).lines().first_where(line => line.starts_with("▸")) else panic("it's shown")
-  "{row.words().list()[2]} {row.split_text("▏").last()?.words().list().join(" ") else ""}"
-}
-
 test "a file that's cut back to its header is bad until it has a row again" with scenarios {
   with_gauged_flood(program => {
     write_file("river/readings.csv", readings_header)
-    expect shows(program, "readings.csv: ") and row_of(program) == "8.50 100 100 100 GENERATE NOW"
+    expect shows(program, "readings.csv: ")
+      and figures(screen(program)) == "8.50 100 100 100 GENERATE NOW"
 
-    write_file("river/readings.csv", "{readings_header}2027-04-12T00:10:00Z,A,7,,\n")
+    write_readings(["00:10,A,7,,"])
     expect shows(program, "within limits") and not screen(program).contains("readings.csv")
-    expect row_of(program) == "7.00 100 100 100 within limits"
+    expect figures(screen(program)) == "7.00 100 100 100 within limits"
 
     write_file("river/inflows.csv", "time,dam,flow\n")
-    expect shows(program, "inflows.csv: ") and row_of(program) == "7.00 100 100 100 within limits"
+    expect shows(program, "inflows.csv: ")
+      and figures(screen(program)) == "7.00 100 100 100 within limits"
   })
 }
 
@@ -435,11 +425,11 @@ test "a last inflow with no line ending is believed, with a warning until that c
 
     write_file("river/inflows.csv", cut)
     expect shows(program, "inflows.csv: its last row has no line ending")
-    expect row_of(program).starts_with("8.50 10 ")
+    expect figures(screen(program)).starts_with("8.50 10 ")
 
     write_file("river/inflows.csv", cut + "\n")
     expect becomes_true(3s, () => not screen(program).contains("inflows.csv"))
-    expect row_of(program).starts_with("8.50 10 ")
+    expect figures(screen(program)).starts_with("8.50 10 ")
   })
 }
 
@@ -447,16 +437,17 @@ const outages_header = "from,until,dam,lost\n"
 
 test "an outage revises the past, and a bad row gets a warning, or at startup a refusal"
     with scenarios {
-  with_one_dam(() => {
+  with_monday(Setup {}, () => {
     program = paused_at("02:00")
-    expect row_of(program).starts_with("~5.00 ")
+    expect figures(screen(program)).starts_with("~5.00 ")
 
     good = "{outages_header}2027-04-12T00:00:00Z,2027-04-12T01:00:00Z,A,160\n"
     write_file("river/outages.csv", good)
     expect shows(program, "~5.22")
 
     write_file("river/outages.csv", "{good}2027-04-12T01:30:00Z,2027-04-12T01:30:00Z,A,160\n")
-    expect shows(program, "outages.csv: line 3: until") and row_of(program).starts_with("~5.22 ")
+    expect shows(program, "outages.csv: line 3: until")
+      and figures(screen(program)).starts_with("~5.22 ")
     quit(program)
     expect refusal_of("river --rehearse 2027-04-12T02:00:00Z")
       .contains("outages.csv: line 3: until")
@@ -483,24 +474,21 @@ test "an outage isn't kept as the plan, even by a restart, so withdrawing it und
   })
 }
 
-// Follows that dam live from a time of day, with a plan of 200 from 03:00 to 04:00.
-fn with_live_peak(time_of_day: Duration, story: fn(HostProcess)) {
-  with_one_dam(() => {
-    rows =
-      ["00:00:00Z,A,100", "03:00:00Z,A,200", "04:00:00Z,A,100"].map(row => "2027-04-12T{row}\n")
-    write_file("river/plan.csv", "time,dam,flow\n{rows.join("")}")
-    midnight = time.parse("2027-04-12T00:00:00Z") else panic("that's a time")
-    scenarios.move_clock(midnight + time_of_day - Clock.now())
+// Follows that dam live from a time of day.
+fn with_live(setup: Setup, time_of_day: Duration, story: fn(HostProcess)) {
+  with_monday(setup, () => {
+    start_time = time.parse(midnight) else panic("that's a time")
+    scenarios.move_clock(start_time + time_of_day - Clock.now())
     program = start_command("river", has_terminal: true)
     expect shows(program, "live")
     story(program)
   })
 }
 
-const right = "\x1b[C"
+fn peak_at_three() -> Setup { Setup { plans: [peak("03:00", "04:00")] } }
 
 test "a swap is still there after a restart" with scenarios {
-  with_live_peak(10m, program => {
+  with_live(peak_at_three(), 10m, program => {
     program.type_text("{right.repeat(3)}]")
     expect shows(program, "Mon 04:00 plan 200 ")
     quit(program)
@@ -515,7 +503,7 @@ test "a swap is still there after a restart" with scenarios {
 }
 
 test "a swap that can't be saved leaves the plan and the choice" with scenarios {
-  with_live_peak(10m, program => {
+  with_live(peak_at_three(), 10m, program => {
     scenarios.set_disk_fault(:full)
     program.type_text("{right.repeat(3)}]")
     expect shows(program, "Not changed") and shows(program, "Mon 03:00 plan 200 ")
@@ -525,7 +513,7 @@ test "a swap that can't be saved leaves the plan and the choice" with scenarios 
 }
 
 test "a swap is refused as soon as the hour's first minute is over" with scenarios {
-  with_live_peak(3h + 30s, program => {
+  with_live(peak_at_three(), 3h + 30s, program => {
     expect shows(program, "Mon 03:00 plan 200 ")
     scenarios.move_clock(30s)
     program.type_text("]")
@@ -534,17 +522,11 @@ test "a swap is refused as soon as the hour's first minute is over" with scenari
   })
 }
 
-// Each row begins with its time of day.
-fn write_readings(rows: [Text]) {
-  lines = rows.map(row => "2027-04-12T{row[..5]}:00Z{row[5..]}\n")
-  write_file("river/readings.csv", readings_header + lines.join(""))
-}
-
 test "a reading with more than three decimals is rounded, and believed" with scenarios {
-  with_one_dam(() => {
+  with_monday(Setup {}, () => {
     write_readings(["00:05,A,8.5123,100.0001,0"])
     program = paused_at("00:10")
-    expect row_of(program) == "8.51 100 100 100 GENERATE NOW"
+    expect figures(screen(program)) == "8.51 100 100 100 GENERATE NOW"
     expect not screen(program).contains("readings.csv")
 
     write_readings(["00:05,A,10.5123,100,0"])
@@ -555,14 +537,15 @@ test "a reading with more than three decimals is rounded, and believed" with sce
 
 test "a level that's lost with its row is to be checked, for an hour or until a good one comes"
     with scenarios {
-  with_one_dam(() => {
+  with_monday(Setup {}, () => {
     cells = each("9,-0.1,0", "9,,300", "NaN,100,0", "10.5,100", "10.5,1,200,0", `10.5,"100,0`)
     write_readings(["00:05,A,{cells}"])
     program = paused_at("00:10")
-    expect row_of(program) == "~5.00 100 100 100 CHECK LEVEL" and shows(program, "1 row skipped")
+    expect figures(screen(program)) == "~5.00 100 100 100 CHECK LEVEL"
+      and shows(program, "1 row skipped")
 
     later = paused_at("01:05")
-    expect row_of(later).ends_with("within limits")
+    expect figures(screen(later)).ends_with("within limits")
     quit(later)
 
     write_readings(["00:05,A,{cells}", "00:08,A,5,100,0"])
@@ -572,10 +555,10 @@ test "a level that's lost with its row is to be checked, for an hour or until a 
 }
 
 test "a skipped row with no level gets just the warning" with scenarios {
-  with_one_dam(() => {
+  with_monday(Setup {}, () => {
     write_readings(["00:05,A,,x,0"])
     program = paused_at("00:10")
-    expect row_of(program).ends_with("within limits") and shows(program, "1 row skipped")
+    expect figures(screen(program)).ends_with("within limits") and shows(program, "1 row skipped")
     quit(program)
   })
 }

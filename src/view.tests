@@ -1,35 +1,19 @@
-// A Session runs the view with no terminal.
 import zone
-import ./fixtures { app_for, no_losses, observing, row_at, steady_watch }
+import ./fixtures { app_for, observing, row_at, steady_watch }
 import ./flow_file
-import ./gauges { Gauge }
-import ./outages
+import ./monday {
+  Plan, Setup, Site, balanced, clock_text, eases_too_soon, enter_outages, flat_out, gauged_river,
+  letter, never_stops_filling, outage, peak, refilling, river_text, steady_river, the_outage,
+  wait_until,
+}
 import ./river
 import ./sample
 import ./schedule { Schedule }
+import ./screens { down, figures, left, line_with, right, screen, selected_row, up }
 import ./units
-import ./watch { Observed, Watch }
+import ./watch { Watch }
 
 const one_row_waves = (80, 16)
-const right = "\x1b[C"
-const left = "\x1b[D"
-const down = "\x1b[B"
-const up = "\x1b[A"
-
-// Returns the text on the screen after these keys are typed.
-fn screen(edit state: App, keys: Str = "", size: (Int, Int) = (80, 24)) -> Text {
-  var session = ui.Session.new(size)
-  session.send_keys(keys)
-  session
-    .render((edit provider) => with ui.View = edit provider {
-      if show(edit state) is some(request) { state.carry_out(request) }
-    })
-    .text()
-}
-
-fn line_with(text: Str, part: Str) -> Text {
-  text.lines().first_where(line => line.contains(part)) else panic("no {part} in {text}")
-}
 
 test "a dam's row has its level, its flows and a countdown that runs" {
   var state = app_for(steady_watch(inflow: 50, top: 50, foot: 150))
@@ -124,96 +108,28 @@ test "taking the advice clears the countdown, and undoing that brings it back" {
 }
 
 // One dam feeding another like it, with the most or the least of everything that a file may give.
-fn extreme_river(start: Str, volume: Str, capacity: Str, travel: Int) -> river.River {
-  dams = ["A", "B"].map(name => """
-    \{"name": "{name}", "shape": [[-1000, 0], [10000, {volume}]], "lower_level": -1000,
-      "upper_level": 10000, "start_level": 10000, "turbine_capacity": {capacity}, "min_flow": 0,
-      "travel_minutes": {travel}, "spread_minutes": {min(travel, 3)}}
-    """)
-  river.parse(`{"name": "", "start": "` + start + `", "dams": [` + dams.join(",") + "]}")
+fn extreme_river(start: Str, volume: Str, capacity: units.Cumecs, travel: Int) -> river.River {
+  site = Site {
+    shape: "[[-1000, 0], [10000, {volume}]]",
+    lower_level: -1000,
+    upper_level: 10_000,
+    start_level: 10_000,
+    capacity,
+    min_flow: 0,
+    travel,
+    spread: min(travel, 3),
+  }
+
+  river.parse(river_text([site, Site { ..site, name: "B" }], start))
 }
 
 test "rivers at the ends of every range can be shown and replanned" {
   (start, travel) =
     each(("0000-01-01T00:00:00Z", 0), ("9999-12-31T23:59:00Z", 1), ("1969-12-31T23:59:00Z", 3000))
-  chain = extreme_river(start, each("0.000001", "10000000"), each("0", "1000000"), travel)
-  observed = Observed {
-    inflows: List.filled(2, Schedule.steady(units.flow_of(1_000_000))),
-    gauges: List.filled(2, Gauge.silent()),
-    losses: no_losses(2),
-  }
-
-  var state =
-    app_for(Watch.new(chain, List.filled(2, Schedule.steady(0)), observed, chain.start + 2))
+  chain = extreme_river(start, each("0.000001", "10000000"), each(0, 1_000_000), travel)
+  var state = steady_river(chain, plan: 0, inflow: 1_000_000, minutes: 2)
   _ = screen(edit state, "+a{down}a")
   expect state.outlooks.all(ahead => ahead.moves().is_empty())
-}
-
-// Dams called A, B and so on, with an upper limit of 8 m, on a Monday. A metre holds 1 hm³, and
-// water takes no time from one to the next. Each dam has the times and flows of a plan, and a row
-// of readings or inflows begins with its time of day. Rows of outages are whole.
-data Setup {
-  plans: List<List<(Text, Int)>> = [balanced],
-  readings: List<Text> = [],
-  inflows: List<Text> = ["00:00,A,100"],
-  outage_rows: List<Text> = [],
-  shape: Text = "[[0, 0], [10, 10]]",
-  lower_level: F64 = 2.0,
-  start_level: F64 = 5.0,
-}
-
-fn letter(index: Size) -> Text { "ABCDEFGH"[index..index + 1] }
-
-fn monday_csv(header: Str, rows: [Text]) -> Text {
-  "{header}\n" + rows.map(row => "2027-04-12T{row[..5]}:00Z{row[5..]}\n").join("")
-}
-
-fn losses_of(rows: [Text], chain: river.River) -> List<Schedule> {
-  outages.parse("from,until,dam,lost\n{rows.join("\n")}", chain).losses
-}
-
-// Returns the river at 00:10, or at another minute of its first day.
-fn Setup.open(self, minute: Size = 10) -> App {
-  var entries = List<Text>(), plan = List<Text>()
-  for index, steps in @plans {
-    entries.push("""
-      \{"name": "{letter(index)}", "shape": {@shape}, "lower_level": {@lower_level},
-        "upper_level": 8, "start_level": {@start_level},
-        "turbine_capacity": 200, "min_flow": 10, "travel_minutes": 0}
-      """)
-    for (from, flow) in steps { plan.push("{from},{letter(index)},{flow}") }
-  }
-
-  chain = river.parse(
-    `{"name": "", "start": "2027-04-12T00:00:00Z", "dams": [` + entries.join(",") + "]}"
-  )
-  observed = Observed {
-    inflows: flow_file.parse_inflows(monday_csv("time,dam,flow", @inflows), chain).schedules,
-    gauges: gauges.parse(monday_csv("time,dam,level,turbine,spill", @readings), chain).gauges,
-    losses: losses_of(@outage_rows, chain),
-  }
-
-  plans = flow_file.first_plans(monday_csv("time,dam,flow", plan), chain)
-  app_for(Watch.new(chain, plans, observed, chain.start + minute))
-}
-
-// Each dam has a level that's read at 00:10 or "", and a plan.
-fn gauged_river(dams: [(Text, List<(Text, Int)>)]) -> App {
-  readings = List.filled_by(dams.size, index => "00:10,{letter(index)},{dams[index].0},,")
-  Setup { plans: dams.map(dam => dam.1), readings }.open()
-}
-
-const balanced: List<(Text, Int)> = [("00:00", 100)]
-const flat_out: List<(Text, Int)> = [("00:00", 200), ("02:00", 100)]
-const eases_too_soon: List<(Text, Int)> = [("00:00", 200), ("00:40", 100)]
-const refilling: List<(Text, Int)> = [("00:00", 10), ("02:00", 100)]
-
-fn wait_until(edit state: App, time_of_day: Duration) {
-  state.set_clock(units.start_of(state.river.chain.start) + time_of_day)
-}
-
-fn selected_row(edit state: App, keys: Str = "") -> Text {
-  line_with(screen(edit state, keys), "▸")
 }
 
 test "a reservoir that's over its limit says so until it's back, on a narrow screen too" {
@@ -279,7 +195,7 @@ test "a reservoir is outside its limits now, even if the clock is set back" {
 }
 
 // Returns the line about the dams that are scrolled away, when `lowest` end a river of eight.
-fn scrolled_away(lowest: [(Text, List<(Text, Int)>)]) -> Text {
+fn scrolled_away(lowest: [(Text, Plan)]) -> Text {
   var state = gauged_river(List.filled(8 - lowest.size, ("", balanced)) + lowest)
   line_with(screen(edit state), " more").trim()
 }
@@ -297,7 +213,7 @@ test "a dam that's scrolled away and outside its limits doesn't hide another's d
 }
 
 test "of the deadlines that are scrolled away, the soonest shows and not the uppermost" {
-  eases_sooner: List<(Text, Int)> = [("00:00", 200), ("00:30", 100)]
+  eases_sooner: Plan = [("00:00", 200), ("00:30", 100)]
   expect scrolled_away([("8.5", eases_too_soon), ("8.5", eases_sooner)])
     == "5 more, and the soonest is H: GENERATE in 0:20:00"
 }
@@ -316,9 +232,7 @@ data Drawn { near: Limit, millimetres: i8, pace: Pace, minutes: u8, takes_advice
 fn drawn_river(drawn: [Drawn]) -> App {
   var state = gauged_river(drawn.map(dam => {
     level = F64(dam.millimetres) / 1000.0 + if dam.near is :lower { 2.0 } else { 8.0 }
-    until = 11 + Int(dam.minutes)
-    time = "{(until / 60).zero_pad(2)}:{(until % 60).zero_pad(2)}"
-    steps: List<(Text, Int)> = [("00:00", 100), ("00:10", dam.pace.flow), (time, 100)]
+    steps = peak("00:10", clock_text(11 + Int(dam.minutes)), dam.pace.flow)
     (level.to_fixed(3), steps)
   }))
 
@@ -387,25 +301,13 @@ test "every part of the screen shows a deadline, or else is true to the present 
 
 // A dam that's near a limit and heading past it, whose flows aren't round numbers.
 fn pressed_dam(min_flow: units.Cumecs, capacity: units.Cumecs, is_flooding: Bool) -> App {
-  (level, plan, inflow) = if is_flooding {
-    (7.999, min_flow, 1_000_000)
+  site = Site { start_level: if is_flooding { 7.999 } else { 2 }, capacity, min_flow }
+  chain = river.parse(river_text([site]))
+  if is_flooding {
+    steady_river(chain, plan: min_flow, inflow: 1_000_000)
   } else {
-    (2.0, capacity, 0)
+    steady_river(chain, plan: capacity, inflow: 0)
   }
-
-  chain = river.parse("""
-    \{"name": "", "start": "1970-01-01T00:00:00Z", "dams": [
-      \{"name": "A", "shape": [[0, 0], [10, 10]], "lower_level": 2, "upper_level": 8,
-        "start_level": {level}, "turbine_capacity": {capacity}, "min_flow": {min_flow}}
-    ]}
-    """)
-  observed = Observed {
-    inflows: [Schedule.steady(inflow * fixtures.cumec)],
-    gauges: [Gauge.silent()],
-    losses: no_losses(1),
-  }
-
-  app_for(Watch.new(chain, [Schedule.steady(units.flow_of(plan))], observed, 0))
 }
 
 test "advice isn't rounded up past the turbines' capacity" {
@@ -490,8 +392,6 @@ test "the screen warns just when taking the advice turns out worse for a dam bel
   expect has_warned == is_worse
 }
 
-const never_stops_filling: List<(Text, Int)> = [("00:00", 10)]
-
 test "a reservoir that's under its limit still counts down to the spill that it's heading for" {
   var state = gauged_river([("1.5", never_stops_filling)])
   expect screen(edit state, size: (each(70, 80), 24)).contains("GENERATE in 20:03:00")
@@ -506,7 +406,7 @@ test "where the screen says that a level is outside its limits now, nothing is t
   set_time_limit(120s)
   low = (each("1.5", "1.998"), each(refilling, never_stops_filling))
   other = each(("", balanced), ("8.5", flat_out), ("8.5", eases_too_soon))
-  dams: List<(Text, List<(Text, Int)>)> = [low, other]
+  dams: List<(Text, Plan)> = [low, other]
   var state = gauged_river(List.filled(3, ("", balanced)) + each(dams, dams.reversed()))
   has_advice = [3, 4].map(index => not state.outlooks[index].moves().is_empty())
   if has_advice.has(true) {
@@ -594,8 +494,6 @@ test "the sample warns of Kettle Falls, and keeps its countdowns" {
   }
 }
 
-fn clock_text(minute: Int) -> Text { "{(minute / 60).zero_pad(2)}:{(minute % 60).zero_pad(2)}" }
-
 type OneOfFive = Int where 0 <= it < 5
 
 // One of ten times that are ten minutes apart.
@@ -620,7 +518,7 @@ test "every part of the screen is true to the flows that were measured" (
 ) {
   set_time_limit(120s)
   now = Int(minutes % 128)
-  dips: List<(Text, Int)> = [("00:00", 100), ("00:30", 10), ("01:00", 100)]
+  dips: Plan = [("00:00", 100), ("00:30", 10), ("01:00", 100)]
   readings = drawn.map(each => "{clock_text(10 * each.slot)},{letter(each.dam)},,{each.flow},")
   var state = Setup { plans: List.filled(5, dips), readings }.open(now)
   state.move_selection(selected)
@@ -651,33 +549,22 @@ test "every part of the screen is true to the flows that were measured" (
 
 test "the warning fits in 80 columns, whatever the dam's name and flows" {
   name = each("A", "Reservoir ".repeat(9), "水".repeat(50))
-  chain = river.parse("""
-    \{"name": "", "start": "1970-01-01T00:00:00Z", "dams": [
-      \{"name": "{name.trim()}", "shape": [[0, 0], [10, 10]], "lower_level": 2, "upper_level": 8,
-        "start_level": 5, "turbine_capacity": 1000000, "min_flow": 0}
-    ]}
-    """)
-  readings = "time,dam,level,turbine,spill\n{row_at(0, "{name},,999999.999,")}"
-  observed = Observed {
-    inflows: [Schedule.steady(0)],
-    gauges: gauges.parse(readings, chain).gauges,
-    losses: no_losses(1),
-  }
-
-  var state = app_for(Watch.new(chain, [Schedule.steady(units.flow_of(100_000.001))], observed, 0))
+  chain = river.parse(river_text([Site { name: name.trim(), capacity: 1_000_000, min_flow: 0 }]))
+  readings: List<Text> = ["00:00,{name},,999999.999,"]
+  var state = steady_river(chain, plan: 100_000.001, inflow: 0, readings)
   line = line_with(screen(edit state), ": gauged ").trim()
   expect line.char_list()[0] == name.char_list()[0]
   expect line.ends_with(
-    ": gauged 999999.999 m³/s, plan 100000.001; would be too low from Thu 00:00."
+    ": gauged 999999.999 m³/s, plan 100000.001; would be too low from Mon 00:00."
   )
 }
 
 // A shape that ends at the limits, so that no level outside them is believed.
-const short_shape = "[[2, 2], [8, 8]]"
+const short_shape = Site { shape: "[[2, 2], [8, 8]]" }
 
 test "a level outside the shape is to be checked, until a good one is read" {
   readings: List<Text> = ["00:10,A,{each("8.5", "1.5")},,", "00:30,A,5,,"]
-  var state = Setup { shape: short_shape, readings }.open(9)
+  var state = Setup { site: short_shape, readings }.open(9)
   expect selected_row(edit state).contains("within limits")
 
   wait_until(edit state, 10m)
@@ -693,7 +580,7 @@ test "a level outside the shape is to be checked, until a good one is read" {
 
 test "a countdown comes before CHECK LEVEL, and its advice doesn't promise to stay within limits" {
   var state =
-    Setup { shape: short_shape, plans: [[("00:00", 150)]], readings: ["00:10,A,9,,"] }.open()
+    Setup { site: short_shape, plans: [[("00:00", 150)]], readings: ["00:10,A,9,,"] }.open()
   expect selected_row(edit state).contains("HOLD BACK in 16:29:00")
   expect line_with(screen(edit state), "Then").trim()
     == "Then, it shows no trouble, but its level needs checking."
@@ -748,7 +635,7 @@ test "the screen asks for a check just while the latest level is fresh and was s
   set_time_limit(120s)
   readings = drawn.map(each => "{clock_text(10 * each.slot)},A,{each.level.cell},{each.rest.cells}")
   levels = drawn.filter(each => each.level is not :blank)
-  var state = Setup { shape: short_shape, readings }.open(0)
+  var state = Setup { site: short_shape, readings }.open(0)
   for now in [0, 29, 30, 59, 60, 90, 119, 150] {
     wait_until(edit state, 1m * now)
     so_far = levels.filter(each => 10 * each.slot <= now).sorted_by(each => each.slot)
@@ -767,8 +654,12 @@ test "the screen asks for a check just while the latest level is fresh and was s
 
 // A dam that's full and spilling at 00:10, and whose turbines are flat out until `eases`.
 fn spilling_until_two(eases: Str) -> App {
-  plan: List<(Text, Int)> = [("00:00", 200), (eases, 100)]
-  Setup { start_level: 8.0, inflows: ["00:00,A,300", "02:00,A,100"], plans: [plan] }.open()
+  plan: Plan = [("00:00", 200), (eases, 100)]
+  Setup {
+    site: Site { start_level: 8.0 },
+    inflows: ["00:00,A,300", "02:00,A,100"],
+    plans: [plan],
+  }.open()
 }
 
 test "a dam that's spilling counts down to its deadline, and still shows the spill" {
@@ -785,7 +676,7 @@ test "a dam that's spilling with nothing to be done says so" {
 
 // Returns the line about scrolled-away dams when H is spilling, and G has this plan and reading.
 // That's tried with a spill that's projected, and with one that's only gauged.
-fn above_a_spill(plan: List<(Text, Int)>, reading: Str) -> Text {
+fn above_a_spill(plan: Plan, reading: Str) -> Text {
   (flow, inflow, cells) = each((200, 300, "8,,"), (100, 0, "5,100,30"))
   var state = Setup {
     plans: List.filled(6, balanced) + [plan, [("00:00", flow)]],
@@ -821,7 +712,7 @@ table Present | words: Str        | reading: Str | inflow: Int | steady: Int {
 }
 
 // A plan that leaves a dam with nothing to do, or else with a deadline.
-fn Present.plan(self, has_deadline: Bool) -> List<(Text, Int)> {
+fn Present.plan(self, has_deadline: Bool) -> Plan {
   last_flow = if has_deadline { 10 } else if self is :spilling { 200 } else { 100 }
   [("00:00", 100), ("00:10", @steady), ("03:00", last_flow)]
 }
@@ -831,7 +722,7 @@ test "no notice about the present hides a deadline, its own dam's or another's" 
   (present, has_own, has_other) = (each(Present.all), each(false, true), each(false, true))
 
   // D is so near its limit that a little more gives it a deadline, without giving E one.
-  draws_down: List<(Text, Int)> = [("00:00", 100), ("09:00", 110), ("11:00", 100)]
+  draws_down: Plan = [("00:00", 100), ("09:00", 110), ("11:00", 100)]
   var state = Setup {
     plans: List.filled(3, balanced)
       + [if has_other { draws_down } else { balanced }, present.plan(has_own)],
@@ -855,37 +746,17 @@ fn deadline_words(state: App, first: outlook.Move?) -> Text? {
   "{if move.is_more { "GENERATE" } else { "HOLD BACK" }} {words.countdown(state.time_until(move.from))}"
 }
 
-// A row of outages.csv, with times on the first day. `until` may be blank.
-fn outage(from: Str, until: Str, cells: Str) -> Text {
-  [from, until].map(time => if time == "" { "" } else { "2027-04-12T{time}:00Z" }).join(",")
-    + ",{cells}"
-}
-
-// This leaves 40.
-const the_outage = "2027-04-12T02:00:00Z,2027-04-12T08:00:00Z,A,160"
-
-// Gives a river that's being followed another version of outages.csv.
-fn enter_outages(edit state: App, rows: [Text]) {
-  state.observe(Observed { ..state.river.observed, losses: losses_of(rows, state.river.chain) })
-}
-
-// The selected dam's level, and all that comes after its bar.
-fn figures(edit state: App) -> Text {
-  (start, rest) = selected_row(edit state).cut_text("▕")
-  "{start.words().last() else ""} {rest?.split_text("▏").last()?.words().list().join(" ") else ""}"
-}
-
 test "a cut that does no harm gets no countdown, and the Plan column gives it" {
   var state = Setup { outage_rows: [the_outage] }.open()
-  expect figures(edit state) == "~5.00 100 100 100 within limits"
+  expect figures(screen(edit state)) == "~5.00 100 100 100 within limits"
   wait_until(edit state, 2h)
-  expect figures(edit state) == "~5.00 100 100 40 within limits"
+  expect figures(screen(edit state)) == "~5.00 100 100 40 within limits"
   wait_until(edit state, 8h)
-  expect figures(edit state) == "~6.30 100 40 100 within limits"
+  expect figures(screen(edit state)) == "~6.30 100 40 100 within limits"
 }
 
 test "advice makes room before an outage" {
-  var state = Setup { start_level: 7.28, outage_rows: [the_outage] }.open()
+  var state = Setup { site: Site { start_level: 7.28 }, outage_rows: [the_outage] }.open()
   text = screen(edit state)
   expect text.contains("As planned, it spills 0.58 hm³ from Mon 05:20.")
   expect text.contains("By Mon 00:24, generate up to 200 m³/s: 0.58 hm³ more by Mon 02:00.")
@@ -902,9 +773,10 @@ fn overlapping_outages() -> App {
 test "overlapping losses leave the minimum flow, which isn't a spill" {
   var state = overlapping_outages()
   wait_until(edit state, 4h)
-  expect figures(edit state) == "~5.14 100 80 10 within limits"
+  expect figures(screen(edit state)) == "~5.14 100 80 10 within limits"
   wait_until(edit state, 8h)
-  expect figures(edit state).starts_with("~5.94 ") and outlook.spilled(state.river.past[0]) == 0
+  expect figures(screen(edit state)).starts_with("~5.94 ")
+    and outlook.spilled(state.river.past[0]) == 0
 }
 
 // A has the outage, and is an hour above B, which is near its lower limit.
@@ -1137,16 +1009,11 @@ test "advice that's taken after a trip leaves the plan to come back with the tur
   var state = Setup { outage_rows: [outage("02:00", "", "A,200")] }.open()
   expect outage_sentence(edit state)?.ends_with("plan cut by 14.96 hm³.") == true
   expect outage_sentence(edit state, "a")?.ends_with("plan cut by 14.96 hm³.") == true
-  expect figures(edit state) == "~5.00 100 100 200 SPILL in 13:07:00"
+  expect figures(screen(edit state)) == "~5.00 100 100 200 SPILL in 13:07:00"
 
   enter_outages(edit state, [outage("02:00", "04:00", "A,200")])
   expect selected_row(edit state).contains("within limits")
   expect screen(edit state, right.repeat(4)).contains("Mon 04:00 plan 100 ")
-}
-
-// A plan of 100, but for `flow` from one time of day until another.
-fn peak(from: Str, until: Str, flow: Int = 200) -> List<(Text, Int)> {
-  [("00:00", 100), (from, flow), (until, 100)]
 }
 
 // What the chart's title gives after these keys: the chosen hour, and its cut plan.
@@ -1159,9 +1026,9 @@ test "] moves the chosen hour's plan an hour later, and the water follows" {
   expect chosen(edit state, "{right.repeat(3)}]") == "Mon 04:00 plan 200"
   expect chosen(edit state, left) == "Mon 03:00 plan 100"
   wait_until(edit state, 4h)
-  expect figures(edit state).starts_with("~5.00 ")
+  expect figures(screen(edit state)).starts_with("~5.00 ")
   wait_until(edit state, 5h)
-  expect figures(edit state).starts_with("~4.64 ")
+  expect figures(screen(edit state)).starts_with("~4.64 ")
 }
 
 test "pressing again carries the same hour further, and each swap is undone by itself" {
@@ -1179,13 +1046,13 @@ test "a change of flow within the hour moves with it" {
   expect chosen(edit state, "{right.repeat(3)}]") == "Mon 04:00 plan 100–150"
   for (minute, flow) in [(200, 100), (259, 100), (260, 150), (279, 150), (280, 100)] {
     wait_until(edit state, 1m * minute)
-    expect figures(edit state).ends_with(" {flow} within limits")
+    expect figures(screen(edit state)).ends_with(" {flow} within limits")
   }
 }
 
 test "moving generation earlier can clear a countdown" {
   var state = Setup {
-    start_level: 7.82,
+    site: Site { start_level: 7.82 },
     inflows: ["00:00,A,100", "04:00,A,200", "05:00,A,100"],
     plans: [peak("05:00", "06:00")],
   }.open()
@@ -1258,8 +1125,8 @@ test "the line of keys has them all in 80 columns" {
 
 test "a dam that's gauged as spilling says so, and a sentence gives the spill" {
   readings = List.filled_by(25, step => "{clock_text(5 * step)},A,8,100,300")
-  var state = Setup { start_level: 8.0, readings }.open(120)
-  expect figures(edit state) == "8.00 100 400 100 SPILL NOW"
+  var state = Setup { site: Site { start_level: 8.0 }, readings }.open(120)
+  expect figures(screen(edit state)) == "8.00 100 400 100 SPILL NOW"
   expect screen(edit state).contains("spilling 300 m³/s")
   expect not screen(edit state).contains("stays within its limits")
 }
@@ -1269,7 +1136,8 @@ test "a gauged spill lasts for an hour, or until a reading of flows has none" {
   var state = Setup { readings: ["00:10,A,7,100,30", "00:15,A,7,,", later] }.open(9)
   for (minute, is_spilling) in [(9, false), (10, true), (ends - 1, true), (ends, false)] {
     wait_until(edit state, 1m * minute)
-    expect figures(edit state).ends_with(if is_spilling { "SPILL NOW" } else { "within limits" })
+    expect figures(screen(edit state))
+      .ends_with(if is_spilling { "SPILL NOW" } else { "within limits" })
     expect screen(edit state).contains("spilling 30 m³/s") == is_spilling
     expect screen(edit state).contains("stays within its limits") != is_spilling
   }
@@ -1311,33 +1179,37 @@ test "a dam that follows a drop in its plan a minute early keeps to the new flow
     readings: ["02:59,A,5,100,0"],
   }.open(235)
 
-  expect figures(edit state) == "5.01 100 100 100 OFF PLAN"
+  expect figures(screen(edit state)) == "5.01 100 100 100 OFF PLAN"
 }
 
 test "so does one whose turbines are back a little before their outage ends" {
   outage_rows: List<Text> = [outage("01:00", "03:00", "A,200")]
   var state = Setup { readings: ["02:55,A,5,100,0"], outage_rows }.open(190)
-  expect figures(edit state) == "5.00 100 100 100 OFF PLAN"
+  expect figures(screen(edit state)) == "5.00 100 100 100 OFF PLAN"
 }
 
 test "a measured flow rises with the plan, but not past it" {
   (measured, released) = each((150, 150), (97, 147), (0, 50))
   var state =
     Setup { plans: [[("00:00", 100), ("00:30", 150)]], readings: ["00:10,A,,{measured},"] }.open(40)
-  expect figures(edit state).contains(" 100 {released} 150 ")
+  expect figures(screen(edit state)).contains(" 100 {released} 150 ")
 }
 
 // A reservoir that's nearly empty, and whose lower limit is its shape's lowest point.
 fn running_dry(plan: Int, inflow: Int) -> App {
   inflows: List<Text> = ["00:00,A,{inflow}"]
-  Setup { lower_level: 0.0, start_level: 0.25, plans: [[("00:00", plan)]], inflows }.open()
+  Setup {
+    site: Site { lower_level: 0, start_level: 0.25 },
+    plans: [[("00:00", plan)]],
+    inflows,
+  }.open()
 }
 
 test "an empty reservoir is under its lower limit, even if that's its lowest point" {
   var state = running_dry(plan: 10, inflow: 2)
   expect selected_row(edit state).contains("UNDER LIMIT in 8:30:00")
   wait_until(edit state, 12h)
-  expect figures(edit state) == "~0.00 2 2 10 UNDER LIMIT NOW"
+  expect figures(screen(edit state)) == "~0.00 2 2 10 UNDER LIMIT NOW"
   expect screen(edit state).contains("As planned, it is too low from Mon 12:00.")
 }
 
@@ -1352,6 +1224,7 @@ test "advice holds back before a reservoir is empty" {
 test "a reservoir that holds just a litre can still be followed" {
   (level, said) = each(("0", "HOLD BACK NOW"), ("8", "within limits"))
   readings: List<Text> = ["00:10,A,{level},,"]
-  var state = Setup { shape: "[[0, 0], [8000, 0.000001]]", lower_level: 0.0, readings }.open()
+  var state =
+    Setup { site: Site { shape: "[[0, 0], [8000, 0.000001]]", lower_level: 0 }, readings }.open()
   expect selected_row(edit state).contains(said)
 }

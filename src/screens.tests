@@ -1,0 +1,34 @@
+// Draws the screen with no terminal, and reads its parts back.
+import extra/term_ui as ui
+import ./app { App }
+import ./view
+
+pub const right = "\x1b[C"
+pub const left = "\x1b[D"
+pub const down = "\x1b[B"
+pub const up = "\x1b[A"
+
+// Returns the text on the screen after these keys are typed.
+pub fn screen(edit state: App, keys: Str = "", size: (Int, Int) = (80, 24)) -> Text {
+  var session = ui.Session.new(size)
+  session.send_keys(keys)
+  session
+    .render((edit provider) => with ui.View = edit provider {
+      if view.show(edit state) is some(request) { state.carry_out(request) }
+    })
+    .text()
+}
+
+pub fn line_with(text: Str, part: Str) -> Text {
+  text.lines().first_where(line => line.contains(part)) else panic("no {part} in {text}")
+}
+
+pub fn selected_row(edit state: App, keys: Str = "") -> Text {
+  line_with(screen(edit state, keys), "▸")
+}
+
+// The selected dam's level, and all that comes after its bar.
+pub fn figures(text: Str) -> Text {
+  (start, rest) = line_with(text, "▸").cut_text("▕")
+  "{start.words().last() else ""} {rest?.split_text("▏").last()?.words().list().join(" ") else ""}"
+}
