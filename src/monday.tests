@@ -5,6 +5,7 @@ import ./flow_file
 import ./gauges
 import ./outages
 import ./river { River }
+import ./sample
 import ./schedule { Schedule }
 import ./units { Thousandths }
 import ./watch { Observed, Watch }
@@ -142,4 +143,32 @@ pub fn wait_until(edit state: App, time_of_day: Duration) {
 // Gives a river that's being followed another version of outages.csv.
 pub fn enter_outages(edit state: App, rows: [Text]) {
   state.observe(Observed { ..state.river.observed, losses: losses_of(rows, state.river.chain) })
+}
+
+// One of ten times that are ten minutes apart.
+pub type Slot = Int where 0 <= it < 10
+
+pub fn overlapping_outages() -> App {
+  Setup {
+    outage_rows: [outage("02:00", "08:00", "A,120"), outage("04:00", "06:00", "A,120")],
+  }.open()
+}
+
+// A has the outage, and is an hour above B, which is near its lower limit.
+pub fn below_an_outage() -> App {
+  followed = Setup { plans: [balanced, balanced], outage_rows: [the_outage] }.open().river
+  var chain = copy followed.chain
+  chain.dams[0].course.travel = 60
+  chain.dams[1].opening = 2_720_000_000
+  plans = flow_file.first_plans(
+    "time,dam,flow\n2027-04-11T23:00:00Z,A,100\n2027-04-12T00:00:00Z,B,100",
+    chain,
+  )
+  app_for(Watch.new(chain, plans, followed.observed, followed.now()))
+}
+
+pub fn sample_with_outage() -> App {
+  var state = app_for(sample.watch_sample())
+  enter_outages(edit state, [outage("14:00", "22:00", "Alder Gorge,70")])
+  state
 }

@@ -1,6 +1,7 @@
 // Draws the screen with no terminal, and reads its parts back.
 import extra/term_ui as ui
 import ./app { App }
+import ./outlook { Alert }
 import ./view
 
 pub const right = "\x1b[C"
@@ -31,4 +32,25 @@ pub fn selected_row(edit state: App, keys: Str = "") -> Text {
 pub fn figures(text: Str) -> Text {
   (start, rest) = line_with(text, "▸").cut_text("▕")
   "{start.words().last() else ""} {rest?.split_text("▏").last()?.words().list().join(" ") else ""}"
+}
+
+pub fn off_plan_lines(text: Str) -> List<Text> {
+  text.lines().filter(line => line.contains(": gauged ")).map(line => "{line.trim()}")
+}
+
+// The columns of the chart's axis that are marked as out.
+pub fn marked_columns(edit state: App) -> List<Int> {
+  cells = line_with(screen(edit state), "↑").char_list()
+  List.filled_by(cells.size, x => x).filter(x => cells[x] == '×')
+}
+
+pub fn outage_sentence(edit state: App, keys: Str = "") -> Text? {
+  screen(edit state, keys)
+    .lines()
+    .first_where(line => line.contains(" left from "))
+    .map(line => "{line.trim()}")
+}
+
+pub fn alert_of(state: App, index: Size) -> Alert? {
+  state.outlooks[index].alert(state.river.chain.dams[index].limits)
 }
