@@ -64,7 +64,7 @@ test "a file that's replaced by zeros of the same size is noticed" {
 }
 
 test "wherever a file is cut, it's only believed in silence if what's left is whole rows" {
-  input = each(Input.inflows, :readings)
+  input = each(Input.inflows, :readings, :outages)
   text = input.text().replace("\n", each("\n", "\r\n"))
   left = text[..each(input.header.size..text.size)]
   var files = good_folder()
@@ -72,8 +72,9 @@ test "wherever a file is cut, it's only believed in silence if what's left is wh
   put(input.file, left)
   news = files.news(known)
 
+  // Only outages.csv may be left with no rows.
   has_whole_row = left.count("\n") >= 2
-  is_whole = has_whole_row and left.ends_with("\n")
+  is_whole = (left.ends_with("\n") or left == input.header) and (has_whole_row or input is :outages)
   expect files.warnings().size == if is_whole { 0 } else { 1 }
   expect files.warnings().all(warning => warning.starts_with(input.file))
 
@@ -133,23 +134,6 @@ test "at startup, only a row of inflows is warned of for having no line ending" 
   put("inflows.csv", text)
   expect files.first_observed().inflows[0].at(1) == count * 100 * fixtures.cumec
   expect files.warnings().size == count
-}
-
-test "wherever outages.csv is cut, it's only believed in silence if no row is cut" {
-  input = Input.outages
-  text = input.text().replace("\n", each("\n", "\r\n"))
-  left = text[..each(input.header.size..text.size)]
-  var files = good_folder()
-  known = files.first_observed()
-  put(input.file, left)
-  news = files.news(known)
-
-  is_whole = left.ends_with("\n") or left == input.header
-  expect files.warnings().size == if is_whole { 0 } else { 1 }
-  expect files.warnings().all(warning => warning.starts_with(input.file))
-
-  ends_in_number = left.trim_end() == left and left.lines().last()?.contains("Top,1") == true
-  expect (news is not none) == (is_whole or ends_in_number)
 }
 
 test "a header alone withdraws every outage, and a file that's emptied or missing doesn't" (
