@@ -6,7 +6,7 @@ import extra/tui
 import server/scenarios { HostProcess, becomes_true, run_command, start_command, write_file }
 import ./fixtures { river_json, row_at }
 import ./main
-import ./monday { Setup, flows_csv, midnight, peak, readings_csv }
+import ./monday { Setup, Site, flows_csv, midnight, peak, readings_csv, river_text }
 import ./screens { figures, line_with, right }
 
 const readings_header = "time,dam,level,turbine,spill\n"
@@ -560,6 +560,106 @@ test "a skipped row with no level gets just the warning" with scenarios {
     program = paused_at("00:10")
     expect figures(screen(program)).ends_with("within limits") and shows(program, "1 row skipped")
     quit(program)
+  })
+}
+
+test "a reading with an exponent is skipped" with scenarios {
+  with_monday(Setup {}, () => {
+    (cells, said) = each(("5,1e-05,0", "CHECK LEVEL"), (",1e2,0", "within limits"))
+    write_readings(["00:05,A,{cells}"])
+    program = paused_at("00:10")
+    expect figures(screen(program)) == "~5.00 100 100 100 {said}"
+    expect shows(program, "readings.csv: 1 row skipped, line 2: turbine: must be a number")
+    quit(program)
+  })
+}
+
+test "a flow just under 0 is believed only if it rounds to 0" with scenarios {
+  with_monday(Setup {}, () => {
+    (flow, said, warning) = each(
+      ("-0.0004", "OFF PLAN", "A: gauged 0 m³/s, plan 100; would spill from Mon 08:30."),
+      ("-0.0005", "CHECK LEVEL", "1 row skipped, line 2: turbine: must be 0 to 1000000"),
+    )
+    write_readings(["00:10,A,5,{flow},0"])
+    program = paused_at("00:10")
+    expect figures(screen(program)).ends_with(said) and shows(program, warning)
+    quit(program)
+  })
+}
+
+test "four files that go bad at once leave the row, and are warned of in order" with scenarios {
+  with_monday(Setup {}, () => {
+    program = paused_at("00:10")
+    row = line_with(screen(program), "▸")
+    write_file("river/plan.csv", flows_csv(["00:00,A,201"]))
+    write_file("river/inflows.csv", [u8(0xff), 0xfe])
+    write_readings(["00:05,A,,x,", "00:05,Z,5,,"])
+    write_file("river/outages.csv", "{outages_header}{midnight},,Z,10\n")
+    scenarios.wait(2s)
+
+    expect line_with(screen(program), "▸") == row
+    expect screen(program).lines().filter(line => line.contains(".csv")).map(line => line.trim())
+      == [
+        "plan.csv: line 2: that's more than the turbines of A can take",
+        "inflows.csv: it isn't UTF-8",
+        "readings.csv: 2 rows skipped, line 3: there's no dam called Z",
+        "outages.csv: line 2: there's no dam called Z",
+      ]
+    quit(program)
+  })
+}
+
+fn move_folder(from: Path, to: Path) {
+  scenarios.main_host().run_function(() => io.rename(from, to))
+}
+
+test "a folder that's moved away refuses changes until it's moved back" with scenarios {
+  with_live(Setup {}, 10m, program => {
+    move_folder("river", "away")
+    expect shows(program, "Can't save")
+    program.type_text("{right}+")
+    expect shows(
+      program,
+      "Not changed, since it can't be saved: the folder was replaced or moved. Restart.",
+    )
+
+    move_folder("away", "river")
+    expect becomes_true(
+      3s,
+      () => ["Can't save", ".csv"].all(part => not screen(program).contains(part)),
+    )
+    program.type_text("+")
+    expect shows(program, "Mon 01:00 plan 110 ")
+    quit(program)
+
+    again = start_command("river", has_terminal: true)
+    again.type_text(right)
+    expect shows(again, "Mon 01:00 plan 110 ")
+    quit(again)
+  })
+}
+
+test "a plan that was kept for other dams is refused, and left alone until it's removed"
+    with scenarios {
+  with_live(Setup {}, 10m, program => {
+    program.type_text("{right}+")
+    expect shows(program, "Mon 01:00 plan 110 ")
+    quit(program)
+
+    saved = scenarios.read_file("river/kept-plan.json")
+    write_file("river/river.json", river_text([Site { name: "B" }]))
+    write_file("river/plan.csv", flows_csv(["00:00,B,100"]))
+    write_file("river/inflows.csv", flows_csv(["00:00,B,100"]))
+    expect refusal_of("river").contains(
+      "headwater: kept-plan.json: it's for other dams. Remove it to start again from plan.csv"
+    )
+    expect scenarios.read_file("river/kept-plan.json") == saved
+
+    scenarios.remove_file("river/kept-plan.json")
+    again = start_command("river", has_terminal: true)
+    again.type_text(right)
+    expect shows(again, "Mon 01:00 plan 100 ")
+    quit(again)
   })
 }
 

@@ -58,6 +58,18 @@ test "readings that haven't begun don't stop it from starting, and are read once
   expect files.warnings().is_empty()
 }
 
+test "at startup, a bad file is refused unless it's readings.csv, and one that can't be read always is" {
+  (input, is_readable) = (each(Input.inflows, :readings, :outages), each(true, false))
+  var files = good_folder()
+  io.remove("river/{input.file}")
+  if is_readable { put(input.file, "junk") } else { io.make_folders("river/{input.file}") }
+
+  var refusal: Text? = none
+  { _ = files.first_observed() } catch e { refusal = e.message }
+  expect refusal?.contains(input.file)
+    == if input is :readings and is_readable { none } else { true }
+}
+
 test "a file that's replaced by zeros of the same size is noticed" {
   input = each(Input.all)
   expect_only_warning(input, List.filled(input.text().size, u8(0)))

@@ -24,6 +24,7 @@ test "a header alone has no outages, and a loss of 0 is still a row" {
 test "a bad row is refused, with its line" {
   expect problem_in(row_at(0, ",Tip,20")) == "line 2: there's no dam called Tip"
   expect problem_in(row_at(0, each(",Top,-1", ",Top,", "soon,Top,1", "Top,1"))).contains("line 2")
+  expect problem_in(row_at(1, "1970-01-01T00:00:00Z,Tip,20")) == "line 2: there's no dam called Tip"
   expect problem_in(",,Top,1").contains("line 2")
 }
 

@@ -129,6 +129,13 @@ test "a spill that's scrolled away still comes before the other notices" {
   expect above_a_spill(plan, reading) == "5 more, and the soonest is H: SPILL NOW"
 }
 
+test "a level that stays too low comes before one that's over its limit, unless it recovers" {
+  expect scrolled_away([("8.5", flat_out), ("1.5", refilling)])
+    == "5 more, and the soonest is H: UNDER LIMIT NOW"
+  expect scrolled_away([("8.5", flat_out), ("1.998", refilling)])
+    == "5 more, including G: OVER LIMIT NOW"
+}
+
 test "the uppermost dam that's scrolled away and outside its limits is named" {
   expect scrolled_away([]) == "5 more"
   expect scrolled_away([("8.5", flat_out)]) == "5 more, including H: OVER LIMIT NOW"

@@ -203,6 +203,25 @@ test "a gauged spill comes before later harm that can't be averted, but not a de
   expect selected_row(edit state).contains(said)
 }
 
+test "a gauged spill comes first in the row, and the sentence still gives the level" {
+  (plan, readings, level) = each(
+    (flat_out, "00:10,A,8.5,200,30", "starts over its upper limit, and is spilling now"),
+    (balanced, "00:05,A,7,100,30 00:08,A,11,,", "shows no trouble, but its level needs checking"),
+  )
+  var state = Setup { plans: [plan], readings: readings.words().map(row => "{row}") }.open()
+  expect figures(screen(edit state)).ends_with("SPILL NOW")
+  expect screen(edit state).contains("It's gauged as spilling 30 m³/s")
+  expect screen(edit state).contains("As planned, it {level}.")
+}
+
+test "if the clock is set back, harm in the river's present minute is counted down to" {
+  (reading, plan, said) =
+    each(("5,100,30", balanced, "SPILL in 0:05:00"), ("1.5,,", refilling, "UNDER LIMIT in 0:05:00"))
+  var state = Setup { plans: [plan], readings: ["00:10,A,{reading}"] }.open()
+  wait_until(edit state, 5m)
+  expect figures(screen(edit state)).ends_with(said)
+}
+
 // --- CHECK LEVEL ---
 
 // A shape that ends at the limits, so that no level outside them is believed.

@@ -187,6 +187,16 @@ test "advice warns of the dam below, even if that's already over its limit" {
   expect screen(edit state).contains("But B would then be further over its limit from Mon 00:10.")
 }
 
+test "advice warns of the dam below, even if that's already spilling" {
+  setup = Setup { plans: [balanced, [("00:00", 50)]], readings: ["00:10,A,8.5,,"] }
+  followed = setup.open().river
+  var chain = copy followed.chain
+  chain.dams[1].opening = chain.dams[1].limits.upper
+  said = said_of(Watch.new(chain, followed.plans, followed.observed, followed.now()), 0)
+  expect said[1] == "Now, generate up to 200 m³/s: 0.50 hm³ more by Mon 01:34."
+  expect said.last() == "But B would then spill 0.50 hm³ more."
+}
+
 // How far a reservoir is over its upper limit or under its lower, and how much of the minimum flow
 // the river below goes without, in each minute of its outlook.
 fn harms(state: App, index: Size) -> List<Int> {
