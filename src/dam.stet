@@ -17,15 +17,6 @@ pub fn Limits.breach(self, stored: Litres) -> Breach? {
 // Whether the turbines can take `flow`, and it keeps the river at its minimum flow or above.
 pub spec fn Limits.is_in_range(self, flow: Int) -> Bool { @min_flow <= flow <= @capacity }
 
-// What's left of the capacity when `lost` is out. A bypass carries the minimum flow if need be.
-pub fn Limits.left(self, lost: Flow) -> Flow { max(@capacity - lost, @min_flow) }
-
-// What a dam lets out of `plan` when `lost` is out. A kept plan can be above the capacity, and with
-// nothing out it's followed all the same.
-pub fn Limits.cut(self, plan: Flow, lost: Flow) -> Flow {
-  if lost == 0 { plan } else { min(plan, @left(lost)) }
-}
-
 // What a dam is known or meant to let out. If the spill isn't gauged, it's worked out.
 pub data Gates { turbine: Flow, spill: Flow? = none }
 

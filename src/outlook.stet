@@ -1,5 +1,6 @@
 // What lies ahead for each reservoir, and what to do about it. Times here are minutes from now.
 import ./advice { Advised }
+import ./cut_plan { CutPlan }
 import ./dam { Gates, Limits, Passage }
 import ./model { Model, Outcome, same_arriving }
 import ./schedule { Schedule }
@@ -83,12 +84,9 @@ pub fn of_each_dam(river: Watch) -> List<Outlook> {
     invariant outlooks.size == index and every at, ahead in outlooks { ahead.is_of(river, at) }
 
     stretch = river.present.stretches[index]
-    losses = river.observed.losses[index].flows(river.now(), look_ahead)
-    left = losses.map(lost => stretch.limits.left(lost))
-    planned = List.filled_by(look_ahead, at => {
-      stretch.limits.cut(river.plans[index].at(river.now() + at), losses[at])
-    })
-
+    plan = river.cut_plan(index)
+    cuts = List.filled_by(look_ahead, at => plan.at(river.now() + at))
+    (left, planned) = (cuts.map(cut => cut.left), cuts.map(cut => cut.flow))
     inflows = passages.map(passage => passage.inflow)
     advised = advice.advise(stretch.limits, stretch.stored, inflows, left, planned)
     gauged_spill = river.observed.gauges[index].spill_at(river.now())
@@ -113,10 +111,10 @@ fn project(river: Watch, plans: [Schedule]) -> List<List<Passage>> {
       and are_passages(by_dam, model, now, minute)
 
     conditions = List.filled_by(plans.size, index => {
-      lost = river.observed.losses[index].at(minute)
+      plan = CutPlan(river.chain, plans, river.observed.losses, index)
       Conditions {
         side_inflow: river.observed.inflows[index].at(minute),
-        gates: Gates { turbine: river.chain.dams[index].limits.cut(plans[index].at(minute), lost) },
+        gates: Gates { turbine: plan.at(minute).flow },
       }
     })
 

@@ -1,4 +1,5 @@
 // Where all of the river's water is at one minute.
+import ./cut_plan { CutPlan }
 import ./dam { Gates, Limits, Passage }
 import ./model { Model, Outcome, planned_wave, same_due, same_stored, same_totals }
 import ./reach { Reach }
@@ -104,7 +105,7 @@ pub fn Valley.new(chain: River, plans: [Schedule], losses: [Schedule]) -> Valley
       stretch.begins(chain.dams[at], plans[at], losses[at], chain.start)
     }
 
-    stretches.push(Stretch.new(each, plans[index], losses[index], chain.start))
+    stretches.push(Stretch.new(each, CutPlan(chain, plans, losses, index), chain.start))
   }
 
   entered = stretches.sum(each => each.stored + each.below.arrivals.sum())
@@ -120,16 +121,18 @@ spec fn Stretch.begins(self, site: Dam, plan: Schedule, losses: Schedule, start:
     }
 }
 
-fn Stretch.new(site: Dam, plan: Schedule, losses: Schedule, start: Minute) -> Stretch {
-  claim result.begins(site, plan, losses, start)
+fn Stretch.new(site: Dam, cut: CutPlan, start: Minute) -> Stretch {
+  proved require cut.limits == site.limits
+  claim result.begins(site, cut.plan, cut.losses, start)
 
   var below = Reach.new(site.course)
   for minute in start - site.course.longest()..start {
     invariant below.course == site.course and every delay, water in below.arrivals {
-      water == planned_wave(site, plan, losses, start - site.course.longest(), minute, delay)
+      water
+        == planned_wave(site, cut.plan, cut.losses, start - site.course.longest(), minute, delay)
     }
 
-    _ = below.carry(site.limits.cut(plan.at(minute), losses.at(minute)))
+    _ = below.carry(cut.at(minute).flow)
   }
 
   Stretch { limits: site.limits, stored: site.opening, below }

@@ -2,7 +2,8 @@
 //
 // Readings arrive late, so the last few hours are worked out again whenever something changes. That
 // gives the same releases only because the plans for minutes that are over can't be changed.
-import ./dam { Breach, Gates, Limits, Passage }
+import ./cut_plan { CutPlan }
+import ./dam { Breach, Gates, Passage }
 import ./gauges { Gauge }
 import ./model { Model, Outcome, same_outcome }
 import ./river { River }
@@ -115,6 +116,10 @@ pub fn Watch.new(chain: River, plans: [Schedule], take observed: Observed, now: 
 // The first minute whose water hasn't been released yet.
 pub fn Watch.now(self) -> Minute { @present.minute }
 
+pub fn Watch.cut_plan(self, index: Size) -> CutPlan {
+  CutPlan(@chain, @plans, @observed.losses, index)
+}
+
 // Returns how a reservoir's present level, measured or estimated, is outside its limits, if it is.
 // An outlook can't tell, since it begins at the end of this minute.
 pub fn Watch.breach(self, index: Size) -> Breach? {
@@ -151,10 +156,9 @@ pub fn Watch.departure(self, index: Size) -> Departure? {
   claim (result is not none) == @is_off_plan(index)
 
   (taken, gates) = try @observed.gauges[index].gates_at(@now())
-  (limits, lost) = (@chain.dams[index].limits, @observed.losses[index].at(taken))
-  (measured, planned) = (gates.turbine, limits.cut(@plans[index].at(taken), lost))
-  if 20 * (measured - planned).abs() <= limits.capacity { return none }
-  Departure { measured, planned, left: limits.left(lost) }
+  (measured, cut) = (gates.turbine, @cut_plan(index).at(taken))
+  if 20 * (measured - cut.flow).abs() <= @chain.dams[index].limits.capacity { return none }
+  Departure { measured, planned: cut.flow, left: cut.left }
 }
 
 // If the clock is set back, the river waits for it, since released water can't be taken back.
@@ -304,9 +308,7 @@ fn follow(
     side_inflow: observed.inflows[index].at(minute),
     gates: likely_gates(
       observed.gauges[index],
-      plans[index],
-      observed.losses[index],
-      chain.dams[index].limits,
+      CutPlan(chain, plans, observed.losses, index),
       minute,
     ),
   })
@@ -320,20 +322,14 @@ fn follow(
 // Between readings, the turbines are taken to move as the cut plan does, from where they were
 // measured. Otherwise a dam that acted on time would seem to spill until its gauge next reported.
 // They may have moved early, so they aren't taken past the cut plan, or away from it.
-fn likely_gates(
-  gauge: Gauge,
-  plan: Schedule,
-  losses: Schedule,
-  limits: Limits,
-  minute: Minute,
-) -> Gates {
-  cut = limits.cut(plan.at(minute), losses.at(minute))
+fn likely_gates(gauge: Gauge, plan: CutPlan, minute: Minute) -> Gates {
+  cut = plan.at(minute).flow
   (taken, measured) = gauge.gates_at(minute) else return Gates { turbine: cut }
-  moved = measured.turbine + cut - limits.cut(plan.at(taken), losses.at(taken))
+  moved = measured.turbine + cut - plan.at(taken).flow
   likely = moved.clamp(min(measured.turbine, cut), max(measured.turbine, cut))
 
   // A kept plan can be above the capacity.
-  Gates { ..measured, turbine: min(likely, max(limits.capacity, measured.turbine)) }
+  Gates { ..measured, turbine: min(likely, max(plan.limits.capacity, measured.turbine)) }
 }
 
 fn believe_levels(edit state: Valley, observed: Observed) {
