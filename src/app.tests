@@ -145,10 +145,9 @@ test "advice that's taken in the countdown's last minute averts all harm, and in
   (from, minutes, flow, late) = (each(0, 301), each(300, 419), each(10, 193), each(0, 1))
   var river = steady_watch(inflow: 100, top: 100, foot: 100)
   river.change_plan(0, river.plans[0].with_flows(from, List.filled(minutes, flow * cumec)))
-  limits = river.chain.dams[1].limits
   var state = app_for(river)
   state.move_selection(1)
-  alert = state.outlooks[1].alert(limits) else panic("Foot can't stay on its plan")
+  alert = state.outlooks[1].alert() else panic("Foot can't stay on its plan")
   expect alert.kind == if flow > 100 { :generate } else { :hold_back }
 
   state.set_clock(state.clock + state.time_until(alert.due) + 59s + 1s * late)
@@ -160,10 +159,9 @@ test "so it is when room has to be made before an outage, or water held back for
   (index, from, minutes, late) = (each(0, 1), each(700, 1001), each(400, 519), each(0, 1))
   var river = steady_watch(inflow: 100, top: 100, foot: 100)
   take_out(edit river, index, from, from + minutes, each(173, 200))
-  limits = river.chain.dams[1].limits
   var state = app_for(river)
   state.move_selection(1)
-  alert = state.outlooks[1].alert(limits) else panic("Foot can't stay on its plan")
+  alert = state.outlooks[1].alert() else panic("Foot can't stay on its plan")
   expect if index == 1 {
     alert.kind is :generate and alert.due < from
   } else {

@@ -10,11 +10,14 @@ import ./watch { Departure, Watch, are_passages }
 
 pub const look_ahead = 48 * 60
 
-// Each list has an item for each minute. `left` is the capacity that outages leave, and `planned`
-// is the plan as they cut it. `passages` is what happens if every dam keeps to its cut plan, and
-// `advised` is what happens if this one takes its advice and the others don't. Neither
-// goes on with `gauged_spill`, which is what the dam is measured to be spilling now.
+// One dam's next 48 hours, from the `stored` that it holds now. Each list has an item for each
+// minute. `left` is the capacity that outages leave, and `planned` is the plan as they cut it.
+// `passages` is what happens if every dam keeps to its cut plan, and `advised` is what happens if
+// this one takes its advice and the others don't. Neither goes on with `gauged_spill`, which is
+// what the dam is measured to be spilling now.
 pub data Outlook {
+  limits: Limits,
+  stored: Litres,
   left: List<Flow>,
   planned: List<Flow>,
   passages: List<Passage>,
@@ -56,6 +59,8 @@ spec fn Outlook.is_of(self, river: Watch, index: Int) -> Bool {
   now = river.present.minute
   0 <= index < river.chain.dams.size
     and now + look_ahead <= Int.max_value()
+    and @limits == river.chain.dams[index].limits
+    and @stored == river.present.stretches[index].stored
     and @gauged_spill == river.observed.gauges[index].spill_in(now)
     and @planned.size == look_ahead
     and @passages.size == look_ahead
@@ -64,14 +69,7 @@ spec fn Outlook.is_of(self, river: Watch, index: Int) -> Bool {
     and (every at, passage in @passages {
       Outcome.of(passage) == projection(river, river.plans).outcome(index, now + at)
     })
-    and advice.is_sound(
-      river.chain.dams[index].limits,
-      river.present.stretches[index].stored,
-      @inflows(),
-      @left,
-      @planned,
-      @advised,
-    )
+    and advice.is_sound(@limits, @stored, @inflows(), @left, @planned, @advised)
 }
 
 pub spec fn Outlook.inflows(self) -> [Litres] { @passages.map(passage => passage.inflow) }
@@ -83,14 +81,14 @@ pub fn of_each_dam(river: Watch) -> List<Outlook> {
   for index, passages in project(river, river.plans) {
     invariant outlooks.size == index and every at, ahead in outlooks { ahead.is_of(river, at) }
 
-    stretch = river.present.stretches[index]
+    (limits, stored) = (river.chain.dams[index].limits, river.present.stretches[index].stored)
     plan = river.cut_plan(index)
     cuts = List.filled_by(look_ahead, at => plan.at(river.now() + at))
     (left, planned) = (cuts.map(cut => cut.left), cuts.map(cut => cut.flow))
     inflows = passages.map(passage => passage.inflow)
-    advised = advice.advise(stretch.limits, stretch.stored, inflows, left, planned)
+    advised = advice.advise(limits, stored, inflows, left, planned)
     gauged_spill = river.observed.gauges[index].spill_at(river.now())
-    outlooks.push(Outlook { left, planned, passages, advised, gauged_spill })
+    outlooks.push(Outlook { limits, stored, left, planned, passages, advised, gauged_spill })
   }
 
   outlooks
@@ -222,9 +220,7 @@ pub proof fn nothing_uses_what_is_out(
 pub fn Outlook.advised_passages(self) -> List<Passage> { @advised.map(minute => minute.passage) }
 
 // Returns the first minute in which some capacity is out.
-pub fn Outlook.first_reduced(self, limits: Limits) -> Size? {
-  @left.find_where(left => left < limits.capacity)
-}
+pub fn Outlook.first_reduced(self) -> Size? { @left.find_where(left => left < @limits.capacity) }
 
 // Whether `move` is true of the advice in each of its minutes.
 spec fn Outlook.has_move(self, move: Move) -> Bool {
@@ -273,15 +269,15 @@ pub fn Outlook.moves(self) -> List<Move> {
 }
 
 // Whether the advice for a minute is the plan, and nothing spills or runs low in it.
-spec fn Outlook.is_quiet(self, limits: Limits, at: Int) -> Bool {
+spec fn Outlook.is_quiet(self, at: Int) -> Bool {
   @advised.get(at) is some(minute)
     and @planned.get(at) == minute.flow
     and minute.passage.spill == 0
-    and minute.passage.stored >= limits.lower
+    and minute.passage.stored >= @limits.lower
 }
 
-spec fn Outlook.starts_low(self, limits: Limits) -> Bool {
-  @advised.first() is some(minute) and minute.passage.stored < limits.lower
+spec fn Outlook.starts_low(self) -> Bool {
+  @advised.first() is some(minute) and minute.passage.stored < @limits.lower
 }
 
 spec fn Outlook.starts_spilling(self) -> Bool {
@@ -290,7 +286,7 @@ spec fn Outlook.starts_spilling(self) -> Bool {
 
 // Returns what to count down to: the first deadline, or trouble before it that advice can't avert.
 // For a reservoir that's too low or spilling already, it's the deadline if there is one.
-pub fn Outlook.alert(self, limits: Limits) -> Alert? {
+pub fn Outlook.alert(self) -> Alert? {
   require @planned.size == @advised.size
   claim never panics
 
@@ -299,7 +295,7 @@ pub fn Outlook.alert(self, limits: Limits) -> Alert? {
     every at, minute in @advised { minute.flow == @planned[at] }
   }
 
-  claim if @starts_low(limits) and @gauged_spill == 0 {
+  claim if @starts_low() and @gauged_spill == 0 {
     result is some(found)
       and (found.kind is :generate | :hold_back or found == Alert { kind: :run_low, due: 0 })
   }
@@ -314,8 +310,7 @@ pub fn Outlook.alert(self, limits: Limits) -> Alert? {
   }
 
   claim every at in 0..(result?.due else @advised.size) {
-    @advised[at].flow == @planned[at]
-      and (@starts_low(limits) or @starts_spilling() or @is_quiet(limits, at))
+    @advised[at].flow == @planned[at] and (@starts_low() or @starts_spilling() or @is_quiet(at))
   }
 
   claim if result is some(found) {
@@ -325,16 +320,16 @@ pub fn Outlook.alert(self, limits: Limits) -> Alert? {
       :spill => @advised[found.due].flow == @planned[found.due]
         and (@advised[found.due].passage.spill > 0 or (found.due == 0 and @gauged_spill > 0))
       :run_low => @advised[found.due].flow == @planned[found.due]
-        and @advised[found.due].passage.stored < limits.lower
+        and @advised[found.due].passage.stored < @limits.lower
     }
   }
 
   first = try @advised.first()
-  under_way: Kind? = if @gauged_spill > 0 { :spill } else { harm_in(first.passage, limits) }
+  under_way: Kind? = if @gauged_spill > 0 { :spill } else { harm_in(first.passage, @limits) }
   for due, minute in @advised {
     if minute.flow > @planned[due] { return Alert { kind: :generate, due } }
     if minute.flow < @planned[due] { return Alert { kind: :hold_back, due } }
-    if under_way is none and harm_in(minute.passage, limits) is some(kind) {
+    if under_way is none and harm_in(minute.passage, @limits) is some(kind) {
       return Alert { kind, due }
     }
   }
@@ -367,7 +362,7 @@ pub proof fn countdown_is_right(river: Watch, outlooks: [Outlook], index: Size, 
 
   require advice.is_safe_from_start(limits, stored, ahead.inflows(), ahead.left, path)
 
-  spec shown = ahead.alert(limits)
+  spec shown = ahead.alert()
   spec is_just_gauged = ahead.gauged_spill > 0 and shown == Alert { kind: :spill, due: 0 }
   spec deadline = if is_just_gauged { none } else { shown }
   claim every minute in ahead.advised { advice.is_harmless(limits, minute.passage) }
@@ -387,15 +382,14 @@ pub proof fn countdown_is_right(river: Watch, outlooks: [Outlook], index: Size, 
 // The first minute in which a reservoir spills, or else is too low.
 pub data Trouble { is_spill: Bool, due: Size }
 
-// Returns what would come of a dam that holds `stored` if it kept to its measured flow, and the
-// others to their plans. What reaches it is as projected, since that depends only on the dams
-// above.
-pub fn Outlook.trouble_at(self, limits: Limits, stored: Litres, flows: Departure) -> Trouble? {
-  var held = stored
+// Returns what would come of the dam if it kept to its measured flow, and the others to their
+// plans. What reaches it is as projected, since that depends only on the dams above.
+pub fn Outlook.trouble_at(self, flows: Departure) -> Trouble? {
+  var held = @stored
   for due, projected in @passages {
-    passage = limits.pass(held, projected.inflow, Gates { turbine: flows.flow_with(@left[due]) })
+    passage = @limits.pass(held, projected.inflow, Gates { turbine: flows.flow_with(@left[due]) })
     if passage.spill > 0 { return Trouble { is_spill: true, due } }
-    if passage.stored < limits.lower { return Trouble { is_spill: false, due } }
+    if passage.stored < @limits.lower { return Trouble { is_spill: false, due } }
     held = passage.stored
   }
 

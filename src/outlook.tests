@@ -1,9 +1,5 @@
 import ./fixtures { cumec, metre, observing, steady_watch, take_out }
 
-fn alert_at(river: Watch, index: Size) -> Alert? {
-  of_each_dam(river)[index].alert(river.chain.dams[index].limits)
-}
-
 fn take_advice(edit river: Watch, index: Size) {
   river.change_plan(index, advised_plan(river, of_each_dam(river), index))
 }
@@ -16,7 +12,7 @@ fn before_a_wave() -> Watch {
 }
 
 test "a balanced river needs nothing" {
-  expect alert_at(steady_watch(inflow: 50, top: 50, foot: 50), each(0, 1)) is none
+  expect of_each_dam(steady_watch(inflow: 50, top: 50, foot: 50))[each(0, 1)].alert() is none
 }
 
 test "the projection is what then happens" {
@@ -41,11 +37,11 @@ test "a wave from upstream starts a countdown to generating, well before the spi
   expect first_spill(foot.passages) == 820 and spilled(foot.passages) == 5 * metre
   expect foot.moves()
     == [Move { is_more: true, from: 724, until: 1040, furthest: 150 * cumec, volume: 5 * metre }]
-  expect alert_at(before_a_wave(), 1) == Alert { kind: :generate, due: 724 }
+  expect of_each_dam(before_a_wave())[1].alert() == Alert { kind: :generate, due: 724 }
 }
 
 test "advice that's taken at the deadline averts the spill, and a minute later it can't" {
-  deadline = alert_at(before_a_wave(), 1)?.due else panic("there's a deadline")
+  deadline = of_each_dam(before_a_wave())[1].alert()?.due else panic("there's a deadline")
   late = each(0, 1)
   var river = before_a_wave()
   river.advance_to(deadline + late)
@@ -55,20 +51,20 @@ test "advice that's taken at the deadline averts the spill, and a minute later i
 
 test "a plan that drains a reservoir starts a countdown to holding back" {
   var river = steady_watch(inflow: 50, top: 50, foot: 150)
-  expect alert_at(river, 1) == Alert { kind: :hold_back, due: 240 }
+  expect of_each_dam(river)[1].alert() == Alert { kind: :hold_back, due: 240 }
   take_advice(edit river, 1)
-  expect alert_at(river, 1) is none
+  expect of_each_dam(river)[1].alert() is none
 }
 
 test "when the turbines are already flat out, the countdown is to the spill" {
-  expect alert_at(steady_watch(inflow: 200, top: 200, foot: 150), 1)
+  expect of_each_dam(steady_watch(inflow: 200, top: 200, foot: 150))[1].alert()
     == Alert { kind: :spill, due: 480 }
 }
 
 test "when the dam is already at its minimum flow, the countdown is to running low" {
   var river = steady_watch(inflow: 0, top: 10, foot: 10)
   river.observe(observing(0, fixtures.row_at(0, "Top,11,,")))
-  expect alert_at(river, 0) == Alert { kind: :run_low, due: 600 }
+  expect of_each_dam(river)[0].alert() == Alert { kind: :run_low, due: 600 }
 }
 
 test "holding back at one dam runs the next low sooner" {
@@ -86,7 +82,8 @@ test "a move ends where the advice rejoins the plan or crosses it" {
   passage = Passage { inflow: 0, turbine: 0, spill: 0, stored: 0 }
   flows: List<Flow> = [5, 7, 9, 6, 5, 8, 1, 4]
   advised = flows.map(flow => Advised { flow, passage })
-  expect Outlook { left: [], planned: List.filled(8, 5), passages: [], advised }.moves() == [
+  ahead = Outlook { ..of_each_dam(before_a_wave())[0], planned: List.filled(8, 5), advised }
+  expect ahead.moves() == [
     Move { is_more: true, from: 1, until: 4, furthest: 9, volume: 7 },
     Move { is_more: true, from: 5, until: 6, furthest: 8, volume: 3 },
     Move { is_more: false, from: 6, until: 8, furthest: 1, volume: 5 },

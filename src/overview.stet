@@ -47,7 +47,7 @@ pub fn headline(state: App, index: Size) -> tui.Run? {
   spec limits = state.river.chain.dams[index].limits
   spec stored = state.river.present.stretches[index].stored
   spec gauge = state.river.observed.gauges[index]
-  spec deadline = state.outlooks[index].alert(limits)
+  spec deadline = state.outlooks[index].alert()
 
   // There's nothing to say just when nothing lies ahead, the level is within its limits now, and no
   // gauge says otherwise.
@@ -64,9 +64,7 @@ pub fn headline(state: App, index: Size) -> tui.Run? {
   // Nothing takes the place of a countdown.
   claim if deadline is some(alert) { result == countdown(state, alert) }
 
-  if state.outlooks[index].alert(state.river.chain.dams[index].limits) is some(alert) {
-    return countdown(state, alert)
-  }
+  if state.outlooks[index].alert() is some(alert) { return countdown(state, alert) }
 
   notice(try notice_for(state, index))
 }
@@ -97,15 +95,14 @@ pub fn countdown(state: App, alert: Alert) -> tui.Run {
   }
 }
 
-pub fn loses_capacity(state: App, index: Size) -> Bool {
-  state.outlooks[index].first_reduced(state.river.chain.dams[index].limits) is not none
-}
-
 fn draw_dam(edit frame: Frame, y: Int, state: App, index: Size, layout: Layout) {
   site = state.river.chain.dams[index]
   is_selected = index == state.selected
   if is_selected { frame.put(0, y, "▸", strong) }
-  if loses_capacity(state, index) { frame.put(1, y, paint.outage_mark, paint.outage) }
+  if state.outlooks[index].first_reduced() is not none {
+    frame.put(1, y, paint.outage_mark, paint.outage)
+  }
+
   frame.put(2, y, tui.truncate(site.name, name_width), Style { bold: true, reverse: is_selected })
 
   stored = state.river.present.stretches[index].stored

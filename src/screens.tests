@@ -1,7 +1,6 @@
 // Draws the screen with no terminal, and reads its parts back.
 import extra/term_ui as ui
 import ./app { App }
-import ./outlook { Alert }
 import ./view
 
 pub const right = "\x1b[C"
@@ -49,8 +48,4 @@ pub fn outage_sentence(edit state: App, keys: Str = "") -> Text? {
     .lines()
     .first_where(line => line.contains(" left from "))
     .map(line => "{line.trim()}")
-}
-
-pub fn alert_of(state: App, index: Size) -> Alert? {
-  state.outlooks[index].alert(state.river.chain.dams[index].limits)
 }

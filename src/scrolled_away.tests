@@ -8,7 +8,7 @@ import ./monday {
 import ./outlook
 import ./overview
 import ./sample
-import ./screens { alert_of, down, line_with, screen }
+import ./screens { down, line_with, screen }
 import ./words
 
 // Returns the line about the dams that are scrolled away, when `lowest` end a river of eight.
@@ -205,7 +205,7 @@ test "every part of the screen shows a deadline, or else is true to the present 
 
   var hidden = List<Size>()
   for index, site in state.river.chain.dams {
-    expected = alert_of(state, index).map(alert => overview.countdown(state, alert).text)
+    expected = state.outlooks[index].alert().map(alert => overview.countdown(state, alert).text)
       else level_words(state, index)
     expect narrow.lines()[2 + index].words().list()
       == "{site.name} {expected else ""}".words().list()
@@ -222,7 +222,7 @@ test "every part of the screen shows a deadline, or else is true to the present 
   }
 
   rest = line_with(wide, "  {hidden.size} more").trim()
-  deadlines = hidden.filter_map(index => alert_of(state, index))
+  deadlines = hidden.filter_map(index => state.outlooks[index].alert())
   ahead = deadlines.filter(alert => alert.due > 0 or alert.kind is :generate | :hold_back)
   spill = deadlines.first_where(alert => alert.kind is :spill)
   if (ahead.min_by(alert => alert.due) else spill else deadlines.first()) is some(alert) {

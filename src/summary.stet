@@ -9,7 +9,6 @@ import ./words
 // Returns a run for each line.
 pub fn lines(state: App) -> List<Run> {
   ahead = state.outlooks[state.selected]
-  limits = state.river.chain.dams[state.selected].limits
   var runs = List<Run>()
   if ahead.gauged_spill > 0 {
     flow = words.setting(ahead.gauged_spill)
@@ -17,10 +16,11 @@ pub fn lines(state: App) -> List<Run> {
     runs.push(Run { text, style: too_high })
   }
 
-  runs.push(outcome(state, "As planned", ahead.passages, limits))
+  runs.push(outcome(state, "As planned", ahead.passages))
   moves = ahead.moves()
   if moves.is_empty() {
-    trouble = outlook.first_low(ahead.passages, limits) else outlook.first_spill(ahead.passages)
+    trouble =
+      outlook.first_low(ahead.passages, ahead.limits) else outlook.first_spill(ahead.passages)
     if trouble is not none {
       runs.push(Run { text: "No change to this dam's own plan would help." })
     }
@@ -35,7 +35,7 @@ pub fn lines(state: App) -> List<Run> {
     "With {(moves.size - 1).with_noun("later move", "later moves")}"
   }
 
-  runs.push(outcome(state, lead, ahead.advised_passages(), limits))
+  runs.push(outcome(state, lead, ahead.advised_passages()))
   if harm_downstream(state) is some(text) { runs.push(Run { text, style: too_low }) }
   runs
 }
@@ -44,7 +44,7 @@ pub fn lines(state: App) -> List<Run> {
 // takes a second line if that's needed to fit in `width` columns.
 pub fn outage_lines(state: App, width: Size) -> List<Run> {
   (now, ahead) = (state.river.now(), state.outlooks[state.selected])
-  due = ahead.first_reduced(state.river.chain.dams[state.selected].limits) else return []
+  due = ahead.first_reduced() else return []
   (from, until) = state.river.observed.losses[state.selected].step_around(now + due)
   start = state.time_of(from else panic("every outage has a start"))
   end = until.map(minute => state.time_of(minute)) else "further notice"
@@ -63,9 +63,9 @@ pub fn outage_lines(state: App, width: Size) -> List<Run> {
   texts.map(text => Run { text, style: paint.outage })
 }
 
-fn outcome(state: App, lead: Str, passages: [Passage], limits: Limits) -> Run {
+fn outcome(state: App, lead: Str, passages: [Passage]) -> Run {
   var troubles = List<Text>(), style: Style = plain
-  if outlook.first_low(passages, limits) is some(due) {
+  if outlook.first_low(passages, state.outlooks[state.selected].limits) is some(due) {
     troubles.push("is too low from {state.time_in(due)}")
     style = too_low
   }

@@ -119,7 +119,10 @@ fn countdowns(state: App) {
   ui.label("Widen to {full_width} columns for the river.", style: faint)
   for index, site in state.river.chain.dams {
     ui.row(gap: 1, () => {
-      if overview.loses_capacity(state, index) { ui.label(paint.outage_mark, style: paint.outage) }
+      if state.outlooks[index].first_reduced() is not none {
+        ui.label(paint.outage_mark, style: paint.outage)
+      }
+
       ui.label(site.name, style: tui.Style { reverse: index == state.selected }, width: :fill)
       if overview.headline(state, index) is some(run) { ui.styled_text([run], wraps: false) }
     })
@@ -146,7 +149,7 @@ fn hidden_dams(state: App, first: Size, count: Size) {
   var alerts = List<(Text, Alert)>(), notices = List<(Text, Notice)>()
   for index, site in state.river.chain.dams {
     if first <= index < first + count { continue }
-    if state.outlooks[index].alert(site.limits) is some(alert) { alerts.push((site.name, alert)) }
+    if state.outlooks[index].alert() is some(alert) { alerts.push((site.name, alert)) }
     if overview.notice_for(state, index) is some(notice) { notices.push((site.name, notice)) }
   }
 
@@ -167,9 +170,7 @@ fn off_plan_warning(state: App) -> Text? {
   var found = List<(Text, Departure, Trouble?)>()
   for index, site in state.river.chain.dams {
     flows = state.river.departure(index) else continue
-    stored = state.river.present.stretches[index].stored
-    trouble = state.outlooks[index].trouble_at(site.limits, stored, flows)
-    found.push((site.name, flows, trouble))
+    found.push((site.name, flows, state.outlooks[index].trouble_at(flows)))
   }
 
   (name, flows, trouble) = try found.min_by(each => each.2?.due else outlook.look_ahead)
