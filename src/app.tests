@@ -1,4 +1,5 @@
 import ./fixtures { app_for, cumec, steady_watch, take_out }
+import ./status
 
 fn App.top_plan_at(self, minutes: [Minute]) -> List<Int> {
   minutes.map(minute => @river.plans[0].at(minute) / cumec)
@@ -147,7 +148,7 @@ test "advice that's taken in the countdown's last minute averts all harm, and in
   river.change_plan(0, river.plans[0].with_flows(from, List.filled(minutes, flow * cumec)))
   var state = app_for(river)
   state.move_selection(1)
-  alert = state.outlooks[1].alert() else panic("Foot can't stay on its plan")
+  alert = status.countdown(state.outlooks[1]) else panic("Foot can't stay on its plan")
   expect alert.kind == if flow > 100 { :generate } else { :hold_back }
 
   state.set_clock(state.clock + state.time_until(alert.due) + 59s + 1s * late)
@@ -161,7 +162,7 @@ test "so it is when room has to be made before an outage, or water held back for
   take_out(edit river, index, from, from + minutes, each(173, 200))
   var state = app_for(river)
   state.move_selection(1)
-  alert = state.outlooks[1].alert() else panic("Foot can't stay on its plan")
+  alert = status.countdown(state.outlooks[1]) else panic("Foot can't stay on its plan")
   expect if index == 1 {
     alert.kind is :generate and alert.due < from
   } else {

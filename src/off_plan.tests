@@ -6,11 +6,10 @@ import ./monday {
   steady_river, the_outage, wait_until,
 }
 import ./outlook
-import ./overview
 import ./river
 import ./sample
 import ./schedule { Schedule }
-import ./screens { line_with, off_plan_lines, screen, selected_row }
+import ./screens { line_with, off_plan_lines, outlook_words, screen, selected_row }
 
 // --- One dam ---
 
@@ -121,7 +120,7 @@ test "the sample warns of Kettle Falls, and keeps its countdowns" {
   expect off_plan_lines(text).size == 1
   expect off_plan_lines(text)[0].starts_with("Kettle Falls: gauged 205 m³/s, plan 240")
   for index, site in state.river.chain.dams {
-    said = state.outlooks[index].alert().map(alert => overview.countdown(state, alert).text)
+    said = outlook_words(state, index)
     expect line_with(text, site.name).contains(said else "within limits")
   }
 }
@@ -156,7 +155,7 @@ test "every part of the screen is true to the flows that were measured" (
   var warnings = List<(Int, Text)>()
   for index in 0..5 {
     fresh = drawn.filter(each => each.dam == index and 0 <= now - 10 * each.slot < 60)
-    var expected = state.outlooks[index].alert().map(alert => overview.countdown(state, alert).text)
+    var expected = outlook_words(state, index)
     if fresh.sorted_by(each => each.slot).last() is some(latest) {
       planned = if 3 <= latest.slot < 6 { 10 } else { 100 }
       if (Int(latest.flow) - planned).abs() > 10 {

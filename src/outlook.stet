@@ -30,15 +30,6 @@ pub type Kind = generate | hold_back | spill | run_low
 
 pub data Alert { kind: Kind, due: Size }
 
-// An alert that only tells of the present has nothing to count down to, so it ranks after the rest.
-pub fn Alert.rank(self) -> Int {
-  match self {
-    Alert { kind: :spill, due: 0 } => 1
-    Alert { kind: :run_low, due: 0 } => 2
-    else => 0
-  }
-}
-
 // An unbroken run of minutes in which the advice is above the plan, or below it. `furthest` is its
 // highest flow or its lowest, and `volume` is how much it differs from the plan in all.
 pub data Move { is_more: Bool, from: Size, until: Size, furthest: Flow, volume: Int }
@@ -268,79 +259,6 @@ pub fn Outlook.moves(self) -> List<Move> {
   moves
 }
 
-// Whether the advice for a minute is the plan, and nothing spills or runs low in it.
-spec fn Outlook.is_quiet(self, at: Int) -> Bool {
-  @advised.get(at) is some(minute)
-    and @planned.get(at) == minute.flow
-    and minute.passage.spill == 0
-    and minute.passage.stored >= @limits.lower
-}
-
-spec fn Outlook.starts_low(self) -> Bool {
-  @advised.first() is some(minute) and minute.passage.stored < @limits.lower
-}
-
-spec fn Outlook.starts_spilling(self) -> Bool {
-  @advised.first() is some(minute) and (minute.passage.spill > 0 or @gauged_spill > 0)
-}
-
-// Returns what to count down to: the first deadline, or trouble before it that advice can't avert.
-// For a reservoir that's too low or spilling already, it's the deadline if there is one.
-pub fn Outlook.alert(self) -> Alert? {
-  require @planned.size == @advised.size
-  claim never panics
-
-  // Nothing that's happening already hides something that's to be done.
-  claim if result is some(found) and found.due == 0 and found.kind is not :generate | :hold_back {
-    every at, minute in @advised { minute.flow == @planned[at] }
-  }
-
-  claim if @starts_low() and @gauged_spill == 0 {
-    result is some(found)
-      and (found.kind is :generate | :hold_back or found == Alert { kind: :run_low, due: 0 })
-  }
-
-  claim if @starts_spilling() {
-    result is some(found) and (found.kind is :generate | :hold_back or found.due == 0)
-  }
-
-  claim if @gauged_spill > 0 and not @advised.is_empty() {
-    result is some(found)
-      and (found.kind is :generate | :hold_back or found == Alert { kind: :spill, due: 0 })
-  }
-
-  claim every at in 0..(result?.due else @advised.size) {
-    @advised[at].flow == @planned[at] and (@starts_low() or @starts_spilling() or @is_quiet(at))
-  }
-
-  claim if result is some(found) {
-    found.due < @advised.size and match found.kind {
-      :generate => @advised[found.due].flow > @planned[found.due]
-      :hold_back => @advised[found.due].flow < @planned[found.due]
-      :spill => @advised[found.due].flow == @planned[found.due]
-        and (@advised[found.due].passage.spill > 0 or (found.due == 0 and @gauged_spill > 0))
-      :run_low => @advised[found.due].flow == @planned[found.due]
-        and @advised[found.due].passage.stored < @limits.lower
-    }
-  }
-
-  first = try @advised.first()
-  under_way: Kind? = if @gauged_spill > 0 { :spill } else { harm_in(first.passage, @limits) }
-  for due, minute in @advised {
-    if minute.flow > @planned[due] { return Alert { kind: :generate, due } }
-    if minute.flow < @planned[due] { return Alert { kind: :hold_back, due } }
-    if under_way is none and harm_in(minute.passage, @limits) is some(kind) {
-      return Alert { kind, due }
-    }
-  }
-
-  Alert { kind: try under_way, due: 0 }
-}
-
-fn harm_in(passage: Passage, limits: Limits) -> Kind? {
-  if passage.stored < limits.lower { :run_low } else if passage.spill > 0 { :spill } else { none }
-}
-
 // Whether a reservoir that holds `stored`, and then what `path` has at the end of each minute, is
 // on its plan for the first `count` minutes.
 pub spec fn Outlook.is_on_plan(self, stored: Int, path: [Int], count: Int) -> Bool {
@@ -349,47 +267,18 @@ pub spec fn Outlook.is_on_plan(self, stored: Int, path: [Int], count: Int) -> Bo
   }
 }
 
-// `path` is any way of running a dam that stays within its limits, with the turbines that are left.
-// If there is one, the countdown is to something to do. Keeping to the cut plan until it ends still
-// leaves a way, which is the advice, and keeping to that for a minute more leaves none. With
-// nothing to do, a gauged spill is all that can be reported.
-pub proof fn countdown_is_right(river: Watch, outlooks: [Outlook], index: Size, path: [Int]) {
-  require are_current(outlooks, river) and index < outlooks.size
-
-  spec ahead = outlooks[index]
-  spec limits = river.chain.dams[index].limits
-  spec stored = river.present.stretches[index].stored
-
-  require advice.is_safe_from_start(limits, stored, ahead.inflows(), ahead.left, path)
-
-  spec shown = ahead.alert()
-  spec is_just_gauged = ahead.gauged_spill > 0 and shown == Alert { kind: :spill, due: 0 }
-  spec deadline = if is_just_gauged { none } else { shown }
-  claim every minute in ahead.advised { advice.is_harmless(limits, minute.passage) }
-  claim every at in 0..(deadline?.due else look_ahead) {
-    ahead.advised[at].flow == ahead.planned[at]
-  }
-
-  claim if deadline is some(alert) {
-    alert.kind is :generate | :hold_back and not ahead.is_on_plan(stored, path, alert.due + 1)
-  }
-
-  if deadline is some(alert) and ahead.is_on_plan(stored, path, alert.due + 1) {
-    prove every at in 0..alert.due { path[at] == ahead.advised[at].passage.stored }
-  }
+// Returns the harm in a projected minute, in which a dam never both spills and is too low.
+pub fn Outlook.harm_in(self, passage: Passage) -> Kind? {
+  if passage.stored < @limits.lower { :run_low } else if passage.spill > 0 { :spill } else { none }
 }
 
-// The first minute in which a reservoir spills, or else is too low.
-pub data Trouble { is_spill: Bool, due: Size }
-
-// Returns what would come of the dam if it kept to its measured flow, and the others to their
-// plans. What reaches it is as projected, since that depends only on the dams above.
-pub fn Outlook.trouble_at(self, flows: Departure) -> Trouble? {
+// Returns the first harm that would come if the dam kept to its measured flow, and the others to
+// their plans. What reaches it is as projected, since that depends only on the dams above.
+pub fn Outlook.first_harm_at(self, flows: Departure) -> Alert? {
   var held = @stored
   for due, projected in @passages {
     passage = @limits.pass(held, projected.inflow, Gates { turbine: flows.flow_with(@left[due]) })
-    if passage.spill > 0 { return Trouble { is_spill: true, due } }
-    if passage.stored < @limits.lower { return Trouble { is_spill: false, due } }
+    if @harm_in(passage) is some(kind) { return Alert { kind, due } }
     held = passage.stored
   }
 

@@ -1,4 +1,5 @@
 import ./fixtures { cumec, metre, observing, steady_watch, take_out }
+import ./status
 
 fn take_advice(edit river: Watch, index: Size) {
   river.change_plan(index, advised_plan(river, of_each_dam(river), index))
@@ -12,7 +13,8 @@ fn before_a_wave() -> Watch {
 }
 
 test "a balanced river needs nothing" {
-  expect of_each_dam(steady_watch(inflow: 50, top: 50, foot: 50))[each(0, 1)].alert() is none
+  expect status.countdown(of_each_dam(steady_watch(inflow: 50, top: 50, foot: 50))[each(0, 1)])
+    is none
 }
 
 test "the projection is what then happens" {
@@ -37,11 +39,11 @@ test "a wave from upstream starts a countdown to generating, well before the spi
   expect first_spill(foot.passages) == 820 and spilled(foot.passages) == 5 * metre
   expect foot.moves()
     == [Move { is_more: true, from: 724, until: 1040, furthest: 150 * cumec, volume: 5 * metre }]
-  expect of_each_dam(before_a_wave())[1].alert() == Alert { kind: :generate, due: 724 }
+  expect status.countdown(of_each_dam(before_a_wave())[1]) == Alert { kind: :generate, due: 724 }
 }
 
 test "advice that's taken at the deadline averts the spill, and a minute later it can't" {
-  deadline = of_each_dam(before_a_wave())[1].alert()?.due else panic("there's a deadline")
+  deadline = status.countdown(of_each_dam(before_a_wave())[1])?.due else panic("there's a deadline")
   late = each(0, 1)
   var river = before_a_wave()
   river.advance_to(deadline + late)
@@ -51,20 +53,20 @@ test "advice that's taken at the deadline averts the spill, and a minute later i
 
 test "a plan that drains a reservoir starts a countdown to holding back" {
   var river = steady_watch(inflow: 50, top: 50, foot: 150)
-  expect of_each_dam(river)[1].alert() == Alert { kind: :hold_back, due: 240 }
+  expect status.countdown(of_each_dam(river)[1]) == Alert { kind: :hold_back, due: 240 }
   take_advice(edit river, 1)
-  expect of_each_dam(river)[1].alert() is none
+  expect status.countdown(of_each_dam(river)[1]) is none
 }
 
 test "when the turbines are already flat out, the countdown is to the spill" {
-  expect of_each_dam(steady_watch(inflow: 200, top: 200, foot: 150))[1].alert()
+  expect status.countdown(of_each_dam(steady_watch(inflow: 200, top: 200, foot: 150))[1])
     == Alert { kind: :spill, due: 480 }
 }
 
 test "when the dam is already at its minimum flow, the countdown is to running low" {
   var river = steady_watch(inflow: 0, top: 10, foot: 10)
   river.observe(observing(0, fixtures.row_at(0, "Top,11,,")))
-  expect of_each_dam(river)[0].alert() == Alert { kind: :run_low, due: 600 }
+  expect status.countdown(of_each_dam(river)[0]) == Alert { kind: :run_low, due: 600 }
 }
 
 test "holding back at one dam runs the next low sooner" {

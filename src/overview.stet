@@ -2,30 +2,16 @@
 import extra/tui { Frame, Style }
 import ./app { App }
 import ./dam { Limits, Passage }
-import ./outlook { Alert, Kind }
+import ./outlook
 import ./paint { faint, plain, strong, too_high, too_low, water }
 import ./reach { Reach }
+import ./status
 import ./words
 
 const name_width = 14
 
 // A dam takes a row, and then `wave_rows` for the river below it.
 data Layout { outlook_x: Size, outlook_width: Size, wave_rows: Size }
-
-table label(kind: Kind) -> (Str, tui.Color) {
-  :generate  => ("GENERATE", :green)
-  :hold_back => ("HOLD BACK", :yellow)
-  :spill     => ("SPILL", :red)
-  :run_low   => ("UNDER LIMIT", :red)
-}
-
-// What a dam with no countdown may say of the present. A lower `rank` is more pressing.
-pub table Notice | text: Str         | color: tui.Color | rank: Int {
-  over           | "OVER LIMIT NOW"  | :red             | 0
-  under          | "UNDER LIMIT NOW" | :red             | 0
-  check_level    | "CHECK LEVEL"     | :yellow          | 1
-  off_plan       | "OFF PLAN"        | :yellow          | 2
-}
 
 pub fn draw(edit frame: Frame, state: App, first: Size, count: Size, wave_rows: Size) {
   outlook_x = max(frame.columns * 3 / 5, 56)
@@ -37,61 +23,6 @@ pub fn draw(edit frame: Frame, state: App, first: Size, count: Size, wave_rows: 
     draw_dam(edit frame, y, state, first + place, layout)
     draw_reach(edit frame, y + 1, state, first + place, layout)
     draw_outlook(edit frame, y, state, first + place, layout)
-  }
-}
-
-// Returns what a dam's row calls attention to, or none if it may say "within limits".
-pub fn headline(state: App, index: Size) -> tui.Run? {
-  require index < state.river.present.stretches.size
-
-  spec limits = state.river.chain.dams[index].limits
-  spec stored = state.river.present.stretches[index].stored
-  spec gauge = state.river.observed.gauges[index]
-  spec deadline = state.outlooks[index].alert()
-
-  // There's nothing to say just when nothing lies ahead, the level is within its limits now, and no
-  // gauge says otherwise.
-  claim (result is none)
-    == (deadline is none
-      and limits.lower <= stored <= limits.upper
-      and gauge.spill_in(state.river.present.minute) == 0
-      and not gauge.is_level_in_doubt(state.river.present.minute, state.river.chain.start)
-      and not state.river.is_off_plan(index))
-
-  // A reservoir that's empty is never passed over, wherever its lower limit is.
-  claim if stored == 0 { result is not none }
-
-  // Nothing takes the place of a countdown.
-  claim if deadline is some(alert) { result == countdown(state, alert) }
-
-  if state.outlooks[index].alert() is some(alert) { return countdown(state, alert) }
-
-  notice(try notice_for(state, index))
-}
-
-// Returns the most pressing notice that's true of a dam.
-pub fn notice_for(state: App, index: Size) -> Notice? {
-  match state.river.breach(index) {
-    some(:over) => :over
-    some(:under) => :under
-    none if state.river.is_level_in_doubt(index) => :check_level
-    none if state.river.departure(index) is not none => :off_plan
-    none => none
-  }
-}
-
-// This looks like a countdown that has run out. It isn't one, since a clock that's set back would
-// put that in the future.
-pub fn notice(shown: Notice) -> tui.Run {
-  tui.Run { text: shown.text, style: Style { color: shown.color, bold: true, reverse: true } }
-}
-
-pub fn countdown(state: App, alert: Alert) -> tui.Run {
-  (name, color) = label(alert.kind)
-  left = state.time_until(alert.due)
-  tui.Run {
-    text: "{name} {words.countdown(left)}",
-    style: Style { color, bold: true, reverse: left < 1h },
   }
 }
 
@@ -159,7 +90,7 @@ fn profile(below: Reach) -> List<Int> {
 
 fn draw_outlook(edit frame: Frame, y: Int, state: App, index: Size, layout: Layout) {
   limits = state.river.chain.dams[index].limits
-  if headline(state, index) is some(run) {
+  if status.headline(state, index) is some(run) {
     frame.put_row(layout.outlook_x, y, [run])
   } else {
     frame.put(layout.outlook_x, y, "within limits", faint)

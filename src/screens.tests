@@ -1,6 +1,7 @@
 // Draws the screen with no terminal, and reads its parts back.
 import extra/term_ui as ui
 import ./app { App }
+import ./status { Status }
 import ./view
 
 pub const right = "\x1b[C"
@@ -48,4 +49,17 @@ pub fn outage_sentence(edit state: App, keys: Str = "") -> Text? {
     .lines()
     .first_where(line => line.contains(" left from "))
     .map(line => "{line.trim()}")
+}
+
+// The words for the first minute of a dam's advice, if it spills or is too low in that.
+pub fn harm_words(state: App, index: Size) -> Text? {
+  passage = state.outlooks[index].advised[0].passage
+  if passage.spill > 0 { return "SPILL NOW" }
+  if passage.stored < state.river.chain.dams[index].limits.lower { "UNDER LIMIT NOW" } else { none }
+}
+
+// What a dam's advice calls for in its row: a countdown, or else harm that's under way.
+pub fn outlook_words(state: App, index: Size) -> Text? {
+  status.countdown(state.outlooks[index]).map(alert => Status.countdown(alert).run(state).text)
+    else harm_words(state, index)
 }

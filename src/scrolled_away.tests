@@ -6,9 +6,9 @@ import ./monday {
   peak, refilling, wait_until,
 }
 import ./outlook
-import ./overview
 import ./sample
-import ./screens { down, line_with, screen }
+import ./screens { down, harm_words, line_with, outlook_words, screen }
+import ./status { Status }
 import ./words
 
 // Returns the line about the dams that are scrolled away, when `lowest` end a river of eight.
@@ -73,7 +73,7 @@ test "where the screen says that a level is outside its limits now, nothing is t
   expect not (has_advice[0] and rows[0]) and not (has_advice[1] and rows[1])
 }
 
-// Each notice about the present, and what brings it about: a reading, and an inflow of the dam's
+// Each condition, and what brings it about: a reading, and an inflow of the dam's
 // own that begins with it. With a `steady` plan, there's nothing to be done.
 table Present | words: Str        | reading: Str | inflow: Int | steady: Int {
   spilling    | "SPILL NOW"       | "8,,"        | 300         | 200
@@ -92,7 +92,7 @@ fn Present.plan(self, has_deadline: Bool) -> Plan {
   [("00:00", 100), ("00:10", @steady), ("03:00", last_flow)]
 }
 
-test "no notice about the present hides a deadline, its own dam's or another's" {
+test "no condition hides a deadline, its own dam's or another's" {
   set_time_limit(120s)
   (present, has_own, has_other) = (each(Present.all), each(false, true), each(false, true))
 
@@ -123,7 +123,7 @@ fn deadline_words(state: App, first: outlook.Move?) -> Text? {
 
 // --- The order of the rest ---
 
-test "a spill that's scrolled away still comes before the other notices" {
+test "a spill that's scrolled away still comes before the other conditions" {
   (plan, reading) =
     each((flat_out, "8.5,"), (refilling, "1.5,"), (balanced, "11,"), (balanced, ",0"))
   expect above_a_spill(plan, reading) == "5 more, and the soonest is H: SPILL NOW"
@@ -143,7 +143,7 @@ test "the uppermost dam that's scrolled away and outside its limits is named" {
     == "5 more, including G: UNDER LIMIT NOW"
 }
 
-test "of the dams that are scrolled away, the uppermost with the most pressing notice is named" {
+test "of the dams that are scrolled away, the uppermost with the most pressing condition is named" {
   (readings, named) = each(
     (["00:10,F,,89,", "00:10,G,11,,", "00:10,H,11,,"], "G: CHECK LEVEL"),
     (["00:10,F,,89,", "00:10,H,,89,", "00:10,H,-1,,"], "H: CHECK LEVEL"),
@@ -205,8 +205,7 @@ test "every part of the screen shows a deadline, or else is true to the present 
 
   var hidden = List<Size>()
   for index, site in state.river.chain.dams {
-    expected = state.outlooks[index].alert().map(alert => overview.countdown(state, alert).text)
-      else level_words(state, index)
+    expected = outlook_words(state, index) else level_words(state, index)
     expect narrow.lines()[2 + index].words().list()
       == "{site.name} {expected else ""}".words().list()
     if wide.lines().first_where(line => line.contains(" {site.name}  ") and line.contains("▕"))
@@ -222,11 +221,12 @@ test "every part of the screen shows a deadline, or else is true to the present 
   }
 
   rest = line_with(wide, "  {hidden.size} more").trim()
-  deadlines = hidden.filter_map(index => state.outlooks[index].alert())
-  ahead = deadlines.filter(alert => alert.due > 0 or alert.kind is :generate | :hold_back)
-  spill = deadlines.first_where(alert => alert.kind is :spill)
-  if (ahead.min_by(alert => alert.due) else spill else deadlines.first()) is some(alert) {
-    expect rest.ends_with(": {overview.countdown(state, alert).text}")
+  countdowns = hidden.filter_map(index => status.countdown(state.outlooks[index]))
+  harms = hidden.filter_map(index => harm_words(state, index))
+  if countdowns.min_by(alert => alert.due) is some(alert) {
+    expect rest.ends_with(": {Status.countdown(alert).run(state).text}")
+  } else if (harms.first_where(said => said == "SPILL NOW") else harms.first()) is some(said) {
+    expect rest.ends_with(": {said}")
   } else if hidden.first_where(index => level_words(state, index) is not none) is some(index) {
     expect rest.ends_with(
       " {state.river.chain.dams[index].name}: {level_words(state, index) else ""}"

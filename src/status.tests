@@ -1,12 +1,9 @@
 // What a dam's row says, and which comes first. off_plan.tests has OFF PLAN.
-import ./app { App }
 import ./fixtures { app_for }
 import ./monday {
   Plan, Setup, Site, Slot, balanced, below_an_outage, clock_text, eases_too_soon, flat_out,
   gauged_river, never_stops_filling, refilling, sample_with_outage, the_outage, wait_until,
 }
-import ./outlook { Alert }
-import ./overview
 import ./sample
 import ./screens { down, figures, line_with, off_plan_lines, screen, selected_row, up }
 
@@ -93,9 +90,11 @@ test "a reservoir that's under its limit still counts down to the spill that it'
   expect screen(edit state, size: (each(70, 80), 24)).contains("GENERATE in 20:03:00")
 }
 
-test "a notice looks like a countdown to running low that has run out" {
-  ran_out = overview.countdown(gauged_river([("", balanced)]), Alert { kind: :run_low, due: 0 })
-  expect overview.notice(:under) == ran_out and overview.notice(:over).style == ran_out.style
+test "a condition looks like a countdown to running low that has run out" {
+  state = gauged_river([("", balanced)])
+  ran_out = Status.countdown(Alert { kind: :run_low, due: 0 }).run(state)
+  expect Status.present(each(:under, :staying_low)).run(state) == ran_out
+  expect Status.present(:over).run(state).style == ran_out.style
 }
 
 test "a reservoir is outside its limits now, even if the clock is set back" {
@@ -296,9 +295,9 @@ test "the screen asks for a check just while the latest level is fresh and was s
       and now - 10 * found.slot < 60
     is_empty =
       so_far.last_where(each => not each.level.is_bad and each.rest.is_good)?.level == :at_bottom
-    notice = if is_in_doubt { "CHECK LEVEL" } else { "within limits" }
+    said = if is_in_doubt { "CHECK LEVEL" } else { "within limits" }
     text = screen(edit state)
-    expect line_with(text, "▸").trim().ends_with(if is_empty { "HOLD BACK NOW" } else { notice })
+    expect line_with(text, "▸").trim().ends_with(if is_empty { "HOLD BACK NOW" } else { said })
     expect text.contains("stays within its limits") != (is_in_doubt or is_empty)
   }
 }

@@ -4,6 +4,7 @@ import ./app { App }
 import ./dam { Limits, Passage }
 import ./outlook { Move }
 import ./paint { plain, too_high, too_low }
+import ./status
 import ./words
 
 // Returns a run for each line.
@@ -76,18 +77,7 @@ fn outcome(state: App, lead: Str, passages: [Passage]) -> Run {
   }
 
   // A reservoir can be outside its limits now, and yet have no trouble ahead.
-  if troubles.is_empty() {
-    is_spilling = state.outlooks[state.selected].gauged_spill > 0
-    troubles.push(match state.river.breach(state.selected) {
-      some(:over) if is_spilling => "starts over its upper limit, and is spilling now"
-      some(:over) => "starts over its upper limit, but spills nothing"
-      some(:under) => "starts under its lower limit, but recovers at once"
-      none if state.river.is_level_in_doubt(state.selected) =>
-        "shows no trouble, but its level needs checking"
-      none if is_spilling => "shows no later trouble, but is spilling now"
-      none => "stays within its limits"
-    })
-  }
+  if troubles.is_empty() { troubles.push(status.without_harm(state, state.selected)) }
 
   Run { text: "{lead}, it {troubles.join(" and ")}.", style }
 }

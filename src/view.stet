@@ -4,9 +4,10 @@ import extra/term_ui as ui
 import extra/tui { Run }
 import ./app { App, Request }
 import ./chart
-import ./outlook { Alert, Trouble }
-import ./overview { Notice }
+import ./outlook { Alert }
+import ./overview
 import ./paint { faint, strong }
+import ./status { Status }
 import ./summary
 import ./watch { Departure }
 import ./words
@@ -55,7 +56,7 @@ pub fn show(edit state: App) -> Request? {
   }
 
   books(state)
-  status(edit state)
+  last_line(edit state)
   keys(edit state)
 }
 
@@ -79,7 +80,8 @@ fn keys(edit state: App) -> Request? {
   request
 }
 
-fn status(edit state: App) {
+// The answer to the last key, for a few seconds, and otherwise the list of keys.
+fn last_line(edit state: App) {
   if not state.notice.is_empty() {
     // A timer would run from the key, and could be over before a slow save is. Beats that are
     // missed don't count, and a new notice starts from none.
@@ -124,7 +126,7 @@ fn countdowns(state: App) {
       }
 
       ui.label(site.name, style: tui.Style { reverse: index == state.selected }, width: :fill)
-      if overview.headline(state, index) is some(run) { ui.styled_text([run], wraps: false) }
+      if status.headline(state, index) is some(run) { ui.styled_text([run], wraps: false) }
     })
   }
 }
@@ -143,23 +145,19 @@ fn dams(state: App, rows: Size) {
   if count < total { hidden_dams(state, first, count) }
 }
 
-// A deadline mustn't pass unseen because its dam is scrolled away. If there's none, the line names
-// the uppermost of those dams with the most pressing notice.
+// A deadline mustn't pass unseen because its dam is scrolled away, so the line names the one whose
+// status comes first, or the uppermost of equals.
 fn hidden_dams(state: App, first: Size, count: Size) {
-  var alerts = List<(Text, Alert)>(), notices = List<(Text, Notice)>()
+  var hidden = List<(Text, Status)>()
   for index, site in state.river.chain.dams {
     if first <= index < first + count { continue }
-    if state.outlooks[index].alert() is some(alert) { alerts.push((site.name, alert)) }
-    if overview.notice_for(state, index) is some(notice) { notices.push((site.name, notice)) }
+    if status.of_dam(state, index) is some(said) { hidden.push((site.name, said)) }
   }
 
   var runs: List<Run> = [Run { text: "  {state.outlooks.size - count} more", style: faint }]
-  if alerts.min_by(each => (each.1.rank(), each.1.due)) is some((name, alert)) {
-    runs.push(Run { text: ", and the soonest is {tui.truncate(name, 20)}: ", style: faint })
-    runs.push(overview.countdown(state, alert))
-  } else if notices.min_by(each => each.1.rank) is some((name, notice)) {
-    runs.push(Run { text: ", including {tui.truncate(name, 20)}: ", style: faint })
-    runs.push(overview.notice(notice))
+  if hidden.min_by(each => each.1.order()) is some((name, said)) {
+    runs.push(Run { text: ", {said.lead()} {tui.truncate(name, 20)}: ", style: faint })
+    runs.push(said.run(state))
   }
 
   ui.styled_text(runs, wraps: false)
@@ -167,15 +165,15 @@ fn hidden_dams(state: App, first: Size, count: Size) {
 
 // Of the dams that are off plan, this is about the one whose trouble would come soonest.
 fn off_plan_warning(state: App) -> Text? {
-  var found = List<(Text, Departure, Trouble?)>()
+  var found = List<(Text, Departure, Alert?)>()
   for index, site in state.river.chain.dams {
     flows = state.river.departure(index) else continue
-    found.push((site.name, flows, state.outlooks[index].trouble_at(flows)))
+    found.push((site.name, flows, state.outlooks[index].first_harm_at(flows)))
   }
 
   (name, flows, trouble) = try found.min_by(each => each.2?.due else outlook.look_ahead)
   ending = match trouble {
-    some(first) if first.is_spill => "; would spill from {state.time_in(first.due)}"
+    some(first) if first.kind is :spill => "; would spill from {state.time_in(first.due)}"
     some(first) => "; would be too low from {state.time_in(first.due)}"
     none => ""
   }
