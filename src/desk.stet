@@ -3,7 +3,7 @@ import zone { Zone }
 import extra/term_ui as ui
 import ./app { App, Rehearsal, Request }
 import ./folder { Folder }
-import ./river { Problem }
+import ./problem { Problem }
 import ./sample
 import ./units
 import ./view

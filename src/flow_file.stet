@@ -1,7 +1,8 @@
 // Reads plan.csv and inflows.csv. A row gives a dam's flow from a time until that dam's next row.
 import csv
 import ./header
-import ./river { Problem, River }
+import ./problem { Problem }
+import ./river { River }
 import ./schedule { Schedule, Step }
 import ./units { Cumecs, Minute }
 

@@ -7,7 +7,8 @@ import ./flow_file
 import ./gauges { Gauge }
 import ./kept { Plans }
 import ./outages
-import ./river { Problem, River }
+import ./problem { Problem, text_of }
+import ./river { River }
 import ./schedule { Schedule }
 import ./watch { Observed }
 
@@ -34,7 +35,7 @@ pub type Folder {
 
 pub fn Folder.open(path: Path) -> Folder {
   bytes = read(path, "river.json")
-  Folder { path, chain: river.parse(text_of(bytes)) catch e { fail in_file("river.json", e) } }
+  Folder { path, chain: river.parse(text_of(bytes)) catch e { fail e.in_file("river.json") } }
 }
 
 // Keeps other copies of the program from saving their plans over this one's.
@@ -44,7 +45,7 @@ pub fn Folder.take_charge(edit self) {
     lock = folder.lock(wait: 1s)
     @charge = Charge { folder, lock }
   } catch e {
-    if e.reason is not :busy { fail Problem { message: "{e.unquoted()}" } }
+    if e.reason is not :busy { fail problem.of_io(e) }
     fail Problem { message: "that river is already being followed, so it can only be rehearsed" }
   }
 }
@@ -53,9 +54,7 @@ pub fn Folder.take_charge(edit self) {
 // the one that's there now.
 pub fn Folder.check_charge(self) {
   charge = @charge else return
-  (held, named) = (charge.folder.stat(), io.stat(@path)) catch e {
-    fail Problem { message: "{e.unquoted()}" }
-  }
+  (held, named) = (charge.folder.stat(), io.stat(@path)) catch e { fail problem.of_io(e) }
 
   if not (held is some(ours) and named is some(there) and ours.is_same_file(there)) {
     fail Problem { message: "the folder was replaced or moved. Restart." }
@@ -76,16 +75,16 @@ pub fn Folder.first_plans(self) -> Plans {
   }
 
   saved = io.read(@kept_path()) catch e {
-    if e.reason is not :missing { fail Problem { message: "{e.unquoted()}" } }
+    if e.reason is not :missing { fail problem.of_io(e) }
     return @plans_from_csv()
   }
 
-  kept.decode(saved, @chain) catch e { fail in_file(kept.file_name, e) }
+  kept.decode(saved, @chain) catch e { fail e.in_file(kept.file_name) }
 }
 
 fn Folder.plans_from_csv(self) -> Plans {
   bytes = read(@path, @plan.name)
-  schedules = flow_file.first_plans(text_of(bytes), @chain) catch e { fail in_file(@plan.name, e) }
+  schedules = flow_file.first_plans(text_of(bytes), @chain) catch e { fail e.in_file(@plan.name) }
   Plans { schedules, digest: digest_of(bytes) }
 }
 
@@ -109,9 +108,7 @@ pub fn Folder.keep(edit self, plans: Plans) {
   // The folder can be replaced at any moment, so this goes by what was locked, and not by the path.
   @is_in_doubt = true
   charge = @charge else panic("only a copy that's in charge saves")
-  charge.folder.save(kept.file_name, kept.encode(plans, @chain)) catch e {
-    fail Problem { message: "{e.unquoted()}" }
-  }
+  charge.folder.save(kept.file_name, kept.encode(plans, @chain)) catch e { fail problem.of_io(e) }
 
   // A restart would miss a save in a folder that has lost the name.
   @check_charge()
@@ -168,7 +165,7 @@ pub fn Folder.update_offer(edit self, edit offer: Offer?, loaded: Str) {
     digest = digest_of(bytes)
     if digest == loaded { return }
 
-    steps = flow_file.parse_plan(text_of(bytes), @chain) catch e { fail in_file(@plan.name, e) }
+    steps = flow_file.parse_plan(text_of(bytes), @chain) catch e { fail e.in_file(@plan.name) }
     offer = Offer { steps, digest }
   } catch e {
     @plan.warning = e.message
@@ -183,9 +180,7 @@ pub fn Folder.warnings(self) -> List<Text> {
 
 fn Folder.new_inflows(edit self) -> List<Schedule>? {
   bytes = try @inflows.changed_contents(@path)
-  parsed = flow_file.parse_inflows(text_of(bytes), @chain) catch e {
-    fail in_file(@inflows.name, e)
-  }
+  parsed = flow_file.parse_inflows(text_of(bytes), @chain) catch e { fail e.in_file(@inflows.name) }
 
   @inflows.accept(parsed.has_rows)
   if parsed.has_rows { @inflows.check_ending(bytes) }
@@ -195,7 +190,7 @@ fn Folder.new_inflows(edit self) -> List<Schedule>? {
 // This file may lose all its rows, since that's how the last outage is withdrawn.
 fn Folder.new_losses(edit self) -> List<Schedule>? {
   bytes = try @outage_list.changed_contents(@path)
-  parsed = outages.parse(text_of(bytes), @chain) catch e { fail in_file(@outage_list.name, e) }
+  parsed = outages.parse(text_of(bytes), @chain) catch e { fail e.in_file(@outage_list.name) }
   if parsed.has_rows { @outage_list.check_ending(bytes) }
   parsed.losses
 }
@@ -205,7 +200,7 @@ fn Folder.new_gauges(edit self) -> List<Gauge>? {
 
   // This doesn't stop the program from starting, since the gauges may not have begun their file.
   parsed = gauges.parse(bytes, @chain) catch e {
-    @readings.warning = in_file(@readings.name, e).message
+    @readings.warning = e.in_file(@readings.name).message
     return none
   }
 
@@ -245,18 +240,12 @@ fn Feed.changed_contents(edit self, folder: Path) -> List<u8>? {
     bytes
   } catch e {
     @seen = none
-    fail Problem { message: "{e.unquoted()}" }
+    fail problem.of_io(e)
   }
 }
 
 fn read(folder: Path, name: Str) -> List<u8> {
-  io.read("{folder}/{name}") catch e { fail Problem { message: "{e.unquoted()}" } }
+  io.read("{folder}/{name}") catch e { fail problem.of_io(e) }
 }
 
 fn digest_of(bytes: [u8]) -> Text { codec.hex(sha256.sha256(bytes)) }
-
-fn text_of(bytes: [u8]) -> Str { bytes.utf8() else fail Problem { message: "it isn't UTF-8" } }
-
-fn in_file(name: Str, problem: Problem) -> Problem {
-  Problem { message: "{name}: {problem.message}" }
-}

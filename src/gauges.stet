@@ -3,7 +3,8 @@ import csv
 import ./cells { Rounded }
 import ./dam { Gates }
 import ./header
-import ./river { Problem, River }
+import ./problem { Problem }
+import ./river { River }
 import ./units { Cumecs, Flow, Litres, Minute }
 
 // How many minutes a reading stays fresh for. A measured flow is believed for that long.

@@ -1,7 +1,7 @@
 // The first line of a CSV file. Without this check, a file that had been emptied would pass for one
 // with no rows.
 import csv
-import ./river { Problem }
+import ./problem { Problem }
 
 // Fails unless `names` has every column of a `Row`.
 pub fn check<Row: csv.Csv>(names: [Text]) {

@@ -3,7 +3,8 @@
 // plan.csv can be rewritten at any time, so only this says what was planned for the minutes that
 // are over. Without it, a restart would change water that's already released.
 import json { Json }
-import ./river { Problem, River }
+import ./problem { Problem }
+import ./river { River }
 import ./schedule { Schedule, Step }
 import ./units { Flow, Minute }
 

@@ -2,7 +2,8 @@
 import csv
 import ./dam { Limits }
 import ./header
-import ./river { Problem, River }
+import ./problem { Problem }
+import ./river { River }
 import ./schedule { Schedule }
 import ./units { Cumecs, Minute }
 

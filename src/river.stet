@@ -1,6 +1,7 @@
 // The chain of dams, as river.json describes it.
 import json { Json }
 import ./dam { Limits }
+import ./problem { Problem }
 import ./reach { Course, Delay }
 import ./shape { Point, Shape }
 import ./units { CubicHectometres, Cumecs, Litres, Metres, Minute }
@@ -10,9 +11,6 @@ pub data Dam { name: Text, shape: Shape, limits: Limits, course: Course, opening
 
 // The dams are in the order that the water meets them.
 pub data River { name: Text, start: Minute, dams: List<Dam> } where dams.size > 0
-
-// What's wrong with something that was given, in words for the person who gave it.
-pub data Problem { message: Text }
 
 data RiverFile is Json { name: Text, start: Moment, dams: List<DamEntry> }
 
