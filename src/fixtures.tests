@@ -1,7 +1,7 @@
 // A river with round numbers, for the tests of other modules.
 import zone { Zone }
 import ./app { App, Rehearsal }
-import ./gauges
+import ./readings_file
 import ./river { River }
 import ./schedule { Schedule }
 import ./units
@@ -37,7 +37,7 @@ pub fn no_losses(dams: Size) -> List<Schedule> { List.filled(dams, Schedule.stea
 
 // A steady inflow to Top, in m³/s, and these rows of readings.
 pub fn observing(inflow: Int, rows: Str = "") -> Observed {
-  readings = gauges.parse("time,dam,level,turbine,spill\n{rows}", two_dams()) catch e {
+  readings = readings_file.parse("time,dam,level,turbine,spill\n{rows}", two_dams()) catch e {
     panic("{e.message}")
   }
 

@@ -8,6 +8,7 @@ import ./gauges { Gauge }
 import ./kept { Plans }
 import ./outages
 import ./problem { Problem, text_of }
+import ./readings_file
 import ./river { River }
 import ./schedule { Schedule }
 import ./watch { Observed }
@@ -199,7 +200,7 @@ fn Folder.new_gauges(edit self) -> List<Gauge>? {
   bytes = try @readings.changed_contents(@path)
 
   // This doesn't stop the program from starting, since the gauges may not have begun their file.
-  parsed = gauges.parse(bytes, @chain) catch e {
+  parsed = readings_file.parse(bytes, @chain) catch e {
     @readings.warning = e.in_file(@readings.name).message
     return none
   }

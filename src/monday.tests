@@ -2,8 +2,8 @@
 import ./app { App }
 import ./fixtures { app_for }
 import ./flow_file
-import ./gauges
 import ./outages
+import ./readings_file
 import ./river { River }
 import ./sample
 import ./schedule { Schedule }
@@ -103,7 +103,7 @@ pub fn Setup.open(self, minute: Size = 10) -> App {
   chain = river.parse(@river_json())
   observed = Observed {
     inflows: flow_file.parse_inflows(flows_csv(@inflows), chain).schedules,
-    gauges: gauges.parse(readings_csv(@readings), chain).gauges,
+    gauges: readings_file.parse(readings_csv(@readings), chain).gauges,
     losses: losses_of(@outage_rows, chain),
   }
 
@@ -128,7 +128,7 @@ pub fn steady_river(
   count = chain.dams.size
   observed = Observed {
     inflows: List.filled(count, Schedule.steady(units.flow_of(inflow))),
-    gauges: gauges.parse(readings_csv(readings), chain).gauges,
+    gauges: readings_file.parse(readings_csv(readings), chain).gauges,
     losses: fixtures.no_losses(count),
   }
 

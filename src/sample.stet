@@ -1,6 +1,6 @@
 // The river in sample/, which is built in so that the program can be tried without any files.
 import ./flow_file
-import ./gauges
+import ./readings_file
 import ./river
 import ./schedule { Schedule }
 import ./watch { Observed, Watch }
@@ -18,7 +18,7 @@ pub fn watch_sample() -> Watch {
   plans = flow_file.first_plans(plan_csv, chain)
   observed = Observed {
     inflows: flow_file.parse_inflows(inflows_csv, chain).schedules,
-    gauges: gauges.parse(readings_csv, chain).gauges,
+    gauges: readings_file.parse(readings_csv, chain).gauges,
     losses: List.filled(chain.dams.size, Schedule.steady(0)),
   }
 
