@@ -43,7 +43,7 @@ pub fn observing(inflow: Int, rows: Str = "") -> Observed {
 
   Observed {
     inflows: [Schedule.steady(inflow * cumec), Schedule.steady(0)],
-    gauges: readings.gauges,
+    gauges: readings.by_dam,
     losses: no_losses(2),
   }
 }

@@ -1,6 +1,6 @@
 // Reads plan.csv and inflows.csv. A row gives a dam's flow from a time until that dam's next row.
 import csv
-import ./header
+import ./csv_file { Parsed }
 import ./problem { Problem }
 import ./river { River }
 import ./schedule { Schedule, Step }
@@ -16,10 +16,10 @@ pub spec fn are_in_range(by_dam: [List<Step>], chain: River) -> Bool {
 }
 
 // Returns each dam's steps, in order of time. A flow that the dam can't keep to is refused.
-pub fn parse_plan(text: Str, chain: River) -> List<List<Step>> {
+pub fn parse_plan(bytes: [u8], chain: River) -> List<List<Step>> {
   claim if succeeds { are_in_range(result, chain) }
 
-  parse(text, chain, (site, step) => {
+  parse(bytes, chain, (site, step) => {
     if step.flow > site.limits.capacity {
       fail Problem { message: "that's more than the turbines of {site.name} can take" }
     }
@@ -31,49 +31,36 @@ pub fn parse_plan(text: Str, chain: River) -> List<List<Step>> {
 }
 
 // Returns each dam's plan. Before its first row, a dam releases its minimum flow.
-pub fn first_plans(text: Str, chain: River) -> List<Schedule> {
+pub fn first_plans(bytes: [u8], chain: River) -> List<Schedule> {
   claim if succeeds {
     result.size == chain.dams.size and every index, plan in result {
       every minute: Minute { chain.dams[index].limits.is_in_range(plan.at(minute)) }
     }
   }
 
-  steps = parse_plan(text, chain)
+  steps = parse_plan(bytes, chain)
   List.filled_by(steps.size, index => {
     Schedule.steady(chain.dams[index].limits.min_flow).with_steps(steps[index])
   })
 }
 
-// What reaches each reservoir other than from the dam above. A row of 0 leaves no step behind, so
-// `has_rows` can't be told from the schedules.
-pub data Inflows { schedules: List<Schedule>, has_rows: Bool }
-
-pub fn parse_inflows(text: Str, chain: River) -> Inflows {
-  by_dam = parse(text, chain, (_, _) => {})
-  Inflows {
-    schedules: by_dam.map(steps => Schedule.steady(0).with_steps(steps)),
+// Returns what reaches each reservoir other than from the dam above.
+pub fn parse_inflows(bytes: [u8], chain: River) -> Parsed<Schedule> {
+  by_dam = parse(bytes, chain, (_, _) => {})
+  Parsed {
+    by_dam: by_dam.map(steps => Schedule.steady(0).with_steps(steps)),
     has_rows: by_dam.any(steps => not steps.is_empty()),
   }
 }
 
-fn parse(text: Str, chain: River, check: fn(river.Dam, Step) fails Problem) -> List<List<Step>> {
+fn parse(bytes: [u8], chain: River, check: fn(river.Dam, Step) fails Problem) -> List<List<Step>> {
   var by_dam = List.filled(chain.dams.size, List<Step>())
-  var rows = csv.named_reader(text, ',') catch e { fail Problem { message: "{e}" } }
-  header.check<Row>(rows.names)
-  while rows.next() catch e { fail Problem { message: "{e}" } } {
-    row = rows.decode<Row>(csv.RecordOptions { trim_cells: true }) catch e {
-      fail Problem { message: "{e}" }
-    }
-
+  csv_file.each_row<Row>(bytes, row => {
+    index = chain.position_of(row.dam)
     step = Step { from: units.minute_of(row.time), flow: units.flow_of(row.flow) }
-    {
-      index = chain.position_of(row.dam)
-      check(chain.dams[index], step)
-      by_dam[index].push(step)
-    } catch e {
-      fail Problem { message: "line {rows.line}: {e.message}" }
-    }
-  }
+    check(chain.dams[index], step)
+    by_dam[index].push(step)
+  })
 
   // The sort is stable, so of two rows for one minute, the later one counts.
   for edit steps in by_dam { steps.sort_by_int(step => step.from) }

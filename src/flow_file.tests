@@ -12,7 +12,7 @@ test "rows may come in any order and any time zone, and the later of a tie count
     1970-01-01T01:01:30+01:00,Top,0.5
     1970-01-01T00:03:00Z,Top,3
     """
-  expect parse_inflows(text, two_dams()).schedules.map(inflow => inflow.flows(0, 4))
+  expect parse_inflows(text, two_dams()).by_dam.map(inflow => inflow.flows(0, 4))
     == [[0, cumec / 2, cumec / 2, 3 * cumec], [0, 0, 0, 0]]
 }
 

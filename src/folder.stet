@@ -85,7 +85,7 @@ pub fn Folder.first_plans(self) -> Plans {
 
 fn Folder.plans_from_csv(self) -> Plans {
   bytes = read(@path, @plan.name)
-  schedules = flow_file.first_plans(text_of(bytes), @chain) catch e { fail e.in_file(@plan.name) }
+  schedules = flow_file.first_plans(bytes, @chain) catch e { fail e.in_file(@plan.name) }
   Plans { schedules, digest: digest_of(bytes) }
 }
 
@@ -166,7 +166,7 @@ pub fn Folder.update_offer(edit self, edit offer: Offer?, loaded: Str) {
     digest = digest_of(bytes)
     if digest == loaded { return }
 
-    steps = flow_file.parse_plan(text_of(bytes), @chain) catch e { fail e.in_file(@plan.name) }
+    steps = flow_file.parse_plan(bytes, @chain) catch e { fail e.in_file(@plan.name) }
     offer = Offer { steps, digest }
   } catch e {
     @plan.warning = e.message
@@ -181,19 +181,19 @@ pub fn Folder.warnings(self) -> List<Text> {
 
 fn Folder.new_inflows(edit self) -> List<Schedule>? {
   bytes = try @inflows.changed_contents(@path)
-  parsed = flow_file.parse_inflows(text_of(bytes), @chain) catch e { fail e.in_file(@inflows.name) }
+  parsed = flow_file.parse_inflows(bytes, @chain) catch e { fail e.in_file(@inflows.name) }
 
   @inflows.accept(parsed.has_rows)
   if parsed.has_rows { @inflows.check_ending(bytes) }
-  parsed.schedules
+  parsed.by_dam
 }
 
 // This file may lose all its rows, since that's how the last outage is withdrawn.
 fn Folder.new_losses(edit self) -> List<Schedule>? {
   bytes = try @outage_list.changed_contents(@path)
-  parsed = outages.parse(text_of(bytes), @chain) catch e { fail e.in_file(@outage_list.name) }
+  parsed = outages.parse(bytes, @chain) catch e { fail e.in_file(@outage_list.name) }
   if parsed.has_rows { @outage_list.check_ending(bytes) }
-  parsed.losses
+  parsed.by_dam
 }
 
 fn Folder.new_gauges(edit self) -> List<Gauge>? {
@@ -211,7 +211,7 @@ fn Folder.new_gauges(edit self) -> List<Gauge>? {
     @readings.warning = "{@readings.name}: {count} skipped, {latest}"
   }
 
-  parsed.gauges
+  parsed.by_dam
 }
 
 // Takes a version that has been parsed for the last good one, or fails if it has lost every row.

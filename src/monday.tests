@@ -58,7 +58,7 @@ pub fn outage(from: Str, until: Str, cells: Str) -> Text {
 pub const the_outage = "2027-04-12T02:00:00Z,2027-04-12T08:00:00Z,A,160"
 
 fn losses_of(rows: [Text], chain: River) -> List<Schedule> {
-  outages.parse("from,until,dam,lost\n{rows.join("\n")}", chain).losses
+  outages.parse("from,until,dam,lost\n{rows.join("\n")}", chain).by_dam
 }
 
 // Times of day, and the flow from each.
@@ -102,8 +102,8 @@ pub fn Setup.plan_csv(self) -> Text {
 pub fn Setup.open(self, minute: Size = 10) -> App {
   chain = river.parse(@river_json())
   observed = Observed {
-    inflows: flow_file.parse_inflows(flows_csv(@inflows), chain).schedules,
-    gauges: readings_file.parse(readings_csv(@readings), chain).gauges,
+    inflows: flow_file.parse_inflows(flows_csv(@inflows), chain).by_dam,
+    gauges: readings_file.parse(readings_csv(@readings), chain).by_dam,
     losses: losses_of(@outage_rows, chain),
   }
 
@@ -128,7 +128,7 @@ pub fn steady_river(
   count = chain.dams.size
   observed = Observed {
     inflows: List.filled(count, Schedule.steady(units.flow_of(inflow))),
-    gauges: readings_file.parse(readings_csv(readings), chain).gauges,
+    gauges: readings_file.parse(readings_csv(readings), chain).by_dam,
     losses: fixtures.no_losses(count),
   }
 

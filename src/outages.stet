@@ -1,7 +1,7 @@
 // The turbines that are out, from outages.csv.
 import csv
+import ./csv_file { Parsed }
 import ./dam { Limits }
-import ./header
 import ./problem { Problem }
 import ./river { River }
 import ./schedule { Schedule }
@@ -12,26 +12,12 @@ data Row is csv.Csv { from: Moment, until: Moment?, dam: Text, lost: Cumecs }
 // A dam's loss grows where an outage begins, and shrinks where one ends.
 data Change { minute: Minute, amount: Int }
 
-// `losses` has the capacity that each dam is without. A loss of 0 leaves no step behind, so
-// `has_rows` can't be told from that.
-pub data Outages { losses: List<Schedule>, has_rows: Bool }
-
-pub fn parse(text: Str, chain: River) -> Outages {
+// Returns the capacity that each dam is without.
+pub fn parse(bytes: [u8], chain: River) -> Parsed<Schedule> {
   var by_dam = List.filled(chain.dams.size, List<Change>())
-  var rows = csv.named_reader(text, ',') catch e { fail Problem { message: "{e}" } }
-  header.check<Row>(rows.names)
-  while rows.next() catch e { fail Problem { message: "{e}" } } {
-    row = rows.decode<Row>(csv.RecordOptions { trim_cells: true }) catch e {
-      fail Problem { message: "{e}" }
-    }
-
-    by_dam[chain.position_of(row.dam)].append(row.changes()) catch e {
-      fail Problem { message: "line {rows.line}: {e.message}" }
-    }
-  }
-
-  Outages {
-    losses: List.filled_by(by_dam.size, index => add_up(by_dam[index], chain.dams[index].limits)),
+  csv_file.each_row<Row>(bytes, row => by_dam[chain.position_of(row.dam)].append(row.changes()))
+  Parsed {
+    by_dam: List.filled_by(by_dam.size, index => add_up(by_dam[index], chain.dams[index].limits)),
     has_rows: by_dam.any(changes => not changes.is_empty()),
   }
 }

@@ -1,6 +1,6 @@
 import ./fixtures { cumec, row_at, two_dams }
 
-fn outages_in(rows: Str) -> Outages { parse("from,until,dam,lost\n{rows}", two_dams()) }
+fn outages_in(rows: Str) -> Parsed<Schedule> { parse("from,until,dam,lost\n{rows}", two_dams()) }
 
 fn problem_in(rows: Str) -> Text {
   _ = outages_in(rows) catch e { return e.message }
@@ -12,13 +12,13 @@ test "an outage lasts until just before its end, or with none, for good" {
     1970-01-01T00:03:00Z, , Foot, 0.5
     1970-01-01T01:01:59+01:00,1970-01-01T00:03:30Z,Top,70
     """
-  expect outages_in(rows).losses.map(lost => lost.flows(0, 5))
+  expect outages_in(rows).by_dam.map(lost => lost.flows(0, 5))
     == [[0, 70 * cumec, 70 * cumec, 0, 0], [0, 0, 0, cumec / 2, cumec / 2]]
 }
 
 test "a header alone has no outages, and a loss of 0 is still a row" {
   (rows, has_rows) = each(("", false), ("\n", false), (row_at(0, ",Top,0"), true))
-  expect outages_in(rows) == Outages { losses: List.filled(2, Schedule.steady(0)), has_rows }
+  expect outages_in(rows) == Parsed { by_dam: List.filled(2, Schedule.steady(0)), has_rows }
 }
 
 test "a bad row is refused, with its line" {
@@ -36,7 +36,7 @@ test "an outage has to end in a later minute than it begins" {
 }
 
 test "the largest losses can overlap" {
-  expect outages_in(row_at(0, ",Top,1000000").repeat(3)).losses[0].at(0) == 190 * cumec
+  expect outages_in(row_at(0, ",Top,1000000").repeat(3)).by_dam[0].at(0) == 190 * cumec
 }
 
 type Near = Int where -8 <= it <= 8
@@ -50,7 +50,7 @@ test "in any order, the losses of each minute add up, as far as the minimum flow
     row_at(each.from, "{until},{if each.is_top { "Top" } else { "Foot" }},{each.lost}")
   })
 
-  for index, losses in outages_in(rows.join("")).losses {
+  for index, losses in outages_in(rows.join("")).by_dam {
     for minute in -9..18 {
       present = drawn.filter(each => {
         each.is_top == (index == 0) and 0 <= minute - each.from < (each.minutes else 99)

@@ -1,27 +1,21 @@
 // Reads readings.csv, which a gauge system appends to.
 import csv
 import ./cells { Rounded }
+import ./csv_file { Parsed, trimmed }
 import ./dam { Gates }
 import ./gauges { Gauge, Reading }
-import ./header
 import ./problem { Problem }
 import ./river { River }
 import ./units { Cumecs, Flow, Minute }
-
-// `skipped` says what was wrong with each row that was left out. Such a row counts for `has_rows`,
-// unless it's still being written.
-pub data Readings { gauges: List<Gauge>, skipped: List<Text>, has_rows: Bool }
 
 data Row is csv.Csv { time: Moment, dam: Text, level: Rounded?, turbine: Rounded?, spill: Rounded? }
 
 // Just enough of a skipped row to say whether a level was lost with it.
 data LevelRow is csv.Csv { time: Moment, dam: Text, level: Text? }
 
-const trimmed = csv.RecordOptions { trim_cells: true }
-
-// A gauge's glitch mustn't blind the screen to every other gauge, so a bad row is skipped. This
-// fails only for a bad header.
-pub fn parse(text: [u8], chain: River) -> Readings {
+// A gauge's glitch mustn't blind the screen to every other gauge, so a bad row is skipped. It
+// counts for `has_rows`, unless it's still being written. This fails only for a bad header.
+pub fn parse(text: [u8], chain: River) -> Parsed<Gauge> {
   var by_dam = List.filled(chain.dams.size, List<Reading>()), skipped = List<Text>()
   var skipped_levels = List.filled(chain.dams.size, Set<Minute>())
   var rows = csv.named_line_reader(','), number = 0
@@ -41,7 +35,7 @@ pub fn parse(text: [u8], chain: River) -> Readings {
     by_dam[index].push(reading)
   }
 
-  header.check<Row>(rows.names)
+  csv_file.check_header<Row>(rows.names)
   has_rows = not skipped.is_empty() or by_dam.any(readings => not readings.is_empty())
 
   // A line that's still being written may have lost the last digits of a number.
@@ -49,7 +43,7 @@ pub fn parse(text: [u8], chain: River) -> Readings {
 
   gauges =
     List.filled_by(by_dam.size, index => Gauge.of(by_dam[index], skipped_levels[index].keys()))
-  Readings { gauges, skipped, has_rows }
+  Parsed { by_dam: gauges, skipped, has_rows }
 }
 
 fn split_unfinished(text: [u8]) -> ([u8], [u8]) {

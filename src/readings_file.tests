@@ -1,12 +1,12 @@
 import ./fixtures { cumec, metre, two_dams }
 
-fn read(rows: Str) -> Readings { parse("time,dam,level,turbine,spill\n{rows}", two_dams()) }
+fn read(rows: Str) -> Parsed<Gauge> { parse("time,dam,level,turbine,spill\n{rows}", two_dams()) }
 
 const good_row = "1970-01-01T00:05:00Z,Top,40,100,\n"
 
 test "readings may be late or partial, and end in CR LF" {
   readings = read("1970-01-01T00:09:00Z,Top,41,,\r\n1970-01-01T00:07:00Z,Top,,80,3\r\n{good_row}")
-  top = readings.gauges[0]
+  top = readings.by_dam[0]
   expect readings.skipped.is_empty()
   expect top.gates_at(9) == (7, Gates { turbine: 80 * cumec, spill: 3 * cumec })
   expect top.stored_at(7) is none and top.stored_at(9) == 41 * metre
@@ -23,28 +23,28 @@ test "a bad row costs only itself" {
   )
   readings = read("{bad}\n{good_row}")
   expect readings.skipped.size == 1 and readings.skipped[0].starts_with("line 2: ")
-  expect readings.gauges[0].through(99).map(reading => reading.minute) == [5]
+  expect readings.by_dam[0].through(99).map(reading => reading.minute) == [5]
 }
 
 test "a line that's half written waits for its ending" {
   readings = read("{good_row}1970-01-01T00:06:00Z,Top,40,100,1")
   expect readings.skipped == ["line 3: it has no line ending yet"]
-  expect readings.gauges[0].through(99).size == 1
+  expect readings.by_dam[0].through(99).size == 1
 }
 
 test "noise never stops the rows before it from being read" (noise: [u8]) {
   text = concat(["time,dam,level,turbine,spill\n{good_row}", noise])
   good = Reading { minute: 5, stored: 40 * metre, gates: Gates { turbine: 100 * cumec } }
-  top = parse(text, two_dams()).gauges[0]
+  top = parse(text, two_dams()).by_dam[0]
   expect top.through(5).first_where(reading => reading.minute == 5) == good
 }
 
 test "of a good level and one outside the shape in one minute, the later row settles the doubt" {
   bad_row = "1970-01-01T00:05:00Z,Top,101,0,\n"
   is_bad_last = each(true, false)
-  top = read(if is_bad_last { good_row + bad_row } else { bad_row + good_row }).gauges[0]
+  top = read(if is_bad_last { good_row + bad_row } else { bad_row + good_row }).by_dam[0]
   expect top.is_level_in_doubt(5, start: 0) == is_bad_last
-  expect top.through(5) == read(good_row).gauges[0].through(5)
+  expect top.through(5) == read(good_row).by_dam[0].through(5)
 }
 
 table Column | good_cell: Str {
@@ -101,7 +101,7 @@ test "whatever befalls the rest of a row, its level is believed or else in doubt
   chain.dams[0].name = Column.dam.good_cell
   names = columns.map(column => column.name).join(", ")
   ending = if has_cr { "\r\n" } else { "\n" }
-  [top, foot] = parse(concat([names, ending, cells.join(","), ending]), chain).gauges
+  [top, foot] = parse(concat([names, ending, cells.join(","), ending]), chain).by_dam
     else panic("there are two")
 
   has_level = not is_blank and not (damage is :cut_off and has_level_later)

@@ -17,8 +17,8 @@ pub fn watch_sample() -> Watch {
   chain = river.parse(river_json)
   plans = flow_file.first_plans(plan_csv, chain)
   observed = Observed {
-    inflows: flow_file.parse_inflows(inflows_csv, chain).schedules,
-    gauges: readings_file.parse(readings_csv, chain).gauges,
+    inflows: flow_file.parse_inflows(inflows_csv, chain).by_dam,
+    gauges: readings_file.parse(readings_csv, chain).by_dam,
     losses: List.filled(chain.dams.size, Schedule.steady(0)),
   }
 
