@@ -3,6 +3,7 @@ import zone { Zone }
 import extra/term_ui as ui
 import ./app { App, Rehearsal, Request }
 import ./folder { Folder }
+import ./inputs { Inputs }
 import ./problem { Problem }
 import ./sample
 import ./units
@@ -12,11 +13,15 @@ import ./watch { Watch }
 const clock_interval = 100ms
 const file_interval = 1s
 
-// The sample river has no folder.
-pub type Desk { state: App, files: Folder? }
+data Files { folder: Folder, inputs: Inputs }
+
+// The sample river has no files.
+pub type Desk { state: App, files: Files? }
   // A plan.csv is only on offer if this river's dams can keep to it.
   claim @state.has_fit_offer()
-  claim if @files is some(files) { files.chain == @state.river.chain }
+  claim if @files is some(files) {
+    files.folder.chain == @state.river.chain and files.inputs.chain == @state.river.chain
+  }
 
   // The river is never swapped for one with another past.
   claim every method {
@@ -50,22 +55,22 @@ pub fn Desk.open(path: Path, rehearse_from: Moment?, local_zone: Zone) -> Desk {
       and any Folder.keep(_, saved) returned _ { saved.schedules == result.state.river.plans }
   }
 
-  var files = Folder.open(path)
+  var home = Folder.open(path), watched = Inputs.new(path, home.chain)
   clock = rehearse_from else Clock.now()
   now = units.minute_of(clock)
-  if now < files.chain.start {
-    fail Problem { message: "the river doesn't start until {units.start_of(files.chain.start)}" }
+  if now < home.chain.start {
+    fail Problem { message: "the river doesn't start until {units.start_of(home.chain.start)}" }
   }
 
-  if rehearse_from is none { files.take_charge() }
-  plans = files.first_plans()
-  observed = files.first_observed()
-  if rehearse_from is none { files.keep(plans) }
+  if rehearse_from is none { home.take_charge() }
+  plans = home.first_plans()
+  observed = watched.first_observed()
+  if rehearse_from is none { home.keep(plans) }
 
-  followed = Watch.new(files.chain, plans.schedules, observed, now)
+  followed = Watch.new(home.chain, plans.schedules, observed, now)
   var state = App.new(followed, clock, local_zone, rehearse_from.map(_ => Rehearsal {}))
   state.plan_digest = plans.digest
-  var desk = Desk { state, files }
+  var desk = Desk { state, files: Files { folder: home, inputs: watched } }
   desk.follow_files()
   desk
 }
@@ -110,7 +115,7 @@ fn Desk.carry_out(edit self, request: Request) {
   var changed = copy @state
   changed.carry_out(request)
   if @state.rehearsal is none and changed.plans() != @state.plans() and edit @files is some(files) {
-    files.keep(changed.plans()) catch e {
+    files.folder.keep(changed.plans()) catch e {
       @state.notice = "Not changed, since it can't be saved: {e.message}"
       return
     }
@@ -124,16 +129,18 @@ fn Desk.follow_clock(edit self) {
 }
 
 fn Desk.follow_offer(edit self) {
-  if edit @files is some(files) { files.update_offer(edit @state.offer, @state.plan_digest) }
+  if edit @files is some(files) {
+    files.inputs.update_offer(edit @state.offer, @state.plan_digest)
+  }
 }
 
 fn Desk.follow_files(edit self) {
   @follow_offer()
   edit files = @files else return
-  if files.news(@state.river.observed) is some(observed) { @state.observe(observed) }
-  @state.warnings = files.warnings()
+  if files.inputs.news(@state.river.observed) is some(observed) { @state.observe(observed) }
+  @state.warnings = files.inputs.warnings()
   {
-    files.check_charge()
+    files.folder.check_charge()
     @settle_record()
   } catch e {
     @state.warnings.push("Can't save: {e.message}")
@@ -143,7 +150,7 @@ fn Desk.follow_files(edit self) {
 // A save that failed may still have replaced the record, and a restart would then put a change in
 // force that was never made. This writes the real plans over it.
 pub fn Desk.settle_record(edit self) {
-  claim if succeeds and @files is some(files) { not files.is_in_doubt }
+  claim if succeeds and @files is some(files) { not files.folder.is_in_doubt }
 
-  if edit @files is some(files) and files.is_in_doubt { files.keep(@state.plans()) }
+  if edit @files is some(files) and files.folder.is_in_doubt { files.folder.keep(@state.plans()) }
 }

@@ -6,6 +6,8 @@ import ./river { River }
 import ./schedule { Schedule, Step }
 import ./units { Cumecs, Minute }
 
+pub const plan_name = "plan.csv"
+
 data Row is csv.Csv { time: Moment, dam: Text, flow: Cumecs }
 
 // Whether there are steps for each dam, and it can keep to all of them.

@@ -2,7 +2,9 @@
 //
 // plan.csv can be rewritten at any time, so only this says what was planned for the minutes that
 // are over. Without it, a restart would change water that's already released.
+import codec
 import json { Json }
+import sha256
 import ./problem { Problem }
 import ./river { River }
 import ./schedule { Schedule, Step }
@@ -12,6 +14,8 @@ pub const file_name = "kept-plan.json"
 
 // `digest` is that of the plan.csv that was last loaded into them.
 pub data Plans { schedules: List<Schedule>, digest: Text }
+
+pub fn digest_of(plan_csv: [u8]) -> Text { codec.hex(sha256.sha256(plan_csv)) }
 
 data Record { digest: Text, dams: List<DamRecord> }
 data DamRecord { name: Text, initial: Flow, steps: List<Step> }
