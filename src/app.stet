@@ -57,7 +57,7 @@ pub type App {
     undo,
     replan,
     change_plans,
-    follow,
+    put_in_force,
   ] {
     @river.plans == old @river.plans and @history == old @history
   }
@@ -65,7 +65,7 @@ pub type App {
 
 pub fn App.new(take river: Watch, clock: Moment, local_zone: Zone, rehearsal: Rehearsal?) -> App {
   hour = hour_of(river.now(), local_zone)
-  (outlooks, after_advice) = look_ahead(river, 0)
+  (outlooks, after_advice) = foresee(river, 0)
   App { river, outlooks, after_advice, clock, local_zone, hour, rehearsal }
 }
 
@@ -77,13 +77,13 @@ pub fn App.set_clock(edit self, clock: Moment) {
   if minute <= @river.now() { return }
 
   @river.advance_to(minute)
-  (@outlooks, @after_advice) = look_ahead(@river, @selected)
+  (@outlooks, @after_advice) = foresee(@river, @selected)
   @move_hour(0)
 }
 
 pub fn App.observe(edit self, take observed: Observed) {
   @river.observe(observed)
-  (@outlooks, @after_advice) = look_ahead(@river, @selected)
+  (@outlooks, @after_advice) = foresee(@river, @selected)
 }
 
 // Moves a rehearsal's clock on, for `elapsed` of real time.
@@ -134,25 +134,8 @@ pub fn App.time_until(self, due: Size) -> Duration {
   units.start_of(@river.now() + due) - @clock
 }
 
-// Returns the local day and time of the minute that's `due` minutes ahead.
-pub fn App.time_in(self, due: Size) -> Text { @time_of(@river.now() + due) }
-
-// Returns the local day and time of any minute. Over 48 hours from now, that's with its date.
-pub fn App.time_of(self, minute: Minute) -> Text {
-  moment = units.start_of(minute)
-  pattern = if (minute - @river.now()).abs() <= outlook.look_ahead {
-    "%a %H:%M"
-  } else if @local_zone.format("%Y", moment) == @local_zone.format("%Y", @clock) {
-    "%d %b %H:%M"
-  } else {
-    "%d %b %Y %H:%M"
-  }
-
-  @local_zone.format(pattern, moment)
-}
-
 // Returns `outlooks` and `after_advice`.
-fn look_ahead(river: Watch, selected: Size) -> (List<Outlook>, List<List<Passage>>) {
+fn foresee(river: Watch, selected: Size) -> (List<Outlook>, List<List<Passage>>) {
   outlooks = outlook.of_each_dam(river)
   after_advice = outlook.after_advice(river, outlooks, selected)
   (outlooks, after_advice)

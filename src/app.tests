@@ -1,5 +1,6 @@
 import ./fixtures { app_for, cumec, steady_watch, take_out }
 import ./status
+import ./words
 
 fn App.top_plan_at(self, minutes: [Minute]) -> List<Int> {
   minutes.map(minute => @river.plans[0].at(minute) / cumec)
@@ -88,7 +89,7 @@ test "a plan that's loaded isn't refused or changed for an outage" {
 test "hours are those of the local clock" {
   india = zone.parse_posix("IST-5:30") else panic("that's a zone")
   state = App.new(steady_watch(inflow: 50, top: 50, foot: 50), units.start_of(0), india, none)
-  expect state.chosen_minutes() == (0, 30) and state.time_in(30) == "Thu 06:00"
+  expect state.chosen_minutes() == (0, 30) and words.time_in(state, 30) == "Thu 06:00"
 }
 
 type Action = wait(u8) | dam(i8) | hour(i8) | ask(Request) | outage(from: u8, lost: u8)

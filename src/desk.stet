@@ -71,7 +71,7 @@ pub fn Desk.open(path: Path, rehearse_from: Moment?, local_zone: Zone) -> Desk {
   var state = App.new(followed, clock, local_zone, rehearse_from.map(_ => Rehearsal {}))
   state.plan_digest = plans.digest
   var desk = Desk { state, files: Files { folder: home, inputs: watched } }
-  desk.follow_files()
+  desk.poll_files()
   desk
 }
 
@@ -84,15 +84,15 @@ pub fn Desk.show(edit self) {
 
   if view.show(edit @state) is some(request) {
     @carry_out(request)
-    @follow_offer()
+    @poll_offer()
   }
 
   if ui.every("clock", clock_interval) {
-    @follow_clock()
+    @read_clock()
     @state.rehearse_for(clock_interval)
   }
 
-  if ui.every("files", file_interval) { @follow_files() }
+  if ui.every("files", file_interval) { @poll_files() }
 }
 
 // A change takes effect only once it's saved, so that a restart finds the same past.
@@ -111,7 +111,7 @@ fn Desk.carry_out(edit self, request: Request) {
   }
 
   // A minute may have ended since the last tick, and its water is no longer the plan's to change.
-  @follow_clock()
+  @read_clock()
   var changed = copy @state
   changed.carry_out(request)
   if @state.rehearsal is none and changed.plans() != @state.plans() and edit @files is some(files) {
@@ -124,18 +124,18 @@ fn Desk.carry_out(edit self, request: Request) {
   @state = changed
 }
 
-fn Desk.follow_clock(edit self) {
+fn Desk.read_clock(edit self) {
   if @state.rehearsal is none { @state.set_clock(Clock.now()) }
 }
 
-fn Desk.follow_offer(edit self) {
+fn Desk.poll_offer(edit self) {
   if edit @files is some(files) {
     files.inputs.update_offer(edit @state.offer, @state.plan_digest)
   }
 }
 
-fn Desk.follow_files(edit self) {
-  @follow_offer()
+fn Desk.poll_files(edit self) {
+  @poll_offer()
   edit files = @files else return
   if files.inputs.news(@state.river.observed) is some(observed) { @state.observe(observed) }
   @state.warnings = files.inputs.warnings()

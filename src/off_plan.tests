@@ -10,6 +10,7 @@ import ./river
 import ./sample
 import ./schedule { Schedule }
 import ./screens { line_with, off_plan_lines, outlook_words, screen, selected_row }
+import ./words
 
 // --- One dam ---
 
@@ -136,7 +137,7 @@ fn trouble_if_planned(state: App, index: Size, flow: Int) -> (Size, Text)? {
   passages = outlook.of_each_dam(followed)[index].passages
   due = try passages.find_where(passage => passage.spill > 0 or passage.stored < 2_000_000_000)
   harm = if passages[due].spill > 0 { "spill" } else { "be too low" }
-  (due, "; would {harm} from {state.time_in(due)}")
+  (due, "; would {harm} from {words.time_in(state, due)}")
 }
 
 test "every part of the screen is true to the flows that were measured" (

@@ -268,7 +268,7 @@ fn App.load_offer(edit self) {
 
 // The plans from before the last change are back from now on, and that change is forgotten.
 spec fn App.has_undone(self, before: App) -> Bool {
-  follows(@river, before.river, before.history.last()?.schedules else [])
+  has_in_force(@river, before.river, before.history.last()?.schedules else [])
     and @plan_digest == (before.history.last()?.digest else before.plan_digest)
     and @history == before.history.first_items(max(before.history.size - 1, 0))
 }
@@ -281,7 +281,7 @@ fn App.undo(edit self) {
     return
   }
 
-  @follow(plans.schedules)
+  @put_in_force(plans.schedules)
   @plan_digest = plans.digest
   @notice = "Undone from now on. What's already released stays released."
 }
@@ -315,7 +315,7 @@ spec fn App.has_new_flows_in_range(self, earlier: App) -> Bool {
 
 // Returns whether that changed the selected dam's plan.
 fn App.replan(edit self, proposed: Schedule) -> Bool {
-  claim follows(@river, old @river, (old @river.plans).with_item_at(old @selected, proposed))
+  claim has_in_force(@river, old @river, (old @river.plans).with_item_at(old @selected, proposed))
   claim @selected == old @selected and @offer == old @offer
   claim @history
     == if @river.plans == old @river.plans {
@@ -329,10 +329,10 @@ fn App.replan(edit self, proposed: Schedule) -> Bool {
   @change_plans(plans)
 }
 
-// Follows `plans` from now on, in a way that can be undone. Returns whether anything changed.
+// Puts `plans` in force from now on, in a way that can be undone. Returns whether anything changed.
 fn App.change_plans(edit self, plans: [Schedule]) -> Bool {
   (before, to_undo) = (@river.plans, @plans_ahead())
-  @follow(plans)
+  @put_in_force(plans)
   if @river.plans == before { return false }
   @history.push(to_undo)
   true
@@ -351,8 +351,8 @@ fn App.plans_ahead(self) -> Plans {
   Plans { schedules, digest: @plan_digest }
 }
 
-// Whether `river` is `before`, with nothing changed but that it follows `plans` from now on.
-spec fn follows(river: Watch, before: Watch, plans: [Schedule]) -> Bool {
+// Whether `river` is `before`, with nothing changed but that `plans` are in force from now on.
+spec fn has_in_force(river: Watch, before: Watch, plans: [Schedule]) -> Bool {
   river.chain == before.chain
     and river.observed == before.observed
     and river.present == before.present
@@ -369,14 +369,14 @@ spec fn follows(river: Watch, before: Watch, plans: [Schedule]) -> Bool {
     }
 }
 
-fn App.follow(edit self, plans: [Schedule]) {
-  claim follows(@river, old @river, plans)
+fn App.put_in_force(edit self, plans: [Schedule]) {
+  claim has_in_force(@river, old @river, plans)
 
   for index, plan in plans {
-    invariant follows(@river, old @river, plans[..index])
+    invariant has_in_force(@river, old @river, plans[..index])
 
     @river.change_plan(index, plan)
   }
 
-  (@outlooks, @after_advice) = look_ahead(@river, @selected)
+  (@outlooks, @after_advice) = foresee(@river, @selected)
 }

@@ -47,7 +47,7 @@ pub fn Schedule.set_from(edit self, from: Minute, flow: Flow) {
 }
 
 // Takes on the flows of `other`, at `from` and ever after.
-pub fn Schedule.follow_from(edit self, from: Minute, other: Schedule) {
+pub fn Schedule.adopt_from(edit self, from: Minute, other: Schedule) {
   claim every minute: Minute {
     @at(minute) == if minute < from { (old self).at(minute) } else { other.at(minute) }
   }
@@ -74,7 +74,7 @@ pub fn Schedule.without_past(self, now: Minute) -> Schedule {
   claim every minute: Minute { result.at(minute) == @at(max(minute, now)) }
 
   var ahead = Schedule.steady(@at(now))
-  ahead.follow_from(now, self)
+  ahead.adopt_from(now, self)
   ahead
 }
 
@@ -88,7 +88,7 @@ pub fn Schedule.with_flows(self, from: Minute, flows: [Flow]) -> Schedule {
   var changed = copy self
   for offset, flow in flows { changed.set_from(from + offset, flow) }
 
-  changed.follow_from(from + flows.size, self)
+  changed.adopt_from(from + flows.size, self)
   changed
 }
 

@@ -47,8 +47,8 @@ pub fn outage_lines(state: App, width: Size) -> List<Run> {
   (now, ahead) = (state.river.now(), state.outlooks[state.selected])
   due = ahead.first_reduced() else return []
   (from, until) = state.river.observed.losses[state.selected].step_around(now + due)
-  start = state.time_of(from else panic("every outage has a start"))
-  end = until.map(minute => state.time_of(minute)) else "further notice"
+  start = words.time_of(state, from else panic("every outage has a start"))
+  end = until.map(minute => words.time_of(state, minute)) else "further notice"
   stretch =
     "{paint.outage_mark} {words.setting(ahead.left[due])} m³/s left from {start} until {end};"
 
@@ -67,12 +67,14 @@ pub fn outage_lines(state: App, width: Size) -> List<Run> {
 fn outcome(state: App, lead: Str, passages: [Passage]) -> Run {
   var troubles = List<Text>(), style: Style = plain
   if outlook.first_low(passages, state.outlooks[state.selected].limits) is some(due) {
-    troubles.push("is too low from {state.time_in(due)}")
+    troubles.push("is too low from {words.time_in(state, due)}")
     style = too_low
   }
 
   if outlook.first_spill(passages) is some(due) {
-    troubles.push("spills {words.volume(outlook.spilled(passages))} from {state.time_in(due)}")
+    troubles.push(
+      "spills {words.volume(outlook.spilled(passages))} from {words.time_in(state, due)}"
+    )
     style = too_high
   }
 
@@ -83,7 +85,7 @@ fn outcome(state: App, lead: Str, passages: [Passage]) -> Run {
 }
 
 fn instruction(state: App, move: Move) -> Text {
-  start = if move.from == 0 { "Now" } else { "By {state.time_in(move.from)}" }
+  start = if move.from == 0 { "Now" } else { "By {words.time_in(state, move.from)}" }
   (action, change) = if move.is_more {
     ("generate up to", "more")
   } else {
@@ -91,7 +93,7 @@ fn instruction(state: App, move: Move) -> Text {
   }
 
   "{start}, {action} {words.setting(move.furthest)} m³/s: {words.volume(move.volume)} {change}"
-    + " by {state.time_in(move.until)}."
+    + " by {words.time_in(state, move.until)}."
 }
 
 // Advice is for one dam alone, so this names the first one below that it would make worse.
@@ -100,7 +102,7 @@ fn harm_downstream(state: App) -> Text? {
     site = state.river.chain.dams[index]
     (before, after) = (state.outlooks[index].passages[..], state.after_advice[index][..])
     if sooner(outlook.first_spill(after), outlook.first_spill(before)) is some(due) {
-      return "But {site.name} would then spill from {state.time_in(due)}, unless it acts too."
+      return "But {site.name} would then spill from {words.time_in(state, due)}, unless it acts too."
     }
 
     extra = outlook.spilled(after) - outlook.spilled(before)
@@ -110,13 +112,13 @@ fn harm_downstream(state: App) -> Text? {
 
     low = sooner(outlook.first_low(after, site.limits), outlook.first_low(before, site.limits))
     if low is some(due) {
-      return "But {site.name} would then be too low from {state.time_in(due)}, unless it acts too."
+      return "But {site.name} would then be too low from {words.time_in(state, due)}, unless it acts too."
     }
 
     // It may be outside its limits as planned too, and still be worse off.
     for due in 0..after.size {
       if worsening(site.limits, before[due], after[due]) is some(harm) {
-        return "But {site.name} would then {harm} from {state.time_in(due)}."
+        return "But {site.name} would then {harm} from {words.time_in(state, due)}."
       }
     }
   }

@@ -166,7 +166,7 @@ pub fn Valley.step(edit self, conditions: [Conditions]) -> List<Passage> {
   }
 
   claim every index, stretch in @stretches {
-    stretch.follows((old @stretches)[index], conditions[index].gates, result[index])
+    stretch.is_minute_after((old @stretches)[index], conditions[index].gates, result[index])
   }
 
   claim @passed == old @passed + (old self).arriving(result, result.size)
@@ -216,7 +216,7 @@ proof fn step_matches(
   }
 
   require every index, stretch in after.stretches {
-    stretch.follows(before.stretches[index], conditions[index].gates, passages[index])
+    stretch.is_minute_after(before.stretches[index], conditions[index].gates, passages[index])
   }
 
   claim every index, passage in passages {
@@ -234,7 +234,7 @@ proof fn step_matches(
 
 // Whether this is `before` a minute later, if `passage` is what its dam did: the reservoir keeps
 // what isn't let out, and what's let out sets off down this stretch's own reach.
-pub spec fn Stretch.follows(self, before: Stretch, gates: Gates, passage: Passage) -> Bool {
+pub spec fn Stretch.is_minute_after(self, before: Stretch, gates: Gates, passage: Passage) -> Bool {
   @limits == before.limits
     and @below.course == before.below.course
     and before.limits.allows(before.stored, gates, passage)
@@ -248,7 +248,7 @@ pub spec fn Stretch.follows(self, before: Stretch, gates: Gates, passage: Passag
 fn Stretch.step(edit self, inflow: Litres, gates: Gates) -> (Passage, Litres) {
   claim @stored + @below.arrivals.sum() + result.1
     == old @stored + (old @below).arrivals.sum() + inflow
-  claim result.0.inflow == inflow and @follows(old self, gates, result.0)
+  claim result.0.inflow == inflow and @is_minute_after(old self, gates, result.0)
   claim result.1 == (old @below).due(result.0.turbine + result.0.spill, 0)
 
   passage = @limits.pass(@stored, inflow, gates)

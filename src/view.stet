@@ -173,8 +173,8 @@ fn off_plan_warning(state: App) -> Text? {
 
   (name, flows, trouble) = try found.min_by(each => each.2?.due else outlook.look_ahead)
   ending = match trouble {
-    some(first) if first.kind is :spill => "; would spill from {state.time_in(first.due)}"
-    some(first) => "; would be too low from {state.time_in(first.due)}"
+    some(first) if first.kind is :spill => "; would spill from {words.time_in(state, first.due)}"
+    some(first) => "; would be too low from {words.time_in(state, first.due)}"
     none => ""
   }
 
@@ -192,7 +192,7 @@ fn chart_title(state: App) {
   ui.canvas(height: :fixed(1), (edit frame) => {
     frame.put(0, 0, "─".repeat(frame.columns), faint)
     frame.put(1, 0, " {tui.truncate(site.name, 20)} ", strong)
-    frame.append(" {state.time_in(from)} plan {words.setting_range(planned)} ", paint.chosen)
+    frame.append(" {words.time_in(state, from)} plan {words.setting_range(planned)} ", paint.chosen)
     frame.append(" may be {allowed} ", faint)
     frame.append(" ⠒ planned", paint.water)
     frame.append(" ⠒ advised ", paint.advised)

@@ -197,7 +197,7 @@ pub fn Watch.observe(edit self, take observed: Observed) {
   }
 }
 
-// Follows `proposed` at one dam from now on. This is the only way that a plan changes.
+// Puts `proposed` in force at one dam from now on. This is the only way that a plan changes.
 pub fn Watch.change_plan(edit self, index: Size, proposed: Schedule) {
   require index < @plans.size
 
@@ -209,7 +209,7 @@ pub fn Watch.change_plan(edit self, index: Size, proposed: Schedule) {
       == if minute < @present.minute { (old @plans)[index].at(minute) } else { proposed.at(minute) }
   }
 
-  @plans[index].follow_from(@present.minute, proposed)
+  @plans[index].adopt_from(@present.minute, proposed)
 
   proof {
     (before, after) = ((old self).model(), @model())
@@ -257,7 +257,7 @@ fn replay(
     invariant settled.matches(model)
       and old settled.minute <= settled.minute <= max(old settled.minute, now - look_back)
 
-    _ = follow(edit settled, chain, plans, observed)
+    _ = pass_minute(edit settled, chain, plans, observed)
   }
 
   var present = copy settled, past = List.filled(plans.size, List<Passage>())
@@ -265,7 +265,7 @@ fn replay(
     invariant present.matches(model) and settled.minute <= present.minute <= now
     invariant are_passages(past, model, settled.minute, present.minute)
 
-    record(edit past, follow(edit present, chain, plans, observed))
+    record(edit past, pass_minute(edit present, chain, plans, observed))
   }
 
   (present, past)
@@ -290,7 +290,7 @@ fn opening(chain: River, plans: [Schedule], observed: Observed) -> Valley {
 }
 
 // Lets one minute of the past go by.
-fn follow(
+fn pass_minute(
   edit state: Valley,
   chain: River,
   plans: [Schedule],

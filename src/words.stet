@@ -1,4 +1,6 @@
 // Numbers and times as the screen shows them.
+import ./app { App }
+import ./outlook
 import ./units
 
 // In m³/s, with no unit, and rounded to fit a column. A small flow keeps its fraction.
@@ -36,6 +38,23 @@ pub fn countdown(left: Duration) -> Text {
 pub fn span(minutes: Size) -> Text {
   if minutes < 60 { return "{minutes}m" }
   if minutes % 60 == 0 { "{minutes / 60}h" } else { "{minutes / 60}h{(minutes % 60).zero_pad(2)}" }
+}
+
+// Returns the local day and time of the minute that's `due` minutes ahead.
+pub fn time_in(state: App, due: Size) -> Text { time_of(state, state.river.now() + due) }
+
+// Returns the local day and time of any minute. Over 48 hours from now, that's with its date.
+pub fn time_of(state: App, minute: units.Minute) -> Text {
+  moment = units.start_of(minute)
+  pattern = if (minute - state.river.now()).abs() <= outlook.look_ahead {
+    "%a %H:%M"
+  } else if state.local_zone.format("%Y", moment) == state.local_zone.format("%Y", state.clock) {
+    "%d %b %H:%M"
+  } else {
+    "%d %b %Y %H:%M"
+  }
+
+  state.local_zone.format(pattern, moment)
 }
 
 expect flow(12_600_000) == "210" and flow(30_000) == "0.5" and flow(0) == "0"
