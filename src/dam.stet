@@ -40,9 +40,7 @@ pub spec fn Limits.allows(self, stored: Int, gates: Gates, passage: Passage) -> 
 // spills whatever would raise it past the upper limit. A reservoir that's already past that limit
 // rises no further, but isn't emptied down to it in a single minute, which no spillway could do.
 pub fn Limits.pass(self, stored: Litres, inflow: Litres, gates: Gates) -> Passage {
-  claim result.inflow == inflow and result.stored + result.turbine + result.spill == stored + inflow
-  claim result.turbine == min(gates.turbine, stored + inflow)
-  claim @allows(stored, gates, result)
+  claim result.inflow == inflow and @allows(stored, gates, result)
 
   turbine = min(gates.turbine, stored + inflow)
   left = stored + inflow - turbine

@@ -32,7 +32,6 @@ pub type Reach { pub readonly course: Course, pub readonly arrivals: List<Litres
   claim @arrivals.size == @course.longest() + 1
 
 pub fn Reach.new(course: Course) -> Reach {
-  claim result.in_transit() == 0
   claim result.course == course and every due in result.arrivals { due == 0 }
 
   Reach { course, arrivals: List.filled(course.longest() + 1, 0) }

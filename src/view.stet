@@ -41,8 +41,8 @@ pub fn show(edit state: App) -> Request? {
     chart_title(state)
     ui.canvas((edit frame) => chart.draw(edit frame, state))
 
-    // There's always room for advice, so that the chart doesn't jump as that comes and goes. An
-    // outage takes rows from the chart only if it has to.
+    // There's always room for advice, so that the chart doesn't jump as that comes and goes. The
+    // sentences about an outage and a gauged spill take rows from the chart only if they have to.
     lines = summary.outage_lines(state, columns) + summary.lines(state)
     ui.column(height: :fixed(max(lines.size, 4)), () => {
       for line in lines { ui.label(line.text, style: line.style) }
