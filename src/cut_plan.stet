@@ -28,3 +28,14 @@ pub fn CutPlan.at(self, minute: Minute) -> Cut {
   // A kept plan can be above the capacity, and with nothing out it's followed all the same.
   Cut { flow: if lost == 0 { planned } else { min(planned, left) }, left }
 }
+
+// Returns the flow in each of the `count` minutes that begin at `from`, and what's left in each.
+pub fn CutPlan.ahead(self, from: Minute, count: Size) -> (List<Flow>, List<Flow>) {
+  var flows: List<Flow> = List.filled(count, 0), left: List<Flow> = List.filled(count, 0)
+  for offset in 0..count {
+    cut = @at(from + offset)
+    (flows[offset], left[offset]) = (cut.flow, cut.left)
+  }
+
+  (flows, left)
+}

@@ -73,9 +73,7 @@ pub fn of_each_dam(river: Watch) -> List<Outlook> {
     invariant outlooks.size == index and every at, ahead in outlooks { ahead.is_of(river, at) }
 
     (limits, stored) = (river.chain.dams[index].limits, river.present.stretches[index].stored)
-    plan = river.cut_plan(index)
-    cuts = List.filled_by(look_ahead, at => plan.at(river.now() + at))
-    (left, planned) = (cuts.map(cut => cut.left), cuts.map(cut => cut.flow))
+    (planned, left) = river.cut_plan(index).ahead(river.now(), look_ahead)
     inflows = passages.map(passage => passage.inflow)
     advised = advice.advise(limits, stored, inflows, left, planned)
     gauged_spill = river.observed.gauges[index].spill_at(river.now())
