@@ -88,6 +88,25 @@ test "a new forecast leaves the readings as they were" with scenarios {
   })
 }
 
+test "the example in README.md runs as it says" with scenarios {
+  scenarios.run(main.main, autostart: false, files: [("demo/plan.csv", "")], () => {
+    sites = [Site { name: "Upper", travel: 120 }, Site { name: "Lower", start_level: 7 }]
+    upper = "time,dam,flow\n2027-04-11T00:00:00Z,Upper,100\n"
+    write_file("demo/river.json", river_text(sites))
+    write_file("demo/plan.csv", "{upper}2027-04-11T00:00:00Z,Lower,50\n")
+    write_file("demo/inflows.csv", upper)
+
+    program = start_command("demo --rehearse {midnight}", has_terminal: true)
+    program.type_text(" {screens.down}")
+    expect shows(program, "By Mon 05:33, generate up to 100 m³/s: 7.64 hm³ more by Wed 00:00.")
+    expect figures(screen(program)) == "~7.00 100 50 50 GENERATE in 5:33:00"
+    program.type_text("a")
+    expect shows(program, "follows the advice")
+    expect figures(screen(program)).ends_with("within limits")
+    quit(program)
+  })
+}
+
 test "with no inflows.csv, no water comes in" with scenarios {
   with_river(() => {
     scenarios.remove_file("river/inflows.csv")
