@@ -37,6 +37,7 @@ pub fn Status.order(self) -> (Int, Int) {
   }
 }
 
+// Returns a dam's countdown, or else its most pressing condition.
 pub fn of_dam(state: App, index: Size) -> Status? {
   require index < state.outlooks.size
 

@@ -5,7 +5,7 @@ import ./monday {
   gauged_river, never_stops_filling, refilling, sample_with_outage, the_outage, wait_until,
 }
 import ./sample
-import ./screens { down, figures, line_with, off_plan_lines, screen, selected_row, up }
+import ./screens { down, figures, line_with, off_plan_lines, screen, selected_row }
 
 // --- Countdowns ---
 
